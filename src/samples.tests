@@ -1,0 +1,20 @@
+// Equipment with round numbers, for tests to start from.
+import ./units { Volume }
+import ./vessels { BoilOff, Flask, Vessel }
+
+// Holds 100 L, must keep 20 L, and has all its gas recovered.
+pub fn vessel(level: Volume, boil_off_per_day: BoilOff = 1) -> Vessel {
+  Vessel {
+    name: "vessel",
+    capacity: 100,
+    level,
+    minimum: 20,
+    boil_off_per_day,
+    recovered_percent: 100,
+  }
+}
+
+// Holds 1,000 L, and has all its gas recovered.
+pub fn flask(level: Volume, boil_off_per_day: Volume = 0) -> Flask {
+  Flask { capacity: 1000, level, boil_off_per_day, recovered_percent: 100 }
+}

@@ -1,0 +1,47 @@
+// The quantities that a forecast works in. They're exact, so rounding can't create or lose helium.
+
+// Helium, to the millilitre. Gas is counted as the liquid that it would make.
+pub type Litres = Decimal(3)
+
+// A total that can't be negative.
+pub type Amount = Litres where it >= 0
+
+// The size or the daily rate of one piece of equipment. The upper limits in this file are far above
+// any campus's figures, and keep the arithmetic from overflowing.
+pub type Volume = Litres where 0 <= it <= 100_000
+
+pub type Hundredths = Decimal(2)
+pub type Percent = Hundredths where 0 <= it <= 100
+
+// 100%, in a Percent's units.
+pub const whole = 10_000
+
+// Rounds down to the millilitre.
+pub fn percent_of(amount: Amount, percent: Percent) -> Amount {
+  claim result <= amount
+
+  Litres.units(amount.units * percent.units / whole)
+}
+
+// A part of a day, in hours from the start of that day's fills.
+pub data Hours { from: Int, to: Int } where 0 <= from <= to <= 24
+
+pub const all_day = Hours { from: 0, to: 24 }
+
+// Returns the part of a daily rate that falls in these hours. Each end is rounded by itself, so the
+// parts of a day add up to exactly the daily rate.
+pub fn Hours.part_of(self, per_day: Volume) -> Volume {
+  claim result <= per_day
+
+  Litres.units(per_day.units * @to / 24 - per_day.units * @from / 24)
+}
+
+pub proof fn parts_make_a_day(per_day: Volume, hour: Int) {
+  require 0 <= hour <= 24
+  claim Hours { from: 0, to: hour }.part_of(per_day) + Hours { from: hour, to: 24 }.part_of(per_day)
+    == per_day
+}
+
+expect percent_of(10, 12.5) == 1.25
+expect percent_of(0.001, 99.99) == 0
+expect Hours { from: 0, to: 6 }.part_of(10) == 2.5

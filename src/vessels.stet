@@ -1,0 +1,57 @@
+// The things that hold liquid: magnets and experiments, which are vessels, and flasks.
+import ./units { Amount, Litres, Percent, Volume }
+
+pub type BoilOff = Litres where 0.001 <= it <= 100_000
+
+pub data Vessel {
+  name: Text,
+  capacity: Volume,
+  level: Volume,
+  minimum: Volume,
+  boil_off_per_day: BoilOff,
+  recovered_percent: Percent,  // The share of its gas that reaches the recovery bag.
+} where level <= capacity, "level is above capacity"
+
+pub fn Vessel.is_below_minimum(self) -> Bool { @level < @minimum }
+
+pub data Flask {
+  capacity: Volume,
+  level: Volume = 0,
+  boil_off_per_day: Volume,
+  recovered_percent: Percent,
+} where level <= capacity, "level is above capacity"
+
+// Gas that has left the liquid, split by where it went.
+pub data Gas { piped: Amount = 0, leaked: Amount = 0 }
+
+pub fn Gas.total(self) -> Litres { @piped + @leaked }
+
+pub fn Gas.add(edit self, amount: Amount, recovered: Percent) {
+  claim @total() == (old self).total() + amount
+
+  piped = units.percent_of(amount, recovered)
+  @piped += piped
+  @leaked += amount - piped
+}
+
+pub fn boil_vessels(edit vessels: [Vessel], hours: units.Hours, edit gas: Gas) {
+  claim vessels.sum(vessel => vessel.level) + gas.total()
+    == (old vessels).sum(vessel => vessel.level) + (old gas).total()
+
+  for edit vessel in vessels {
+    boiled = min(hours.part_of(vessel.boil_off_per_day), vessel.level)
+    vessel.level -= boiled
+    gas.add(boiled, vessel.recovered_percent)
+  }
+}
+
+pub fn boil_flasks(edit flasks: [Flask], hours: units.Hours, edit gas: Gas) {
+  claim flasks.sum(flask => flask.level) + gas.total()
+    == (old flasks).sum(flask => flask.level) + (old gas).total()
+
+  for edit flask in flasks {
+    boiled = min(hours.part_of(flask.boil_off_per_day), flask.level)
+    flask.level -= boiled
+    gas.add(boiled, flask.recovered_percent)
+  }
+}
