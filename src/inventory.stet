@@ -1,4 +1,5 @@
 // All the helium on campus, and the account of what has come and gone. Only this module moves it.
+import ./recovery { Plant, Stretch }
 import ./units { Amount, Hours, Litres }
 import ./vessels { Flask, Gas, Vessel }
 
@@ -7,8 +8,11 @@ pub type Inventory {
   pub readonly experiments: List<Vessel>,
   pub readonly flasks: List<Flask>,
   pub readonly opening: Litres,
-  pub readonly pipes: Amount = 0,   // Gas on its way to the bag.
-  pub readonly leaked: Amount = 0,  // Gas that never reached the bag.
+  pub readonly pipes: Amount = 0,  // Gas on its way to the bag.
+  pub readonly bag: Amount = 0,
+  pub readonly stored: Amount,          // Gas in cylinders.
+  pub readonly overflowed: Amount = 0,  // Gas that a full bag let out.
+  pub readonly leaked: Amount = 0,      // Gas that never reached the bag.
 }
   // Every litre is accounted for.
   claim @opening
@@ -16,15 +20,19 @@ pub type Inventory {
       + @experiments.sum(vessel => vessel.level)
       + @flasks.sum(flask => flask.level)
       + @pipes
+      + @bag
+      + @stored
+      + @overflowed
       + @leaked
 
 pub fn Inventory.new(
   take magnets: List<Vessel>,
   take experiments: List<Vessel>,
   take flasks: List<Flask>,
+  stored: Amount = 0,
 ) -> Inventory {
-  opening = liquid_in(magnets, experiments, flasks)
-  Inventory { magnets, experiments, flasks, opening }
+  opening = liquid_in(magnets, experiments, flasks) + stored
+  Inventory { magnets, experiments, flasks, stored, opening }
 }
 
 fn liquid_in(magnets: [Vessel], experiments: [Vessel], flasks: [Flask]) -> Litres {
@@ -42,4 +50,23 @@ pub fn Inventory.boil(edit self, hours: Hours) {
   vessels.boil_flasks(edit @flasks, hours, edit gas)
   @pipes += gas.piped
   @leaked += gas.leaked
+}
+
+// Empties the pipes into the plant, and runs it for these hours. Returns the liquid that it made.
+pub fn Inventory.recover(edit self, plant: Plant, hours: Hours) -> Amount {
+  routed = recovery.route(Stretch {
+    loose: @pipes + @bag,
+    bag_capacity: plant.bag_capacity,
+    can_compress: hours.part_of(plant.compress_per_day),
+    stored: @stored,
+    storage_capacity: plant.storage_capacity,
+    can_liquefy: min(hours.part_of(plant.liquefy_per_day), @flasks.sum(flask => flask.room())),
+  })
+
+  vessels.fill_flasks(edit @flasks, routed.liquefied)
+  @pipes = 0
+  @bag = routed.bag
+  @stored = routed.stored
+  @overflowed += routed.overflowed
+  routed.liquefied
 }

@@ -13,3 +13,32 @@ test "a vessel can't boil more than it holds" {
   stock.boil(units.all_day)
   expect stock.liquid() == 0 and stock.pipes == 3.5
 }
+
+const plant = Plant {
+  bag_capacity: 10,
+  storage_capacity: 50,
+  compress_per_day: 24,
+  liquefy_per_day: 12,
+}
+
+test "recovered gas goes back into flasks, and the rest waits in cylinders" {
+  var stock = Inventory([vessel(100, 20)], [], [flask(995), flask(0)])
+  stock.boil(units.all_day)
+  expect stock.recover(plant, units.all_day) == 12
+  expect (stock.flasks[0].level, stock.flasks[1].level) == (1000, 7)
+  expect (stock.pipes, stock.bag, stock.stored, stock.overflowed) == (0, 0, 8, 0)
+}
+
+test "a burst of gas overflows a bag that copes with the same gas over a day" {
+  var stock = Inventory([vessel(100, 20)], [], [flask(0)])
+  stock.boil(units.all_day)
+  expect stock.recover(plant, Hours { from: 0, to: 2 }) == 1
+  expect (stock.bag, stock.stored, stock.overflowed) == (10, 1, 8)
+}
+
+test "full flasks stop the liquefier, and gas backs up through the cylinders to the bag" {
+  var stock = Inventory([vessel(100, 20)], [], [flask(1000)], stored: 45)
+  stock.boil(units.all_day)
+  expect stock.recover(plant, units.all_day) == 0
+  expect (stock.bag, stock.stored, stock.overflowed) == (10, 50, 5)
+}

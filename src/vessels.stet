@@ -21,6 +21,24 @@ pub data Flask {
   recovered_percent: Percent,
 } where level <= capacity, "level is above capacity"
 
+pub fn Flask.room(self) -> Amount { @capacity - @level }
+
+// Fills the flasks one after another.
+pub fn fill_flasks(edit flasks: [Flask], amount: Amount) {
+  proved require amount <= flasks.sum(flask => flask.room())
+  claim flasks.sum(flask => flask.level) == (old flasks).sum(flask => flask.level) + amount
+
+  var left: Litres = amount
+  for at, edit flask in flasks {
+    invariant 0 <= left <= flasks[at..].sum(each => each.room())
+    invariant flasks.sum(each => each.level) + left == (old flasks).sum(each => each.level) + amount
+
+    poured = min(left, flask.room())
+    flask.level += poured
+    left -= poured
+  }
+}
+
 // Gas that has left the liquid, split by where it went.
 pub data Gas { piped: Amount = 0, leaked: Amount = 0 }
 

@@ -1,0 +1,53 @@
+// Gas goes from the pipes into a bag, through a compressor into cylinders, and through the
+// liquefier back into flasks.
+import ./units { Amount, Volume }
+
+// What the plant can hold, and what it can do on one day. A broken machine's rate is 0.
+pub data Plant {
+  bag_capacity: Volume,
+  storage_capacity: Volume,
+  compress_per_day: Volume,
+  liquefy_per_day: Volume,
+}
+
+// One stretch of the day, in which everything flows at a steady rate.
+pub data Stretch {
+  loose: Amount,  // What the bag holds, and what the pipes bring.
+  bag_capacity: Amount,
+  can_compress: Amount,
+  stored: Amount,  // What the cylinders hold.
+  storage_capacity: Amount,
+  can_liquefy: Amount,
+} where stored <= storage_capacity
+
+// Where a stretch's gas ends up.
+pub data Routed { bag: Amount, stored: Amount, liquefied: Amount, overflowed: Amount }
+
+pub fn route(stretch: Stretch) -> Routed {
+  claim result.bag + result.stored + result.liquefied + result.overflowed
+    == stretch.loose + stretch.stored
+
+  // Nothing holds or moves more than it can.
+  claim result.bag <= stretch.bag_capacity and result.stored <= stretch.storage_capacity
+  claim result.liquefied <= stretch.can_liquefy
+  claim 0 <= stretch.loose - result.bag - result.overflowed <= stretch.can_compress
+
+  // Gas overflows only from a full bag, and only if the compressor can't take any more.
+  claim if result.overflowed > 0 {
+    result.bag == stretch.bag_capacity
+      and (stretch.loose - result.bag - result.overflowed == stretch.can_compress
+        or (result.stored == stretch.storage_capacity and result.liquefied == stretch.can_liquefy))
+  }
+
+  // The machines run together, so the liquefier makes room for what's compressed meanwhile.
+  offered = min(stretch.loose, stretch.can_compress)
+  liquefied = min(stretch.stored + offered, stretch.can_liquefy)
+  compressed = min(offered, stretch.storage_capacity - stretch.stored + liquefied)
+  bag = min(stretch.loose - compressed, stretch.bag_capacity)
+  Routed {
+    bag,
+    stored: stretch.stored + compressed - liquefied,
+    liquefied,
+    overflowed: stretch.loose - compressed - bag,
+  }
+}
