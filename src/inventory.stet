@@ -8,6 +8,8 @@ pub type Inventory {
   pub readonly experiments: List<Vessel>,
   pub readonly flasks: List<Flask>,
   pub readonly opening: Litres,
+  pub readonly delivered: Litres = 0,
+  pub readonly returned: Litres = 0,
   pub readonly pipes: Amount = 0,  // Gas on its way to the bag.
   pub readonly bag: Amount = 0,
   pub readonly stored: Amount,          // Gas in cylinders.
@@ -15,13 +17,14 @@ pub type Inventory {
   pub readonly leaked: Amount = 0,      // Gas that never reached the bag.
 }
   // Every litre is accounted for.
-  claim @opening
+  claim @opening + @delivered
     == @magnets.sum(vessel => vessel.level)
       + @experiments.sum(vessel => vessel.level)
       + @flasks.sum(flask => flask.level)
       + @pipes
       + @bag
       + @stored
+      + @returned
       + @overflowed
       + @leaked
 
@@ -42,6 +45,29 @@ fn liquid_in(magnets: [Vessel], experiments: [Vessel], flasks: [Flask]) -> Litre
 }
 
 pub fn Inventory.liquid(self) -> Litres { liquid_in(@magnets, @experiments, @flasks) }
+
+// The liquid in flasks that can be drawn.
+pub fn Inventory.usable(self) -> Litres { @flasks.sum(flask => flask.usable()) }
+
+// Takes in `count` flasks like this one, each of them full.
+pub fn Inventory.receive(edit self, flask: Flask, count: Size) {
+  claim @flasks.size == old @flasks.size + count
+  claim @delivered.units == old @delivered.units + count * flask.capacity.units
+
+  full = Flask { ..flask, level: flask.capacity }
+  for _ in 0..count {
+    @flasks.push(full)
+    @delivered += full.level
+  }
+}
+
+// Sends back each supplier's flask that's down to its heel, with what's left in it.
+pub fn Inventory.return_spent_flasks(edit self) {
+  claim @usable() == (old self).usable()
+
+  @returned += @flasks.sum(flask => if flask.is_spent() { flask.level } else { 0 })
+  @flasks.retain(flask => not flask.is_spent())
+}
 
 pub fn Inventory.boil(edit self, hours: Hours) {
   var gas = Gas {}

@@ -42,3 +42,21 @@ test "full flasks stop the liquefier, and gas backs up through the cylinders to 
   expect stock.recover(plant, units.all_day) == 0
   expect (stock.bag, stock.stored, stock.overflowed) == (10, 50, 5)
 }
+
+const rented = Flask { ..flask(0, 2), capacity: 100, supplier: 0, heel: 5 }
+
+test "a supplier's flasks arrive full, and the liquefier doesn't top them up" {
+  var stock = Inventory([], [], [])
+  stock.receive(rented, 3)
+  expect stock.delivered == 300 and stock.usable() == 285
+  stock.boil(units.all_day)
+  expect stock.recover(plant, units.all_day) == 0
+}
+
+test "a flask that has boiled down to its heel goes back, but the campus's own stays" {
+  var stock =
+    Inventory([], [], [flask(0), Flask { ..rented, level: 6 }, Flask { ..rented, level: 8 }])
+  stock.boil(units.all_day)
+  stock.return_spent_flasks()
+  expect stock.returned == 4 and stock.flasks.map(each => each.level) == [0, 6]
+}

@@ -19,9 +19,22 @@ pub data Flask {
   level: Volume = 0,
   boil_off_per_day: Volume,
   recovered_percent: Percent,
+  supplier: Size? = none,  // Its owner's position among the suppliers, unless it's the campus's.
+  heel: Volume = 0,        // What has to be left in it, so that it goes back cold.
 } where level <= capacity, "level is above capacity"
 
-pub fn Flask.room(self) -> Amount { @capacity - @level }
+// The liquefier fills only the campus's own flasks.
+pub fn Flask.room(self) -> Amount {
+  if @supplier is none { @capacity - @level } else { 0 }
+}
+
+pub fn Flask.usable(self) -> Amount {
+  claim result == max(@level - @heel, 0)
+
+  if @level > @heel { @level - @heel } else { 0 }
+}
+
+pub fn Flask.is_spent(self) -> Bool { @supplier is not none and @usable() == 0 }
 
 // Fills the flasks one after another.
 pub fn fill_flasks(edit flasks: [Flask], amount: Amount) {
