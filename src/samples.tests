@@ -2,7 +2,7 @@
 import ./units { Volume }
 import ./vessels { BoilOff, Flask, Vessel }
 
-// Holds 100 L, must keep 20 L, and has all its gas recovered.
+// Holds 100 L, must keep 20 L, loses nothing in a fill, and has all its gas recovered.
 pub fn vessel(level: Volume, boil_off_per_day: BoilOff = 1) -> Vessel {
   Vessel {
     name: "vessel",
@@ -10,6 +10,7 @@ pub fn vessel(level: Volume, boil_off_per_day: BoilOff = 1) -> Vessel {
     level,
     minimum: 20,
     boil_off_per_day,
+    transfer_loss_percent: 0,
     recovered_percent: 100,
   }
 }

@@ -23,6 +23,9 @@ pub fn percent_of(amount: Amount, percent: Percent) -> Amount {
   Litres.units(amount.units * percent.units / whole)
 }
 
+pub const max_days = 3660  // Ten years.
+pub type Days = Int where 0 <= it <= max_days
+
 // A part of a day, in hours from the start of that day's fills.
 pub data Hours { from: Int, to: Int } where 0 <= from <= to <= 24
 

@@ -3,16 +3,24 @@ import ./units { Amount, Litres, Percent, Volume }
 
 pub type BoilOff = Litres where 0.001 <= it <= 100_000
 
+pub type TransferLoss = units.Hundredths where 0 <= it <= 99
+
 pub data Vessel {
   name: Text,
   capacity: Volume,
   level: Volume,
   minimum: Volume,
   boil_off_per_day: BoilOff,
-  recovered_percent: Percent,  // The share of its gas that reaches the recovery bag.
+  transfer_loss_percent: TransferLoss,  // The share of what's drawn for a fill that turns to gas.
+  recovered_percent: Percent,           // The share of its gas that reaches the recovery bag.
 } where level <= capacity, "level is above capacity"
 
 pub fn Vessel.is_below_minimum(self) -> Bool { @level < @minimum }
+
+// Returns what has to be drawn from flasks for this much to arrive in the vessel.
+pub fn Vessel.draw_for(self, arriving: Amount) -> Amount {
+  Litres.units((arriving.units * units.whole).ceil_div(units.whole - @transfer_loss_percent.units))
+}
 
 pub data Flask {
   capacity: Volume,
