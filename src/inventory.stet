@@ -47,7 +47,7 @@ fn liquid_in(magnets: [Vessel], experiments: [Vessel], flasks: [Flask]) -> Litre
 pub fn Inventory.liquid(self) -> Litres { liquid_in(@magnets, @experiments, @flasks) }
 
 // The liquid in flasks that can be drawn.
-pub fn Inventory.usable(self) -> Litres { @flasks.sum(flask => flask.usable()) }
+pub fn Inventory.usable(self) -> Amount { vessels.usable(@flasks) }
 
 // Takes in `count` flasks like this one, each of them full.
 pub fn Inventory.receive(edit self, flask: Flask, count: Size) {

@@ -37,7 +37,7 @@ pub fn litres_after_filling(
 pub fn days(magnets: [Vessel], flasks: [Flask]) -> Days {
   if magnets.any(magnet => magnet.is_below_minimum()) { return 0 }
 
-  usable = flasks.sum(flask => flask.usable())
+  usable = vessels.usable(flasks)
   var covered = 0, too_many = units.max_days + 1
   while too_many - covered > 1 {
     middle = (covered + too_many) / 2

@@ -15,6 +15,8 @@ pub fn vessel(level: Volume, boil_off_per_day: BoilOff = 1) -> Vessel {
   }
 }
 
+pub fn waiting(take idle: Vessel) -> Vessel { Vessel { ..idle, is_waiting: true } }
+
 // Holds 1,000 L, and has all its gas recovered.
 pub fn flask(level: Volume, boil_off_per_day: Volume = 0) -> Flask {
   Flask { capacity: 1000, level, boil_off_per_day, recovered_percent: 100 }

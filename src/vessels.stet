@@ -12,15 +12,30 @@ pub data Vessel {
   minimum: Volume,
   boil_off_per_day: BoilOff,
   transfer_loss_percent: TransferLoss,  // The share of what's drawn for a fill that turns to gas.
-  recovered_percent: Percent,           // The share of its gas that reaches the recovery bag.
+  recovered_percent: Percent,  // The share of its gas that reaches the recovery bag.
+  is_waiting: Bool = false,  // The calendar has called for a fill, and it hasn't been full since.
 } where level <= capacity, "level is above capacity"
 
 pub fn Vessel.is_below_minimum(self) -> Bool { @level < @minimum }
+
+pub const minutes_per_day = 1440
+
+// The days until it reaches its minimum, in whole minutes. It's negative below the minimum.
+pub fn Vessel.minutes_to_minimum(self) -> Int {
+  claim result * @boil_off_per_day.units
+    <= (@level.units - @minimum.units) * 24 * 60
+    < (result + 1) * @boil_off_per_day.units
+
+  ((@level - @minimum).units * minutes_per_day).floor_div(@boil_off_per_day.units)
+}
 
 // Returns what has to be drawn from flasks for this much to arrive in the vessel.
 pub fn Vessel.draw_for(self, arriving: Amount) -> Amount {
   Litres.units((arriving.units * units.whole).ceil_div(units.whole - @transfer_loss_percent.units))
 }
+
+// What has to be drawn from flasks to fill it.
+pub fn Vessel.need(self) -> Amount { @draw_for(@capacity - @level) }
 
 pub data Flask {
   capacity: Volume,
@@ -43,6 +58,9 @@ pub fn Flask.usable(self) -> Amount {
 }
 
 pub fn Flask.is_spent(self) -> Bool { @supplier is not none and @usable() == 0 }
+
+// The liquid in these flasks that can be drawn.
+pub fn usable(flasks: [Flask]) -> Amount { flasks.sum(flask => flask.usable()) }
 
 // Fills the flasks one after another.
 pub fn fill_flasks(edit flasks: [Flask], amount: Amount) {

@@ -1,0 +1,127 @@
+// Decides how much of the liquid in flasks is drawn for each vessel today.
+import ./reserve
+import ./units { Amount, Days, Litres }
+import ./vessels { Flask, Vessel }
+
+pub type UrgentDays = Int where 1 <= it <= units.max_days
+
+pub data Policy {
+  reserve_days: Days,       // How long the protected reserve has to keep the magnets cold.
+  urgent_days: UrgentDays,  // A vessel this near its minimum is filled whatever the calendar says.
+}
+
+pub fn Policy.is_urgent(self, vessel: Vessel) -> Bool {
+  claim result == (vessel.level < vessel.minimum + vessel.boil_off_per_day * @urgent_days)
+
+  vessel.minutes_to_minimum() < @urgent_days * vessels.minutes_per_day
+}
+
+pub fn Policy.is_due(self, vessel: Vessel) -> Bool { vessel.is_waiting or @is_urgent(vessel) }
+
+// What it takes to fill the vessel, if it's due.
+fn Policy.wants(self, vessel: Vessel) -> Amount {
+  if @is_due(vessel) { vessel.need() } else { 0 }
+}
+
+// There's a shortage if the flasks can't fill the magnets that are due and still hold the reserve.
+pub fn is_shortage(magnets: [Vessel], flasks: [Flask], policy: Policy) -> Bool {
+  reserve_afterwards = reserve.litres_after_filling(
+    magnets,
+    flasks,
+    policy.reserve_days,
+    magnet => policy.is_due(magnet),
+  )
+  magnets.sum(magnet => policy.wants(magnet)) + reserve_afterwards > vessels.usable(flasks)
+}
+
+// Each magnet is drawn for only once those nearer their minimum have all that they need.
+pub spec fn is_nearest_first(magnets: [Vessel], draws: [Amount]) -> Bool {
+  draws.size == magnets.size and every near in 0..magnets.size {
+    every far in 0..magnets.size {
+      if magnets[near].minutes_to_minimum() < magnets[far].minutes_to_minimum() and draws[far] > 0 {
+        draws[near] == magnets[near].need()
+      }
+    }
+  }
+}
+
+// Returns the draw for each magnet.
+pub fn for_magnets(magnets: [Vessel], flasks: [Flask], policy: Policy) -> List<Amount> {
+  claim result.size == magnets.size and result.sum() <= vessels.usable(flasks)
+  claim every at, draw in result { draw <= magnets[at].need() }
+  claim if is_shortage(magnets, flasks, policy) {
+    is_nearest_first(magnets, result)
+  } else {
+    every at, magnet in magnets {
+      if policy.is_due(magnet) { result[at] == magnet.need() }
+    }
+  }
+
+  claim every at, magnet in magnets {
+    if policy.is_urgent(magnet) {
+      result[at] == magnet.need() or result.sum() == vessels.usable(flasks)
+    }
+  }
+
+  if not is_shortage(magnets, flasks, policy) { return magnets.map(magnet => policy.wants(magnet)) }
+
+  // Liquid can't be taken back out of a magnet. So the part of the reserve that wouldn't fit in the
+  // magnets stays in flasks, for whichever of them becomes urgent.
+  held_back = reserve.litres_after_filling(magnets, flasks, policy.reserve_days, _ => true)
+  nearest_first(magnets, vessels.usable(flasks), held_back, policy)
+}
+
+// Sets the calendar aside, and fills magnets in order of how near they are to their minimum. Only
+// urgent ones may use what's held back.
+fn nearest_first(
+  magnets: [Vessel],
+  stock: Amount,
+  held_back: Amount,
+  policy: Policy,
+) -> List<Amount> {
+  claim result.size == magnets.size and result.sum() <= stock
+  claim every at, draw in result { draw <= magnets[at].need() }
+  claim is_nearest_first(magnets, result)
+  claim every at, magnet in magnets {
+    if policy.is_urgent(magnet) { result[at] == magnet.need() or result.sum() == stock }
+  }
+
+  queue = by_nearness(magnets)
+  var draws = List<Amount>.filled(magnets.size, 0), left = stock
+  for turn, at in queue {
+    invariant draws.size == magnets.size and draws.sum() + left == stock
+    invariant every later in queue[turn..] { draws[later] == 0 }
+
+    // Once a magnet has gone short, nothing that it could use is left.
+    invariant every earlier in queue[..turn] {
+      draws[earlier] == magnets[earlier].need()
+        or left <= if policy.is_urgent(magnets[earlier]) { 0 } else { held_back }
+    }
+
+    invariant every far in 0..turn {
+      every near in 0..far {
+        if draws[queue[far]] > 0 { draws[queue[near]] == magnets[queue[near]].need() }
+      }
+    }
+
+    available = if policy.is_urgent(magnets[at]) { left } else { max(left - held_back, 0) }
+    draws[at] = min(magnets[at].need(), available)
+    left -= draws[at]
+  }
+
+  draws
+}
+
+// Returns the magnets' positions, starting with the one nearest its minimum.
+fn by_nearness(magnets: [Vessel]) -> List<Int> {
+  claim result.size == magnets.size and every at in result { 0 <= at < magnets.size }
+  claim every at in 0..magnets.size { result.has(at) }
+  claim every far in 0..result.size {
+    every near in 0..far {
+      result[near] != result[far]
+        and magnets[result[near]].minutes_to_minimum() <= magnets[result[far]].minutes_to_minimum()
+    }
+  }
+
+  List.filled_by(magnets.size, at => at).sorted_by(at => magnets[at].minutes_to_minimum())
+}
