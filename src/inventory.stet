@@ -1,4 +1,5 @@
 // All the helium on campus, and the account of what has come and gone. Only this module moves it.
+import ./allocation { Policy }
 import ./recovery { Plant, Stretch }
 import ./units { Amount, Hours, Litres }
 import ./vessels { Flask, Gas, Vessel }
@@ -67,6 +68,41 @@ pub fn Inventory.return_spent_flasks(edit self) {
 
   @returned += @flasks.sum(flask => if flask.is_spent() { flask.level } else { 0 })
   @flasks.retain(flask => not flask.is_spent())
+}
+
+pub fn Inventory.fill_magnets(edit self, policy: Policy) {
+  spec before = old @magnets
+  claim @magnets.size == before.size
+
+  // In a shortage, a magnet gets helium only if each one that was nearer its minimum is now full.
+  claim if allocation.is_shortage(before, old @flasks, policy) {
+    every near in 0..before.size {
+      every far in 0..before.size {
+        if before[near].minutes_to_minimum() < before[far].minutes_to_minimum()
+            and @magnets[far].level > before[far].level {
+          @magnets[near].level == @magnets[near].capacity
+        }
+      }
+    }
+  } else {
+    every at, magnet in @magnets {
+      if policy.is_due(before[at]) { magnet.level == magnet.capacity }
+    }
+  }
+
+  // A magnet that has room isn't left to fall below its minimum today while there's liquid to give.
+  claim every magnet in @magnets {
+    if magnet.level - magnet.boil_off_per_day < magnet.minimum {
+      magnet.level == magnet.capacity or @usable() == 0
+    }
+  }
+
+  draws = allocation.for_magnets(@magnets, @flasks, policy)
+  var gas = Gas {}
+  vessels.draw_from(edit @flasks, draws.sum())
+  vessels.transfer(edit @magnets, draws, edit gas)
+  @pipes += gas.piped
+  @leaked += gas.leaked
 }
 
 pub fn Inventory.boil(edit self, hours: Hours) {

@@ -1,4 +1,4 @@
-import ./samples { flask, vessel }
+import ./samples { flask, vessel, waiting }
 
 test "vessels and waiting flasks boil into the pipes, which leak" {
   leaky = Vessel { ..vessel(50, 10), recovered_percent: 90 }
@@ -59,4 +59,22 @@ test "a flask that has boiled down to its heel goes back, but the campus's own s
   stock.boil(units.all_day)
   stock.return_spent_flasks()
   expect stock.returned == 4 and stock.flasks.map(each => each.level) == [0, 6]
+}
+
+const policy = Policy { reserve_days: 10, urgent_days: 2 }
+
+test "a fill draws on flasks in order, and its transfer loss goes into the pipes" {
+  lossy = Vessel { ..waiting(vessel(60)), transfer_loss_percent: 20, recovered_percent: 90 }
+  var stock = Inventory([lossy], [], [flask(30), Flask { ..rented, level: 100 }])
+  stock.fill_magnets(policy)
+  expect stock.magnets[0].level == 100 and not stock.magnets[0].is_waiting
+  expect stock.flasks.map(each => each.level) == [0, 80]
+  expect stock.pipes == 9 and stock.leaked == 1
+}
+
+test "a magnet that gets only part of its fill goes on waiting, and the heel is left" {
+  var stock = Inventory([waiting(vessel(21))], [], [Flask { ..rented, level: 25 }])
+  stock.fill_magnets(policy)
+  expect stock.magnets[0].level == 41 and stock.magnets[0].is_waiting
+  expect stock.flasks[0].level == 5
 }

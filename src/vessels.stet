@@ -78,6 +78,25 @@ pub fn fill_flasks(edit flasks: [Flask], amount: Amount) {
   }
 }
 
+// Empties the flasks one after another, as far as their heels.
+pub fn draw_from(edit flasks: [Flask], amount: Amount) {
+  proved require amount <= usable(flasks)
+  claim flasks.sum(flask => flask.level) == (old flasks).sum(flask => flask.level) - amount
+  claim usable(flasks) == usable(old flasks) - amount
+
+  var left: Litres = amount
+  for at, edit flask in flasks {
+    invariant 0 <= left <= flasks[at..].sum(each => each.usable())
+    invariant flasks.sum(each => each.level) - left == (old flasks).sum(each => each.level) - amount
+    invariant flasks.sum(each => each.usable()) - left
+      == (old flasks).sum(each => each.usable()) - amount
+
+    drawn = min(left, flask.usable())
+    flask.level -= drawn
+    left -= drawn
+  }
+}
+
 // Gas that has left the liquid, split by where it went.
 pub data Gas { piped: Amount = 0, leaked: Amount = 0 }
 
@@ -111,4 +130,35 @@ pub fn boil_flasks(edit flasks: [Flask], hours: units.Hours, edit gas: Gas) {
     flask.level -= boiled
     gas.add(boiled, flask.recovered_percent)
   }
+}
+
+// Whether a draw has changed a vessel as it should.
+pub spec fn has_received(before: Vessel, after: Vessel, draw: Amount) -> Bool {
+  after.capacity == before.capacity
+    and after.minimum == before.minimum
+    and after.boil_off_per_day == before.boil_off_per_day
+    and after.level >= before.level
+    and (draw > 0 or after.level == before.level)
+    and (draw != before.need() or after.level == after.capacity)
+}
+
+// Transfers what was drawn for the vessel. What doesn't arrive as liquid is added to the gas.
+fn Vessel.receive(edit self, draw: Amount, edit gas: Gas) {
+  proved require draw <= @need()
+  claim @level + gas.total() == old @level + (old gas).total() + draw
+  claim has_received(old self, self, draw)
+
+  arriving = units.percent_of(draw, 100 - @transfer_loss_percent)
+  @level += arriving
+  gas.add(draw - arriving, @recovered_percent)
+  if @level == @capacity { @is_waiting = false }
+}
+
+pub fn transfer(edit vessels: [Vessel], draws: [Amount], edit gas: Gas) {
+  proved require draws.size == vessels.size, every at, draw in draws { draw <= vessels[at].need() }
+  claim vessels.sum(vessel => vessel.level) + gas.total()
+    == (old vessels).sum(vessel => vessel.level) + (old gas).total() + draws.sum()
+  claim every at, draw in draws { has_received((old vessels)[at], vessels[at], draw) }
+
+  for at, edit vessel in vessels { vessel.receive(draws[at], edit gas) }
 }
