@@ -125,3 +125,21 @@ fn by_nearness(magnets: [Vessel]) -> List<Int> {
 
   List.filled_by(magnets.size, at => at).sorted_by(at => magnets[at].minutes_to_minimum())
 }
+
+// Returns the draw for each experiment. Those that are due share what's spare, in the order listed.
+pub fn for_experiments(experiments: [Vessel], spare: Amount, policy: Policy) -> List<Amount> {
+  claim result.size == experiments.size and result.sum() <= spare
+  claim every at, draw in result { draw <= experiments[at].need() }
+  claim every at, experiment in experiments {
+    if policy.is_due(experiment) { result[at] == experiment.need() or result.sum() == spare }
+  }
+
+  var draws = List<Amount>(), left = spare
+  for experiment in experiments {
+    draw = min(policy.wants(experiment), left)
+    draws.push(draw)
+    left -= draw
+  }
+
+  draws
+}

@@ -1,6 +1,7 @@
 // All the helium on campus, and the account of what has come and gone. Only this module moves it.
 import ./allocation { Policy }
 import ./recovery { Plant, Stretch }
+import ./reserve
 import ./units { Amount, Hours, Litres }
 import ./vessels { Flask, Gas, Vessel }
 
@@ -101,6 +102,27 @@ pub fn Inventory.fill_magnets(edit self, policy: Policy) {
   var gas = Gas {}
   vessels.draw_from(edit @flasks, draws.sum())
   vessels.transfer(edit @magnets, draws, edit gas)
+  @pipes += gas.piped
+  @leaked += gas.leaked
+}
+
+pub fn Inventory.fill_experiments(edit self, policy: Policy) {
+  spec protected = reserve.litres(old @magnets, old @flasks, policy.reserve_days)
+
+  // Experiments never draw on the protected reserve, but one that's due gets whatever is above it.
+  claim @usable() >= min((old self).usable(), protected) and @magnets == old @magnets
+  claim @experiments.size == old @experiments.size
+  claim every at, experiment in @experiments {
+    if policy.is_due((old @experiments)[at]) {
+      experiment.level == experiment.capacity or @usable() <= protected
+    }
+  }
+
+  spare = max(@usable() - reserve.litres(@magnets, @flasks, policy.reserve_days), 0)
+  draws = allocation.for_experiments(@experiments, spare, policy)
+  var gas = Gas {}
+  vessels.draw_from(edit @flasks, draws.sum())
+  vessels.transfer(edit @experiments, draws, edit gas)
   @pipes += gas.piped
   @leaked += gas.leaked
 }

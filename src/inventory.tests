@@ -78,3 +78,48 @@ test "a magnet that gets only part of its fill goes on waiting, and the heel is 
   expect stock.magnets[0].level == 41 and stock.magnets[0].is_waiting
   expect stock.flasks[0].level == 5
 }
+
+test "experiments share what's above the reserve, in the order listed" {
+  var stock = Inventory([vessel(24)], [vessel(50), waiting(vessel(70)), vessel(0)], [flask(50)])
+  stock.fill_experiments(policy)
+  expect stock.experiments.map(each => each.level) == [50, 100, 14]
+  expect stock.usable() == 6
+}
+
+type Level = Int where 0 <= it <= 100
+type Rate = Int where 1 <= it <= 15
+data Draft { level: Level, rate: Rate, loss: Rate, is_waiting: Bool }
+
+fn Draft.vessel(self) -> Vessel {
+  Vessel {
+    ..vessel(Litres.units(@level * 1000), Litres.units(@rate * 1000)),
+    transfer_loss_percent: units.Hundredths.units(@loss * 100),
+    is_waiting: @is_waiting,
+  }
+}
+
+// This doesn't trust the reserve's formula: it cuts off the supply, and watches the magnets.
+test "after experiments have drawn, the flasks still keep every magnet cold for the reserve's days" (
+  first: Draft,
+  second: Draft,
+  levels: [Level; 6],
+) {
+  greedy = Vessel { ..vessel(0), capacity: 5000 }
+  flasks = levels.map(level => Flask { ..rented, level: Litres.units(level * 1000) })
+  var stock = Inventory([first.vessel(), second.vessel()], [greedy], flasks)
+  stock.fill_experiments(policy)
+  if stock.experiments[0].level == 0 { return }
+
+  // Each magnet is given just what it lacks each day. The spare 0.02 L allows for rounding.
+  var magnets = copy stock.magnets, left = stock.flasks + [flask(0.02)], gas = Gas {}
+  for _ in 0..policy.reserve_days {
+    draws =
+      magnets.map(each => each.draw_for(max(each.minimum + each.boil_off_per_day - each.level, 0)))
+    expect draws.sum() <= vessels.usable(left)
+    vessels.draw_from(edit left, draws.sum())
+    vessels.transfer(edit magnets, draws, edit gas)
+    vessels.boil_vessels(edit magnets, units.all_day, edit gas)
+    vessels.boil_flasks(edit left, units.all_day, edit gas)
+    expect not magnets.any(each => each.is_below_minimum())
+  }
+}
