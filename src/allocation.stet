@@ -1,13 +1,11 @@
 // Decides how much of the liquid in flasks is drawn for each vessel today.
 import ./reserve
-import ./units { Amount, Days, Litres }
+import ./units { Amount, Days, Interval }
 import ./vessels { Flask, Vessel }
 
-pub type UrgentDays = Int where 1 <= it <= units.max_days
-
 pub data Policy {
-  reserve_days: Days,       // How long the protected reserve has to keep the magnets cold.
-  urgent_days: UrgentDays,  // A vessel this near its minimum is filled whatever the calendar says.
+  reserve_days: Days,     // How long the protected reserve has to keep the magnets cold.
+  urgent_days: Interval,  // A vessel this near its minimum is filled whatever the calendar says.
 }
 
 pub fn Policy.is_urgent(self, vessel: Vessel) -> Bool {

@@ -26,6 +26,11 @@ pub fn percent_of(amount: Amount, percent: Percent) -> Amount {
 pub const max_days = 3660  // Ten years.
 pub type Days = Int where 0 <= it <= max_days
 
+pub type Interval = Int where 1 <= it <= max_days
+
+// Money, in any one currency.
+pub type Price = Hundredths where 0 <= it <= 1_000_000_000
+
 // A part of a day, in hours from the start of that day's fills.
 pub data Hours { from: Int, to: Int } where 0 <= from <= to <= 24
 

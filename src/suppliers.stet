@@ -1,0 +1,69 @@
+// Suppliers' terms, and the orders on a plan's calendar.
+import time { Date }
+import ./units { Amount, Days, Interval, Percent, Price, Volume }
+import ./vessels { Flask }
+
+const largest_order = 1000
+pub type FlaskCount = Int where 0 <= it <= largest_order
+
+pub data Supplier {
+  name: Text,
+  flask_litres: Volume,
+  heel: Volume = 0,
+  flask_boil_off_per_day: Volume,
+  price_per_litre: Price,
+  delivery_fee: Price = 0,
+  rent_per_flask_day: Price = 0,
+  lead_days: Days,
+  min_flasks: FlaskCount = 1,
+  max_flasks: FlaskCount = largest_order,
+}
+  where heel < flask_litres, "heel must be less than flask_litres",
+    min_flasks <= max_flasks, "min_flasks is above max_flasks"
+
+// What can be drawn from one of its flasks on the day that it arrives.
+pub fn Supplier.usable_per_flask(self) -> Amount { @flask_litres - @heel }
+
+// One of its flasks, full. `position` is its own position among the suppliers.
+pub fn Supplier.flask(self, position: Size, recovered_percent: Percent) -> Flask {
+  Flask {
+    capacity: @flask_litres,
+    level: @flask_litres,
+    boil_off_per_day: @flask_boil_off_per_day,
+    recovered_percent,
+    supplier: position,
+    heel: @heel,
+  }
+}
+
+// The fewest whole flasks that make up for what's lacking, within its limits for one order.
+pub fn Supplier.flasks_for(self, lacking: Amount) -> FlaskCount {
+  spec each_flask = (@flask_litres - @heel).units
+  claim if lacking == 0 { result == 0 } else { @min_flasks <= result <= @max_flasks }
+  claim result * each_flask >= lacking.units or result == @max_flasks
+  claim (result - 1) * each_flask < lacking.units or result == @min_flasks
+
+  if lacking == 0 { return 0 }
+  lacking.units.ceil_div(@usable_per_flask().units).clamp(@min_flasks, @max_flasks)
+}
+
+// A line of an order calendar.
+pub data Order {
+  supplier: Text,
+  first: Date,
+  every_days: Interval? = none,  // Without this, it's placed just once.
+  flasks: FlaskCount? = none,
+  top_up_to: Volume? = none,  // The usable litres to have in flasks or on the way.
+} where (flasks is none) != (top_up_to is none), "needs either flasks or top_up_to"
+
+pub fn Order.is_placed_on(self, today: Date) -> Bool {
+  since = time.days_between(@first, today)
+  if @every_days is some(interval) { since >= 0 and since % interval == 0 } else { since == 0 }
+}
+
+// `expected` is the usable liquid that's in flasks or on the way.
+pub fn Order.flasks_wanted(self, supplier: Supplier, expected: Amount) -> FlaskCount {
+  if @flasks is some(count) { return count }
+  target = @top_up_to else panic("an order has either flasks or top_up_to")
+  supplier.flasks_for(max(target - expected, 0))
+}
