@@ -31,6 +31,14 @@ pub type Interval = Int where 1 <= it <= max_days
 // Money, in any one currency.
 pub type Price = Hundredths where 0 <= it <= 1_000_000_000
 
+// A bill, in hundredths of that currency.
+pub type Cents = i128
+
+// Rounds to the nearest cent.
+pub fn cost_of(amount: Amount, per_litre: Price) -> Cents {
+  (i128(amount.units) * per_litre.units + 500) / 1000
+}
+
 // A part of a day, in hours from the start of that day's fills.
 pub data Hours { from: Int, to: Int } where 0 <= from <= to <= 24
 
@@ -53,3 +61,4 @@ pub proof fn parts_make_a_day(per_day: Volume, hour: Int) {
 expect percent_of(10, 12.5) == 1.25
 expect percent_of(0.001, 99.99) == 0
 expect Hours { from: 0, to: 6 }.part_of(10) == 2.5
+expect cost_of(2.5, 0.99) == 248

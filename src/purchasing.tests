@@ -1,0 +1,56 @@
+import ./samples { day, order, supplier }
+
+const backup = Supplier { ..supplier, name: "backup" }
+
+fn Office.flasks_sent(edit self, on: Int, flasks: FlaskCount, from: Str = "gasco") -> Int {
+  shipment = @place(Order { ..order(day(on), flasks), supplier: from }, day(on), 0, [0, 0])
+  shipment?.flasks else 0
+}
+
+test "flasks arrive after the lead time and any delays, and only then cost anything" {
+  var office = Office([supplier], Scenario { name: "late", late_days: 4 })
+  var stock = Inventory([], [], [])
+  _ = office.place(order(day(0), 3), day(0), 0, [1])
+  expect office.receive(day(6), edit stock, 100).is_empty() and office.cost() == 0
+  expect office.receive(day(7), edit stock, 100).map(each => each.days_late) == [5]
+  expect office.receive(day(8), edit stock, 100).is_empty()
+  office.charge_rent(stock)
+  expect stock.delivered == 300
+  expect office.cost() == (300 * 30 + 200 + 3 * 4) * 100
+}
+
+test "a top-up counts what's on the way" {
+  var office = Office([supplier], scenarios.normal)
+  top_up = Order { ..order(day(0), 0), flasks: none, top_up_to: 200 }
+  expect office.place(top_up, day(0), 10, [0])?.flasks == 2
+  expect office.place(top_up, day(1), 10, [0]) is none
+  expect office.place(top_up, day(1), 9, [0])?.flasks == 1
+}
+
+test "a ration is for each supplier and calendar month, so ordering more often doesn't beat it" {
+  var office = Office([supplier, backup], Scenario { name: "short", flasks_per_month: 3 })
+  expect office.flasks_sent(0, 2) == 2 and office.flasks_sent(7, 2) == 1
+  expect office.flasks_sent(30, 2) == 0 and office.flasks_sent(30, 2, from: "backup") == 2
+  expect office.flasks_sent(31, 5) == 3
+  expect office.flasks_sent(365, 5) == 3
+}
+
+test "a scenario affects only its suppliers, and only orders within its dates" {
+  scenario = Scenario {
+    name: "cut off",
+    from: day(5),
+    until: day(9),
+    suppliers: ["gasco"],
+    flasks_per_month: 0,
+  }
+
+  var office = Office([supplier, backup], scenario)
+  expect office.flasks_sent(4, 1) == 1 and office.flasks_sent(5, 1) == 0
+  expect office.flasks_sent(5, 1, from: "backup") == 1
+  expect office.flasks_sent(9, 1) == 0 and office.flasks_sent(10, 1) == 1
+
+  // An order that was refused outright brings no delivery, and so no fee.
+  var stock = Inventory([], [], [])
+  expect office.receive(day(20), edit stock, 100).size == 3
+  expect office.cost() == 3 * (100 * 30 + 200) * 100
+}
