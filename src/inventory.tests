@@ -123,3 +123,10 @@ test "after experiments have drawn, the flasks still keep every magnet cold for 
     expect not magnets.any(each => each.is_below_minimum())
   }
 }
+
+test "a call for fills adds to the waiting list, and takes nobody off it" {
+  var stock = Inventory([waiting(vessel(50)), vessel(50)], [vessel(50), vessel(50)], [])
+  stock.call_for_fills((position, _) => position == 2)
+  expect (stock.magnets + stock.experiments).map(each => each.is_waiting)
+    == [true, false, true, false]
+}

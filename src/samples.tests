@@ -13,6 +13,7 @@ pub fn vessel(level: Volume, boil_off_per_day: BoilOff = 1) -> Vessel {
     minimum: 20,
     boil_off_per_day,
     transfer_loss_percent: 0,
+    fill_every_days: 10,
     recovered_percent: 100,
   }
 }

@@ -1,10 +1,10 @@
 // A spell of trouble with supply, which plans are tried against.
 import time { Date, YearMonth }
 import ./suppliers { FlaskCount }
-import ./units { Days }
+import ./units { Days, Name }
 
 pub data Scenario {
-  name: Text,
+  name: Name,
   from: Date? = none,
   until: Date? = none,
   suppliers: List<Text>? = none,  // Without this, it affects them all.

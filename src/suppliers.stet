@@ -1,13 +1,13 @@
 // Suppliers' terms, and the orders on a plan's calendar.
 import time { Date }
-import ./units { Amount, Days, Interval, Percent, Price, Volume }
+import ./units { Amount, Days, Interval, Name, Percent, Price, Volume }
 import ./vessels { Flask }
 
 const largest_order = 1000
 pub type FlaskCount = Int where 0 <= it <= largest_order
 
 pub data Supplier {
-  name: Text,
+  name: Name,
   flask_litres: Volume,
   heel: Volume = 0,
   flask_boil_off_per_day: Volume,

@@ -23,6 +23,10 @@ pub fn percent_of(amount: Amount, percent: Percent) -> Amount {
   Litres.units(amount.units * percent.units / whole)
 }
 
+pub type Name = Text
+  where not it.is_blank(), "can't be blank",
+    not it.char_list().any(letter => letter.is_unsafe_to_print()), "can't have control characters"
+
 pub const max_days = 3660  // Ten years.
 pub type Days = Int where 0 <= it <= max_days
 
