@@ -1,6 +1,29 @@
 // Gas goes from the pipes into a bag, through a compressor into cylinders, and through the
 // liquefier back into flasks.
-import ./units { Amount, Volume }
+import ./units { Amount, Percent, Price, Volume }
+
+pub data Compressor { litres_per_day: Volume }
+pub data Liquefier { litres_per_day: Volume, cost_per_litre: Price }
+pub type FillHours = Int where 1 <= it <= 24
+
+// The recovery plant, as a site file describes it.
+pub data Recovery {
+  bag: Volume,
+  cylinders: Volume,
+  in_cylinders: Volume = 0,
+  fill_hours: FillHours,             // All of a day's fills release their gas within this time.
+  flask_recovered_percent: Percent,  // The share of a waiting flask's gas that reaches the bag.
+  compressor: Compressor,
+  liquefier: Liquefier = Liquefier { litres_per_day: 0, cost_per_litre: 0 },
+} where in_cylinders <= cylinders, "in_cylinders is more than the cylinders hold"
+
+pub const not_installed = Recovery {
+  bag: 0,
+  cylinders: 0,
+  fill_hours: 24,
+  flask_recovered_percent: 0,
+  compressor: Compressor { litres_per_day: 0 },
+}
 
 // What the plant can hold, and what it can do on one day. A broken machine's rate is 0.
 pub data Plant {

@@ -2,10 +2,10 @@
 import time { Date }
 import ./suppliers { FlaskCount, Order, Supplier }
 import ./units { Volume }
-import ./vessels { BoilOff, Flask, Vessel }
+import ./vessels { PositiveVolume, Flask, Vessel }
 
 // Holds 100 L, must keep 20 L, loses nothing in a fill, and has all its gas recovered.
-pub fn vessel(level: Volume, boil_off_per_day: BoilOff = 1) -> Vessel {
+pub fn vessel(level: Volume, boil_off_per_day: PositiveVolume = 1) -> Vessel {
   Vessel {
     name: "vessel",
     capacity: 100,
@@ -44,3 +44,6 @@ pub const supplier = Supplier {
 pub fn order(on: Date, flasks: FlaskCount) -> Order {
   Order { supplier: "gasco", first: on, flasks }
 }
+
+// A site that's small enough to work through by hand.
+pub const small_file: [u8] = embed "../test/small.json"

@@ -1,7 +1,8 @@
 // The things that hold liquid: magnets and experiments, which are vessels, and flasks.
+import json { Json }
 import ./units { Amount, Interval, Litres, Name, Percent, Volume }
 
-pub type BoilOff = Litres where 0.001 <= it <= 100_000
+pub type PositiveVolume = Litres where 0.001 <= it <= 100_000
 
 pub type TransferLoss = units.Hundredths where 0 <= it <= 99
 
@@ -9,13 +10,17 @@ pub data Vessel {
   name: Name,
   capacity: Volume,
   level: Volume,
-  minimum: Volume,
-  boil_off_per_day: BoilOff,
+  minimum: PositiveVolume,  // Never 0, so that an empty vessel is always below it.
+  boil_off_per_day: PositiveVolume,
   transfer_loss_percent: TransferLoss,  // The share of what's drawn for a fill that turns to gas.
   recovered_percent: Percent,           // The share of its gas that reaches the recovery bag.
   fill_every_days: Interval,
   is_waiting: Bool = false,  // The calendar has called for a fill, and it hasn't been full since.
-} where level <= capacity, "level is above capacity"
+}
+  where level <= capacity, "level is above capacity",
+    minimum <= capacity, "minimum is above capacity"
+
+Vessel is Json { skip is_waiting }
 
 pub fn Vessel.is_below_minimum(self) -> Bool { @level < @minimum }
 

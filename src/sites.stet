@@ -1,0 +1,108 @@
+// A site file: the campus's equipment, its suppliers, and the plans and scenarios to compare.
+import json { Json }
+import time { Date }
+import ./plans { Plan }
+import ./recovery { Recovery }
+import ./scenarios { Scenario }
+import ./suppliers { FlaskCount, Order, Supplier }
+import ./units { Days, Interval, Volume }
+import ./vessels { Vessel }
+
+// So many flasks of one kind, which the campus owns.
+pub data CampusFlasks {
+  count: FlaskCount = 1,
+  capacity: Volume,
+  level: Volume = 0,
+  boil_off_per_day: Volume,
+} where level <= capacity, "level is above capacity"
+
+pub data Site {
+  start: Date,
+  days: Interval,
+  reserve_days: Days,
+  urgent_days: Interval = 3,
+  magnets: List<Vessel>,
+  experiments: List<Vessel> = [],
+  campus_flasks: List<CampusFlasks> = [],
+  recovery: Recovery = recovery.not_installed,
+  suppliers: List<Supplier>,
+  plans: List<Plan>,
+  scenarios: List<Scenario> = [],
+}
+
+Site is Json
+
+pub data Invalid { message: Text }
+
+pub fn read(file: [u8]) -> Site {
+  site = json.decode_strict<Site>(file) catch e { fail Invalid { message: "{e}" } }
+  site.check()
+  site
+}
+
+// The site's own scenarios, after the normal one.
+pub fn Site.all_scenarios(self) -> List<Scenario> { [scenarios.normal] + @scenarios }
+
+pub fn Site.date(self, day: Size) -> Date {
+  @start.plus_days(day) else panic("a site's days were checked to be in the calendar")
+}
+
+fn refuse_if(is_wrong: Bool, message: Str) {
+  if is_wrong { fail Invalid { message } }
+}
+
+// Checks the rules that span several parts of the file.
+fn Site.check(self) {
+  refuse_if(@start.plus_days(@days - 1) is none, "the forecast would end after the year 9999")
+  refuse_if(@magnets.is_empty(), "there must be at least one magnet")
+  refuse_if(@plans.is_empty(), "there must be at least one plan")
+  refuse_if(
+    @recovery.liquefier.litres_per_day > 0 and @campus_flasks.all(kind => kind.count == 0),
+    "the liquefier needs campus_flasks to fill",
+  )
+
+  check_unique("vessels", (@magnets + @experiments).map(vessel => vessel.name))
+  check_unique("suppliers", @suppliers.map(supplier => supplier.name))
+  check_unique("plans", @plans.map(plan => plan.name))
+  check_unique("scenarios", @all_scenarios().map(scenario => scenario.name))
+
+  for magnet in @magnets {
+    refuse_if(
+      magnet.capacity - magnet.boil_off_per_day < magnet.minimum,
+      "magnet \"{magnet.name}\" would fall below its minimum within a day of being filled",
+    )
+  }
+
+  for plan in @plans {
+    for order in plan.orders { @check_order("plan \"{plan.name}\"", order) }
+  }
+
+  for scenario in @scenarios {
+    for name in scenario.suppliers else [] { _ = @supplier("scenario \"{scenario.name}\"", name) }
+  }
+}
+
+fn check_unique(kind: Str, names: [Text]) {
+  var seen = Set<Text>()
+  for name in names {
+    refuse_if(seen.has(name), "two {kind} are named \"{name}\"")
+    seen.add(name)
+  }
+}
+
+// `place` says where in the file the name is used.
+fn Site.supplier(self, place: Str, name: Str) -> Supplier {
+  @suppliers.first_where(supplier => supplier.name == name)
+    else fail Invalid { message: "{place}: no supplier is named \"{name}\"" }
+}
+
+fn Site.check_order(self, place: Str, order: Order) {
+  supplier = @supplier(place, order.supplier)
+  refuse_if(order.first < @start, "{place}: an order on {order.first} is before the start")
+  if order.flasks is some(count) {
+    refuse_if(
+      not supplier.min_flasks <= count <= supplier.max_flasks,
+      "{place}: \"{supplier.name}\" takes orders for {supplier.min_flasks} to {supplier.max_flasks} flasks",
+    )
+  }
+}

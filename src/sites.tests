@@ -1,0 +1,54 @@
+import ./samples { small_file }
+
+// Returns the message for the small site with one edit.
+fn refusal(before: Str, after: Str) -> Text {
+  _ = read(small_file.replace(before, after)) catch e { return e.message }
+  "accepted"
+}
+
+test "a site is read exactly, with its defaults" {
+  site = read(small_file.replace(`"level": 60`, `"level": 60.125`))
+  expect site.magnets[0].level == 60.125 and site.suppliers[0].min_flasks == 1
+  expect site.all_scenarios().map(scenario => scenario.name) == ["normal", "late"]
+  expect "{site.date(5)}" == "2027-01-06"
+}
+
+test "a wrong value is refused, with its place" {
+  expect refusal(`"level": 60`, `"level": 101`) == `"magnets[0]": level is above capacity`
+  expect refusal(`"level": 60`, `"level": -1`) == `"magnets[0].level": must be 0 to 100000`
+  expect refusal(`"level": 60`, `"levle": 60`)
+    == `"magnets[0]": line 7: levle isn't allowed here. Did you mean level?`
+  expect refusal(`"level": 60`, `"level": 60, "is_waiting": true`)
+    == `"magnets[0]": line 7: the name at column 51 isn't allowed here`
+  expect refusal(`"minimum": 20`, `"minimum": 0`) == `"magnets[0].minimum": must be 0.001 to 100000`
+  expect refusal(`"flasks": 1`, `"flasks": 1.5`)
+    == `"plans[0].orders[0].flasks": must be a whole number`
+  expect refusal(`"flasks": 1`, `"flasks": 1, "top_up_to": 5`)
+    == `"plans[0].orders[0]": needs either flasks or top_up_to`
+  expect refusal(`"heel": 5`, `"heel": 100`)
+    == `"suppliers[0]": heel must be less than flask_litres`
+  expect refusal(`"nmr"`, `"n\u001bmr"`) == `"magnets[0].name": can't have control characters`
+  expect refusal(`"bag": 10,`, `"bag": 10`)
+    == `must be JSON, but has a syntax error at line 17, column 5`
+  expect refusal(`"late_days": 1`, `"from": "2027-01-02", "until": "2027-01-01"`)
+    == `"scenarios[0]": until is before from`
+}
+
+test "parts that don't fit together are refused" {
+  expect refusal(`"rig"`, `"nmr"`) == `two vessels are named "nmr"`
+  expect refusal(`"none"`, `"one"`) == `two plans are named "one"`
+  expect refusal(`"late"`, `"normal"`) == `two scenarios are named "normal"`
+  expect refusal(`"supplier": "gasco"`, `"supplier": "x"`) == `plan "one": no supplier is named "x"`
+  expect refusal(`"late_days": 1`, `"suppliers": ["x"]`)
+    == `scenario "late": no supplier is named "x"`
+  expect refusal(`"flasks": 1`, `"flasks": 0`)
+    == `plan "one": "gasco" takes orders for 1 to 1000 flasks`
+  expect refusal(`"first": "2027-01-01"`, `"first": "2026-12-31"`)
+    == `plan "one": an order on 2026-12-31 is before the start`
+  expect refusal(`"2027-01-01"`, `"9999-12-30"`) == "the forecast would end after the year 9999"
+  expect refusal(`[{"capacity": 50, "boil_off_per_day": 0}]`, "[]")
+    == "the liquefier needs campus_flasks to fill"
+  expect refusal(`"minimum": 20`, `"minimum": 88`) == "accepted"
+  expect refusal(`"minimum": 20`, `"minimum": 88.001`)
+    == `magnet "nmr" would fall below its minimum within a day of being filled`
+}
