@@ -1,9 +1,13 @@
 // Gas goes from the pipes into a bag, through a compressor into cylinders, and through the
 // liquefier back into flasks.
-import ./units { Amount, Percent, Price, Volume }
+import ./units { Amount, Interval, Percent, Price, Volume }
 
-pub data Compressor { litres_per_day: Volume }
-pub data Liquefier { litres_per_day: Volume, cost_per_litre: Price }
+// On any day that it isn't being repaired, a machine has one chance in `every_days` of breaking.
+// It's then down for 1 to `up_to_days` days.
+pub data Breakdowns { every_days: Interval, up_to_days: Interval }
+
+pub data Compressor { litres_per_day: Volume, breakdowns: Breakdowns? = none }
+pub data Liquefier { litres_per_day: Volume, cost_per_litre: Price, breakdowns: Breakdowns? = none }
 pub type FillHours = Int where 1 <= it <= 24
 
 // The recovery plant, as a site file describes it.

@@ -6,6 +6,9 @@ import ./vessels { Flask }
 const largest_order = 1000
 pub type FlaskCount = Int where 0 <= it <= largest_order
 
+// This share of orders is late, by 1 to `up_to_days` days.
+pub data Delays { percent: Percent, up_to_days: Interval }
+
 pub data Supplier {
   name: Name,
   flask_litres: Volume,
@@ -15,6 +18,7 @@ pub data Supplier {
   delivery_fee: Price = 0,
   rent_per_flask_day: Price = 0,
   lead_days: Days,
+  delays: Delays? = none,
   min_flasks: FlaskCount = 1,
   max_flasks: FlaskCount = largest_order,
 }
