@@ -3,7 +3,8 @@
 ## Open questions about the spec
 - **How much does the first magnet get in a shortage?** The spec says that it is "filled first", so
   it is filled to the top before the next gets any. When two magnets are both close to their
-  minimum, sharing the last flask could keep both cold for longer.
+  minimum, sharing the last flask could keep both cold for longer. The days of reserve suppose such
+  sharing, so in a shortage a magnet can fall below its minimum before they have run out.
 - **What is the protected reserve?** The spec gives no size. Here it is the liquid that has to stay
   in flasks to keep every magnet above its minimum for a number of days that the office chooses.
 - **What is a shortage?** Here it is a day on which the flasks can't fill the magnets that are due

@@ -48,6 +48,14 @@ fn liquid_in(magnets: [Vessel], experiments: [Vessel], flasks: [Flask]) -> Litre
 
 pub fn Inventory.liquid(self) -> Litres { liquid_in(@magnets, @experiments, @flasks) }
 
+// Each magnet's level, and then each experiment's.
+pub fn Inventory.levels(self) -> List<Litres> {
+  var levels = List<Litres>()
+  for magnet in @magnets { levels.push(magnet.level) }
+  for experiment in @experiments { levels.push(experiment.level) }
+  levels
+}
+
 // The liquid in flasks that can be drawn.
 pub fn Inventory.usable(self) -> Amount { vessels.usable(@flasks) }
 

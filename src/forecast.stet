@@ -1,0 +1,131 @@
+// One run: steps a site's inventory through its days, under one plan, scenario and stretch of luck.
+import time { Date }
+import ./allocation { Policy }
+import ./inventory { Inventory }
+import ./luck { Luck }
+import ./plans { Plan }
+import ./purchasing { Office, Shipment }
+import ./recovery { Plant }
+import ./reserve
+import ./scenarios { Scenario }
+import ./sites { Site }
+import ./units { Amount, Cents, Days, Hours, Litres }
+import ./vessels { Flask }
+
+// What happened on one day.
+pub data Day {
+  date: Date,
+  luck: Luck,
+  ordered: List<Shipment>,
+  arrived: List<Shipment>,
+  is_shortage: Bool,
+  filled: List<Litres>,  // The liquid that reached each magnet, and then each experiment.
+  overflowed: Litres,
+  days_of_reserve: Days,  // At the end of the day.
+}
+
+// A run, as far as it has got.
+pub type Run {
+  pub readonly stock: Inventory,
+  office: Office,
+  pub readonly liquefied: Amount = 0,
+  pub readonly lowest_reserve: Days = units.max_days,
+  pub readonly days_below_minimum: Size = 0,  // Days that ended with any magnet below its minimum.
+  pub readonly idle_days: Size = 0,  // Days that an experiment ended below its own, added up.
+}
+
+// Returns the finished run. `observe` sees each day, and the inventory at the end of it.
+pub fn run(
+  site: Site,
+  plan: Plan,
+  scenario: Scenario,
+  lucks: [Luck],
+  observe: fn(Day, Inventory),
+) -> Run {
+  var state = Run { stock: opening_stock(site), office: Office(site.suppliers, scenario) }
+  for number, luck in lucks {
+    day = state.step(site, plan, site.date(number), luck)
+    observe(day, state.stock)
+  }
+
+  state
+}
+
+pub fn Run.cost(self, site: Site) -> Cents {
+  @office.cost() + units.cost_of(@liquefied, site.recovery.liquefier.cost_per_litre)
+}
+
+// The campus's own flasks come first, so they're drawn on first, which makes room for the
+// liquefier.
+fn opening_stock(site: Site) -> Inventory {
+  flasks = site.campus_flasks.flat_map(kind => List.filled(kind.count, Flask {
+    capacity: kind.capacity,
+    level: kind.level,
+    boil_off_per_day: kind.boil_off_per_day,
+    recovered_percent: site.recovery.flask_recovered_percent,
+  }))
+
+  Inventory(site.magnets, site.experiments, flasks, site.recovery.in_cylinders)
+}
+
+fn Run.step(edit self, site: Site, plan: Plan, today: Date, luck: Luck) -> Day {
+  var ordered = List<Shipment>()
+  for order in plan.orders {
+    if not order.is_placed_on(today) { continue }
+    if @office.place(order, today, @stock.usable(), luck.delays) is some(sent) {
+      ordered.push(sent)
+    }
+  }
+
+  arrived = @office.receive(today, edit @stock, site.recovery.flask_recovered_percent)
+
+  policy = Policy { reserve_days: site.reserve_days, urgent_days: site.urgent_days }
+  @stock.call_for_fills((position, vessel) => {
+    plan.calls_for_fill(site.start, today, position, vessel.fill_every_days)
+  })
+
+  is_shortage = allocation.is_shortage(@stock.magnets, @stock.flasks, policy)
+  filled = @fill(policy)
+
+  overflowed_before = @stock.overflowed
+  @boil_and_recover(site, luck)
+  @stock.return_spent_flasks()
+  @office.charge_rent(@stock)
+
+  days_of_reserve = reserve.days(@stock.magnets, @stock.flasks)
+  @lowest_reserve = min(@lowest_reserve, days_of_reserve)
+  if @stock.magnets.any(magnet => magnet.is_below_minimum()) { @days_below_minimum += 1 }
+  @idle_days += @stock.experiments.count(experiment => experiment.is_below_minimum())
+
+  overflowed = @stock.overflowed - overflowed_before
+  Day { date: today, luck, ordered, arrived, is_shortage, filled, overflowed, days_of_reserve }
+}
+
+// Returns the liquid that reached each vessel.
+fn Run.fill(edit self, policy: Policy) -> List<Litres> {
+  before = @stock.levels()
+  @stock.fill_magnets(policy)
+  @stock.fill_experiments(policy)
+  after = @stock.levels()
+  List.filled_by(after.size, at => after[at] - before[at])
+}
+
+// The gas from the day's fills is already in the pipes, so the plant has to take all of it during
+// the fill hours. That's when a bag overflows, even if the compressor can keep up over a day.
+fn Run.boil_and_recover(edit self, site: Site, luck: Luck) {
+  installed = site.recovery
+  plant = Plant {
+    bag_capacity: installed.bag,
+    storage_capacity: installed.cylinders,
+    compress_per_day: if luck.is_compressor_down { 0 } else { installed.compressor.litres_per_day },
+    liquefy_per_day: if luck.is_liquefier_down { 0 } else { installed.liquefier.litres_per_day },
+  }
+
+  for hours in [
+    Hours { from: 0, to: installed.fill_hours },
+    Hours { from: installed.fill_hours, to: 24 },
+  ] {
+    @stock.boil(hours)
+    @liquefied += @stock.recover(plant, hours)
+  }
+}

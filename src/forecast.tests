@@ -1,0 +1,130 @@
+import ./recovery { Breakdowns }
+import ./samples { day, small_file }
+import ./suppliers { Delays, Order }
+import ./vessels { Vessel }
+
+// Returns the finished run of the site's first plan, and its days.
+fn follow(site: Site, scenario: Scenario = scenarios.normal, seed: Int = 1) -> (Run, List<Day>) {
+  var days = List<Day>()
+  finished =
+    run(site, site.plans[0], scenario, luck.draw(site, seed, 1), (today, _) => days.push(today))
+  (finished, days)
+}
+
+// The figures in the tests of the small site were worked out by hand.
+test "the small site, from its first order to its last day" {
+  site = sites.read(small_file)
+  (finished, days) = follow(site)
+  expect days.map(each => each.filled) == [[0, 0], [0, 6], [64, 3], [0, 0], [0, 0], [0, 0]]
+  expect days.map(each => each.overflowed) == [0, 0, 5, 0, 0, 0]
+  expect days.map(each => each.days_of_reserve) == [2, 1, 7, 6, 6, 5]
+
+  stock = finished.stock
+  expect stock.levels() == [52, 6] and stock.flasks.map(flask => flask.level) == [24, 23]
+  expect (stock.bag, stock.stored, stock.overflowed, stock.leaked) == (0, 47, 5, 6)
+  expect finished.cost(site) == (100 * 30 + 200 + 4 * 4 + 36 * 2) * 100
+  expect (finished.lowest_reserve, finished.days_below_minimum, finished.idle_days) == (1, 0, 0)
+}
+
+test "with no deliveries, the liquefier only delays the magnet's fall, and experiments go without" {
+  var site = sites.read(small_file)
+  site.days = 10
+  (finished, days) = follow(site, Scenario { name: "cut off", flasks_per_month: 0 })
+  expect days.map(each => each.is_shortage) == [false, false] + List.filled(8, true)
+  expect days[2..].all(each => each.filled == [4.8, 0])
+  expect (finished.lowest_reserve, finished.days_below_minimum, finished.idle_days) == (0, 6, 3)
+}
+
+test "a broken compressor lets the bag overflow, and a broken liquefier fills the cylinders" {
+  always_down = Breakdowns { every_days: 1, up_to_days: 1 }
+  var site = sites.read(small_file)
+  site.days = 2
+  site.recovery.liquefier.breakdowns = always_down
+  (compressing, _) = follow(site)
+  expect (compressing.liquefied, compressing.stock.stored, compressing.stock.overflowed)
+    == (0, 24, 0)
+
+  site.recovery.compressor.breakdowns = always_down
+  (stopped, _) = follow(site)
+  expect (stopped.stock.bag, stopped.stock.stored, stopped.stock.overflowed) == (10, 0, 14)
+}
+
+test "two fills on one day overflow a bag that takes them on different days" {
+  var site = sites.read(small_file)
+  site.days = 2
+  site.experiments = []
+  site.magnets.push(Vessel { ..site.magnets[0], name: "twin" })
+  site.recovery.bag = 15
+  site.recovery.compressor.litres_per_day = 48
+  site.campus_flasks[0] = sites.CampusFlasks { capacity: 200, level: 200, boil_off_per_day: 0 }
+  site.plans[0].first_fill = none
+  expect follow(site).0.stock.overflowed == 3
+  site.plans[0].stagger_days = 1
+  expect follow(site).0.stock.overflowed == 0
+}
+
+// This follows the spec's rule, and is the first open question in NOTES.md.
+test "the nearest magnet takes the last of the liquid, even if sharing would have kept both cold" {
+  var site = sites.read(small_file)
+  site.days = 1
+  site.magnets = [samples.vessel(20.5), samples.vessel(20.6)]
+  site.campus_flasks[0].level = 10
+  (finished, days) = follow(site)
+  expect days[0].filled == [10, 0, 0] and finished.days_below_minimum == 1
+}
+
+type Small = Int where 1 <= it <= 20
+data Draft { level: Small, rate: Small, loss: Small, interval: Small }
+
+fn Draft.vessel(self) -> Vessel {
+  Vessel {
+    ..samples.vessel(Litres.units(@level * 4_999), Litres.units(@rate * 777)),
+    transfer_loss_percent: units.Hundredths.units(@loss * 133),
+    recovered_percent: 93.7,
+    fill_every_days: @interval,
+  }
+}
+
+test "on any day of any run, the books agree and no magnet goes without while flasks have liquid" (
+  drafts: [Draft; 4],
+  interval: Small,
+  ration: Small,
+  seed: u8,
+) {
+  var site = sites.read(small_file)
+  site.days = 45
+  site.reserve_days = 7
+  site.magnets = drafts[..3].map(draft => draft.vessel())
+  site.experiments = [drafts[3].vessel()]
+  site.recovery.liquefier.litres_per_day = 0
+  site.recovery.compressor.breakdowns = Breakdowns { every_days: 9, up_to_days: 4 }
+  site.suppliers[0].delays = Delays { percent: 50, up_to_days: 9 }
+  site.suppliers[0].flask_boil_off_per_day = 1.3
+  site.plans[0].orders = [
+    Order { supplier: "gasco", first: day(0), every_days: interval, top_up_to: 333 },
+  ]
+  scenario = Scenario { name: "short", flasks_per_month: ration }
+
+  var arrived = 0, sent = Map<time.YearMonth, Int>(), was_safe = false
+  _ = run(site, site.plans[0], scenario, luck.draw(site, seed, 1), (today, stock) => {
+    arrived += today.arrived.sum(shipment => shipment.flasks)
+    sent.get_or_insert(today.date.year_month(), 0) += today.ordered.sum(shipment => shipment.flasks)
+    expect sent.all((_, flasks) => flasks <= ration)
+    expect stock.opening + Litres.units(arrived * 100_000)
+      == stock.liquid()
+        + stock.bag
+        + stock.stored
+        + stock.returned
+        + stock.overflowed
+        + stock.leaked
+
+    if stock.magnets.any(magnet => magnet.is_below_minimum()) {
+      expect stock.usable() == 0 and today.filled[3] == 0
+
+      // A day's reserve can fail a magnet only by going to one that was nearer its minimum.
+      expect not was_safe or (today.is_shortage and today.filled.sum() > 0)
+    }
+
+    was_safe = today.days_of_reserve > 0
+  })
+}
