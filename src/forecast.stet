@@ -58,12 +58,17 @@ pub fn Run.cost(self, site: Site) -> Cents {
 // The campus's own flasks come first, so they're drawn on first, which makes room for the
 // liquefier.
 fn opening_stock(site: Site) -> Inventory {
-  flasks = site.campus_flasks.flat_map(kind => List.filled(kind.count, Flask {
+  var flasks = site.campus_flasks.flat_map(kind => List.filled(kind.count, Flask {
     capacity: kind.capacity,
     level: kind.level,
     boil_off_per_day: kind.boil_off_per_day,
     recovered_percent: site.recovery.flask_recovered_percent,
   }))
+
+  for position, supplier in site.suppliers {
+    full = supplier.flask(position, site.recovery.flask_recovered_percent)
+    for level in supplier.on_hand { flasks.push(Flask { ..full, level }) }
+  }
 
   Inventory(site.magnets, site.experiments, flasks, site.recovery.in_cylinders)
 }

@@ -63,6 +63,19 @@ test "two fills on one day overflow a bag that takes them on different days" {
   expect follow(site).0.stock.overflowed == 0
 }
 
+test "flasks on hand cost only rent, and those already on order come whatever the scenario" {
+  var site = sites.read(small_file)
+  site.days = 2
+  site.recovery.liquefier.cost_per_litre = 0
+  site.suppliers[0].on_hand = [4, 50]
+  site.suppliers[0].on_order = [suppliers.Expected { arrives: day(1), flasks: 2 }]
+  (finished, days) = follow(site, Scenario { name: "cut off", late_days: 9, flasks_per_month: 0 })
+  expect days.map(each => each.arrived.size) == [0, 1]
+  expect (finished.stock.opening, finished.stock.delivered, finished.stock.returned)
+    == (117, 200, 4)
+  expect finished.cost(site) == (200 * 30 + 200 + (1 + 3) * 4) * 100
+}
+
 // This follows the spec's rule, and is the first open question in NOTES.md.
 test "the nearest magnet takes the last of the liquid, even if sharing would have kept both cold" {
   var site = sites.read(small_file)

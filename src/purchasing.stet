@@ -24,20 +24,30 @@ pub data Shipment {
   supplier: Size,  // Its position among the suppliers.
   wanted: FlaskCount,
   flasks: FlaskCount,  // Fewer than were wanted, if they're rationed.
-  ordered_on: Date,
-  days_on_the_way: Size,
+  arrives: Int,        // A day number, since it may be past the last date there is.
   days_late: Size,
 }
 
-fn Shipment.has_arrived(self, today: Date) -> Bool {
-  time.days_between(@ordered_on, today) >= @days_on_the_way
-}
+fn Shipment.has_arrived(self, today: Date) -> Bool { today.day_number() >= @arrives }
 
-pub type Office { scenario: Scenario, accounts: List<Account>, on_the_way: List<Shipment> = [] }
+pub type Office { scenario: Scenario, accounts: List<Account>, on_the_way: List<Shipment> }
 
 pub fn Office.new(terms: [Supplier], scenario: Scenario) -> Office {
+  var on_the_way = List<Shipment>()
+  for position, supplier in terms {
+    for expected in supplier.on_order {
+      on_the_way.push(Shipment {
+        supplier: position,
+        wanted: expected.flasks,
+        flasks: expected.flasks,
+        arrives: expected.arrives.day_number(),
+        days_late: 0,
+      })
+    }
+  }
+
   ration = scenario.flasks_per_month.map(limit => Ration(limit))
-  Office { scenario, accounts: terms.map(supplier => Account { supplier, ration }) }
+  Office { scenario, accounts: terms.map(supplier => Account { supplier, ration }), on_the_way }
 }
 
 // Places one of today's orders, unless it comes to no flasks. `in_flasks` is the usable liquid on
@@ -67,8 +77,7 @@ pub fn Office.place(
     supplier: position,
     wanted,
     flasks,
-    ordered_on: today,
-    days_on_the_way: account.supplier.lead_days + days_late,
+    arrives: today.day_number() + account.supplier.lead_days + days_late,
     days_late,
   }
 

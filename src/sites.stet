@@ -73,6 +73,13 @@ fn Site.check(self) {
     )
   }
 
+  for supplier in @suppliers {
+    refuse_if(
+      supplier.on_order.any(expected => expected.arrives < @start),
+      "supplier \"{supplier.name}\": a delivery on order arrives before the start",
+    )
+  }
+
   for plan in @plans {
     for order in plan.orders { @check_order("plan \"{plan.name}\"", order) }
   }

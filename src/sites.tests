@@ -52,3 +52,10 @@ test "parts that don't fit together are refused" {
   expect refusal(`"minimum": 20`, `"minimum": 88.001`)
     == `magnet "nmr" would fall below its minimum within a day of being filled`
 }
+
+test "opening stock has to fit its flasks, and can't have arrived already" {
+  expect refusal(`"heel": 5`, `"on_hand": [100, 101]`)
+    == `"suppliers[0]": a flask on hand holds more than flask_litres`
+  expect refusal(`"heel": 5`, `"on_order": [{"arrives": "2026-12-31", "flasks": 1}]`)
+    == `supplier "gasco": a delivery on order arrives before the start`
+}

@@ -9,6 +9,10 @@ pub type FlaskCount = Int where 0 <= it <= largest_order
 // This share of orders is late, by 1 to `up_to_days` days.
 pub data Delays { percent: Percent, up_to_days: Interval }
 
+// An order from before the forecast starts. No scenario or delay changes it.
+pub data Expected { arrives: Date, flasks: FlaskCount }
+  where flasks >= 1, "flasks must be at least 1"
+
 pub data Supplier {
   name: Name,
   flask_litres: Volume,
@@ -21,9 +25,12 @@ pub data Supplier {
   delays: Delays? = none,
   min_flasks: FlaskCount = 1,
   max_flasks: FlaskCount = largest_order,
+  on_hand: List<Volume> = [],  // The level in each of its flasks that's on campus at the start.
+  on_order: List<Expected> = [],
 }
   where heel < flask_litres, "heel must be less than flask_litres",
-    min_flasks <= max_flasks, "min_flasks is above max_flasks"
+    min_flasks <= max_flasks, "min_flasks is above max_flasks",
+    on_hand.all(level => level <= flask_litres), "a flask on hand holds more than flask_litres"
 
 // What can be drawn from one of its flasks on the day that it arrives.
 pub fn Supplier.usable_per_flask(self) -> Amount { @flask_litres - @heel }
