@@ -48,6 +48,16 @@ fn liquid_in(magnets: [Vessel], experiments: [Vessel], flasks: [Flask]) -> Litre
 
 pub fn Inventory.liquid(self) -> Litres { liquid_in(@magnets, @experiments, @flasks) }
 
+pub fn Inventory.gas(self) -> Litres { @pipes + @bag + @stored }
+
+pub fn Inventory.lost(self) -> Litres { @overflowed + @leaked }
+
+// The figures that a report shows balance too.
+pub proof fn balances(stock: Inventory) {
+  claim stock.opening + stock.delivered
+    == stock.liquid() + stock.gas() + stock.returned + stock.lost()
+}
+
 // Each magnet's level, and then each experiment's.
 pub fn Inventory.levels(self) -> List<Litres> {
   var levels = List<Litres>()
