@@ -43,6 +43,17 @@ pub fn cost_of(amount: Amount, per_litre: Price) -> Cents {
   (i128(amount.units) * per_litre.units + 500) / 1000
 }
 
+// Writes a quotient that isn't negative to so many places, rounding halves up.
+pub fn quotient_text(total: i128, divisor: i128, places: Size) -> Text {
+  shift = 10.pow(places)
+  rounded = (2 * total * shift + divisor) / (2 * divisor)
+  if places == 0 {
+    "{rounded}"
+  } else {
+    "{rounded / shift}.{Int(rounded % shift).zero_pad(places)}"
+  }
+}
+
 // A part of a day, in hours from the start of that day's fills.
 pub data Hours { from: Int, to: Int } where 0 <= from <= to <= 24
 
@@ -66,3 +77,4 @@ expect percent_of(10, 12.5) == 1.25
 expect percent_of(0.001, 99.99) == 0
 expect Hours { from: 0, to: 6 }.part_of(10) == 2.5
 expect cost_of(2.5, 0.99) == 248
+expect quotient_text(5, 2, 0) == "3" and quotient_text(1, 30, 2) == "0.03"
