@@ -3,16 +3,26 @@ import cli
 import io
 import system
 import ./comparison { RunCount }
+import ./diary
+import ./luck
 import ./report
 import ./sites
 
 // Forecasts a campus's liquid helium, and compares plans for buying it.
 type Command =
   | compare(site: cli.File, Compare)  // try every plan against every scenario
+  | trace(site: cli.File, Trace)      // follow one run of one plan, day by day
 
 data Compare {
   runs: RunCount = 200,  // how many runs of delays and breakdowns to try
   seed: Int = 1,         // the same seed gives the same runs
+}
+
+data Trace {
+  plan: Text,                 // the plan's name
+  scenario: Text = "normal",  // the scenario's name
+  run: RunCount = 1,          // which of compare's runs to follow
+  seed: Int = 1,              // the seed that compare was given
 }
 
 Command is cli.Cli
@@ -23,6 +33,11 @@ fn output(command: Command) -> Text {
       site = sites.read(io.read(file.path()))
       records = comparison.compare(site, options.seed, options.runs)
       report.text(site, options.seed, options.runs, records)
+    }
+    :trace(file, options) => {
+      site = sites.read(io.read(file.path()))
+      lucks = luck.draw(site, options.seed, options.run)
+      diary.text(site, site.plan(options.plan), site.scenario(options.scenario), lucks)
     }
   }
 }

@@ -37,6 +37,36 @@ test "a recommendation says if it leaves experiments idle" with machine {
   })
 }
 
+const traced: [u8] = embed "../test/small.trace.txt"
+
+test "trace tells one run's story, and accounts for all its helium" with machine {
+  with_site(small_file, () => {
+    expect run_command("trace site.json --plan one --scenario late")
+      == CommandResult { stdout: traced.utf8_lossy() }
+    expect run_command("trace site.json --plan none").stdout
+      .contains("shortage; nmr +4.8 L; nmr BELOW MINIMUM\n")
+    expect run_command("trace site.json --plan x")
+      == refused(`no plan is named "x". The site has: one, none`)
+    expect run_command("trace site.json --plan one --scenario x")
+      == refused(`no scenario is named "x". The site has: normal, late`)
+  })
+}
+
+test "trace tells of rations, breakdowns and idle experiments" with machine {
+  troubled = small_file
+    .replace(`"late_days": 1`, `"flasks_per_month": 0`)
+    .replace(`"level": 3,`, `"level": 0,`)
+    .replace(
+      `"litres_per_day"`,
+      `"breakdowns": {"every_days": 1, "up_to_days": 1}, "litres_per_day"`,
+    )
+  with_site(troubled, () => {
+    expect run_command("trace site.json --plan one --scenario late").stdout.contains(
+      "ordered 1 flask from gasco, rationed to 0; compressor down; liquefier down; bag overflowed 2.0 L; rig idle\n"
+    )
+  })
+}
+
 test "a missing file, a wrong site or a wrong option exits with 2" with machine {
   with_site(small_file.replace(`"rig"`, `"nmr"`), () => {
     expect run_command("compare x") == refused(`"x": no such file or folder`)

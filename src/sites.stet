@@ -43,6 +43,21 @@ pub fn read(file: [u8]) -> Site {
 // The site's own scenarios, after the normal one.
 pub fn Site.all_scenarios(self) -> List<Scenario> { [scenarios.normal] + @scenarios }
 
+pub fn Site.plan(self, name: Str) -> Plan {
+  @plans.first_where(plan => plan.name == name)
+    else fail unknown("plan", name, @plans.map(plan => plan.name))
+}
+
+pub fn Site.scenario(self, name: Str) -> Scenario {
+  choices = @all_scenarios()
+  choices.first_where(scenario => scenario.name == name)
+    else fail unknown("scenario", name, choices.map(scenario => scenario.name))
+}
+
+fn unknown(kind: Str, name: Str, names: [Text]) -> Invalid {
+  Invalid { message: "no {kind} is named \"{name}\". The site has: {names.join(", ")}" }
+}
+
 pub fn Site.date(self, day: Size) -> Date {
   @start.plus_days(day) else panic("a site's days were checked to be in the calendar")
 }
