@@ -7,6 +7,7 @@ import ./diary
 import ./luck
 import ./report
 import ./sites
+import ./spreadsheet
 
 // Forecasts a campus's liquid helium, and compares plans for buying it.
 type Command =
@@ -16,6 +17,7 @@ type Command =
 data Compare {
   runs: RunCount = 200,  // how many runs of delays and breakdowns to try
   seed: Int = 1,         // the same seed gives the same runs
+  csv: Bool,             // print CSV
 }
 
 data Trace {
@@ -23,6 +25,7 @@ data Trace {
   scenario: Text = "normal",  // the scenario's name
   run: RunCount = 1,          // which of compare's runs to follow
   seed: Int = 1,              // the seed that compare was given
+  csv: Bool,                  // print every day's levels as CSV
 }
 
 Command is cli.Cli
@@ -32,12 +35,16 @@ fn output(command: Command) -> Text {
     :compare(file, options) => {
       site = sites.read(io.read(file.path()))
       records = comparison.compare(site, options.seed, options.runs)
+      if options.csv { return spreadsheet.of_comparison(site, records) }
       report.text(site, options.seed, options.runs, records)
     }
     :trace(file, options) => {
       site = sites.read(io.read(file.path()))
       lucks = luck.draw(site, options.seed, options.run)
-      diary.text(site, site.plan(options.plan), site.scenario(options.scenario), lucks)
+      plan = site.plan(options.plan)
+      scenario = site.scenario(options.scenario)
+      if options.csv { return spreadsheet.of_run(site, plan, scenario, lucks) }
+      diary.text(site, plan, scenario, lucks)
     }
   }
 }

@@ -67,6 +67,31 @@ test "trace tells of rations, breakdowns and idle experiments" with machine {
   })
 }
 
+test "compare prints CSV, in which a name can't be a formula" with machine {
+  with_site(small_file.replace(`"none"`, `"=1,2"`), () => {
+    expect run_command("compare site.json --runs 2 --csv").stdout == """
+      scenario,plan,cost,bought,lost,overflowed,left,reserve_days,reserve_at_worst,idle_days,failed_runs,worst_run,recommended
+      normal,one,3288.00,100.000,11.000,5.000,152.000,1.00,1,0.00,0,1,yes
+      "normal","'=1,2","72.00","0.000","6.000","0.000","57.000","0.00","0","0.00","2","1","no"
+      late,one,3284.00,100.000,12.800,6.800,150.200,1.00,1,0.00,0,1,yes
+      "late","'=1,2","72.00","0.000","6.000","0.000","57.000","0.00","0","0.00","2","1","no"
+
+      """
+  })
+}
+
+test "trace prints every day's levels as CSV" with machine {
+  with_site(small_file.replace(`"days": 6`, `"days": 3`), () => {
+    expect run_command("trace site.json --plan one --csv").stdout == """
+      date,reserve_days,bought,returned,leaked,overflowed,bag,cylinders,flasks,level of nmr,level of rig
+      2027-01-01,2,0.000,0.000,1.000,0.000,0.000,6.000,6.000,48.000,2.000
+      2027-01-02,1,0.000,0.000,2.000,0.000,0.000,12.000,6.000,36.000,7.000
+      2027-01-03,7,100.000,0.000,3.000,5.000,0.000,29.000,29.000,88.000,9.000
+
+      """
+  })
+}
+
 test "a missing file, a wrong site or a wrong option exits with 2" with machine {
   with_site(small_file.replace(`"rig"`, `"nmr"`), () => {
     expect run_command("compare x") == refused(`"x": no such file or folder`)
