@@ -1,0 +1,86 @@
+#!/usr/bin/env python3
+# Runs the built program on the example, on a large campus and with every figure at its limit.
+import csv, io, json, os, subprocess
+from decimal import Decimal
+
+EXAMPLE = os.path.join(os.path.dirname(os.path.abspath(__file__)), "..", "examples", "campus.json")
+
+
+def helium(site, command, *options):
+    with open("site.json", "w") as file:
+        json.dump(site, file)
+    words = [os.environ["PROGRAM"], command, "site.json", *options]
+    return subprocess.run(words, check=True, stdout=subprocess.PIPE, text=True).stdout
+
+
+def rows(site, command, *options):
+    return list(csv.DictReader(io.StringIO(helium(site, command, "--csv", *options))))
+
+
+def example():
+    with open(EXAMPLE) as file:
+        return json.load(file)
+
+
+def check_balance(site, plan):
+    """Adds up each day's printed figures, and compares them with what the site file began with."""
+    opening = sum(vessel["level"] for vessel in site["magnets"] + site["experiments"])
+    opening += sum(kind["count"] * kind["level"] for kind in site["campus_flasks"])
+    opening += sum(sum(supplier.get("on_hand", [])) for supplier in site["suppliers"])
+    opening += site["recovery"]["in_cylinders"]
+    days = rows(site, "trace", "--plan", plan)
+    assert len(days) == site["days"]
+    for day in days:
+        held = [text for name, text in day.items() if name not in ("date", "reserve_days", "bought")]
+        assert sum(map(Decimal, held)) == opening + Decimal(day["bought"]), day["date"]
+
+
+def check_example():
+    site = example()
+    check_balance(site, "backup")
+    results = rows(site, "compare", "--seed", "7")
+    assert results == rows(site, "compare", "--seed", "7")
+    assert results != rows(site, "compare", "--seed", "8")
+
+    # Tracing the worst run shows the same run that compare saw.
+    for row in results:
+        days = rows(site, "trace", "--plan", row["plan"], "--scenario", row["scenario"],
+                    "--seed", "7", "--run", row["worst_run"])
+        assert min(int(day["reserve_days"]) for day in days) == int(row["reserve_at_worst"]), row
+
+
+def check_large_campus():
+    site = example()
+    site["days"] = 3660
+    for kind in ("magnets", "experiments"):
+        site[kind] = [dict(vessel, name=f"{vessel['name']} {copy}")
+                      for copy in range(50) for vessel in site[kind]]
+    site["suppliers"][0]["max_flasks"] = 1000
+    site["plans"] = [{"name": "large", "stagger_days": 1, "orders": [
+        {"supplier": "National", "first": site["start"], "every_days": 7, "top_up_to": 40000}]}]
+    check_balance(site, "large")
+    assert len(rows(site, "compare", "--runs", "4")) == 4
+
+
+def check_limits():
+    site = example()
+    most, dearest = 100_000, 1_000_000_000
+    site.update(days=3660, reserve_days=3660, urgent_days=3660, scenarios=[])
+    for magnet in site["magnets"]:
+        magnet.update(capacity=most, level=most, minimum=1, boil_off_per_day=most - 1,
+                      transfer_loss_percent=99)
+    site["suppliers"][0].update(flask_litres=most, flask_boil_off_per_day=most, max_flasks=1000,
+                                price_per_litre=dearest, delivery_fee=dearest, lead_days=0,
+                                rent_per_flask_day=0, on_hand=[], delays=None)
+    site["recovery"]["liquefier"]["cost_per_litre"] = 0
+    site["plans"] = [{"name": "limits", "orders": [
+        {"supplier": "National", "first": site["start"], "every_days": 1, "flasks": 1000}]}]
+    check_balance(site, "limits")
+    assert "Total accounted for" in helium(site, "trace", "--plan", "limits")
+    [row] = rows(site, "compare", "--runs", "2")
+    assert Decimal(row["cost"]) == 3660 * (1000 * most * dearest + dearest), row
+
+
+check_example()
+check_large_campus()
+check_limits()
