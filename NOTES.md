@@ -18,3 +18,31 @@
 5. Optional experiments never draw on the protected reserve.
 6. The same seed gives the same forecast, and every plan meets the same delays and breakdowns.
 7. A plan that let a magnet fall below its minimum is never recommended, however cheap it is.
+
+## Other rules that a user would notice
+- A day goes: orders, deliveries, magnets' fills, experiments' fills, boil-off and recovery, and then
+  spent flasks go back. Every day is a working day, and levels are judged at its end.
+- In a shortage the fill calendar is set aside, so a magnet that isn't due may be topped up. Ties go
+  to the magnet listed first.
+- In a shortage, the part of the reserve that wouldn't fit in the magnets stays in flasks, and only
+  a magnet within `urgent_days` of its minimum may use it.
+- The reserve allows for transfer losses, and supposes that every flask evaporates until its last
+  day. Gas doesn't count toward it.
+- Days of reserve are 0 while a magnet is below its minimum, and are counted up to 3,660.
+- Experiments are served in the order listed. A vessel that gets only part of a fill stays due.
+- An experiment below its minimum is idle, but goes on boiling until it's empty.
+- A vessel that has run dry is refilled like any other. Warming up and cooling down aren't priced.
+- A stagger wraps around each vessel's own interval, and counts the magnets before the experiments.
+- The campus's flasks are drawn on first, and then suppliers' flasks, oldest first.
+- Flasks arrive full, and are paid for in full when they arrive. A heel earns no credit, and rent is
+  due for each night on campus.
+- Flasks that a ration refuses are cancelled, cost nothing, and may take an order below
+  `min_flasks`. A ration counts only the orders placed within its scenario's dates.
+- No delay or scenario changes a delivery in `on_order`.
+- Orders placed with one supplier on one day are equally late, and each pays a delivery fee.
+- With no `recovery`, any gas that a vessel's `recovered_percent` sends to the bag overflows.
+- The scenario "normal" is always run. It has the suppliers' own delays, and the breakdowns.
+- The worst run has the most days below a minimum, and then the lowest reserve. Of plans that cost
+  the same, the first listed is recommended.
+- A site is refused if a vessel's minimum or boil-off is 0, if a magnet wouldn't last a day from
+  full, if an order comes before the start, or if a liquefier has no campus flasks to fill.
