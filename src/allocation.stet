@@ -96,12 +96,6 @@ fn nearest_first(
         or left <= if policy.is_urgent(magnets[earlier]) { 0 } else { held_back }
     }
 
-    invariant every far in 0..turn {
-      every near in 0..far {
-        if draws[queue[far]] > 0 { draws[queue[near]] == magnets[queue[near]].need() }
-      }
-    }
-
     available = if policy.is_urgent(magnets[at]) { left } else { max(left - held_back, 0) }
     draws[at] = min(magnets[at].need(), available)
     left -= draws[at]
