@@ -86,6 +86,51 @@ test "the nearest magnet takes the last of the liquid, even if sharing would hav
   expect days[0].filled == [10, 0, 0] and finished.days_below_minimum == 1
 }
 
+// One day with no recovery and no orders, on which the calendar calls for no fills.
+fn quiet_site(take magnets: List<Vessel>, in_flask: units.Volume) -> Site {
+  var site = sites.read(small_file)
+  site.days = 1
+  site.magnets = magnets
+  site.experiments = []
+  site.campus_flasks = [sites.CampusFlasks { capacity: 1000, level: in_flask, boil_off_per_day: 0 }]
+  site.recovery = recovery.not_installed
+  site.plans[0].orders = []
+  site
+}
+
+test "a day counts against a run whichever magnet ends it below its minimum, but not at it" {
+  position = each(0..3)
+  var site = quiet_site(List.filled(3, samples.vessel(100)), 0)
+  site.magnets[position].level = 21
+  expect follow(site).0.days_below_minimum == 0
+  site.magnets[position].level = 20.999
+  expect follow(site).0.days_below_minimum == 1
+}
+
+test "experiments leave the reserve for as many days as the site asks" {
+  var site = quiet_site([samples.vessel(30)], 80)
+  site.experiments = [samples.vessel(0)]
+  site.reserve_days = 60  // The magnet lasts 10 days by itself, so the flask has to keep 50 L.
+  (finished, days) = follow(site)
+  expect days[0].filled == [0, 30] and finished.stock.usable() == 50
+}
+
+test "magnets and experiments are due within the site's urgent days" {
+  var site = quiet_site([samples.vessel(25), samples.vessel(24)], 1000)
+  site.experiments = [samples.vessel(25), samples.vessel(24)]
+  site.urgent_days = 5
+  expect follow(site).1[0].filled == [0, 76, 0, 76]
+}
+
+test "a top-up doesn't count the heels of the flasks on campus" {
+  var site = quiet_site([samples.vessel(100)], 0)
+  site.suppliers[0].on_hand = [50, 50]
+  site.plans[0].orders = [Order { supplier: "gasco", first: day(0), top_up_to: 90 }]
+  expect follow(site).1[0].ordered.is_empty()
+  site.plans[0].orders[0].top_up_to = 90.001
+  expect follow(site).1[0].ordered.map(shipment => shipment.flasks) == [1]
+}
+
 type Small = Int where 1 <= it <= 20
 data Draft { level: Small, rate: Small, loss: Small, interval: Small }
 

@@ -54,3 +54,43 @@ test "a scenario affects only its suppliers, and only orders within its dates" {
   expect office.receive(day(20), edit stock, 100).size == 3
   expect office.cost() == 3 * (100 * 30 + 200) * 100
 }
+
+// Each of its terms differs from the first supplier's.
+const spot = Supplier {
+  name: "spot",
+  flask_litres: 30,
+  heel: 2,
+  flask_boil_off_per_day: 0,
+  price_per_litre: 70,
+  delivery_fee: 50,
+  rent_per_flask_day: 9,
+  lead_days: 1,
+}
+
+fn spot_order(flasks: FlaskCount) -> Order { Order { ..order(day(0), flasks), supplier: "spot" } }
+
+test "each supplier has its own lead time and its own delay" {
+  var office = Office([supplier, spot], scenarios.normal)
+  expect office.place(order(day(0), 1), day(0), 0, [3, 7])?.arrives == day(2 + 3).day_number()
+  expect office.place(spot_order(1), day(0), 0, [3, 7])?.arrives == day(1 + 7).day_number()
+}
+
+test "each flask is paid for and rented on its own supplier's terms, and the campus's are free" {
+  var office = Office([supplier, spot], scenarios.normal)
+  var stock = Inventory([], [], [samples.flask(10)])
+  _ = office.place(order(day(0), 1), day(0), 0, [0, 0])
+  _ = office.place(spot_order(2), day(0), 0, [0, 0])
+  _ = office.receive(day(2), edit stock, 100)
+  on_delivery = (100 * 30 + 200 + 2 * 30 * 70 + 50) * 100
+  expect office.cost() == on_delivery
+  office.charge_rent(stock)
+  expect office.cost() == on_delivery + (4 + 2 * 9) * 100
+}
+
+test "a top-up counts each flask on the way at its own supplier's size, less its heel" {
+  var office = Office([supplier, spot], scenarios.normal)
+  _ = office.place(spot_order(2), day(0), 0, [0, 0])
+  top_up = Order { ..order(day(0), 0), flasks: none, top_up_to: 66 }
+  expect office.place(top_up, day(0), 10, [0, 0]) is none
+  expect office.place(top_up, day(0), 9.999, [0, 0])?.flasks == 1
+}
