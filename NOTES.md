@@ -13,7 +13,8 @@
 ## Rules that must always hold
 1. Every litre is accounted for: what we started with or bought is liquid, gas, returned or lost.
 2. We order, receive and pay for whole flasks, and never get more than a ration allows.
-3. In a shortage, no magnet gets helium until every magnet nearer its minimum in days is full.
+3. In a shortage, no magnet gets helium until every magnet nearer its minimum in days is full, and no
+   experiment gets any until every magnet is.
 4. No magnet is left to fall below its minimum while there is liquid in the flasks to give it.
 5. Optional experiments never draw on the protected reserve.
 6. The same seed gives the same forecast, and every plan meets the same delays and breakdowns.

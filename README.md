@@ -60,8 +60,8 @@ Proved, for every step that finishes:
   to the minute, is now full. Otherwise every magnet that's due is filled.
 - After the magnets' fills, one that would fall below its minimum that day is full, or else the
   flasks have nothing left to give.
-- Experiments never take the flasks below the protected reserve, and one that's due is filled as
-  far as the reserve allows.
+- Experiments never take the flasks below the protected reserve, and when their turn comes, one
+  that's due is filled as far as the reserve allows.
 - The bag overflows only when it's full and the compressor can take no more.
 - The recommended plan has no failed run on its record, and no other such plan is cheaper in normal
   supply.

@@ -90,7 +90,7 @@ fn Run.step(edit self, site: Site, plan: Plan, today: Date, luck: Luck) -> Day {
   })
 
   is_shortage = allocation.is_shortage(@stock.magnets, @stock.flasks, policy)
-  filled = @fill(policy)
+  filled = @fill(policy, is_shortage)
 
   overflowed_before = @stock.overflowed
   @boil_and_recover(site, luck)
@@ -107,10 +107,16 @@ fn Run.step(edit self, site: Site, plan: Plan, today: Date, luck: Luck) -> Day {
 }
 
 // Returns the liquid that reached each vessel.
-fn Run.fill(edit self, policy: Policy) -> List<Litres> {
+fn Run.fill(edit self, policy: Policy, is_shortage: Bool) -> List<Litres> {
   before = @stock.levels()
   @stock.fill_magnets(policy)
-  @stock.fill_experiments(policy)
+
+  // The reserve shrinks as the magnets' fills empty flasks, since an empty one can't evaporate. So
+  // by itself it would let an experiment have liquid that a magnet has just been refused.
+  if not is_shortage or @stock.magnets.all(magnet => magnet.level == magnet.capacity) {
+    @stock.fill_experiments(policy)
+  }
+
   after = @stock.levels()
   List.filled_by(after.size, at => after[at] - before[at])
 }

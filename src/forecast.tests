@@ -115,6 +115,29 @@ test "experiments leave the reserve for as many days as the site asks" {
   expect days[0].filled == [0, 30] and finished.stock.usable() == 50
 }
 
+// The magnet's fill empties the first flask, which then has nothing left to evaporate. That makes
+// the reserve smaller than it was when the rest of the fill was held back for it.
+test "in a shortage, an experiment doesn't get the liquid that a magnet was refused" {
+  var site = quiet_site([samples.vessel(80, 20)], 0)
+  site.experiments = [samples.vessel(0)]
+  site.reserve_days = 10
+  site.campus_flasks = [
+    sites.CampusFlasks { capacity: 200, level: 20, boil_off_per_day: 2 },
+    sites.CampusFlasks { capacity: 200, level: 155, boil_off_per_day: 2 },
+  ]
+  refused = follow(site).1[0]
+  expect refused.is_shortage and refused.filled == [15, 0]
+}
+
+test "in a shortage, an experiment gets what's spare once every magnet is full" {
+  var site = quiet_site([samples.vessel(25), samples.vessel(99)], 80)
+  site.experiments = [samples.vessel(0)]
+  site.reserve_days = 10
+  site.campus_flasks[0].boil_off_per_day = 10
+  today = follow(site).1[0]
+  expect today.is_shortage and today.filled == [75, 1, 4]
+}
+
 test "magnets and experiments are due within the site's urgent days" {
   var site = quiet_site([samples.vessel(25), samples.vessel(24)], 1000)
   site.experiments = [samples.vessel(25), samples.vessel(24)]
