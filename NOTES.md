@@ -30,7 +30,8 @@
 - The reserve allows for transfer losses, and supposes that every flask evaporates until its last
   day. Gas doesn't count toward it.
 - Days of reserve are 0 while a magnet is below its minimum, and are counted up to 3,660.
-- Experiments are served in the order listed. A vessel that gets only part of a fill stays due.
+- Experiments are served in the order listed. A vessel that gets only part of a fill stays due, and
+  one that's already full when the calendar calls for it isn't due.
 - An experiment below its minimum is idle, but goes on boiling until it's empty.
 - A vessel that has run dry is refilled like any other. Warming up and cooling down aren't priced.
 - A stagger wraps around each vessel's own interval, and counts the magnets before the experiments.

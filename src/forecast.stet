@@ -113,7 +113,7 @@ fn Run.fill(edit self, policy: Policy, is_shortage: Bool) -> List<Litres> {
 
   // The reserve shrinks as the magnets' fills empty flasks, since an empty one can't evaporate. So
   // by itself it would let an experiment have liquid that a magnet has just been refused.
-  if not is_shortage or @stock.magnets.all(magnet => magnet.level == magnet.capacity) {
+  if not is_shortage or @stock.magnets.all(magnet => magnet.is_full()) {
     @stock.fill_experiments(policy)
   }
 

@@ -138,6 +138,16 @@ test "in a shortage, an experiment gets what's spare once every magnet is full" 
   expect today.is_shortage and today.filled == [75, 1, 4]
 }
 
+test "an experiment that's full when it's called isn't left due by a shortage" {
+  var site = quiet_site([samples.vessel(30)], 0)
+  site.days = 2
+  site.experiments = [samples.vessel(100)]
+  site.plans[0].first_fill = none
+  site.suppliers[0].on_order = [suppliers.Expected { arrives: day(1), flasks: 2 }]
+  expect follow(site).1.map(each => (each.is_shortage, each.filled))
+    == [(true, [0, 0]), (false, [71, 0])]
+}
+
 test "magnets and experiments are due within the site's urgent days" {
   var site = quiet_site([samples.vessel(25), samples.vessel(24)], 1000)
   site.experiments = [samples.vessel(25), samples.vessel(24)]

@@ -89,16 +89,18 @@ pub fn Inventory.return_spent_flasks(edit self) {
   @flasks.retain(flask => not flask.is_spent())
 }
 
-// Puts each vessel that the calendar calls for on the waiting list. A vessel's position counts
-// through the magnets and then the experiments.
+// Puts each vessel that the calendar calls for on the waiting list, unless it's full already. A
+// vessel's position counts through the magnets and then the experiments.
 pub fn Inventory.call_for_fills(edit self, is_called: fn(Size, Vessel) -> Bool) {
   magnet_count = @magnets.size
   for at, edit magnet in @magnets {
-    if is_called(at, magnet) { magnet.is_waiting = true }
+    if is_called(at, magnet) and not magnet.is_full() { magnet.is_waiting = true }
   }
 
   for at, edit experiment in @experiments {
-    if is_called(magnet_count + at, experiment) { experiment.is_waiting = true }
+    if is_called(magnet_count + at, experiment) and not experiment.is_full() {
+      experiment.is_waiting = true
+    }
   }
 }
 

@@ -24,6 +24,8 @@ Vessel is Json { skip is_waiting }
 
 pub fn Vessel.is_below_minimum(self) -> Bool { @level < @minimum }
 
+pub fn Vessel.is_full(self) -> Bool { @level == @capacity }
+
 pub const minutes_per_day = 1440
 
 // The days until it reaches its minimum, in whole minutes. It's negative below the minimum.
@@ -157,7 +159,7 @@ fn Vessel.receive(edit self, draw: Amount, edit gas: Gas) {
   arriving = units.percent_of(draw, 100 - @transfer_loss_percent)
   @level += arriving
   gas.add(draw - arriving, @recovered_percent)
-  if @level == @capacity { @is_waiting = false }
+  if @is_full() { @is_waiting = false }
 }
 
 pub fn transfer(edit vessels: [Vessel], draws: [Amount], edit gas: Gas) {
