@@ -14,21 +14,51 @@ pub fn Policy.is_urgent(self, vessel: Vessel) -> Bool {
   vessel.minutes_to_minimum() < @urgent_days * vessels.minutes_per_day
 }
 
-pub fn Policy.is_due(self, vessel: Vessel) -> Bool { vessel.is_waiting or @is_urgent(vessel) }
+pub spec fn should_fill(vessel: Vessel, policy: Policy) -> Bool {
+  vessel.is_waiting
+    or vessel.level.units - policy.urgent_days * vessel.boil_off_per_day.units
+      < vessel.minimum.units
+}
+
+// The millilitres that have to be drawn to fill a vessel.
+spec fn to_fill(vessel: Vessel) -> Int {
+  room = vessel.capacity.units - vessel.level.units
+  (room * 10_000).ceil_div(10_000 - vessel.transfer_loss_percent.units)
+}
+
+pub fn Policy.is_due(self, vessel: Vessel) -> Bool {
+  claim result == should_fill(vessel, self)
+
+  vessel.is_waiting or @is_urgent(vessel)
+}
 
 // What it takes to fill the vessel, if it's due.
 fn Policy.wants(self, vessel: Vessel) -> Amount {
+  claim result.units == if should_fill(vessel, self) { to_fill(vessel) } else { 0 }
+
   if @is_due(vessel) { vessel.need() } else { 0 }
 }
 
 // There's a shortage if the flasks can't fill the magnets that are due and still hold the reserve.
 pub fn is_shortage(magnets: [Vessel], flasks: [Flask], policy: Policy) -> Bool {
+  spec days = policy.reserve_days
+  spec fills = magnets.sum(magnet => if should_fill(magnet, policy) { to_fill(magnet) } else { 0 })
+  spec demand_afterwards = magnets.sum(magnet => {
+    level = if should_fill(magnet, policy) { magnet.capacity } else { magnet.level }
+    reserve.must_draw(magnet, level.units, days)
+  })
+
+  claim result
+    == (reserve.supply(flasks, 0) - fills < reserve.size_for(demand_afterwards, flasks, days))
+
   reserve_afterwards = reserve.litres_after_filling(
     magnets,
     flasks,
     policy.reserve_days,
     magnet => policy.is_due(magnet),
   )
+  prove reserve_afterwards.units == reserve.size_for(demand_afterwards, flasks, days)
+  prove magnets.sum(magnet => policy.wants(magnet)).units == fills
   magnets.sum(magnet => policy.wants(magnet)) + reserve_afterwards > vessels.usable(flasks)
 }
 

@@ -140,21 +140,30 @@ pub fn Inventory.fill_magnets(edit self, policy: Policy) {
 }
 
 pub fn Inventory.fill_experiments(edit self, policy: Policy) {
-  spec protected = reserve.litres(old @magnets, old @flasks, policy.reserve_days)
+  spec days = policy.reserve_days
+  spec protected = reserve.size_for(reserve.demand(old @magnets, days), old @flasks, days)
 
   // Experiments never draw on the protected reserve, but one that's due gets whatever is above it.
-  claim @usable() >= min((old self).usable(), protected) and @magnets == old @magnets
+  claim @usable().units >= min((old self).usable().units, protected) and @magnets == old @magnets
   claim @experiments.size == old @experiments.size
   claim every at, experiment in @experiments {
     if policy.is_due((old @experiments)[at]) {
-      experiment.level == experiment.capacity or @usable() <= protected
+      experiment.level == experiment.capacity or @usable().units <= protected
     }
+  }
+
+  // Whatever the reserve's size, what they leave keeps every magnet cold for the reserve's days.
+  claim if any at, experiment in @experiments { experiment.level > (old @experiments)[at].level } {
+    reserve.is_covered(@magnets, @flasks, days)
   }
 
   spare = max(@usable() - reserve.litres(@magnets, @flasks, policy.reserve_days), 0)
   draws = allocation.for_experiments(@experiments, spare, policy)
   var gas = Gas {}
   vessels.draw_from(edit @flasks, draws.sum())
+  proof reserve.drawing_loses_no_more(old @flasks, @flasks, days)
+  prove if draws.sum() > 0 { reserve.is_covered(@magnets, @flasks, days) }
+  prove every draw in draws { draw <= draws.sum() }
   vessels.transfer(edit @experiments, draws, edit gas)
   @pipes += gas.piped
   @leaked += gas.leaked

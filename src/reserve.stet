@@ -2,6 +2,49 @@
 import ./units { Amount, Days, Litres }
 import ./vessels { Flask, Vessel }
 
+// These spec functions say what the reserve is for, in millilitres. The claims judge the code by
+// them, so they mustn't call it.
+
+// What has to be drawn for a magnet at this level to be at its minimum or above in so many days.
+pub spec fn must_draw(magnet: Vessel, level: Int, days: Int) -> Int {
+  claim result >= 0
+
+  short_by = magnet.minimum.units - (level - days * magnet.boil_off_per_day.units)
+  if short_by <= 0 { return 0 }
+  (short_by * 10_000).ceil_div(10_000 - magnet.transfer_loss_percent.units)
+}
+
+pub spec fn demand(magnets: [Vessel], days: Int) -> Int {
+  magnets.sum(magnet => must_draw(magnet, magnet.level.units, days))
+}
+
+// What could still be drawn from a flask that had waited for so many days.
+pub spec fn left_in(flask: Flask, days: Int) -> Int {
+  max(flask.level.units - days * flask.boil_off_per_day.units - flask.heel.units, 0)
+}
+
+pub spec fn supply(flasks: [Flask], days: Int) -> Int { flasks.sum(flask => left_in(flask, days)) }
+
+// Whether the flasks hold enough to keep every magnet cold for so many days.
+pub spec fn is_covered(magnets: [Vessel], flasks: [Flask], days: Int) -> Bool {
+  demand(magnets, days) <= supply(flasks, days)
+}
+
+// The reserve for a demand: that, and what the flasks would lose meanwhile.
+pub spec fn size_for(demanded: Int, flasks: [Flask], days: Int) -> Int {
+  if demanded == 0 { 0 } else { demanded + supply(flasks, 0) - supply(flasks, days) }
+}
+
+// Drawing on flasks doesn't add to what they would lose by waiting.
+pub proof fn drawing_loses_no_more(before: [Flask], after: [Flask], days: Days) {
+  require vessels.is_drawn_on(before, after)
+  claim supply(after, 0) - supply(after, days) <= supply(before, 0) - supply(before, days)
+
+  if before.size > 0 {
+    drawing_loses_no_more(before[..before.size - 1], after[..after.size - 1], days)
+  }
+}
+
 // Returns the usable liquid that flasks must hold to keep every magnet at its minimum or above for
 // so many days. `level` says how full to suppose each magnet is.
 fn needed(magnets: [Vessel], flasks: [Flask], days: Days, level: fn(Vessel) -> Litres) -> Amount {
@@ -17,6 +60,9 @@ fn needed(magnets: [Vessel], flasks: [Flask], days: Days, level: fn(Vessel) -> L
 
 // The protected reserve.
 pub fn litres(magnets: [Vessel], flasks: [Flask], days: Days) -> Amount {
+  claim result.units == size_for(demand(magnets, days), flasks, days)
+  claim (result.units <= supply(flasks, 0)) == is_covered(magnets, flasks, days)
+
   needed(magnets, flasks, days, magnet => magnet.level)
 }
 
@@ -27,6 +73,16 @@ pub fn litres_after_filling(
   days: Days,
   is_chosen: fn(Vessel) -> Bool,
 ) -> Amount {
+  spec demanded = magnets.sum(magnet => {
+    must_draw(
+      magnet,
+      if is_chosen(magnet) { magnet.capacity.units } else { magnet.level.units },
+      days,
+    )
+  })
+
+  claim result.units == size_for(demanded, flasks, days)
+
   needed(magnets, flasks, days, magnet => {
     if is_chosen(magnet) { magnet.capacity } else { magnet.level }
   })
@@ -35,11 +91,21 @@ pub fn litres_after_filling(
 // Returns the most whole days whose reserve the flasks hold, counting no further than the longest
 // forecast. It's 0 while a magnet is below its minimum.
 pub fn days(magnets: [Vessel], flasks: [Flask]) -> Days {
+  claim if magnets.any(magnet => magnet.level < magnet.minimum) {
+    result == 0
+  } else {
+    is_covered(magnets, flasks, result)
+      and (result == 3660 or not is_covered(magnets, flasks, result + 1))
+  }
+
   if magnets.any(magnet => magnet.is_below_minimum()) { return 0 }
 
   usable = vessels.usable(flasks)
   var covered = 0, too_many = units.max_days + 1
   while too_many - covered > 1 {
+    invariant 0 <= covered < too_many <= 3661 and is_covered(magnets, flasks, covered)
+    invariant too_many == 3661 or not is_covered(magnets, flasks, too_many)
+
     middle = (covered + too_many) / 2
     if litres(magnets, flasks, middle) <= usable { covered = middle } else { too_many = middle }
   }

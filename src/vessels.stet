@@ -39,6 +39,10 @@ pub fn Vessel.minutes_to_minimum(self) -> Int {
 
 // Returns what has to be drawn from flasks for this much to arrive in the vessel.
 pub fn Vessel.draw_for(self, arriving: Amount) -> Amount {
+  // That much is enough after the transfer loss, and a millilitre less wouldn't be.
+  spec kept = 10_000 - @transfer_loss_percent.units
+  claim (result.units - 1) * kept < arriving.units * 10_000 <= result.units * kept
+
   Litres.units((arriving.units * units.whole).ceil_div(units.whole - @transfer_loss_percent.units))
 }
 
@@ -68,7 +72,11 @@ pub fn Flask.usable(self) -> Amount {
 pub fn Flask.is_spent(self) -> Bool { @supplier is not none and @usable() == 0 }
 
 // The liquid in these flasks that can be drawn.
-pub fn usable(flasks: [Flask]) -> Amount { flasks.sum(flask => flask.usable()) }
+pub fn usable(flasks: [Flask]) -> Amount {
+  claim result.units == flasks.sum(flask => max(flask.level.units - flask.heel.units, 0))
+
+  flasks.sum(flask => flask.usable())
+}
 
 // Fills the flasks one after another.
 pub fn fill_flasks(edit flasks: [Flask], amount: Amount) {
@@ -86,11 +94,22 @@ pub fn fill_flasks(edit flasks: [Flask], amount: Amount) {
   }
 }
 
+// Whether these are the same flasks, with no more in any of them.
+pub spec fn is_drawn_on(before: [Flask], after: [Flask]) -> Bool {
+  after.size == before.size and every at, flask in after {
+    flask.level <= before[at].level
+      and flask.heel == before[at].heel
+      and flask.boil_off_per_day == before[at].boil_off_per_day
+      and flask.supplier == before[at].supplier
+  }
+}
+
 // Empties the flasks one after another, as far as their heels.
 pub fn draw_from(edit flasks: [Flask], amount: Amount) {
   proved require amount <= usable(flasks)
   claim flasks.sum(flask => flask.level) == (old flasks).sum(flask => flask.level) - amount
   claim usable(flasks) == usable(old flasks) - amount
+  claim is_drawn_on(old flasks, flasks)
 
   var left: Litres = amount
   for at, edit flask in flasks {
