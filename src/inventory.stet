@@ -69,9 +69,19 @@ pub fn Inventory.levels(self) -> List<Litres> {
 // The liquid in flasks that can be drawn.
 pub fn Inventory.usable(self) -> Amount { vessels.usable(@flasks) }
 
+// How many of one supplier's flasks are on campus.
+pub spec fn Inventory.flasks_of(self, supplier: Int) -> Int {
+  @flasks.count(flask => flask.supplier is some(owner) and owner == supplier)
+}
+
 // Takes in `count` flasks like this one, each of them full.
 pub fn Inventory.receive(edit self, flask: Flask, count: Size) {
   claim @flasks.size == old @flasks.size + count
+  claim every owner: Size {
+    @flasks_of(owner)
+      == (old self).flasks_of(owner) + if flask.supplier == owner { count } else { 0 }
+  }
+
   claim @delivered.units == old @delivered.units + count * flask.capacity.units
 
   full = Flask { ..flask, level: flask.capacity }

@@ -1,5 +1,5 @@
 // The purchasing office's books for one run: what it ordered, what's on the way and what it owes.
-import time { Date }
+import time { Date, YearMonth }
 import ./inventory { Inventory }
 import ./scenarios { Ration, Scenario }
 import ./suppliers { FlaskCount, Order, Supplier }
@@ -14,7 +14,17 @@ type Account {
   flask_days: Size = 0,
 }
 
+// In cents: each flask's helium to the nearest cent, each delivery's fee and each night's rent.
+spec fn owed(account: Account) -> Int {
+  terms = account.supplier
+  account.flasks * ((terms.flask_litres.units * terms.price_per_litre.units + 500) / 1000)
+    + account.deliveries * terms.delivery_fee.units
+    + account.flask_days * terms.rent_per_flask_day.units
+}
+
 fn Account.cost(self) -> Cents {
+  claim result == owed(self)
+
   units.cost_of(@supplier.flask_litres, @supplier.price_per_litre) * @flasks
     + i128(@supplier.delivery_fee.units) * @deliveries
     + i128(@supplier.rent_per_flask_day.units) * @flask_days
@@ -31,8 +41,42 @@ pub data Shipment {
 fn Shipment.has_arrived(self, today: Date) -> Bool { today.day_number() >= @arrives }
 
 pub type Office { scenario: Scenario, accounts: List<Account>, on_the_way: List<Shipment> }
+  claim every shipment in @on_the_way { shipment.supplier < @accounts.size }
+
+  // Each supplier keeps to the scenario's ration.
+  claim every account in @accounts { account.ration?.per_month == @scenario.flasks_per_month }
+
+// The millilitres in a shipment, with each flask at its own supplier's size.
+spec fn Shipment.contents(self, accounts: [Account]) -> Int {
+  account = accounts.get(@supplier) else return 0
+  @flasks * account.supplier.flask_litres.units
+}
+
+// The same, without the heels.
+spec fn Shipment.usable(self, accounts: [Account]) -> Int {
+  account = accounts.get(@supplier) else return 0
+  @flasks * (account.supplier.flask_litres.units - account.supplier.heel.units)
+}
+
+spec fn flasks_from(shipments: [Shipment], supplier: Int) -> Int {
+  shipments.sum(shipment => if shipment.supplier == supplier { shipment.flasks } else { 0 })
+}
+
+// The flasks that a supplier has granted in a month, under the ration.
+spec fn granted(account: Account, month: YearMonth) -> Int {
+  if account.ration is some(ration) { ration.granted_in(month) } else { 0 }
+}
 
 pub fn Office.new(terms: [Supplier], scenario: Scenario) -> Office {
+  claim result.scenario == scenario and result.accounts.size == terms.size
+  claim every at, account in result.accounts {
+    account.supplier == terms[at] and owed(account) == 0
+  }
+
+  claim every account in result.accounts {
+    every month: YearMonth { granted(account, month) == 0 }
+  }
+
   var on_the_way = List<Shipment>()
   for position, supplier in terms {
     for expected in supplier.on_order {
@@ -59,6 +103,61 @@ pub fn Office.place(
   in_flasks: Amount,
   delays: [Days],
 ) -> Shipment? {
+  spec before = old @accounts
+  spec expected = in_flasks.units + (old @on_the_way).sum(each => each.usable(before))
+  spec is_affected = scenarios.covers(old @scenario, order.supplier, today)
+  spec is_rationed = is_affected and (old @scenario).flasks_per_month is not none
+
+  // Ordering costs nothing, and changes nobody's terms.
+  claim @scenario == old @scenario and @accounts.size == before.size
+  claim every at, account in @accounts {
+    account.supplier == before[at].supplier and owed(account) == owed(before[at])
+  }
+
+  // It goes to the supplier that it names, and asks for what the plan says.
+  claim if result is some(sent) {
+    sent.supplier < before.size
+      and before[sent.supplier].supplier.name == order.supplier
+      and suppliers.asks_for(order, before[sent.supplier].supplier, expected, sent.wanted)
+  } else {
+    any account in before {
+      account.supplier.name == order.supplier
+        and suppliers.asks_for(order, account.supplier, expected, 0)
+    }
+  }
+
+  // It takes that supplier's lead time and delay, and the scenario's too if that covers it.
+  claim if result is some(sent) {
+    sent.days_late == delays[sent.supplier] + if is_affected { @scenario.late_days } else { 0 }
+      and sent.arrives
+        == today.day_number() + before[sent.supplier].supplier.lead_days + sent.days_late
+  }
+
+  // Only a ration cuts it, and then to just what's left of that supplier's flasks for the month.
+  claim if result is some(sent) {
+    sent.flasks
+      == if is_affected and @scenario.flasks_per_month is some(limit) {
+        min(sent.wanted, limit - granted(before[sent.supplier], today.year_month()))
+      } else {
+        sent.wanted
+      }
+  }
+
+  claim every at, account in @accounts {
+    every month: YearMonth {
+      counts = is_rationed and result?.supplier == at and month == today.year_month()
+      granted(account, month)
+        == granted(before[at], month) + if counts { result?.flasks else 0 } else { 0 }
+    }
+  }
+
+  claim @on_the_way
+    == if result is some(sent) and sent.flasks > 0 {
+      old @on_the_way + [sent]
+    } else {
+      old @on_the_way
+    }
+
   position = @accounts.find_where(account => account.supplier.name == order.supplier)
     else panic("a site's orders name its suppliers")
   coming =
@@ -93,9 +192,36 @@ pub fn Office.receive(
   edit stock: Inventory,
   recovered: Percent,
 ) -> List<Shipment> {
+  spec before = old @accounts
+  claim result == (old @on_the_way).filter(shipment => shipment.arrives <= today.day_number())
+  claim @on_the_way == (old @on_the_way).filter(shipment => shipment.arrives > today.day_number())
+
+  // Each supplier is owed for just the deliveries and the whole flasks that came from it.
+  claim @scenario == old @scenario and @accounts.size == before.size
+  claim every at, account in @accounts {
+    account.supplier == before[at].supplier
+      and identical(account.ration, before[at].ration)
+      and account.flask_days == before[at].flask_days
+      and account.deliveries == before[at].deliveries + result.count(each => each.supplier == at)
+      and account.flasks == before[at].flasks + flasks_from(result, at)
+  }
+
+  // The campus gets just those flasks, each marked with its own supplier and of that one's size.
+  claim stock.flasks.size == (old stock).flasks.size + result.sum(each => each.flasks)
+  claim every at in 0..before.size {
+    stock.flasks_of(at) == (old stock).flasks_of(at) + flasks_from(result, at)
+  }
+
+  claim stock.delivered.units
+    == (old stock).delivered.units + result.sum(each => each.contents(before))
+
   arrived = @on_the_way.filter(shipment => shipment.has_arrived(today))
   @on_the_way.retain(shipment => not shipment.has_arrived(today))
-  for shipment in arrived {
+  for done, shipment in arrived {
+    invariant every at in 0..before.size {
+      stock.flasks_of(at) == (old stock).flasks_of(at) + flasks_from(arrived[..done], at)
+    }
+
     edit account = @accounts[shipment.supplier]
     stock.receive(account.supplier.flask(shipment.supplier, recovered), shipment.flasks)
     account.deliveries += 1
@@ -107,10 +233,22 @@ pub fn Office.receive(
 
 // Charges a day's rent for each supplier's flask that stays overnight.
 pub fn Office.charge_rent(edit self, stock: Inventory) {
+  spec before = old @accounts
+  claim @scenario == old @scenario and @on_the_way == old @on_the_way
+  claim @accounts.size == before.size
+  claim every at, account in @accounts {
+    identical(account, Account { ..before[at], flask_days: account.flask_days })
+      and account.flask_days == before[at].flask_days + stock.flasks_of(at)
+  }
+
   for flask in stock.flasks {
     if flask.supplier is some(position) { @accounts[position].flask_days += 1 }
   }
 }
 
 // What's owed for the flasks that have arrived.
-pub fn Office.cost(self) -> Cents { @accounts.sum(account => account.cost()) }
+pub fn Office.cost(self) -> Cents {
+  claim result == @accounts.sum(account => owed(account))
+
+  @accounts.sum(account => account.cost())
+}

@@ -15,7 +15,16 @@ pub data Scenario {
 // Plans are always tried against this too.
 pub const normal = Scenario { name: "normal" }
 
+// A scenario covers an order unless it's too early, too late or with some other supplier.
+pub spec fn covers(scenario: Scenario, supplier: Str, ordered_on: Date) -> Bool {
+  not (scenario.from is some(first) and ordered_on < first)
+    and not (scenario.until is some(last) and ordered_on > last)
+    and not (scenario.suppliers is some(names) and not names.has(supplier))
+}
+
 pub fn Scenario.affects(self, supplier: Str, ordered_on: Date) -> Bool {
+  claim result == covers(self, supplier, ordered_on)
+
   (@from else ordered_on) <= ordered_on <= (@until else ordered_on)
     and (@suppliers.map(names => names.has(supplier)) else true)
 }

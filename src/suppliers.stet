@@ -72,8 +72,22 @@ pub fn Order.is_placed_on(self, today: Date) -> Bool {
   if @every_days is some(interval) { since >= 0 and since % interval == 0 } else { since == 0 }
 }
 
+// Whether an order comes to `count` flasks, with `expected` usable millilitres in flasks or on the
+// way. A top-up is for the fewest that reach its target, within the supplier's limits.
+pub spec fn asks_for(order: Order, supplier: Supplier, expected: Int, count: Int) -> Bool {
+  target = order.top_up_to else return order.flasks is some(fixed) and count == fixed
+  if expected >= target.units { return count == 0 }
+
+  each_flask = supplier.flask_litres.units - supplier.heel.units
+  supplier.min_flasks <= count <= supplier.max_flasks
+    and (expected + count * each_flask >= target.units or count == supplier.max_flasks)
+    and (expected + (count - 1) * each_flask < target.units or count == supplier.min_flasks)
+}
+
 // `expected` is the usable liquid that's in flasks or on the way.
 pub fn Order.flasks_wanted(self, supplier: Supplier, expected: Amount) -> FlaskCount {
+  claim asks_for(self, supplier, expected.units, result)
+
   if @flasks is some(count) { return count }
   target = @top_up_to else panic("an order has either flasks or top_up_to")
   supplier.flasks_for(max(target - expected, 0))
