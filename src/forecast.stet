@@ -42,6 +42,17 @@ pub fn run(
   lucks: [Luck],
   observe: fn(Day, Inventory),
 ) -> Run {
+  // It takes a step for each day, with that day's luck.
+  claim Run.step.calls.size == lucks.size
+  claim before Run.step(_, _, _, today, luck) {
+    number = Run.step.calls.size
+    number < lucks.size and luck == lucks[number] and today == site.start.plus_days(number)
+  }
+
+  // The run fails if, and only if, one of those days ends with a warm magnet.
+  claim (result.days_below_minimum > 0)
+    == any Run.step(state) returned _ { has_warm_magnet(state.stock) }
+
   var state = Run { stock: opening_stock(site), office: Office(site.suppliers, scenario) }
   for number, luck in lucks {
     day = state.step(site, plan, site.date(number), luck)
@@ -52,6 +63,9 @@ pub fn run(
 }
 
 pub fn Run.cost(self, site: Site) -> Cents {
+  spec per_litre = site.recovery.liquefier.cost_per_litre.units
+  claim result == @office.cost() + (@liquefied.units * per_litre + 500) / 1000
+
   @office.cost() + units.cost_of(@liquefied, site.recovery.liquefier.cost_per_litre)
 }
 
@@ -73,7 +87,44 @@ fn opening_stock(site: Site) -> Inventory {
   Inventory(site.magnets, site.experiments, flasks, site.recovery.in_cylinders)
 }
 
+pub spec fn has_warm_magnet(stock: Inventory) -> Bool {
+  any magnet in stock.magnets { magnet.level < magnet.minimum }
+}
+
+spec fn is_policy_of(site: Site, policy: Policy) -> Bool {
+  policy.reserve_days == site.reserve_days and policy.urgent_days == site.urgent_days
+}
+
 fn Run.step(edit self, site: Site, plan: Plan, today: Date, luck: Luck) -> Day {
+  // The day counts against the run if any magnet ends it below its minimum.
+  claim @days_below_minimum == old @days_below_minimum + if has_warm_magnet(@stock) { 1 } else { 0 }
+  claim @idle_days
+    == old @idle_days
+      + @stock.experiments.count(experiment => experiment.level < experiment.minimum)
+  claim result.days_of_reserve == reserve.days(@stock.magnets, @stock.flasks)
+    and @lowest_reserve == min(old @lowest_reserve, result.days_of_reserve)
+
+  // Just the plan's orders for today are placed. They meet today's luck, and count no heels.
+  claim before Office.place(_, order, on, in_flasks, delays) {
+    plan.orders.has(order)
+      and order.is_placed_on(today)
+      and on == today
+      and in_flasks.units == reserve.supply((old @stock).flasks, 0)
+      and delays == luck.delays
+  }
+
+  claim Office.place.calls.size == plan.orders.count(order => order.is_placed_on(today))
+
+  // Today's deliveries are in before the fills, and rent is charged once, on the flasks that stay.
+  claim before Run.fill(_, _, _) { Office.receive(today: today) returned _ }
+  claim Office.charge_rent.calls.size == 1
+  claim every Office.charge_rent(_, stock) returned _ { stock.flasks == @stock.flasks }
+
+  // The fills keep to the site's own policy, and the magnets always have their turn.
+  claim before Inventory.fill_magnets(_, given) { is_policy_of(site, given) }
+  claim before Inventory.fill_experiments(_, given) { is_policy_of(site, given) }
+  claim before Inventory.boil(_, _) { Inventory.fill_magnets returned _ }
+
   var ordered = List<Shipment>()
   for order in plan.orders {
     if not order.is_placed_on(today) { continue }
@@ -108,6 +159,15 @@ fn Run.step(edit self, site: Site, plan: Plan, today: Date, luck: Luck) -> Day {
 
 // Returns the liquid that reached each vessel.
 fn Run.fill(edit self, policy: Policy, is_shortage: Bool) -> List<Litres> {
+  proved require is_shortage == allocation.is_shortage(@stock.magnets, @stock.flasks, policy)
+
+  // The experiments have their turn, unless there's a shortage and a magnet still has room.
+  claim if is_shortage and @stock.magnets.any(magnet => magnet.level < magnet.capacity) {
+    @stock.experiments == (old @stock).experiments
+  } else {
+    Inventory.fill_experiments returned _
+  }
+
   before = @stock.levels()
   @stock.fill_magnets(policy)
 
