@@ -104,6 +104,19 @@ fn Run.step(edit self, site: Site, plan: Plan, today: Date, luck: Luck) -> Day {
   claim result.days_of_reserve == reserve.days(@stock.magnets, @stock.flasks)
     and @lowest_reserve == min(old @lowest_reserve, result.days_of_reserve)
 
+  // A day on which an experiment is filled ends with the rest of the reserve's days still in hand.
+  claim if site.reserve_days > 0
+      and result.filled[@stock.magnets.size..].any(litres => litres > 0) {
+    reserve.is_covered(@stock.magnets, @stock.flasks, site.reserve_days - 1)
+  }
+
+  // A magnet that a fill would last for a day ends it warm only if the fills emptied the flasks.
+  claim every magnet in @stock.magnets {
+    if magnet.level < magnet.minimum <= magnet.capacity - magnet.boil_off_per_day {
+      every Run.fill(filled) returned _ { filled.stock.usable() == 0 }
+    }
+  }
+
   // Just the plan's orders for today are placed. They meet today's luck, and count no heels.
   claim before Office.place(_, order, on, in_flasks, delays) {
     plan.orders.has(order)
@@ -144,7 +157,17 @@ fn Run.step(edit self, site: Site, plan: Plan, today: Date, luck: Luck) -> Day {
   filled = @fill(policy, is_shortage)
 
   overflowed_before = @stock.overflowed
+  spec after_fills = @stock
   @boil_and_recover(site, luck)
+  prove if site.reserve_days > 0
+      and reserve.is_covered(after_fills.magnets, after_fills.flasks, site.reserve_days) {
+    reserve.is_covered(@stock.magnets, @stock.flasks, site.reserve_days - 1)
+  } by {
+    reserve.a_day_passes(
+      after_fills.magnets, after_fills.flasks, @stock.magnets, @stock.flasks, site.reserve_days,
+    )
+  }
+
   @stock.return_spent_flasks()
   @office.charge_rent(@stock)
 
@@ -168,6 +191,19 @@ fn Run.fill(edit self, policy: Policy, is_shortage: Bool) -> List<Litres> {
     Inventory.fill_experiments returned _
   }
 
+  spec magnet_count = (old @stock).magnets.size
+  claim @stock.magnets.size == magnet_count
+    and result.size == magnet_count + @stock.experiments.size
+  claim if result[magnet_count..].any(litres => litres > 0) {
+    reserve.is_covered(@stock.magnets, @stock.flasks, policy.reserve_days)
+  }
+
+  claim every magnet in @stock.magnets {
+    if magnet.level - magnet.boil_off_per_day < magnet.minimum {
+      magnet.level == magnet.capacity or @stock.usable() == 0
+    }
+  }
+
   before = @stock.levels()
   @stock.fill_magnets(policy)
 
@@ -184,6 +220,11 @@ fn Run.fill(edit self, policy: Policy, is_shortage: Bool) -> List<Litres> {
 // The gas from the day's fills is already in the pipes, so the plant has to take all of it during
 // the fill hours. That's when a bag overflows, even if the compressor can keep up over a day.
 fn Run.boil_and_recover(edit self, site: Site, luck: Luck) {
+  // However the day is split, it takes one day's boil-off.
+  claim vessels.have_boiled((old @stock).magnets, @stock.magnets, 0, 24)
+  claim vessels.have_boiled((old @stock).experiments, @stock.experiments, 0, 24)
+  claim vessels.have_waited((old @stock).flasks, @stock.flasks, 0, 24)
+
   installed = site.recovery
   plant = Plant {
     bag_capacity: installed.bag,

@@ -60,6 +60,8 @@ pub proof fn balances(stock: Inventory) {
 
 // Each magnet's level, and then each experiment's.
 pub fn Inventory.levels(self) -> List<Litres> {
+  claim result == @magnets.map(vessel => vessel.level) + @experiments.map(vessel => vessel.level)
+
   var levels = List<Litres>()
   for magnet in @magnets { levels.push(magnet.level) }
   for experiment in @experiments { levels.push(experiment.level) }
@@ -94,6 +96,11 @@ pub fn Inventory.receive(edit self, flask: Flask, count: Size) {
 // Sends back each supplier's flask that's down to its heel, with what's left in it.
 pub fn Inventory.return_spent_flasks(edit self) {
   claim @usable() == (old self).usable()
+  claim every days: Size {
+    reserve.supply(@flasks, days) == reserve.supply(old @flasks, days)
+  }
+
+  claim every flask in @flasks { flask.supplier is none or flask.level > flask.heel }
 
   @returned += @flasks.sum(flask => if flask.is_spent() { flask.level } else { 0 })
   @flasks.retain(flask => not flask.is_spent())
@@ -180,6 +187,10 @@ pub fn Inventory.fill_experiments(edit self, policy: Policy) {
 }
 
 pub fn Inventory.boil(edit self, hours: Hours) {
+  claim vessels.have_boiled(old @magnets, @magnets, hours.from, hours.to)
+  claim vessels.have_boiled(old @experiments, @experiments, hours.from, hours.to)
+  claim vessels.have_waited(old @flasks, @flasks, hours.from, hours.to)
+
   var gas = Gas {}
   vessels.boil_vessels(edit @magnets, hours, edit gas)
   vessels.boil_vessels(edit @experiments, hours, edit gas)
@@ -190,6 +201,9 @@ pub fn Inventory.boil(edit self, hours: Hours) {
 
 // Empties the pipes into the plant, and runs it for these hours. Returns the liquid that it made.
 pub fn Inventory.recover(edit self, plant: Plant, hours: Hours) -> Amount {
+  claim @magnets == old @magnets and @experiments == old @experiments
+  claim vessels.is_drawn_on(@flasks, old @flasks)
+
   routed = recovery.route(Stretch {
     loose: @pipes + @bag,
     bag_capacity: plant.bag_capacity,

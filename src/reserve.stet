@@ -1,5 +1,5 @@
 // How long the magnets would last if no more helium were bought or liquefied.
-import ./units { Amount, Days, Litres }
+import ./units { Amount, Days, Interval, Litres }
 import ./vessels { Flask, Vessel }
 
 // These spec functions say what the reserve is for, in millilitres. The claims judge the code by
@@ -43,6 +43,20 @@ pub proof fn drawing_loses_no_more(before: [Flask], after: [Flask], days: Days) 
   if before.size > 0 {
     drawing_loses_no_more(before[..before.size - 1], after[..after.size - 1], days)
   }
+}
+
+// A reserve that covered so many days covers one fewer after a day's boil-off.
+pub proof fn a_day_passes(
+  magnets: [Vessel],
+  flasks: [Flask],
+  later_magnets: [Vessel],
+  later_flasks: [Flask],
+  days: Interval,
+) {
+  require vessels.have_boiled(magnets, later_magnets, 0, 24)
+  require vessels.have_waited(flasks, later_flasks, 0, 24)
+  claim demand(later_magnets, days - 1) <= demand(magnets, days)
+  claim supply(later_flasks, days - 1) >= supply(flasks, days)
 }
 
 // Returns the usable liquid that flasks must hold to keep every magnet at its minimum or above for

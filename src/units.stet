@@ -19,6 +19,7 @@ pub const whole = 10_000
 // Rounds down to the millilitre.
 pub fn percent_of(amount: Amount, percent: Percent) -> Amount {
   claim result <= amount
+  claim result.units * 10_000 <= amount.units * percent.units < (result.units + 1) * 10_000
 
   Litres.units(amount.units * percent.units / whole)
 }
@@ -59,10 +60,13 @@ pub data Hours { from: Int, to: Int } where 0 <= from <= to <= 24
 
 pub const all_day = Hours { from: 0, to: 24 }
 
+// The millilitres of a daily rate that have gone by this hour of the day.
+pub spec fn by_hour(per_day: Litres, hour: Int) -> Int { per_day.units * hour / 24 }
+
 // Returns the part of a daily rate that falls in these hours. Each end is rounded by itself, so the
 // parts of a day add up to exactly the daily rate.
 pub fn Hours.part_of(self, per_day: Volume) -> Volume {
-  claim result <= per_day
+  claim result <= per_day and result.units == by_hour(per_day, @to) - by_hour(per_day, @from)
 
   Litres.units(per_day.units * @to / 24 - per_day.units * @from / 24)
 }

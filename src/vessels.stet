@@ -82,6 +82,7 @@ pub fn usable(flasks: [Flask]) -> Amount {
 pub fn fill_flasks(edit flasks: [Flask], amount: Amount) {
   proved require amount <= flasks.sum(flask => flask.room())
   claim flasks.sum(flask => flask.level) == (old flasks).sum(flask => flask.level) + amount
+  claim is_drawn_on(flasks, old flasks)
 
   var left: Litres = amount
   for at, edit flask in flasks {
@@ -137,9 +138,34 @@ pub fn Gas.add(edit self, amount: Amount, recovered: Percent) {
   @leaked += amount - piped
 }
 
+// Whether each vessel has lost just its boil-off for these hours, or else all that it held.
+pub spec fn have_boiled(before: [Vessel], after: [Vessel], from: Int, to: Int) -> Bool {
+  after.size == before.size and every at, vessel in after {
+    rate = before[at].boil_off_per_day
+    vessel.level.units
+        == max(before[at].level.units - (units.by_hour(rate, to) - units.by_hour(rate, from)), 0)
+      and vessel.capacity == before[at].capacity
+      and vessel.minimum == before[at].minimum
+      and vessel.boil_off_per_day == rate
+      and vessel.transfer_loss_percent == before[at].transfer_loss_percent
+  }
+}
+
+// Whether these are the same flasks, and none has lost more than its boil-off for these hours.
+pub spec fn have_waited(before: [Flask], after: [Flask], from: Int, to: Int) -> Bool {
+  after.size == before.size and every at, flask in after {
+    rate = before[at].boil_off_per_day
+    flask.level.units
+        >= before[at].level.units - (units.by_hour(rate, to) - units.by_hour(rate, from))
+      and flask.heel == before[at].heel
+      and flask.boil_off_per_day == rate
+  }
+}
+
 pub fn boil_vessels(edit vessels: [Vessel], hours: units.Hours, edit gas: Gas) {
   claim vessels.sum(vessel => vessel.level) + gas.total()
     == (old vessels).sum(vessel => vessel.level) + (old gas).total()
+  claim have_boiled(old vessels, vessels, hours.from, hours.to)
 
   for edit vessel in vessels {
     boiled = min(hours.part_of(vessel.boil_off_per_day), vessel.level)
@@ -151,6 +177,7 @@ pub fn boil_vessels(edit vessels: [Vessel], hours: units.Hours, edit gas: Gas) {
 pub fn boil_flasks(edit flasks: [Flask], hours: units.Hours, edit gas: Gas) {
   claim flasks.sum(flask => flask.level) + gas.total()
     == (old flasks).sum(flask => flask.level) + (old gas).total()
+  claim have_waited(old flasks, flasks, hours.from, hours.to)
 
   for edit flask in flasks {
     boiled = min(hours.part_of(flask.boil_off_per_day), flask.level)
@@ -164,6 +191,7 @@ pub spec fn has_received(before: Vessel, after: Vessel, draw: Amount) -> Bool {
   after.capacity == before.capacity
     and after.minimum == before.minimum
     and after.boil_off_per_day == before.boil_off_per_day
+    and after.transfer_loss_percent == before.transfer_loss_percent
     and after.level >= before.level
     and (draw > 0 or after.level == before.level)
     and (draw != before.need() or after.level == after.capacity)
