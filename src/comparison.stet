@@ -1,7 +1,9 @@
 // Tries every plan against every scenario, many times over.
 import parallel
 import ./forecast { Run }
-import ./luck
+import ./luck { Luck }
+import ./plans { Plan }
+import ./scenarios { Scenario }
 import ./sites { Site }
 import ./units { Cents, Days, Litres }
 
@@ -69,28 +71,116 @@ fn Totals.add(edit self, other: Totals) {
 // One plan's totals in each of the site's scenarios, of which the first is the normal one.
 pub type Record = List<Totals>
 
+// One run of one plan in one scenario, with nobody watching its days.
+fn outcome(site: Site, plan: Plan, scenario: Scenario, lucks: [Luck]) -> Run {
+  claim forecast.run(site, plan, scenario, lucks) returned result
+
+  forecast.run(site, plan, scenario, lucks, (_, _) => {})
+}
+
+// Whether a plan keeps every magnet at its minimum or above in this run. The run's luck comes from
+// the site, the seed and the number alone, so it's the same for every plan and scenario.
+spec fn stays_cold(
+  site: Site,
+  plan: Plan,
+  scenario: Scenario,
+  seed: Int,
+  number: RunCount,
+) -> Bool {
+  if luck.draw(site, seed, number) returns lucks {
+    if outcome(site, plan, scenario, lucks) returns run { run.days_below_minimum == 0 }
+  }
+}
+
+spec fn has_shape(records: [Record], site: Site) -> Bool {
+  records.size == site.plans.size
+    and every record in records { record.size == site.scenarios.size + 1 }
+}
+
+// How many of the runs after number `from`, up to number `to`, let a magnet fall below its minimum.
+spec fn failures(site: Site, plan: Plan, scenario: Scenario, seed: Int, from: Int, to: Int) -> Int {
+  range_list(from, to).count(index => {
+    0 <= index < Int.max_value() and not stays_cold(site, plan, scenario, seed, index + 1)
+  })
+}
+
+// Whether each plan's record counts just those failures, in normal supply and in each scenario.
+spec fn counts_failures(records: [Record], site: Site, seed: Int, from: Int, to: Int) -> Bool {
+  has_shape(records, site) and every plan_at, plan in site.plans {
+    every at, scenario in [scenarios.normal] + site.scenarios {
+      records[plan_at][at].failed_runs == failures(site, plan, scenario, seed, from, to)
+    }
+  }
+}
+
+fn no_runs(site: Site) -> List<Record> {
+  List.filled(site.plans.size, List.filled(site.scenarios.size + 1, Totals {}))
+}
+
+fn one_run(site: Site, seed: Int, number: RunCount) -> List<Record> {
+  claim counts_failures(result, site, seed, number - 1, number)
+
+  lucks = luck.draw(site, seed, number)
+  choices = site.all_scenarios()
+  site.plans.map(plan => {
+    choices.map(scenario => Totals.of(site, number, outcome(site, plan, scenario, lucks)))
+  })
+}
+
+fn add_records(edit records: [Record], more: [Record]) {
+  proved require records.size == more.size,
+    every at, record in records { record.size == more[at].size }
+  claim every plan_at, record in records {
+    record.size == more[plan_at].size and every at, totals in record {
+      totals.failed_runs == (old records)[plan_at][at].failed_runs + more[plan_at][at].failed_runs
+    }
+  }
+
+  for plan_at, edit record in records {
+    for at, edit totals in record { totals.add(more[plan_at][at]) }
+  }
+}
+
+// Adds up the runs after number `from`, up to number `to`.
+fn some_runs(site: Site, seed: Int, from: Int, to: Int) -> List<Record> {
+  proved require 0 <= from <= to
+  claim counts_failures(result, site, seed, from, to)
+
+  var records = no_runs(site)
+  for done in from..to {
+    invariant counts_failures(records, site, seed, from, done)
+
+    add_records(edit records, one_run(site, seed, done + 1))
+  }
+
+  records
+}
+
+const part_count = 16
+
+// How many of the runs come before this part's.
+fn runs_before(part: Int, runs: RunCount) -> Int {
+  proved require 0 <= part <= part_count
+
+  Int(i128(runs) * part / part_count)
+}
+
 // Returns a record for each plan. Runs are numbered from 1.
 pub fn compare(site: Site, seed: Int, runs: RunCount) -> List<Record> {
-  scenarios = site.all_scenarios()
-  parallel.fold(
-    runs,
-    16,
-    List.filled(site.plans.size, List.filled(scenarios.size, Totals {})),
-    (edit records, index) => {
-      lucks = luck.draw(site, seed, index + 1)
-      for plan_at, plan in site.plans {
-        for scenario_at, scenario in scenarios {
-          run = forecast.run(site, plan, scenario, lucks, (_, _) => {})
-          records[plan_at][scenario_at].add(Totals.of(site, index + 1, run))
-        }
-      }
-    },
-    (edit records, take part) => {
-      for plan_at, record in part {
-        for scenario_at, totals in record { records[plan_at][scenario_at].add(totals) }
-      }
-    },
-  )
+  claim counts_failures(result, site, seed, 0, runs)
+
+  parts = parallel.filled_by(part_count, at => {
+    some_runs(site, seed, runs_before(at, runs), runs_before(at + 1, runs))
+  })
+
+  var records = no_runs(site)
+  for at, more in parts {
+    invariant counts_failures(records, site, seed, 0, runs_before(at, runs))
+
+    add_records(edit records, more)
+  }
+
+  records
 }
 
 spec fn never_failed(record: [Totals]) -> Bool {
@@ -117,4 +207,31 @@ pub fn recommend(records: [Record]) -> Size? {
   }
 
   best
+}
+
+// From the runs to the recommendation: the plan kept every magnet cold in every run that was asked
+// for, in normal supply and in each of the site's scenarios.
+pub proof fn recommended_plan_stays_cold(site: Site, seed: Int, runs: RunCount) {
+  claim if compare(site, seed, runs) returns records and recommend(records) returns some(chosen) {
+    every scenario in [scenarios.normal] + site.scenarios {
+      every number in 1..=runs { stays_cold(site, site.plans[chosen], scenario, seed, number) }
+    }
+  }
+}
+
+proof fn a_failure_is_counted(
+  site: Site,
+  plan: Plan,
+  scenario: Scenario,
+  seed: Int,
+  runs: Int,
+  number: RunCount,
+) {
+  about failures(site, plan, scenario, seed, 0, runs),
+    stays_cold(site, plan, scenario, seed, number)
+  claim if number <= runs and failures(site, plan, scenario, seed, 0, runs) == 0 {
+    stays_cold(site, plan, scenario, seed, number)
+  }
+
+  prove if number <= runs { range_list(0, runs)[number - 1] == number - 1 }
 }

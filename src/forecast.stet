@@ -44,9 +44,14 @@ pub fn run(
 ) -> Run {
   // It takes a step for each day, with that day's luck.
   claim Run.step.calls.size == lucks.size
-  claim before Run.step(_, _, _, today, luck) {
+  claim before Office.new(terms, given) { terms == site.suppliers and given == scenario }
+  claim before Run.step(_, given_site, given_plan, today, luck) {
     number = Run.step.calls.size
-    number < lucks.size and luck == lucks[number] and today == site.start.plus_days(number)
+    given_site == site
+      and given_plan == plan
+      and number < lucks.size
+      and luck == lucks[number]
+      and today == site.start.plus_days(number)
   }
 
   // The run fails if, and only if, one of those days ends with a warm magnet.
@@ -72,6 +77,8 @@ pub fn Run.cost(self, site: Site) -> Cents {
 // The campus's own flasks come first, so they're drawn on first, which makes room for the
 // liquefier.
 fn opening_stock(site: Site) -> Inventory {
+  claim result.magnets == site.magnets and result.experiments == site.experiments
+
   var flasks = site.campus_flasks.flat_map(kind => List.filled(kind.count, Flask {
     capacity: kind.capacity,
     level: kind.level,
