@@ -35,3 +35,16 @@ test "another supplier, another machine's breakdowns or a shorter forecast leave
     expect day.is_compressor_down == before[at].is_compressor_down
   }
 }
+
+test "each supplier is late on its own terms, and not on the same days as another" {
+  var site = unlucky_site()
+  site.suppliers = List.filled(4, site.suppliers[0])
+  site.suppliers[2].delays = Delays { percent: 100, up_to_days: 9 }
+  site.suppliers[3].delays = none
+  days = draw(site, 1, 1)
+  expect days.all(day => day.delays[1] <= 4 and 1 <= day.delays[2] <= 9 and day.delays[3] == 0)
+  expect days.any(day => day.delays[2] == 9)
+
+  // Each of the first two is late on one day in 4, so both are on one in 16.
+  expect 150 < days.count(day => day.delays[0] > 0 and day.delays[1] > 0) < 225
+}

@@ -59,3 +59,36 @@ test "opening stock has to fit its flasks, and can't have arrived already" {
   expect refusal(`"heel": 5`, `"on_order": [{"arrives": "2026-12-31", "flasks": 1}]`)
     == `supplier "gasco": a delivery on order arrives before the start`
 }
+
+// Returns the message for the small site after a change.
+fn refusal_after(change: fn(edit Site)) -> Text {
+  var site = read(small_file) catch _ { panic("the small site is valid") }
+  change(edit site)
+  site.check() catch e { return e.message }
+  "accepted"
+}
+
+test "a site needs a magnet and a plan, and suppliers that can be told apart" {
+  expect refusal_after((edit site) => site.magnets.clear()) == "there must be at least one magnet"
+  expect refusal_after((edit site) => site.plans.clear()) == "there must be at least one plan"
+  expect refusal_after((edit site) => site.suppliers.push(samples.supplier))
+    == `two suppliers are named "gasco"`
+}
+
+test "every magnet, supplier, plan and order is checked, and not only the first" {
+  fast = Vessel { ..samples.vessel(100, 80.001), name: "fast" }
+  expect refusal_after((edit site) => site.magnets.push(fast))
+    == `magnet "fast" would fall below its minimum within a day of being filled`
+
+  arrived = suppliers.Expected { arrives: samples.day(-1), flasks: 1 }
+  spot = Supplier { ..samples.supplier, name: "spot", on_order: [arrived] }
+  expect refusal_after((edit site) => site.suppliers.push(spot))
+    == `supplier "spot": a delivery on order arrives before the start`
+
+  expect refusal_after((edit site) => {
+    site.suppliers[0].max_flasks = 2
+    site.plans[1].orders = [samples.order(site.start, 2), samples.order(site.start, 3)]
+  }) == `plan "none": "gasco" takes orders for 1 to 2 flasks`
+}
+
+expect read(small_file.replace(`"urgent_days": 1,`, "")).urgent_days == 3
