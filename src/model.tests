@@ -11,7 +11,7 @@ import ./sites { Site }
 import ./suppliers { Order }
 import ./vessels { Vessel }
 
-data Dewar { given: Vessel, level: Int, is_magnet: Bool, is_called: Bool = false }
+data Dewar { given: Vessel, level: Int, is_magnet: Bool, is_called: Bool = false, filled: Int = 0 }
 
 fn Dewar.room(self) -> Int { @given.capacity.units - @level }
 
@@ -186,6 +186,7 @@ fn Model.pour(edit self, at: Int, floor: Int) {
 
   arriving = drawn * dewar.kept_share() / 10_000
   @dewars[at].level += arriving
+  @dewars[at].filled = arriving
   @release(drawn - arriving, dewar.given.recovered_percent.units)
 }
 
@@ -266,6 +267,7 @@ fn Model.step(edit self, plan: Plan, scenario: Scenario, today: Int, chance: Luc
 
   first_fill = time.days_between(@site.start, plan.first_fill else @site.start)
   for at, edit dewar in @dewars {
+    dewar.filled = 0
     interval = dewar.given.fill_every_days
     if lands_on(today, first_fill + at * plan.stagger_days % interval, interval) {
       dewar.is_called = true
@@ -303,8 +305,14 @@ fn expect_agreement(site: Site, plan: Plan, scenario: Scenario, lucks: [Luck]) {
   var model = Model(site), today = 0, reserves = List<Int>(), warm_days = 0, idle_days = 0
   run = forecast.run(site, plan, scenario, lucks, (day, stock) => {
     overflowed_before = model.overflowed
+    sent_before = model.sent.size
     model.step(plan, scenario, today, lucks[today])
     expect day.date == site.start.plus_days(today) and day.is_shortage == model.is_shortage
+    expect day.filled.map(litres => litres.units) == model.dewars.map(each => each.filled)
+    expect day.ordered
+        .filter(each => each.flasks > 0)
+        .map(each => (Int(each.supplier), Int(each.flasks)))
+      == model.sent[sent_before..].map(each => (each.supplier, each.flasks))
     expect day.arrived.map(each => (Int(each.supplier), Int(each.flasks)))
       == model.sent.filter(each => each.arrives == today).map(each => (each.supplier, each.flasks))
     expect stock.levels().map(level => level.units) == model.dewars.map(each => each.level)

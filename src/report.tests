@@ -1,0 +1,57 @@
+import ./comparison { Danger }
+import ./samples { small_file }
+import ./spreadsheet
+
+// Ten runs, in which no two figures are the same.
+fn totals(cost: Int, idle_days: Size, failed_runs: Size = 0) -> Totals {
+  Totals {
+    runs: 10,
+    failed_runs,
+    cost: cost * 100 * 10,
+    bought: 5_000_000,
+    lost: 4_000_000,
+    overflowed: 3_000_000,
+    left: 2_000_000,
+    lowest_reserve: 125,
+    idle_days,
+    worst: Danger { run: 7, days_below_minimum: failed_runs, lowest_reserve: 9 },
+  }
+}
+
+// The first plan is the cheaper, but it failed in some of the late runs.
+fn records() -> List<Record> {
+  [[totals(1000, 80), totals(900, 60, failed_runs: 3)], [totals(2000, 15), totals(1900, 45)]]
+}
+
+test "each figure is in its own cell, and the plan that's named is the one that never failed" {
+  expect text(sites.read(small_file), 4, 10, records()) == """
+    2027-01-01 to 2027-01-06, 10 runs, seed 4
+
+    Scenario: normal
+                 Bought  Lost  Of which  Left  Reserve   Reserve  Idle  Failed  Worst
+    Plan   Cost       L     L  overflow     L     days  at worst  days    runs    run
+    one   1,000     500   400       300   200     12.5         9   8.0       0      7
+    none  2,000     500   400       300   200     12.5         9   1.5       0      7
+
+    Scenario: late
+                 Bought  Lost  Of which  Left  Reserve   Reserve  Idle  Failed  Worst
+    Plan   Cost       L     L  overflow     L     days  at worst  days    runs    run
+    one     900     500   400       300   200     12.5         9   6.0       3      7
+    none  1,900     500   400       300   200     12.5         9   4.5       0      7
+
+    {legend}
+
+    Recommended: none, the cheapest in normal supply of those with no failed run.
+    Its experiments fare worst in "late", with 4.5 idle days.
+
+    """
+}
+
+test "the CSV has the same figures, and marks the same plan" {
+  expect spreadsheet.of_comparison(sites.read(small_file), records()).lines()[1..] == [
+    "normal,one,1000.00,500.000,400.000,300.000,200.000,12.50,9,8.00,0,7,no",
+    "normal,none,2000.00,500.000,400.000,300.000,200.000,12.50,9,1.50,0,7,yes",
+    "late,one,900.00,500.000,400.000,300.000,200.000,12.50,9,6.00,3,7,no",
+    "late,none,1900.00,500.000,400.000,300.000,200.000,12.50,9,4.50,0,7,yes",
+  ]
+}
