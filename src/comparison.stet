@@ -232,6 +232,4 @@ proof fn a_failure_is_counted(
   claim if number <= runs and failures(site, plan, scenario, seed, 0, runs) == 0 {
     stays_cold(site, plan, scenario, seed, number)
   }
-
-  prove if number <= runs { range_list(0, runs)[number - 1] == number - 1 }
 }
