@@ -134,6 +134,9 @@ fn Run.step(edit self, site: Site, plan: Plan, today: Date, luck: Luck) -> Day {
   }
 
   claim Office.place.calls.size == plan.orders.count(order => order.is_placed_on(today))
+  claim every order in plan.orders {
+    if order.is_placed_on(today) { Office.place(order: order) called }
+  }
 
   // Today's deliveries are in before the fills, and rent is charged once, on the flasks that stay.
   claim before Run.fill(_, _, _) { Office.receive(today: today) returned _ }
@@ -144,6 +147,13 @@ fn Run.step(edit self, site: Site, plan: Plan, today: Date, luck: Luck) -> Day {
   claim before Inventory.fill_magnets(_, given) { is_policy_of(site, given) }
   claim before Inventory.fill_experiments(_, given) { is_policy_of(site, given) }
   claim before Inventory.boil(_, _) { Inventory.fill_magnets returned _ }
+
+  // The levels that are judged are those that the fills left, less one day's boil-off.
+  claim Run.fill.calls.size == 1
+  claim every Run.fill(filled) returned _ {
+    vessels.have_boiled(filled.stock.magnets, @stock.magnets, 0, 24)
+      and vessels.have_boiled(filled.stock.experiments, @stock.experiments, 0, 24)
+  }
 
   var ordered = List<Shipment>()
   for order in plan.orders {

@@ -69,7 +69,11 @@ pub fn Inventory.levels(self) -> List<Litres> {
 }
 
 // The liquid in flasks that can be drawn.
-pub fn Inventory.usable(self) -> Amount { vessels.usable(@flasks) }
+pub fn Inventory.usable(self) -> Amount {
+  claim result.units == reserve.supply(@flasks, 0)
+
+  vessels.usable(@flasks)
+}
 
 // How many of one supplier's flasks are on campus.
 pub spec fn Inventory.flasks_of(self, supplier: Int) -> Int {
