@@ -5,6 +5,8 @@
   it is filled to the top before the next gets any. When two magnets are both close to their
   minimum, sharing the last flask could keep both cold for longer. The days of reserve suppose such
   sharing, so in a shortage a magnet can fall below its minimum before they have run out.
+- **May an experiment be filled in a shortage?** The spec only keeps it off the reserve. But since the
+  nearest magnet is "filled first", here an experiment also waits until every magnet is full.
 - **What is the protected reserve?** The spec gives no size. Here it is the liquid that has to stay
   in flasks to keep every magnet above its minimum for a number of days that the office chooses.
 - **What is a shortage?** Here it is a day on which the flasks can't fill the magnets that are due

@@ -52,24 +52,29 @@ currency. Fields in brackets may be left out.
 [NOTES.md](NOTES.md) has the finer rules, and the open questions.
 
 ## What's proved, and what's tested
-Proved, for every step that finishes:
-- What the campus began with or bought always equals what's liquid, gas, returned or lost.
-- A delivery adds a whole number of full flasks. A top-up asks for the fewest that make up what's
-  lacking, within the supplier's limits. A ration never grants more than its flasks for a month.
-- In a shortage, a magnet gets helium only if every magnet that was nearer its minimum, in days and
-  to the minute, is now full. Otherwise every magnet that's due is filled.
-- After the magnets' fills, one that would fall below its minimum that day is full, or else the
-  flasks have nothing left to give.
-- Experiments never take the flasks below the protected reserve, and when their turn comes, one
-  that's due is filled as far as the reserve allows.
-- The bag overflows only when it's full and the compressor can take no more.
-- The recommended plan has no failed run on its record, and no other such plan is cheaper in normal
-  supply.
+The proofs are about forecasts that finish. They start from the site as it was read and each run's
+luck as it was drawn, and stop before the results are printed.
 
-Only tested: the size of the protected reserve, and so which days are shortages; the days of reserve;
-boil-off, transfer losses and the machines' rates; calendars, delays, what a top-up lacks and which
-orders a ration covers; costs; the order of a day's steps; counting failed runs; that a seed repeats
-and gives every plan the same luck; and reading the site file and printing.
+| Proved | Where the proof stops: these are only tested |
+|-|-|
+| **The account.** What the campus began with or bought always equals what's liquid, gas, returned or lost. | Which of those a litre ends up in, and the opening stock of flasks and gas. |
+| **Boil-off.** After the fills, each magnet and experiment loses just one day's boil-off, or all that it holds. No flask loses more than its own meanwhile. | That flasks lose that much, what a part fill loses, and how much gas is recovered. |
+| **Orders.** Each order that's due is placed, with the supplier that it names. A top-up asks for the fewest flasks that reach its target, within that supplier's limits. It counts flasks on campus and on the way, without their heels. | Which days an order is due on. |
+| **Deliveries.** An order takes its own supplier's lead time and delay, and the scenario's too if that covers it. It comes as whole flasks of that supplier's size. Only a ration cuts it, to what's left of that supplier's flasks for the month. | The deliveries in `on_order`, and that a flask has its supplier's heel and boil-off. |
+| **The bill.** Each supplier is owed, at its own prices, for just the flasks and deliveries that came from it, and for each night that its flasks stayed. | The litres that are charged for liquefying, and adding up the runs' costs. |
+| **The reserve** is what the magnets lack for the site's `reserve_days`, with the loss of one transfer each, plus what the flasks would evaporate meanwhile. It's nothing if they lack nothing. By the same measure, the flasks cover a day's "days of reserve" and not one more, unless that's 3,660 or a magnet is below its minimum. | |
+| **Magnets' fills.** A shortage is a day on which filling the magnets that are due would eat into the reserve. In one, a magnet gets helium only if every magnet that was nearer its minimum, in days and to the minute, is now full. Otherwise every magnet that's due is filled. One within the site's `urgent_days` is due. | Which days the calendar calls for a fill, ties, and how much a shortage holds back in flasks. |
+| **No magnet goes without.** One that would last a day from full ends a day below its minimum only if that day's fills left the flasks nothing to give. | That a site is refused if a magnet wouldn't last that day. |
+| **Experiments** never take the flasks below the reserve. A day on which one is filled ends with the flasks still covering all but one of the reserve's days. In a shortage they get nothing until every magnet is full. Otherwise one that's due is filled as far as the reserve allows. | The order in which they're served. |
+| **The bag.** The rule that routes gas lets it overflow only when it's full and the compressor can take no more. | The sizes, rates and breakdowns that the rule is given. |
+| **The recommendation.** A run fails just if one of its days ends with any magnet below its minimum. Each plan's failed runs are counted exactly, over every run and scenario, and on the same luck as every other plan's. The recommended plan has none, and no other such plan has a lower total cost in normal supply. If there's such a plan, one is recommended. | Drawing the luck, the other columns of the comparison, and that the report names the plan that was chosen. |
+
+A covered reserve means that there's enough liquid if it's shared. It doesn't promise that the magnets
+stay cold, since a shortage fills the nearest one to the top (see [NOTES.md](NOTES.md)).
+
+Reading the site file, the options and all printing are only tested too. Besides cases worked out by
+hand, the tests compare every day of a forecast with a separate, plain model, src/model.tests, on
+made-up sites with several magnets and suppliers.
 
 Checked as the program runs: that no vessel or flask holds less than nothing or more than its
 capacity, and that no total overflows.
