@@ -58,7 +58,7 @@ luck as it was drawn, and stop before the results are printed.
 | Proved | Where the proof stops: these are only tested |
 |-|-|
 | **The account.** What the campus began with or bought always equals what's liquid, gas, returned or lost. | Which of those a litre ends up in, and the opening stock of flasks and gas. |
-| **Boil-off.** After the fills, each magnet and experiment loses just one day's boil-off, or all that it holds. No flask loses more than its own meanwhile. | That flasks lose that much, what a part fill loses, and how much gas is recovered. |
+| **Boil-off.** After the fills, each magnet and experiment loses just one day's boil-off, or all that it holds. No flask loses more than its own meanwhile. | That flasks lose that much, what a fill loses, and how much gas is recovered. |
 | **Orders.** Each order that's due is placed, with the supplier that it names. A top-up asks for the fewest flasks that reach its target, within that supplier's limits. It counts flasks on campus and on the way, without their heels. | Which days an order is due on. |
 | **Deliveries.** An order takes its own supplier's lead time and delay, and the scenario's too if that covers it. It comes as whole flasks of that supplier's size. Only a ration cuts it, to what's left of that supplier's flasks for the month. | The deliveries in `on_order`, and that a flask has its supplier's heel and boil-off. |
 | **The bill.** Each supplier is owed, at its own prices, for just the flasks and deliveries that came from it, and for each night that its flasks stayed. | The litres that are charged for liquefying, and adding up the runs' costs. |

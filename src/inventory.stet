@@ -182,6 +182,8 @@ pub fn Inventory.fill_experiments(edit self, policy: Policy) {
   draws = allocation.for_experiments(@experiments, spare, policy)
   var gas = Gas {}
   vessels.draw_from(edit @flasks, draws.sum())
+
+  // What's left is at least the reserve as it was, and the draw can only have made that smaller.
   proof reserve.drawing_loses_no_more(old @flasks, @flasks, days)
   prove if draws.sum() > 0 { reserve.is_covered(@magnets, @flasks, days) }
   prove every draw in draws { draw <= draws.sum() }
