@@ -129,6 +129,18 @@ test "in a shortage, an experiment doesn't get the liquid that a magnet was refu
   expect refused.is_shortage and refused.filled == [15, 0]
 }
 
+// Filled on the first day, the magnet lasts just the 20 days. The flask loses 2 L a day if it
+// waits.
+test "asking for a longer reserve doesn't leave the only magnet's helium to evaporate" {
+  var site = quiet_site([samples.vessel(60, 4)], 40)
+  site.days = 20
+  site.reserve_days = each(2, 30)
+  site.campus_flasks[0].boil_off_per_day = 2
+  site.plans[0].first_fill = none
+  (finished, days) = follow(site)
+  expect finished.days_below_minimum == 0 and days[0].filled == [40]
+}
+
 test "in a shortage, an experiment gets what's spare once every magnet is full" {
   var site = quiet_site([samples.vessel(25), samples.vessel(99)], 80)
   site.experiments = [samples.vessel(0)]
