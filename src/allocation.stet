@@ -73,6 +73,14 @@ pub spec fn is_nearest_first(magnets: [Vessel], draws: [Amount]) -> Bool {
   }
 }
 
+// Whether a magnet is at least as near its minimum as another, and wouldn't last the reserve's days
+// even from full.
+pub spec fn has_prior_need(magnet: Vessel, other: Vessel, policy: Policy) -> Bool {
+  magnet.minutes_to_minimum() <= other.minutes_to_minimum()
+    and magnet.capacity.units - policy.reserve_days * magnet.boil_off_per_day.units
+      < magnet.minimum.units
+}
+
 // Returns the draw for each magnet.
 pub fn for_magnets(magnets: [Vessel], flasks: [Flask], policy: Policy) -> List<Amount> {
   claim result.size == magnets.size and result.sum() <= vessels.usable(flasks)

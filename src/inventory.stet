@@ -145,6 +145,17 @@ pub fn Inventory.fill_magnets(edit self, policy: Policy) {
     }
   }
 
+  // A shortage leaves a magnet with room while there's liquid only for the sake of another, which
+  // was at least as near its minimum, is now full, and still won't last the reserve's days.
+  claim if allocation.is_shortage(before, old @flasks, policy) and @usable() > 0 {
+    every at, magnet in @magnets {
+      magnet.level == magnet.capacity or any other in 0..before.size {
+        allocation.has_prior_need(before[other], before[at], policy)
+          and @magnets[other].level == @magnets[other].capacity
+      }
+    }
+  }
+
   // A magnet that has room isn't left to fall below its minimum today while there's liquid to give.
   claim every magnet in @magnets {
     if magnet.level - magnet.boil_off_per_day < magnet.minimum {
