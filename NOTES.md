@@ -15,8 +15,8 @@
 ## Rules that must always hold
 1. Every litre is accounted for: what we started with or bought is liquid, gas, returned or lost.
 2. We order, receive and pay for whole flasks, and never get more than a ration allows.
-3. In a shortage, no magnet gets helium until every magnet nearer its minimum in days is full, and no
-   experiment gets any until every magnet is.
+3. In a shortage, the magnet nearest its minimum in days is filled as far as the flasks allow. No other
+   gets helium until every nearer one is full, and no experiment gets any until every magnet is.
 4. No magnet is left to fall below its minimum while there is liquid in the flasks to give it.
 5. Optional experiments never draw on the protected reserve.
 6. The same seed gives the same forecast, and every plan meets the same delays and breakdowns.
@@ -27,8 +27,8 @@
   spent flasks go back. Every day is a working day, and levels are judged at its end.
 - In a shortage the fill calendar is set aside, so a magnet that isn't due may be topped up. Ties go
   to the magnet listed first.
-- In a shortage, the part of the reserve that wouldn't fit in the magnets stays in flasks, and only
-  a magnet within `urgent_days` of its minimum may use it.
+- In a shortage, if a magnet wouldn't last the reserve's days even from full, the rest of its reserve
+  stays in flasks. A magnet that's further from its minimum may use that only within `urgent_days`.
 - The reserve allows for transfer losses, and supposes that every flask evaporates until its last
   day. Gas doesn't count toward it.
 - Days of reserve are 0 while a magnet is below its minimum, and are counted up to 3,660.

@@ -81,12 +81,23 @@ pub spec fn has_prior_need(magnet: Vessel, other: Vessel, policy: Policy) -> Boo
       < magnet.minimum.units
 }
 
+// Each magnet gets all that it needs, unless one with a prior need has had all of its own.
+spec fn gives_way_only_to_prior_needs(magnets: [Vessel], draws: [Amount], policy: Policy) -> Bool {
+  draws.size == magnets.size and every at, magnet in magnets {
+    draws[at] == magnet.need() or any other in 0..magnets.size {
+      has_prior_need(magnets[other], magnet, policy) and draws[other] == magnets[other].need()
+    }
+  }
+}
+
 // Returns the draw for each magnet.
 pub fn for_magnets(magnets: [Vessel], flasks: [Flask], policy: Policy) -> List<Amount> {
   claim result.size == magnets.size and result.sum() <= vessels.usable(flasks)
   claim every at, draw in result { draw <= magnets[at].need() }
   claim if is_shortage(magnets, flasks, policy) {
     is_nearest_first(magnets, result)
+      and (result.sum() == vessels.usable(flasks)
+        or gives_way_only_to_prior_needs(magnets, result, policy))
   } else {
     every at, magnet in magnets {
       if policy.is_due(magnet) { result[at] == magnet.need() }
@@ -101,29 +112,26 @@ pub fn for_magnets(magnets: [Vessel], flasks: [Flask], policy: Policy) -> List<A
 
   if not is_shortage(magnets, flasks, policy) { return magnets.map(magnet => policy.wants(magnet)) }
 
-  // Liquid can't be taken back out of a magnet. So the part of the reserve that wouldn't fit in the
-  // magnets stays in flasks, for whichever of them becomes urgent.
-  held_back = reserve.litres_after_filling(magnets, flasks, policy.reserve_days, _ => true)
-  nearest_first(magnets, vessels.usable(flasks), held_back, policy)
+  nearest_first(magnets, flasks, policy)
 }
 
-// Sets the calendar aside, and fills magnets in order of how near they are to their minimum. Only
-// urgent ones may use what's held back.
-fn nearest_first(
-  magnets: [Vessel],
-  stock: Amount,
-  held_back: Amount,
-  policy: Policy,
-) -> List<Amount> {
+// Sets the calendar aside, and fills magnets in order of how near they are to their minimum.
+// Liquid can't be taken back out of a magnet. So if one wouldn't last the reserve's days even from
+// full, the rest of its reserve is held back from those after it, unless they're urgent.
+fn nearest_first(magnets: [Vessel], flasks: [Flask], policy: Policy) -> List<Amount> {
+  spec stock = vessels.usable(flasks)
   claim result.size == magnets.size and result.sum() <= stock
   claim every at, draw in result { draw <= magnets[at].need() }
   claim is_nearest_first(magnets, result)
+  claim result.sum() == stock or gives_way_only_to_prior_needs(magnets, result, policy)
   claim every at, magnet in magnets {
     if policy.is_urgent(magnet) { result[at] == magnet.need() or result.sum() == stock }
   }
 
   queue = by_nearness(magnets)
-  var draws = List<Amount>.filled(magnets.size, 0), left = stock
+  var draws = List<Amount>.filled(magnets.size, 0), left = vessels.usable(flasks)
+  var nearer_lack: Amount = 0
+  spec var first = 0
   for turn, at in queue {
     invariant draws.size == magnets.size and draws.sum() + left == stock
     invariant every later in queue[turn..] { draws[later] == 0 }
@@ -131,12 +139,32 @@ fn nearest_first(
     // Once a magnet has gone short, nothing that it could use is left.
     invariant every earlier in queue[..turn] {
       draws[earlier] == magnets[earlier].need()
-        or left <= if policy.is_urgent(magnets[earlier]) { 0 } else { held_back }
+        or left == 0
+        or (not policy.is_urgent(magnets[earlier])
+          and left.units <= reserve.size_for(nearer_lack.units, flasks, policy.reserve_days))
     }
 
-    available = if policy.is_urgent(magnets[at]) { left } else { max(left - held_back, 0) }
-    draws[at] = min(magnets[at].need(), available)
+    // Anything that's held back is for the first magnet that lacked something, and that one is
+    // full.
+    invariant left == 0
+      or nearer_lack == 0
+      or (0 <= first < turn
+        and draws[queue[first]] == magnets[queue[first]].need()
+        and every later in queue[first..] {
+          has_prior_need(magnets[queue[first]], magnets[later], policy)
+        })
+
+    invariant left == 0 or every done in 0..turn {
+      draws[queue[done]] == magnets[queue[done]].need() or (nearer_lack > 0 and first < done)
+    }
+
+    spec first = if nearer_lack == 0 { turn } else { first }
+    magnet = magnets[at]
+    held_back = reserve.to_cover(nearer_lack, flasks, policy.reserve_days)
+    available = if policy.is_urgent(magnet) { left } else { max(left - held_back, 0) }
+    draws[at] = min(magnet.need(), available)
     left -= draws[at]
+    nearer_lack += reserve.draw_to_last(magnet, magnet.capacity, policy.reserve_days)
   }
 
   draws

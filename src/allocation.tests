@@ -31,6 +31,15 @@ test "liquid that a fast magnet will need isn't sunk into one that can wait" {
   expect for_magnets([vessel(100, 40), vessel(21)], [flask(100)], policy) == [0, 79]
 }
 
+test "nothing is held back from a magnet for itself, or for one that's further from its minimum" {
+  expect for_magnets([vessel(60, 10)], [flask(30)], policy) == [30]
+  expect for_magnets([vessel(100, 20), vessel(23)], [flask(100)], policy) == [0, 77]
+
+  // The first lasts 4 days from full and the second 8, so 10 days take 120 L and 20 L more.
+  expect for_magnets([vessel(100, 20), vessel(70, 10), vessel(50)], [flask(155)], policy)
+    == [0, 30, 0]
+}
+
 test "no magnets, or no flasks" {
   expect for_magnets([], [flask(100)], policy).is_empty()
   expect for_magnets([vessel(0)], [], policy) == [0]

@@ -115,10 +115,10 @@ test "experiments leave the reserve for as many days as the site asks" {
   expect days[0].filled == [0, 30] and finished.stock.usable() == 50
 }
 
-// The magnet's fill empties the first flask, which then has nothing left to evaporate. That makes
-// the reserve smaller than it was when the rest of the fill was held back for it.
+// The fast magnet's fill empties the first flask, which then has nothing left to evaporate. That
+// makes the reserve smaller than it was when the slow magnet's fill was held back for it.
 test "in a shortage, an experiment doesn't get the liquid that a magnet was refused" {
-  var site = quiet_site([samples.vessel(80, 20)], 0)
+  var site = quiet_site([samples.vessel(80, 20), samples.vessel(80)], 0)
   site.experiments = [samples.vessel(0)]
   site.reserve_days = 10
   site.campus_flasks = [
@@ -126,7 +126,7 @@ test "in a shortage, an experiment doesn't get the liquid that a magnet was refu
     sites.CampusFlasks { capacity: 200, level: 155, boil_off_per_day: 2 },
   ]
   refused = follow(site).1[0]
-  expect refused.is_shortage and refused.filled == [15, 0]
+  expect refused.is_shortage and refused.filled == [20, 0, 0]
 }
 
 // Filled on the first day, the magnet lasts just the 20 days. The flask loses 2 L a day if it

@@ -159,8 +159,11 @@ fn Model.reserve(self, days: Int, is_filled: fn(Dewar) -> Bool) -> Int {
     transfers += dewar.with_loss(Dewar { ..dewar, level }.lacks(days))
   }
 
-  evaporated = @cans.sum(can => min(can.usable(), days * can.boil_off))
-  if transfers == 0 { 0 } else { transfers + evaporated }
+  if transfers == 0 { 0 } else { transfers + @evaporated(days) }
+}
+
+fn Model.evaporated(self, days: Int) -> Int {
+  @cans.sum(can => min(can.usable(), days * can.boil_off))
 }
 
 fn Model.is_urgent(self, dewar: Dewar) -> Bool { dewar.lacks(@site.urgent_days) > 0 }
@@ -198,12 +201,15 @@ fn Model.fill(edit self) {
   wanted = due.filter(at => magnets.has(at)).sum(at => @dewars[at].with_loss(@dewars[at].room()))
   @is_shortage = @usable() - wanted < @reserve(days, dewar => @is_due(dewar))
 
-  held_back = @reserve(days, _ => true)
+  evaporated = @evaporated(days)
+  var held_back = 0
   for at in magnets.sorted_by(at => {
     (@dewars[at].margin() * 24 * 60).floor_div(@dewars[at].given.boil_off_per_day.units)
   }) {
     if @is_shortage {
-      @pour(at, if @is_urgent(@dewars[at]) { 0 } else { held_back })
+      @pour(at, if @is_urgent(@dewars[at]) or held_back == 0 { 0 } else { held_back + evaporated })
+      full = Dewar { ..@dewars[at], level: @dewars[at].given.capacity.units }
+      held_back += full.with_loss(full.lacks(days))
     } else if due.has(at) {
       @pour(at, 0)
     }

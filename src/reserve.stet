@@ -1,5 +1,5 @@
 // How long the magnets would last if no more helium were bought or liquefied.
-import ./units { Amount, Days, Interval, Litres }
+import ./units { Amount, Days, Interval, Volume }
 import ./vessels { Flask, Vessel }
 
 // These spec functions say what the reserve is for, in millilitres. The claims judge the code by
@@ -59,17 +59,21 @@ pub proof fn a_day_passes(
   claim supply(later_flasks, days - 1) >= supply(flasks, days)
 }
 
-// Returns the usable liquid that flasks must hold to keep every magnet at its minimum or above for
-// so many days. `level` says how full to suppose each magnet is.
-fn needed(magnets: [Vessel], flasks: [Flask], days: Days, level: fn(Vessel) -> Litres) -> Amount {
-  transfers = magnets.sum(magnet => {
-    magnet.draw_for(max(magnet.minimum + magnet.boil_off_per_day * days - level(magnet), 0))
-  })
+// Returns what has to be drawn for a magnet at this level to last so many days.
+pub fn draw_to_last(magnet: Vessel, level: Volume, days: Days) -> Amount {
+  claim result.units == must_draw(magnet, level.units, days)
 
-  if transfers == 0 { return 0 }
+  magnet.draw_for(max(magnet.minimum + magnet.boil_off_per_day * days - level, 0))
+}
+
+// Returns the usable liquid that flasks must hold for this much to be drawn within so many days.
+pub fn to_cover(demanded: Amount, flasks: [Flask], days: Days) -> Amount {
+  claim result.units == size_for(demanded.units, flasks, days)
+
+  if demanded == 0 { return 0 }
 
   // To be safe, this supposes that every flask waits, and evaporates, until the last day.
-  transfers + flasks.sum(flask => min(flask.usable(), flask.boil_off_per_day * days))
+  demanded + flasks.sum(flask => min(flask.usable(), flask.boil_off_per_day * days))
 }
 
 // The protected reserve.
@@ -77,7 +81,7 @@ pub fn litres(magnets: [Vessel], flasks: [Flask], days: Days) -> Amount {
   claim result.units == size_for(demand(magnets, days), flasks, days)
   claim (result.units <= supply(flasks, 0)) == is_covered(magnets, flasks, days)
 
-  needed(magnets, flasks, days, magnet => magnet.level)
+  to_cover(magnets.sum(magnet => draw_to_last(magnet, magnet.level, days)), flasks, days)
 }
 
 // What the protected reserve would be once the chosen magnets were full.
@@ -97,9 +101,11 @@ pub fn litres_after_filling(
 
   claim result.units == size_for(demanded, flasks, days)
 
-  needed(magnets, flasks, days, magnet => {
-    if is_chosen(magnet) { magnet.capacity } else { magnet.level }
+  transfers = magnets.sum(magnet => {
+    draw_to_last(magnet, if is_chosen(magnet) { magnet.capacity } else { magnet.level }, days)
   })
+
+  to_cover(transfers, flasks, days)
 }
 
 // Returns the most whole days whose reserve the flasks hold, counting no further than the longest
