@@ -150,6 +150,24 @@ test "in a shortage, an experiment gets what's spare once every magnet is full" 
   expect today.is_shortage and today.filled == [75, 1, 4]
 }
 
+// The first magnet's fill empties the first flask. For the reserve, the second magnet lacks 5 L and
+// the second flask will lose 30 L, which is just what it holds.
+test "a flask that the day's fills empty doesn't make a shortage by what it would have evaporated" {
+  var site = quiet_site([samples.vessel(50), samples.vessel(45)], 0)
+  site.reserve_days = 30
+  site.campus_flasks = [
+    sites.CampusFlasks { capacity: 100, level: 50, boil_off_per_day: 1 },
+    sites.CampusFlasks { capacity: 100, level: 35, boil_off_per_day: 1 },
+  ]
+  site.plans[0].first_fill = none
+  site.plans[0].stagger_days = 5
+  today = follow(site).1[0]
+  expect (today.is_shortage, today.filled) == (false, [50, 0]) and today.days_of_reserve == 29
+
+  site.campus_flasks[1].level = 34.999
+  expect follow(site).1[0].is_shortage
+}
+
 test "an experiment that's full when it's called isn't left due by a shortage" {
   var site = quiet_site([samples.vessel(30)], 0)
   site.days = 2
