@@ -49,7 +49,8 @@ pub fn is_shortage(magnets: [Vessel], flasks: [Flask], policy: Policy) -> Bool {
   })
 
   claim result
-    == (reserve.supply(flasks, 0) - fills < reserve.size_for(demand_afterwards, flasks, days))
+    == (fills > reserve.supply(flasks, 0)
+      or demand_afterwards > reserve.supply_after(flasks, fills, days))
 
   reserve_afterwards = reserve.litres_after_filling(
     magnets,

@@ -25,6 +25,14 @@ pub spec fn left_in(flask: Flask, days: Int) -> Int {
 
 pub spec fn supply(flasks: [Flask], days: Int) -> Int { flasks.sum(flask => left_in(flask, days)) }
 
+// The same, once so much has been drawn from the flasks, one after another.
+pub spec fn supply_after(flasks: [Flask], drawn: Int, days: Int) -> Int {
+  last = flasks.last() else return 0
+  earlier = flasks[..flasks.size - 1]
+  from_last = max(drawn - supply(earlier, 0), 0)
+  supply_after(earlier, drawn, days) + max(left_in(last, days) - from_last, 0)
+}
+
 // Whether the flasks hold enough to keep every magnet cold for so many days.
 pub spec fn is_covered(magnets: [Vessel], flasks: [Flask], days: Int) -> Bool {
   demand(magnets, days) <= supply(flasks, days)
