@@ -31,6 +31,9 @@
   stays in flasks. A magnet that's further from its minimum may use that only within `urgent_days`.
 - The reserve allows for transfer losses, and supposes that every flask evaporates until its last
   day. Gas doesn't count toward it.
+- Whether there's a shortage is judged by the flasks as the fills that are due would leave them. What's
+  held back from a magnet is judged by the flasks before any fill, and from an experiment by the
+  flasks as the magnets left them.
 - Days of reserve are 0 while a magnet is below its minimum, and are counted up to 3,660.
 - Experiments are served in the order listed. A vessel that gets only part of a fill stays due, and
   one that's already full when the calendar calls for it isn't due.

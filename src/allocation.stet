@@ -52,15 +52,22 @@ pub fn is_shortage(magnets: [Vessel], flasks: [Flask], policy: Policy) -> Bool {
     == (fills > reserve.supply(flasks, 0)
       or demand_afterwards > reserve.supply_after(flasks, fills, days))
 
+  wanted = magnets.sum(magnet => policy.wants(magnet))
+  prove wanted.units == fills
+  if wanted > vessels.usable(flasks) { return true }
+
+  // The reserve depends on the flasks too, since one that the fills empty can't evaporate.
+  var drawn_on = copy flasks
+  vessels.draw_from(edit drawn_on, wanted)
+  proof reserve.drawing_leaves(flasks, drawn_on, wanted, days)
   reserve_afterwards = reserve.litres_after_filling(
     magnets,
-    flasks,
+    drawn_on,
     policy.reserve_days,
     magnet => policy.is_due(magnet),
   )
-  prove reserve_afterwards.units == reserve.size_for(demand_afterwards, flasks, days)
-  prove magnets.sum(magnet => policy.wants(magnet)).units == fills
-  magnets.sum(magnet => policy.wants(magnet)) + reserve_afterwards > vessels.usable(flasks)
+  prove reserve_afterwards.units == reserve.size_for(demand_afterwards, drawn_on, days)
+  reserve_afterwards > vessels.usable(drawn_on)
 }
 
 // Each magnet is drawn for only once those nearer their minimum have all that they need.

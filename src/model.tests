@@ -150,13 +150,10 @@ fn Model.deliver(edit self, today: Int) {
   }
 }
 
-// The reserve for so many days, supposing that the chosen magnets were full.
-fn Model.reserve(self, days: Int, is_filled: fn(Dewar) -> Bool) -> Int {
+fn Model.reserve(self, days: Int) -> Int {
   var transfers = 0
   for dewar in @dewars {
-    if not dewar.is_magnet { continue }
-    level = if is_filled(dewar) { dewar.given.capacity.units } else { dewar.level }
-    transfers += dewar.with_loss(Dewar { ..dewar, level }.lacks(days))
+    if dewar.is_magnet { transfers += dewar.with_loss(dewar.lacks(days)) }
   }
 
   if transfers == 0 { 0 } else { transfers + @evaporated(days) }
@@ -193,13 +190,20 @@ fn Model.pour(edit self, at: Int, floor: Int) {
   @release(drawn - arriving, dewar.given.recovered_percent.units)
 }
 
+// Tries the fills on a copy, to see whether they can be finished and the reserve still be held.
+fn Model.can_fill(self, magnets: [Int]) -> Bool {
+  var trial = copy self
+  for at in magnets { trial.pour(at, 0) }
+  magnets.all(at => trial.dewars[at].room() == 0)
+    and trial.reserve(@site.reserve_days) <= trial.usable()
+}
+
 fn Model.fill(edit self) {
   days = @site.reserve_days
   positions = List.filled_by(@dewars.size, at => at)
   magnets = positions.filter(at => @dewars[at].is_magnet)
   due = positions.filter(at => @is_due(@dewars[at]))
-  wanted = due.filter(at => magnets.has(at)).sum(at => @dewars[at].with_loss(@dewars[at].room()))
-  @is_shortage = @usable() - wanted < @reserve(days, dewar => @is_due(dewar))
+  @is_shortage = not @can_fill(due.filter(at => magnets.has(at)))
 
   evaporated = @evaporated(days)
   var held_back = 0
@@ -215,7 +219,7 @@ fn Model.fill(edit self) {
     }
   }
 
-  protected = @reserve(days, _ => false)
+  protected = @reserve(days)
   may_experiment = not @is_shortage or magnets.all(at => @dewars[at].room() == 0)
   for at in due {
     if may_experiment and not magnets.has(at) { @pour(at, protected) }
@@ -303,7 +307,7 @@ fn Model.days_of_reserve(self) -> Int {
   if @has_warm_magnet() { return 0 }
 
   var days = 0
-  while days < 3660 and @reserve(days + 1, _ => false) <= @usable() { days += 1 }
+  while days < 3660 and @reserve(days + 1) <= @usable() { days += 1 }
   days
 }
 

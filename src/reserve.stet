@@ -53,6 +53,16 @@ pub proof fn drawing_loses_no_more(before: [Flask], after: [Flask], days: Days) 
   }
 }
 
+// A real draw leaves just the supply that `supply_after` says.
+pub proof fn drawing_leaves(before: [Flask], after: [Flask], drawn: Amount, days: Days) {
+  require vessels.is_drawn_in_order(before, after, drawn)
+  claim supply(after, days) == supply_after(before, drawn.units, days)
+
+  if before.size > 0 {
+    drawing_leaves(before[..before.size - 1], after[..after.size - 1], drawn, days)
+  }
+}
+
 // A reserve that covered so many days covers one fewer after a day's boil-off.
 pub proof fn a_day_passes(
   magnets: [Vessel],

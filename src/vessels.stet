@@ -105,12 +105,22 @@ pub spec fn is_drawn_on(before: [Flask], after: [Flask]) -> Bool {
   }
 }
 
+spec fn above_heel(flask: Flask) -> Int { max(flask.level.units - flask.heel.units, 0) }
+
+// Whether each flask has given what those before it couldn't, as far as its heel.
+pub spec fn is_drawn_in_order(before: [Flask], after: [Flask], amount: Amount) -> Bool {
+  is_drawn_on(before, after) and every at, flask in before {
+    wanted = max(amount.units - before[..at].sum(each => above_heel(each)), 0)
+    after[at].level.units == flask.level.units - min(wanted, above_heel(flask))
+  }
+}
+
 // Empties the flasks one after another, as far as their heels.
 pub fn draw_from(edit flasks: [Flask], amount: Amount) {
   proved require amount <= usable(flasks)
   claim flasks.sum(flask => flask.level) == (old flasks).sum(flask => flask.level) - amount
   claim usable(flasks) == usable(old flasks) - amount
-  claim is_drawn_on(old flasks, flasks)
+  claim is_drawn_in_order(old flasks, flasks, amount)
 
   var left: Litres = amount
   for at, edit flask in flasks {
@@ -118,6 +128,7 @@ pub fn draw_from(edit flasks: [Flask], amount: Amount) {
     invariant flasks.sum(each => each.level) - left == (old flasks).sum(each => each.level) - amount
     invariant flasks.sum(each => each.usable()) - left
       == (old flasks).sum(each => each.usable()) - amount
+    invariant left.units == max(amount.units - (old flasks)[..at].sum(each => above_heel(each)), 0)
 
     drawn = min(left, flask.usable())
     flask.level -= drawn
