@@ -39,15 +39,22 @@ fn Policy.wants(self, vessel: Vessel) -> Amount {
   if @is_due(vessel) { vessel.need() } else { 0 }
 }
 
+pub spec fn due_fills(magnets: [Vessel], policy: Policy) -> Int {
+  magnets.sum(magnet => if should_fill(magnet, policy) { to_fill(magnet) } else { 0 })
+}
+
+pub spec fn demand_after_due_fills(magnets: [Vessel], policy: Policy) -> Int {
+  magnets.sum(magnet => {
+    level = if should_fill(magnet, policy) { magnet.capacity } else { magnet.level }
+    reserve.must_draw(magnet, level.units, policy.reserve_days)
+  })
+}
+
 // There's a shortage if the flasks can't fill the magnets that are due and still hold the reserve.
 pub fn is_shortage(magnets: [Vessel], flasks: [Flask], policy: Policy) -> Bool {
   spec days = policy.reserve_days
-  spec fills = magnets.sum(magnet => if should_fill(magnet, policy) { to_fill(magnet) } else { 0 })
-  spec demand_afterwards = magnets.sum(magnet => {
-    level = if should_fill(magnet, policy) { magnet.capacity } else { magnet.level }
-    reserve.must_draw(magnet, level.units, days)
-  })
-
+  spec fills = due_fills(magnets, policy)
+  spec demand_afterwards = demand_after_due_fills(magnets, policy)
   claim result
     == (fills > reserve.supply(flasks, 0)
       or demand_afterwards > reserve.supply_after(flasks, fills, days))
@@ -107,8 +114,8 @@ pub fn for_magnets(magnets: [Vessel], flasks: [Flask], policy: Policy) -> List<A
       and (result.sum() == vessels.usable(flasks)
         or gives_way_only_to_prior_needs(magnets, result, policy))
   } else {
-    every at, magnet in magnets {
-      if policy.is_due(magnet) { result[at] == magnet.need() }
+    result.sum().units == due_fills(magnets, policy) and every at, magnet in magnets {
+      result[at] == if policy.is_due(magnet) { magnet.need() } else { 0 }
     }
   }
 
@@ -197,7 +204,11 @@ pub fn for_experiments(experiments: [Vessel], spare: Amount, policy: Policy) -> 
   claim result.size == experiments.size and result.sum() <= spare
   claim every at, draw in result { draw <= experiments[at].need() }
   claim every at, experiment in experiments {
-    if policy.is_due(experiment) { result[at] == experiment.need() or result.sum() == spare }
+    if policy.is_due(experiment) {
+      result[at] == experiment.need() or result.sum() == spare
+    } else {
+      result[at] == 0
+    }
   }
 
   var draws = List<Amount>(), left = spare

@@ -141,8 +141,13 @@ pub fn Inventory.fill_magnets(edit self, policy: Policy) {
     }
   } else {
     every at, magnet in @magnets {
-      if policy.is_due(before[at]) { magnet.level == magnet.capacity }
+      magnet.level == if policy.is_due(before[at]) { magnet.capacity } else { before[at].level }
     }
+  }
+
+  // On any other day, what the fills leave keeps every magnet cold for the reserve's days.
+  claim if not allocation.is_shortage(before, old @flasks, policy) {
+    reserve.is_covered(@magnets, @flasks, policy.reserve_days)
   }
 
   // A shortage leaves a magnet with room while there's liquid only for the sake of another, which
@@ -166,7 +171,13 @@ pub fn Inventory.fill_magnets(edit self, policy: Policy) {
   draws = allocation.for_magnets(@magnets, @flasks, policy)
   var gas = Gas {}
   vessels.draw_from(edit @flasks, draws.sum())
+  proof reserve.drawing_leaves(old @flasks, @flasks, draws.sum(), policy.reserve_days)
   vessels.transfer(edit @magnets, draws, edit gas)
+  prove if not allocation.is_shortage(before, old @flasks, policy) {
+    reserve.demand(@magnets, policy.reserve_days)
+      == allocation.demand_after_due_fills(before, policy)
+  }
+
   @pipes += gas.piped
   @leaked += gas.leaked
 }
@@ -181,6 +192,8 @@ pub fn Inventory.fill_experiments(edit self, policy: Policy) {
   claim every at, experiment in @experiments {
     if policy.is_due((old @experiments)[at]) {
       experiment.level == experiment.capacity or @usable().units <= protected
+    } else {
+      experiment.level == (old @experiments)[at].level
     }
   }
 
