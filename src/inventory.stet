@@ -219,7 +219,7 @@ pub fn Inventory.fill_experiments(edit self, policy: Policy) {
 pub fn Inventory.boil(edit self, hours: Hours) {
   claim vessels.have_boiled(old @magnets, @magnets, hours.from, hours.to)
   claim vessels.have_boiled(old @experiments, @experiments, hours.from, hours.to)
-  claim vessels.have_waited(old @flasks, @flasks, hours.from, hours.to)
+  claim vessels.have_evaporated(old @flasks, @flasks, hours.from, hours.to)
 
   var gas = Gas {}
   vessels.boil_vessels(edit @magnets, hours, edit gas)

@@ -15,6 +15,9 @@ pub data Luck {
 
 // Returns the luck of each of the site's days.
 pub fn draw(site: Site, seed: Int, run: Int) -> List<Luck> {
+  // A run takes a step for each of these, so one too few would cut every forecast short.
+  claim result.size == site.days
+
   // Each machine and supplier has its own generator, so that editing one leaves the others' luck.
   var seeds = random.stream(seed, run)
   var compressor = Machine { rng: random.new(seeds.next()) }

@@ -173,6 +173,15 @@ pub spec fn have_waited(before: [Flask], after: [Flask], from: Int, to: Int) -> 
   }
 }
 
+// Whether each flask has lost just its boil-off for these hours, or else all that it held.
+pub spec fn have_evaporated(before: [Flask], after: [Flask], from: Int, to: Int) -> Bool {
+  have_waited(before, after, from, to) and every at, flask in after {
+    rate = before[at].boil_off_per_day
+    flask.level.units
+      == max(before[at].level.units - (units.by_hour(rate, to) - units.by_hour(rate, from)), 0)
+  }
+}
+
 pub fn boil_vessels(edit vessels: [Vessel], hours: units.Hours, edit gas: Gas) {
   claim vessels.sum(vessel => vessel.level) + gas.total()
     == (old vessels).sum(vessel => vessel.level) + (old gas).total()
@@ -188,7 +197,7 @@ pub fn boil_vessels(edit vessels: [Vessel], hours: units.Hours, edit gas: Gas) {
 pub fn boil_flasks(edit flasks: [Flask], hours: units.Hours, edit gas: Gas) {
   claim flasks.sum(flask => flask.level) + gas.total()
     == (old flasks).sum(flask => flask.level) + (old gas).total()
-  claim have_waited(old flasks, flasks, hours.from, hours.to)
+  claim have_evaporated(old flasks, flasks, hours.from, hours.to)
 
   for edit flask in flasks {
     boiled = min(hours.part_of(flask.boil_off_per_day), flask.level)
