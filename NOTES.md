@@ -4,13 +4,20 @@
 - **How much does the first magnet get in a shortage?** The spec says that it is "filled first", so
   it is filled to the top before the next gets any. When two magnets are both close to their
   minimum, sharing the last flask could keep both cold for longer. The days of reserve suppose such
-  sharing, so in a shortage a magnet can fall below its minimum before they have run out.
+  sharing, so in a shortage a magnet can fall below its minimum before they have run out. Say that
+  two magnets are 5 and 6 days from their minimum, and the reserve is for 21. An experiment takes all
+  but the reserve, the first magnet then takes that, and the second warms on day 7. Without the
+  experiment, both stay cold. The choices are to share in a shortage, or to make the reserve large
+  enough to fill each magnet to the top. As it is, `compare` counts such a run as failed.
 - **May an experiment be filled in a shortage?** The spec only keeps it off the reserve. But since the
   nearest magnet is "filled first", here an experiment also waits until every magnet is full.
 - **What is the protected reserve?** The spec gives no size. Here it is the liquid that has to stay
   in flasks to keep every magnet above its minimum for a number of days that the office chooses.
 - **What is a shortage?** Here it is a day on which the flasks can't fill the magnets that are due
   and still hold the protected reserve.
+- **Should a scenario that covers no order be refused?** One whose dates miss the forecast, or whose
+  `suppliers` is empty, is accepted and gives the same figures as "normal". So if `start` is moved on a
+  year and a scenario's dates aren't, every plan seems to survive it.
 
 ## Rules that must always hold
 1. Every litre is accounted for: what we started with or bought is liquid, gas, returned or lost.

@@ -16,7 +16,7 @@ plans by cost, gas lost and days of reserve.
 - `trace` tells the story of one of those runs, such as the one in the "Worst run" column, and ends
   with the account of every litre.
 - Both take `--seed N` and `--csv`. They exit with 2 for a wrong option or site file, and with 3 if
-  the output couldn't be written.
+  the output couldn't be written, or 141 if its reader went away.
 
 Part of the example's comparison, in which staggering the same fills loses less from the bag:
 
@@ -30,7 +30,8 @@ Part of the example's comparison, in which staggering the same fills loses less 
 
 Cost is flasks, delivery fees, rent and liquefying. "Left" is the helium on campus at the end, which
 isn't taken off the cost. Days of reserve are how long the magnets could stay at their minimum or
-above if buying and liquefying stopped, and the flasks were shared among them.
+above if buying and liquefying stopped, and the flasks were shared among them. They suppose that
+every flask evaporates until the last of those days, so emptying the flasks sooner could last longer.
 
 ## The site file
 Start from [examples/campus.json](examples/campus.json). Helium is in litres of liquid, to three
@@ -43,7 +44,7 @@ currency. Fields in brackets may be left out.
 | A magnet (protected) or an experiment (optional) | `name`, `capacity`, `level`, `minimum`, `boil_off_per_day`, `fill_every_days`, `transfer_loss_percent` (of what's drawn for a fill) and `recovered_percent` (of its gas, which reaches the bag). |
 | Campus flasks, which the liquefier fills | [`count`], `capacity`, [`level`] and `boil_off_per_day`, for each flask. |
 | Recovery | What the `bag` and the `cylinders` hold, [`in_cylinders`] at the start, the `fill_hours` in which a day's fills release their gas, `flask_recovered_percent`, a `compressor` and [a `liquefier`]. |
-| A compressor or a liquefier | `litres_per_day`, and the liquefier's `cost_per_litre`. With [`breakdowns`] it breaks about once in `every_days`, for 1 to `up_to_days` days. |
+| A compressor or a liquefier | `litres_per_day`, and the liquefier's `cost_per_litre`. With [`breakdowns`] it has one chance in `every_days` of breaking on each day that it isn't being repaired, and is then down for 1 to `up_to_days` days. |
 | A supplier | `name`, `flask_litres`, `flask_boil_off_per_day`, `price_per_litre`, `lead_days`, [`delivery_fee`], [`rent_per_flask_day`], the [`heel`] that goes back in each flask, and [`min_flasks`] and [`max_flasks`] (up to 1,000) for an order. With [`delays`], `percent` of orders are 1 to `up_to_days` days late. [`on_hand`] lists the levels of its flasks on campus, and [`on_order`] lists deliveries to come, each with `arrives` and `flasks`. |
 | A plan | `name` and `orders`. Fills begin on [`first_fill`], or at the start, and each vessel's first fill is [`stagger_days`] after the one listed before it. |
 | An order | `supplier`, the date of the `first`, and [`every_days`] if it repeats. It has either a number of `flasks`, or `top_up_to`, the litres to have in flasks or on the way. |

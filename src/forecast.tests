@@ -98,6 +98,20 @@ fn quiet_site(take magnets: List<Vessel>, in_flask: units.Volume) -> Site {
   site
 }
 
+// This is the example in NOTES.md's first open question. The experiment leaves the 31 L that the
+// two magnets lack, and the next day's shortage gives all of it to the first.
+test "a reserve that's enough if it's shared can let a second magnet warm before its days are up" {
+  var site = quiet_site([samples.vessel(25), samples.vessel(26)], 300)
+  site.days = 21
+  site.reserve_days = 21
+  expect follow(site).0.days_below_minimum == 0
+
+  site.experiments = [Vessel { ..samples.vessel(0), capacity: 1000 }]
+  (finished, days) = follow(site)
+  expect days[0].filled == [0, 0, 269] and days[0].days_of_reserve == 20
+  expect days[1].filled == [31, 0, 0] and finished.days_below_minimum == 21 - 6
+}
+
 test "a day counts against a run whichever magnet ends it below its minimum, but not at it" {
   position = each(0..3)
   var site = quiet_site(List.filled(3, samples.vessel(100)), 0)
