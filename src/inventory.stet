@@ -173,6 +173,8 @@ pub fn Inventory.fill_magnets(edit self, policy: Policy) {
   vessels.draw_from(edit @flasks, draws.sum())
   proof reserve.drawing_leaves(old @flasks, @flasks, draws.sum(), policy.reserve_days)
   vessels.transfer(edit @magnets, draws, edit gas)
+
+  // The magnets and the flasks are now just as the test for a shortage supposed.
   prove if not allocation.is_shortage(before, old @flasks, policy) {
     reserve.demand(@magnets, policy.reserve_days)
       == allocation.demand_after_due_fills(before, policy)
