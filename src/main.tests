@@ -1,6 +1,12 @@
 // These tests run the real main on a simulated machine.
+import json
+import time { Date }
 import server/scenarios as machine { CommandResult, run_command, start_command }
+import ./plans { Plan }
 import ./samples { small_file }
+import ./sites { CampusFlasks, Site }
+import ./units { Interval, Name, Volume }
+import ./vessels { PositiveVolume, Vessel }
 
 fn with_site(site: [u8], scene: fn()) {
   machine.run(main, autostart: false, () => {
@@ -118,4 +124,75 @@ test "a reader that goes away ends the tool with 141" with machine {
     process.close_output()
     expect process.wait_for_exit(1m) == 141
   })
+}
+
+// Holds 400 L, must keep 100 L, loses nothing in a fill, and has none of its gas recovered.
+fn magnet(take name: Name, level: Volume, boil_off_per_day: PositiveVolume = 2) -> Vessel {
+  Vessel {
+    name,
+    capacity: 400,
+    level,
+    minimum: 100,
+    boil_off_per_day,
+    transfer_loss_percent: 0,
+    recovered_percent: 0,
+    fill_every_days: 60,
+  }
+}
+
+fn flask(level: Volume, boil_off_per_day: Volume = 0) -> CampusFlasks {
+  CampusFlasks { capacity: 300, level, boil_off_per_day }
+}
+
+// Starts on 1 March 2027. Its one plan orders nothing, and calls for no fills until June.
+fn march_site(days: Interval, take magnets: List<Vessel>, take flasks: List<CampusFlasks>) -> Site {
+  Site {
+    start: Date { year: 2027, month: 3, day: 1 },
+    days,
+    reserve_days: 21,
+    magnets,
+    campus_flasks: flasks,
+    suppliers: [samples.supplier],
+    plans: [Plan { name: "wait", orders: [], first_fill: Date { year: 2027, month: 6, day: 1 } }],
+  }
+}
+
+fn expect_levels(site: Site, csv: Str) {
+  with_site(json.encode(site), () => {
+    expect run_command("trace site.json --plan wait --csv") == CommandResult { stdout: csv }
+  })
+}
+
+test "two magnets that are near their minimum share the last flask" with machine {
+  var site = march_site(7, [magnet("A", 108), magnet("B", 110)], [flask(250)])
+  site.plans[0].first_fill = Date { year: 2027, month: 3, day: 3 }
+  expect_levels(site, """
+    date,reserve_days,bought,returned,leaked,overflowed,bag,cylinders,flasks,level of A,level of B
+    2027-03-01,66,0.000,0.000,4.000,0.000,0.000,0.000,250.000,106.000,108.000
+    2027-03-02,65,0.000,0.000,8.000,0.000,0.000,0.000,250.000,104.000,106.000
+    2027-03-03,64,0.000,0.000,12.000,0.000,0.000,0.000,0.000,228.000,228.000
+    2027-03-04,63,0.000,0.000,16.000,0.000,0.000,0.000,0.000,226.000,226.000
+    2027-03-05,62,0.000,0.000,20.000,0.000,0.000,0.000,0.000,224.000,224.000
+    2027-03-06,61,0.000,0.000,24.000,0.000,0.000,0.000,0.000,222.000,222.000
+    2027-03-07,60,0.000,0.000,28.000,0.000,0.000,0.000,0.000,220.000,220.000
+
+    """)
+}
+
+test "the reserve that an experiment leaves keeps both magnets cold" with machine {
+  small = Vessel { ..magnet("A", 25, 1), capacity: 100, minimum: 20 }
+  var site = march_site(8, [small, Vessel { ..small, name: "B", level: 26 }], [flask(300)])
+  site.experiments = [Vessel { ..small, name: "Rig", capacity: 1000, level: 0 }]
+  expect_levels(site, """
+    date,reserve_days,bought,returned,leaked,overflowed,bag,cylinders,flasks,level of A,level of B,level of Rig
+    2027-03-01,20,0.000,0.000,3.000,0.000,0.000,0.000,31.000,24.000,25.000,268.000
+    2027-03-02,19,0.000,0.000,6.000,0.000,0.000,0.000,0.000,39.000,39.000,267.000
+    2027-03-03,18,0.000,0.000,9.000,0.000,0.000,0.000,0.000,38.000,38.000,266.000
+    2027-03-04,17,0.000,0.000,12.000,0.000,0.000,0.000,0.000,37.000,37.000,265.000
+    2027-03-05,16,0.000,0.000,15.000,0.000,0.000,0.000,0.000,36.000,36.000,264.000
+    2027-03-06,15,0.000,0.000,18.000,0.000,0.000,0.000,0.000,35.000,35.000,263.000
+    2027-03-07,14,0.000,0.000,21.000,0.000,0.000,0.000,0.000,34.000,34.000,262.000
+    2027-03-08,13,0.000,0.000,24.000,0.000,0.000,0.000,0.000,33.000,33.000,261.000
+
+    """)
 }
