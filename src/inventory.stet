@@ -161,6 +161,11 @@ pub fn Inventory.fill_magnets(edit self, policy: Policy) {
     }
   }
 
+  // A shortage's fills cost at most one day of reserve, which rounding a transfer can take.
+  claim if allocation.is_shortage(before, old @flasks, policy) {
+    reserve.days(@magnets, @flasks) >= reserve.days(before, old @flasks) - 1
+  }
+
   // A magnet that has room isn't left to fall below its minimum today while there's liquid to give.
   claim every magnet in @magnets {
     if magnet.level - magnet.boil_off_per_day < magnet.minimum {

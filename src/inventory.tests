@@ -124,6 +124,30 @@ test "after experiments have drawn, the flasks still keep every magnet cold for 
   }
 }
 
+// This cuts off the supply too, but leaves each day's fills to the real rules.
+test "with no more deliveries, the magnets stay cold for the days of reserve that they began with" (
+  drafts: [Draft; 3],
+  levels: [Level; 4],
+  has_losses: Bool,
+) {
+  var magnets = drafts.map(draft => draft.vessel())
+  for edit magnet in magnets {
+    magnet.level = max(magnet.level, magnet.minimum)
+    if not has_losses { magnet.transfer_loss_percent = 0 }
+  }
+
+  flasks = levels.map(level => Flask { ..rented, level: Litres.units(level * 1000) })
+  var stock = Inventory(magnets, [], flasks)
+
+  // Ordinary fills keep only the policy's days, and rounding the transfers can cost the last one.
+  promised = min(reserve.days(stock.magnets, stock.flasks), policy.reserve_days)
+  for _ in 0..promised - if has_losses { 1 } else { 0 } {
+    stock.fill_magnets(policy)
+    stock.boil(units.all_day)
+    expect not stock.magnets.any(each => each.is_below_minimum())
+  }
+}
+
 test "a call for fills adds to the waiting list, and takes nobody off it" {
   var stock = Inventory([waiting(vessel(50)), vessel(50)], [vessel(50), vessel(50)], [])
   stock.call_for_fills((position, _) => position == 2)
