@@ -1,14 +1,6 @@
 # Notes
 
 ## Open questions about the spec
-- **How much does the first magnet get in a shortage?** The spec says that it is "filled first", so
-  it is filled to the top before the next gets any. When two magnets are both close to their
-  minimum, sharing the last flask could keep both cold for longer. The days of reserve suppose such
-  sharing, so in a shortage a magnet can fall below its minimum before they have run out. Say that
-  two magnets are 5 and 6 days from their minimum, and the reserve is for 21. An experiment takes all
-  but the reserve, the first magnet then takes that, and the second warms on day 7. Without the
-  experiment, both stay cold. The choices are to share in a shortage, or to make the reserve large
-  enough to fill each magnet to the top. As it is, `compare` counts such a run as failed.
 - **May an experiment be filled in a shortage?** The spec only keeps it off the reserve. But since the
   nearest magnet is "filled first", here an experiment also waits until every magnet is full.
 - **What is the protected reserve?** The spec gives no size. Here it is the liquid that has to stay
@@ -22,25 +14,35 @@
 ## Rules that must always hold
 1. Every litre is accounted for: what we started with or bought is liquid, gas, returned or lost.
 2. We order, receive and pay for whole flasks, and never get more than a ration allows.
-3. In a shortage, the magnet nearest its minimum in days is filled as far as the flasks allow. No other
-   gets helium until every nearer one is full, and no experiment gets any until every magnet is.
+3. In a shortage, a magnet gets helium only if every nearer one is then full, or at least as many whole
+   days from its minimum. No experiment gets any until every magnet is full.
 4. No magnet is left to fall below its minimum while there is liquid in the flasks to give it.
 5. Optional experiments never draw on the protected reserve.
 6. The same seed gives the same forecast, and every plan meets the same delays and breakdowns.
 7. A plan that let a magnet fall below its minimum is never recommended, however cheap it is.
+8. A shortage's fills never cut the days of reserve by more than the one day that rounding a transfer
+   can cost.
 
 ## Other rules that a user would notice
 - A day goes: orders, deliveries, magnets' fills, experiments' fills, boil-off and recovery, and then
   spent flasks go back. Every day is a working day, and levels are judged at its end.
-- In a shortage the fill calendar is set aside, so a magnet that isn't due may be topped up. Ties go
-  to the magnet listed first.
-- In a shortage, if a magnet wouldn't last the reserve's days even from full, the rest of its reserve
-  stays in flasks. A magnet that's further from its minimum may use that only within `urgent_days`.
+- In a shortage the fill calendar and `urgent_days` are set aside for the magnets, which share the
+  flasks. "Filled first" means that the nearest is served first, and not that it's filled to the top.
+  - To bring a magnet to N days is to raise it to its minimum plus N days' boil-off, or to full if it
+    can't hold that much. One that's already there gets nothing.
+  - The shared days are the largest N, up to 3,660, for which the flasks can bring every magnet to N
+    days and then, as those fills leave them, still hold a reserve for N days. That reserve is nothing
+    unless a magnet can't hold N days. `reserve_days` doesn't limit N.
+  - Every magnet is brought to the shared days. Then the liquid above that reserve brings magnets to
+    one day more, nearest first, as far as it goes. The rest stays in flasks.
+  - If not even 0 days can be covered, the liquid brings magnets to 1 day, nearest first, as far as it
+    goes.
+  - Nearness is in days, to the minute, as it was before the fills. Ties go to the magnet listed first.
+- All that a magnet gets in a day is one transfer.
 - The reserve allows for transfer losses, and supposes that every flask evaporates until its last
   day. Gas doesn't count toward it.
 - Whether there's a shortage is judged by the flasks as the fills that are due would leave them. What's
-  held back from a magnet is judged by the flasks before any fill, and from an experiment by the
-  flasks as the magnets left them.
+  held back from an experiment is judged by the flasks as the magnets left them.
 - Days of reserve are 0 while a magnet is below its minimum, and are counted up to 3,660.
 - Experiments are served in the order listed. A vessel that gets only part of a fill stays due, and
   one that's already full when the calendar calls for it isn't due.

@@ -23,10 +23,10 @@ Part of the example's comparison, in which staggering the same fills loses less 
     Scenario: normal
                         Bought   Lost  Of which   Left  Reserve   Reserve  Idle  Failed  Worst
     Plan          Cost       L      L  overflow      L     days  at worst  days    runs    run
-    bulk       190,633   3,739  3,212     1,702  2,082     29.8        12  21.9       0     20
-    top-up     153,288   2,769  2,702     1,221  1,641     29.5        18  11.7       0     59
-    staggered  137,237   2,341  2,318       842  1,608     24.4        11  12.8       0     21
-    backup     142,953   2,380  2,350       870  1,612     24.5        11   7.8       0     21
+    bulk       190,644   3,739  3,211     1,701  2,083     30.2        11  22.8       0     20
+    top-up     153,028   2,761  2,697     1,217  1,639     30.0        18  12.6       0     59
+    staggered  137,342   2,344  2,320       844  1,608     24.5        11  12.8       0     21
+    backup     143,029   2,380  2,353       873  1,608     24.6        11   7.8       0     21
 
 Cost is flasks, delivery fees, rent and liquefying. "Left" is the helium on campus at the end, which
 isn't taken off the cost. Days of reserve are how long the magnets could stay at their minimum or

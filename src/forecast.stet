@@ -224,8 +224,8 @@ fn Run.fill(edit self, policy: Policy, is_shortage: Bool) -> List<Litres> {
   before = @stock.levels()
   @stock.fill_magnets(policy)
 
-  // The reserve shrinks as the magnets' fills empty flasks, since an empty one can't evaporate. So
-  // by itself it would let an experiment have liquid that a magnet has just been refused.
+  // Sharing can leave more than the protected reserve in the flasks. So by itself the reserve would
+  // let an experiment have liquid that a magnet has just been refused.
   if not is_shortage or @stock.magnets.all(magnet => magnet.is_full()) {
     @stock.fill_experiments(policy)
   }

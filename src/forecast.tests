@@ -76,14 +76,13 @@ test "flasks on hand cost only rent, and those already on order come whatever th
   expect finished.cost(site) == (200 * 30 + 200 + (1 + 3) * 4) * 100
 }
 
-// This follows the spec's rule, and is the first open question in NOTES.md.
-test "the nearest magnet takes the last of the liquid, even if sharing would have kept both cold" {
+test "two magnets that wouldn't last the day share the last of the liquid" {
   var site = sites.read(small_file)
   site.days = 1
   site.magnets = [samples.vessel(20.5), samples.vessel(20.6)]
   site.campus_flasks[0].level = 10
   (finished, days) = follow(site)
-  expect days[0].filled == [10, 0, 0] and finished.days_below_minimum == 1
+  expect days[0].filled == [5.5, 4.5, 0] and finished.days_below_minimum == 0
 }
 
 // One day with no recovery and no orders, on which the calendar calls for no fills.
@@ -98,9 +97,8 @@ fn quiet_site(take magnets: List<Vessel>, in_flask: units.Volume) -> Site {
   site
 }
 
-// This is the example in NOTES.md's first open question. The experiment leaves the 31 L that the
-// two magnets lack, and the next day's shortage gives all of it to the first.
-test "a reserve that's enough if it's shared can let a second magnet warm before its days are up" {
+// The experiment leaves the 31 L that the two magnets lack, and the next day's shortage shares it.
+test "the reserve keeps both magnets cold for all its days, whatever an experiment takes" {
   var site = quiet_site([samples.vessel(25), samples.vessel(26)], 300)
   site.days = 21
   site.reserve_days = 21
@@ -109,7 +107,7 @@ test "a reserve that's enough if it's shared can let a second magnet warm before
   site.experiments = [Vessel { ..samples.vessel(0), capacity: 1000 }]
   (finished, days) = follow(site)
   expect days[0].filled == [0, 0, 269] and days[0].days_of_reserve == 20
-  expect days[1].filled == [31, 0, 0] and finished.days_below_minimum == 21 - 6
+  expect days[1].filled == [16, 15, 0] and finished.days_below_minimum == 0
 }
 
 test "a day counts against a run whichever magnet ends it below its minimum, but not at it" {
@@ -130,7 +128,7 @@ test "experiments leave the reserve for as many days as the site asks" {
 }
 
 // The fast magnet's fill empties the first flask, which then has nothing left to evaporate. That
-// makes the reserve smaller than it was when the slow magnet's fill was held back for it.
+// leaves 15 L above the reserve, while the slow magnet still has room.
 test "in a shortage, an experiment doesn't get the liquid that a magnet was refused" {
   var site = quiet_site([samples.vessel(80, 20), samples.vessel(80)], 0)
   site.experiments = [samples.vessel(0)]

@@ -129,13 +129,15 @@ pub fn Inventory.fill_magnets(edit self, policy: Policy) {
   spec before = old @magnets
   claim @magnets.size == before.size
 
-  // In a shortage, a magnet gets helium only if each one that was nearer its minimum is now full.
+  // In a shortage, a magnet gets helium only if each one that was nearer its minimum is now full,
+  // or at least as many whole days from its minimum.
   claim if allocation.is_shortage(before, old @flasks, policy) {
     every near in 0..before.size {
       every far in 0..before.size {
         if before[near].minutes_to_minimum() < before[far].minutes_to_minimum()
             and @magnets[far].level > before[far].level {
           @magnets[near].level == @magnets[near].capacity
+            or vessels.whole_days(@magnets[near]) >= vessels.whole_days(@magnets[far])
         }
       }
     }
@@ -148,17 +150,6 @@ pub fn Inventory.fill_magnets(edit self, policy: Policy) {
   // On any other day, what the fills leave keeps every magnet cold for the reserve's days.
   claim if not allocation.is_shortage(before, old @flasks, policy) {
     reserve.is_covered(@magnets, @flasks, policy.reserve_days)
-  }
-
-  // A shortage leaves a magnet with room while there's liquid only for the sake of another, which
-  // was at least as near its minimum, is now full, and still won't last the reserve's days.
-  claim if allocation.is_shortage(before, old @flasks, policy) and @usable() > 0 {
-    every at, magnet in @magnets {
-      magnet.level == magnet.capacity or any other in 0..before.size {
-        allocation.has_prior_need(before[other], before[at], policy)
-          and @magnets[other].level == @magnets[other].capacity
-      }
-    }
   }
 
   // A shortage's fills cost at most one day of reserve, which rounding a transfer can take.

@@ -196,3 +196,43 @@ test "the reserve that an experiment leaves keeps both magnets cold" with machin
 
     """)
 }
+
+// The shared days are 12. Near is brought to 13, and the liquid runs out on Next's turn.
+test "what's left over goes to the nearest magnets, and a tie to the one listed first"
+    with machine {
+  magnets = [
+    magnet("Far", 300),
+    Vessel { ..magnet("Next", 112), transfer_loss_percent: 20 },
+    Vessel { ..magnet("Near", 110, 5), transfer_loss_percent: 50 },
+    magnet("Tied", 112),
+  ]
+  expect_levels(march_site(2, magnets, [flask(138.5, 3)]), """
+    date,reserve_days,bought,returned,leaked,overflowed,bag,cylinders,flasks,level of Far,level of Next,level of Near,level of Tied
+    2027-03-01,11,0.000,0.000,69.300,0.000,0.000,0.000,0.000,298.000,123.200,160.000,122.000
+    2027-03-02,10,0.000,0.000,80.300,0.000,0.000,0.000,0.000,296.000,121.200,155.000,120.000
+
+    """)
+}
+
+test "what a fast magnet can't hold of the shared days stays in flasks for it" with machine {
+  fast = Vessel { ..magnet("Fast", 130, 10), capacity: 200, transfer_loss_percent: 20 }
+  site = march_site(3, [magnet("Slow", 102, 1), fast], [flask(60, 2), flask(180, 1)])
+  expect_levels(site, """
+    date,reserve_days,bought,returned,leaked,overflowed,bag,cylinders,flasks,level of Slow,level of Fast
+    2027-03-01,18,0.000,0.000,29.500,0.000,0.000,0.000,133.500,119.000,190.000
+    2027-03-02,17,0.000,0.000,44.000,0.000,0.000,0.000,120.000,118.000,190.000
+    2027-03-03,16,0.000,0.000,58.500,0.000,0.000,0.000,106.500,117.000,190.000
+
+    """)
+}
+
+test "with too little to reach every minimum, the nearest magnet is brought to one day"
+    with machine {
+  site = march_site(2, [magnet("A", 94), magnet("B", 90)], [flask(15)])
+  expect_levels(site, """
+    date,reserve_days,bought,returned,leaked,overflowed,bag,cylinders,flasks,level of A,level of B
+    2027-03-01,0,0.000,0.000,4.000,0.000,0.000,0.000,0.000,95.000,100.000
+    2027-03-02,0,0.000,0.000,8.000,0.000,0.000,0.000,0.000,93.000,98.000
+
+    """)
+}

@@ -19,6 +19,8 @@ fn Dewar.margin(self) -> Int { @level - @given.minimum.units }
 
 fn Dewar.lacks(self, days: Int) -> Int { max(days * @given.boil_off_per_day.units - @margin(), 0) }
 
+fn Dewar.level_at(self, days: Int) -> Int { @level + min(@lacks(days), @room()) }
+
 fn Dewar.kept_share(self) -> Int { 10_000 - @given.transfer_loss_percent.units }
 
 fn Dewar.with_loss(self, arriving: Int) -> Int { (arriving * 10_000).ceil_div(@kept_share()) }
@@ -173,10 +175,10 @@ fn Model.release(edit self, gas: Int, recovered: Int) {
   @leaked += gas - gas * recovered / 10_000
 }
 
-// Fills a vessel as far as it can, without taking the flasks below `floor`.
-fn Model.pour(edit self, at: Int, floor: Int) {
+// Raises a vessel towards a level, in one transfer that draws no more than `most`.
+fn Model.pour(edit self, at: Int, level: Int, most: Int) {
   dewar = @dewars[at]
-  drawn = min(dewar.with_loss(dewar.room()), max(@usable() - floor, 0))
+  drawn = min(dewar.with_loss(level - dewar.level), most)
   var left = drawn
   for edit can in @cans {
     taken = min(left, can.usable())
@@ -190,39 +192,69 @@ fn Model.pour(edit self, at: Int, floor: Int) {
   @release(drawn - arriving, dewar.given.recovered_percent.units)
 }
 
+// Fills a vessel as far as it can, without taking the flasks below `floor`.
+fn Model.fill_up(edit self, at: Int, floor: Int) {
+  @pour(at, @dewars[at].given.capacity.units, max(@usable() - floor, 0))
+}
+
 // Tries the fills on a copy, to see whether they can be finished and the reserve still be held.
 fn Model.can_fill(self, magnets: [Int]) -> Bool {
   var trial = copy self
-  for at in magnets { trial.pour(at, 0) }
+  for at in magnets { trial.fill_up(at, 0) }
   magnets.all(at => trial.dewars[at].room() == 0)
     and trial.reserve(@site.reserve_days) <= trial.usable()
 }
 
-fn Model.fill(edit self) {
-  days = @site.reserve_days
-  positions = List.filled_by(@dewars.size, at => at)
-  magnets = positions.filter(at => @dewars[at].is_magnet)
-  due = positions.filter(at => @is_due(@dewars[at]))
-  @is_shortage = not @can_fill(due.filter(at => magnets.has(at)))
+// Brings the magnets to so many days on a copy, and returns what's then above their reserve.
+fn Model.spare_at(self, magnets: [Int], days: Int) -> Int? {
+  var trial = copy self
+  for at in magnets {
+    trial.pour(at, @dewars[at].level_at(days), trial.usable())
+    if trial.dewars[at].level < @dewars[at].level_at(days) { return none }
+  }
 
-  evaporated = @evaporated(days)
-  var held_back = 0
+  if trial.reserve(days) > trial.usable() { none } else { trial.usable() - trial.reserve(days) }
+}
+
+fn Model.share_shortage(edit self, magnets: [Int]) {
+  var shared: Int? = none, spare = @usable()
+  for days in 0..=3660 {
+    spare = @spare_at(magnets, days) else break
+    shared = days
+  }
+
   for at in magnets.sorted_by(at => {
     (@dewars[at].margin() * 24 * 60).floor_div(@dewars[at].given.boil_off_per_day.units)
   }) {
-    if @is_shortage {
-      @pour(at, if @is_urgent(@dewars[at]) or held_back == 0 { 0 } else { held_back + evaporated })
-      full = Dewar { ..@dewars[at], level: @dewars[at].given.capacity.units }
-      held_back += full.with_loss(full.lacks(days))
-    } else if due.has(at) {
-      @pour(at, 0)
+    dewar = @dewars[at]
+    owed = if shared is some(days) {
+      dewar.with_loss(dewar.level_at(days) - dewar.level)
+    } else {
+      0
     }
+
+    before = @usable()
+    @pour(at, dewar.level_at((shared else 0) + 1), owed + spare)
+    spare -= before - @usable() - owed
+  }
+}
+
+fn Model.fill(edit self) {
+  positions = List.filled_by(@dewars.size, at => at)
+  magnets = positions.filter(at => @dewars[at].is_magnet)
+  due = positions.filter(at => @is_due(@dewars[at]))
+  due_magnets = due.filter(at => magnets.has(at))
+  @is_shortage = not @can_fill(due_magnets)
+  if @is_shortage {
+    @share_shortage(magnets)
+  } else {
+    for at in due_magnets { @fill_up(at, 0) }
   }
 
-  protected = @reserve(days)
+  protected = @reserve(@site.reserve_days)
   may_experiment = not @is_shortage or magnets.all(at => @dewars[at].room() == 0)
   for at in due {
-    if may_experiment and not magnets.has(at) { @pour(at, protected) }
+    if may_experiment and not magnets.has(at) { @fill_up(at, protected) }
   }
 
   for edit dewar in @dewars {

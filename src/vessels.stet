@@ -37,6 +37,11 @@ pub fn Vessel.minutes_to_minimum(self) -> Int {
   ((@level - @minimum).units * minutes_per_day).floor_div(@boil_off_per_day.units)
 }
 
+// The whole days until a vessel reaches its minimum.
+pub spec fn whole_days(vessel: Vessel) -> Int {
+  (vessel.level.units - vessel.minimum.units).floor_div(vessel.boil_off_per_day.units)
+}
+
 // Returns what has to be drawn from flasks for this much to arrive in the vessel.
 pub fn Vessel.draw_for(self, arriving: Amount) -> Amount {
   // That much is enough after the transfer loss, and a millilitre less wouldn't be.
