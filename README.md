@@ -59,19 +59,20 @@ luck as it was drawn, and stop before the results are printed.
 | Proved | Where the proof stops: these are only tested |
 |-|-|
 | **The account.** What the campus began with or bought always equals what's liquid, gas, returned or lost. | Which of those a litre ends up in, and the opening stock of flasks and gas. |
-| **Boil-off.** After the fills, each magnet and experiment loses just one day's boil-off, or all that it holds. No flask loses more than its own meanwhile. The step that boils flasks takes just their share for the hours that it's given. | A flask's exact level at the day's end, what a fill loses, and how much gas is recovered. |
+| **Boil-off.** After the fills, each magnet and experiment loses just one day's boil-off, or all that it holds. No flask loses more than its own meanwhile. The step that boils flasks takes just their share for the hours that it's given. | A flask's exact level at the day's end, and how much gas is recovered. |
 | **Orders.** Each order that's due is placed, with the supplier that it names. A top-up asks for the fewest flasks that reach its target, within that supplier's limits. It counts flasks on campus and on the way, without their heels. | Which days an order is due on. |
 | **Deliveries.** An order takes its own supplier's lead time and delay, and the scenario's too if that covers it. It comes as whole flasks of that supplier's size. Only a ration cuts it, to what's left of that supplier's flasks for the month. | The deliveries in `on_order`, and that a flask has its supplier's heel and boil-off. |
 | **The bill.** Each supplier is owed, at its own prices, for just the flasks and deliveries that came from it, and for each night that its flasks stayed. | The litres that are charged for liquefying, and adding up the runs' costs. |
 | **The reserve** is what the magnets lack for the site's `reserve_days`, with the loss of one transfer each, plus what the flasks would evaporate meanwhile. It's nothing if they lack nothing. By the same measure, the flasks cover a day's "days of reserve" and not one more, unless that's 3,660 or a magnet is below its minimum. | |
-| **Magnets' fills.** A shortage is a day on which the flasks can't fill the magnets that are due, or what those fills would leave in them is less than the reserve. In one, a magnet gets helium only if every magnet that was nearer its minimum, in days and to the minute, is now full. One is left with room while the flasks have liquid only if another that was at least as near is full and still won't last `reserve_days`. On any other day, just the magnets that are due are filled, to the top, and the flasks then cover the reserve's days. One within the site's `urgent_days` is due. | Which days the calendar calls for a fill, ties, and how much a shortage holds back in flasks. |
+| **Magnets' fills.** A shortage is a day on which the flasks can't fill the magnets that are due, or what those fills would leave in them is less than the reserve. In one, the magnets are brought to the shared days and then towards one more, just as NOTES.md says, with one transfer each. A magnet gets helium only if every one that was nearer its minimum, in days and to the minute, is then full or at least as many whole days from its minimum. Those fills cut the days of reserve by one at most. On any other day, just the magnets that are due are filled, to the top, and the flasks then cover the reserve's days. One within the site's `urgent_days` is due. | Which days the calendar calls for a fill. |
 | **No magnet goes without.** One that would last a day from full ends a day below its minimum only if that day's fills left the flasks nothing to give. | That a site is refused if a magnet wouldn't last that day. |
 | **Experiments** never take the flasks below the reserve. A day on which one is filled ends with the flasks still covering all but one of the reserve's days. In a shortage they get nothing until every magnet is full. Otherwise one that's due is filled as far as the reserve allows. One that isn't due gets nothing. | The order in which they're served. |
 | **The bag.** The rule that routes gas lets it overflow only when it's full and the compressor can take no more. | The sizes, rates and breakdowns that the rule is given. |
 | **The recommendation.** A run lasts the site's `days`, and fails just if one of them ends with any magnet below its minimum. Each plan's failed runs are counted exactly, over every run and scenario, and on the same luck as every other plan's. The recommended plan has none, and no other such plan has a lower total cost in normal supply. If there's such a plan, one is recommended. | Drawing the luck, the other columns of the comparison, and that the report names the plan that was chosen. |
 
-A covered reserve means that there's enough liquid if it's shared. It doesn't promise that the magnets
-stay cold, since a shortage fills the nearest one to the top (see [NOTES.md](NOTES.md)).
+Those proofs are about one day at a time. That the magnets then stay cold with no more deliveries is
+only tested: for their days of reserve or `reserve_days`, whichever is fewer, less the one day that
+rounding transfers can cost.
 
 Reading the site file, the options and all printing are only tested too. Besides cases worked out by
 hand, the tests compare every day of a forecast with a separate, plain model, src/model.tests, on

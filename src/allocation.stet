@@ -82,7 +82,9 @@ pub fn is_shortage(magnets: [Vessel], flasks: [Flask], policy: Policy) -> Bool {
 pub fn for_magnets(magnets: [Vessel], flasks: [Flask], policy: Policy) -> List<Amount> {
   claim result.size == magnets.size and result.sum() <= vessels.usable(flasks)
   claim every at, draw in result { draw <= magnets[at].need() }
-  claim if not is_shortage(magnets, flasks, policy) {
+  claim if is_shortage(magnets, flasks, policy) {
+    sharing.is_shared_out(magnets, flasks, result)
+  } else {
     result.sum().units == due_fills(magnets, policy) and every at, magnet in magnets {
       result[at] == if policy.is_due(magnet) { magnet.need() } else { 0 }
     }

@@ -2,6 +2,7 @@
 import ./allocation { Policy }
 import ./recovery { Plant, Stretch }
 import ./reserve
+import ./sharing
 import ./units { Amount, Hours, Litres }
 import ./vessels { Flask, Gas, Vessel }
 
@@ -129,6 +130,13 @@ pub fn Inventory.fill_magnets(edit self, policy: Policy) {
   spec before = old @magnets
   claim @magnets.size == before.size
 
+  // A shortage is shared, and each magnet gets its share in one transfer.
+  claim if allocation.is_shortage(before, old @flasks, policy) {
+    shares = allocation.for_magnets(before, old @flasks, policy)
+    sharing.is_shared_out(before, old @flasks, shares)
+      and vessels.have_received(before, @magnets, shares)
+  }
+
   // In a shortage, a magnet gets helium only if each one that was nearer its minimum is now full,
   // or at least as many whole days from its minimum.
   claim if allocation.is_shortage(before, old @flasks, policy) {
@@ -169,6 +177,14 @@ pub fn Inventory.fill_magnets(edit self, policy: Policy) {
   vessels.draw_from(edit @flasks, draws.sum())
   proof reserve.drawing_leaves(old @flasks, @flasks, draws.sum(), policy.reserve_days)
   vessels.transfer(edit @magnets, draws, edit gas)
+
+  spec is_short = allocation.is_shortage(before, old @flasks, policy)
+  prove if is_short { vessels.have_received(before, @magnets, draws) }
+  proof if is_short {
+    sharing.nearer_magnets_keep_up(before, old @flasks, draws, @magnets)
+    sharing.no_magnet_goes_without(before, old @flasks, draws, @magnets)
+    sharing.days_of_reserve_are_kept(before, old @flasks, draws, @magnets, @flasks)
+  }
 
   // The magnets and the flasks are now just as the test for a shortage supposed.
   prove if not allocation.is_shortage(before, old @flasks, policy) {

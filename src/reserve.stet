@@ -38,6 +38,13 @@ pub spec fn is_covered(magnets: [Vessel], flasks: [Flask], days: Int) -> Bool {
   demand(magnets, days) <= supply(flasks, days)
 }
 
+// Whether the flasks cover so many days and not one more, counting no further than 3,660. It's 0
+// while a magnet is below its minimum.
+pub spec fn is_days_of_reserve(magnets: [Vessel], flasks: [Flask], days: Int) -> Bool {
+  if magnets.any(magnet => magnet.level < magnet.minimum) { return days == 0 }
+  is_covered(magnets, flasks, days) and (days == 3660 or not is_covered(magnets, flasks, days + 1))
+}
+
 // The reserve for a demand: that, and what the flasks would lose meanwhile.
 pub spec fn size_for(demanded: Int, flasks: [Flask], days: Int) -> Int {
   if demanded == 0 { 0 } else { demanded + supply(flasks, 0) - supply(flasks, days) }
@@ -129,12 +136,7 @@ pub fn litres_after_filling(
 // Returns the most whole days whose reserve the flasks hold, counting no further than the longest
 // forecast. It's 0 while a magnet is below its minimum.
 pub fn days(magnets: [Vessel], flasks: [Flask]) -> Days {
-  claim if magnets.any(magnet => magnet.level < magnet.minimum) {
-    result == 0
-  } else {
-    is_covered(magnets, flasks, result)
-      and (result == 3660 or not is_covered(magnets, flasks, result + 1))
-  }
+  claim is_days_of_reserve(magnets, flasks, result)
 
   if magnets.any(magnet => magnet.is_below_minimum()) { return 0 }
 

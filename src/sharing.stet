@@ -1,4 +1,6 @@
 // Shares the flasks among the magnets in a shortage, so that they all last about as long.
+part sharing_proofs
+
 import ./reserve
 import ./units { Amount, Days }
 import ./vessels { Flask, Vessel }
@@ -33,6 +35,68 @@ pub spec fn can_share(magnets: [Vessel], flasks: [Flask], days: Int) -> Bool {
     and demand_when_full(magnets, days) <= reserve.supply_after(flasks, fills(magnets, days), days)
 }
 
+// The liquid that's above that reserve.
+pub spec fn above_reserve(magnets: [Vessel], flasks: [Flask], days: Int) -> Int {
+  demanded = demand_when_full(magnets, days)
+  if demanded == 0 { return reserve.supply(flasks, 0) - fills(magnets, days) }
+  reserve.supply_after(flasks, fills(magnets, days), days) - demanded
+}
+
+// Whether a magnet is served before another.
+pub spec fn is_ahead(magnets: [Vessel], near: Int, far: Int) -> Bool {
+  magnets[near].minutes_to_minimum() < magnets[far].minutes_to_minimum()
+    or (magnets[near].minutes_to_minimum() == magnets[far].minutes_to_minimum() and near < far)
+}
+
+// The most days that can be shared, up to a limit. It's -1 if not even 0 can.
+spec fn most_days(magnets: [Vessel], flasks: [Flask], limit: Int) -> Int {
+  claim result == -1 or (0 <= result <= limit and can_share(magnets, flasks, result))
+  claim every days in result + 1..=limit { not can_share(magnets, flasks, days) }
+
+  if limit < 0 { return -1 }
+  if can_share(magnets, flasks, limit) { limit } else { most_days(magnets, flasks, limit - 1) }
+}
+
+pub spec fn shared_days(magnets: [Vessel], flasks: [Flask]) -> Int {
+  most_days(magnets, flasks, 3660)
+}
+
+// Whether the draws bring every magnet to the shared days, and then to one more, nearest first, as
+// far as the liquid above the reserve goes.
+pub spec fn is_shared_out(magnets: [Vessel], flasks: [Flask], draws: [Amount]) -> Bool {
+  shared = shared_days(magnets, flasks)
+  if shared < 0 {
+    is_topped_up(magnets, magnets.map(_ => 0), reserve.supply(flasks, 0), 1, draws)
+  } else {
+    first = magnets.map(magnet => to_bring(magnet, shared))
+    is_topped_up(magnets, first, above_reserve(magnets, flasks, shared), shared + 1, draws)
+  }
+}
+
+// Whether the draws add to the first ones, towards so many days and nearest first, as far as the
+// spare liquid goes.
+pub spec fn is_topped_up(
+  magnets: [Vessel],
+  first: [Int],
+  spare: Int,
+  days: Int,
+  draws: [Amount],
+) -> Bool {
+  draws.size == magnets.size == first.size
+    and draws.sum().units <= first.sum() + spare
+    and every at, draw in draws {
+      first[at] <= draw.units <= to_bring(magnets[at], days)
+        and (draw.units == to_bring(magnets[at], days) or draws.sum().units == first.sum() + spare)
+    }
+    and every near in 0..magnets.size {
+      every far in 0..magnets.size {
+        if is_ahead(magnets, near, far) and draws[far].units > first[far] {
+          draws[near].units == to_bring(magnets[near], days)
+        }
+      }
+    }
+}
+
 // The shared days, or one more.
 type Target = Int where 0 <= it <= units.max_days + 1
 
@@ -46,13 +110,19 @@ fn draw_to_bring(magnet: Vessel, days: Target) -> Amount {
 // Returns the liquid above the reserve for so many days, once every magnet has been brought to
 // them. It's none if the flasks can't do both.
 fn spare_after(magnets: [Vessel], flasks: [Flask], days: Days) -> Amount? {
+  claim (result is not none) == can_share(magnets, flasks, days)
+  claim if result is some(spare) { spare.units == above_reserve(magnets, flasks, days) }
+
   wanted = magnets.sum(magnet => draw_to_bring(magnet, days))
+  prove wanted.units == fills(magnets, days)
   if wanted > vessels.usable(flasks) { return none }
 
   // Only a magnet that can't hold so many days still needs a reserve, and that one is full.
   var drawn_on = copy flasks
   vessels.draw_from(edit drawn_on, wanted)
+  proof reserve.drawing_leaves(flasks, drawn_on, wanted, days)
   kept = reserve.litres_after_filling(magnets, drawn_on, days, _ => true)
+  prove kept.units == reserve.size_for(demand_when_full(magnets, days), drawn_on, days)
   Amount.of(vessels.usable(drawn_on) - kept)
 }
 
@@ -61,9 +131,24 @@ data Share { days: Days, spare: Amount }
 
 // Returns none if the flasks can't even bring every magnet to its minimum.
 fn largest_share(magnets: [Vessel], flasks: [Flask]) -> Share? {
+  claim if result is some(share) {
+    share.days == shared_days(magnets, flasks)
+      and share.spare.units == above_reserve(magnets, flasks, share.days)
+  } else {
+    shared_days(magnets, flasks) == -1
+  }
+
+  // This is what lets a binary search find the most.
+  prove every fewer in 0..=shared_days(magnets, flasks) { can_share(magnets, flasks, fewer) } by {
+    fewer_can_be_shared(magnets, flasks, fewer, shared_days(magnets, flasks))
+  }
+
   var share = Share { days: 0, spare: try spare_after(magnets, flasks, 0) }
   var too_many = units.max_days + 1
   while too_many - share.days > 1 {
+    invariant share.days <= shared_days(magnets, flasks) < too_many <= 3661
+    invariant share.spare.units == above_reserve(magnets, flasks, share.days)
+
     middle = (share.days + too_many) / 2
     match spare_after(magnets, flasks, middle) {
       some(spare) => share = Share { days: middle, spare }
@@ -76,22 +161,52 @@ fn largest_share(magnets: [Vessel], flasks: [Flask]) -> Share? {
 
 // Returns the draw for each magnet.
 pub fn draws(magnets: [Vessel], flasks: [Flask]) -> List<Amount> {
+  claim is_shared_out(magnets, flasks, result)
+  claim result.size == magnets.size and result.sum().units <= reserve.supply(flasks, 0)
+  claim every at, draw in result { draw <= magnets[at].need() }
+
   share = largest_share(magnets, flasks)
     else return top_up(magnets, List.filled(magnets.size, 0), vessels.usable(flasks), 1)
-  top_up(
-    magnets,
-    magnets.map(magnet => draw_to_bring(magnet, share.days)),
-    share.spare,
-    share.days + 1,
-  )
+  prove every magnet in magnets {
+    to_bring(magnet, share.days) <= to_bring(magnet, share.days + 1)
+  } by {
+    more_days_take_more(magnet, share.days, share.days + 1)
+  }
+
+  prove fills(magnets, share.days) >= 0
+  proof a_draw_leaves_no_more(flasks, fills(magnets, share.days), share.days)
+  prove fills(magnets, share.days) + share.spare.units <= reserve.supply(flasks, 0)
+  first = magnets.map(magnet => draw_to_bring(magnet, share.days))
+  prove first.sum().units == fills(magnets, share.days)
+  top_up(magnets, first, share.spare, share.days + 1)
 }
 
 // Adds to the draws until they bring each magnet to so many days, nearest first, as far as the
 // spare liquid goes.
-fn top_up(magnets: [Vessel], given: [Amount], spare: Amount, days: Target) -> List<Amount> {
-  var draws = copy given, left = spare
-  for at in by_nearness(magnets) {
-    extra = min(draw_to_bring(magnets[at], days) - given[at], left)
+fn top_up(magnets: [Vessel], first: [Amount], spare: Amount, days: Target) -> List<Amount> {
+  proved require first.size == magnets.size,
+    every at, draw in first { draw.units <= to_bring(magnets[at], days) }
+  claim is_topped_up(magnets, first.map(draw => draw.units), spare.units, days, result)
+
+  queue = by_nearness(magnets)
+  var draws = copy first, left = spare
+  for turn, at in queue {
+    invariant draws.size == magnets.size and draws.sum() + left == first.sum() + spare
+    invariant every each, draw in draws {
+      first[each] <= draw and draw.units <= to_bring(magnets[each], days)
+    }
+
+    invariant every later in queue[turn..] { draws[later] == first[later] }
+    invariant left == 0
+      or every earlier in queue[..turn] { draws[earlier].units == to_bring(magnets[earlier], days) }
+    invariant every far in 0..turn {
+      every near in 0..far {
+        draws[queue[far]] == first[queue[far]]
+          or draws[queue[near]].units == to_bring(magnets[queue[near]], days)
+      }
+    }
+
+    extra = min(draw_to_bring(magnets[at], days) - first[at], left)
     draws[at] += extra
     left -= extra
   }
@@ -104,10 +219,7 @@ fn by_nearness(magnets: [Vessel]) -> List<Int> {
   claim result.size == magnets.size and every at in result { 0 <= at < magnets.size }
   claim every at in 0..magnets.size { result.has(at) }
   claim every far in 0..result.size {
-    every near in 0..far {
-      result[near] != result[far]
-        and magnets[result[near]].minutes_to_minimum() <= magnets[result[far]].minutes_to_minimum()
-    }
+    every near in 0..far { is_ahead(magnets, result[near], result[far]) }
   }
 
   List.filled_by(magnets.size, at => at).sorted_by(at => magnets[at].minutes_to_minimum())

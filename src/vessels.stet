@@ -218,8 +218,15 @@ pub spec fn has_received(before: Vessel, after: Vessel, draw: Amount) -> Bool {
     and after.boil_off_per_day == before.boil_off_per_day
     and after.transfer_loss_percent == before.transfer_loss_percent
     and after.level >= before.level
+    and after.level.units
+      == before.level.units + draw.units * (10_000 - before.transfer_loss_percent.units) / 10_000
     and (draw > 0 or after.level == before.level)
     and (draw != before.need() or after.level == after.capacity)
+}
+
+pub spec fn have_received(before: [Vessel], after: [Vessel], draws: [Amount]) -> Bool {
+  after.size == before.size == draws.size
+    and every at, draw in draws { has_received(before[at], after[at], draw) }
 }
 
 // Transfers what was drawn for the vessel. What doesn't arrive as liquid is added to the gas.
@@ -238,7 +245,7 @@ pub fn transfer(edit vessels: [Vessel], draws: [Amount], edit gas: Gas) {
   proved require draws.size == vessels.size, every at, draw in draws { draw <= vessels[at].need() }
   claim vessels.sum(vessel => vessel.level) + gas.total()
     == (old vessels).sum(vessel => vessel.level) + (old gas).total() + draws.sum()
-  claim every at, draw in draws { has_received((old vessels)[at], vessels[at], draw) }
+  claim have_received(old vessels, vessels, draws)
 
   for at, edit vessel in vessels { vessel.receive(draws[at], edit gas) }
 }

@@ -1,0 +1,215 @@
+// Why the rule for sharing a shortage keeps its promises.
+part of sharing
+
+proof fn more_days_take_more(magnet: Vessel, fewer: Int, more: Int) {
+  require 0 <= fewer <= more
+  claim 0 <= to_bring(magnet, fewer) <= to_bring(magnet, more)
+  claim reserve.must_draw(magnet, magnet.capacity.units, fewer)
+    <= reserve.must_draw(magnet, magnet.capacity.units, more)
+}
+
+proof fn less_is_left(flasks: [Flask], drawn: Int, more_drawn: Int, days: Int, more_days: Int) {
+  require drawn <= more_drawn and days <= more_days
+  claim reserve.supply_after(flasks, more_drawn, more_days)
+    <= reserve.supply_after(flasks, drawn, days)
+
+  if flasks.size > 0 {
+    less_is_left(flasks[..flasks.size - 1], drawn, more_drawn, days, more_days)
+  }
+}
+
+proof fn fewer_can_be_shared(magnets: [Vessel], flasks: [Flask], fewer: Int, more: Int) {
+  require 0 <= fewer <= more and can_share(magnets, flasks, more)
+  claim can_share(magnets, flasks, fewer)
+
+  prove every magnet in magnets {
+    to_bring(magnet, fewer) <= to_bring(magnet, more)
+      and reserve.must_draw(magnet, magnet.capacity.units, fewer)
+        <= reserve.must_draw(magnet, magnet.capacity.units, more)
+  } by {
+    more_days_take_more(magnet, fewer, more)
+  }
+
+  prove fills(magnets, fewer) <= fills(magnets, more)
+  prove demand_when_full(magnets, fewer) <= demand_when_full(magnets, more)
+
+  less_is_left(flasks, fills(magnets, fewer), fills(magnets, more), fewer, more)
+}
+
+proof fn a_day_pays_for_rounding(magnet: Vessel, days: Int) {
+  require days >= 0
+  claim to_bring(magnet, days) + reserve.must_draw(magnet, magnet.capacity.units, days)
+    <= reserve.must_draw(magnet, magnet.level.units, days + 1)
+}
+
+proof fn a_draw_costs_no_more(flasks: [Flask], drawn: Int, more_drawn: Int, days: Int) {
+  require 0 <= drawn <= more_drawn and days >= 0
+
+  spec stock = reserve.supply(flasks, 0)
+  claim reserve.supply_after(flasks, 0, days) == reserve.supply(flasks, days)
+  claim reserve.supply_after(flasks, drawn, days) - reserve.supply_after(flasks, more_drawn, days)
+    <= min(more_drawn, stock) - min(drawn, stock)
+
+  if flasks.size > 0 {
+    a_draw_costs_no_more(flasks[..flasks.size - 1], drawn, more_drawn, days)
+  }
+}
+
+proof fn covered_days_can_be_shared(magnets: [Vessel], flasks: [Flask], days: Int) {
+  require days >= 0 and reserve.is_covered(magnets, flasks, days + 1)
+  claim can_share(magnets, flasks, days)
+
+  prove every magnet in magnets {
+    to_bring(magnet, days) + reserve.must_draw(magnet, magnet.capacity.units, days)
+      <= reserve.must_draw(magnet, magnet.level.units, days + 1)
+  } by {
+    a_day_pays_for_rounding(magnet, days)
+  }
+
+  prove fills(magnets, days) + demand_when_full(magnets, days) <= reserve.demand(magnets, days + 1)
+  prove reserve.supply(flasks, days + 1)
+    <= reserve.supply(flasks, days)
+    <= reserve.supply(flasks, 0)
+
+  a_draw_costs_no_more(flasks, 0, fills(magnets, days), days)
+}
+
+proof fn a_draw_leaves_no_more(flasks: [Flask], drawn: Int, days: Int) {
+  require drawn >= 0 and days >= 0
+  claim 0 <= reserve.supply_after(flasks, drawn, days) <= max(reserve.supply(flasks, 0) - drawn, 0)
+
+  if flasks.size > 0 {
+    a_draw_leaves_no_more(flasks[..flasks.size - 1], drawn, days)
+  }
+}
+
+// Each transfer is rounded up by too little to take a magnet past the level that it's meant for.
+proof fn a_draw_reaches(before: Vessel, after: Vessel, draw: Amount, days: Int) {
+  require vessels.has_received(before, after, draw)
+  claim (draw.units >= to_bring(before, days)) == (after.level.units >= level_at(before, days))
+  claim if draw.units <= to_bring(before, days) { after.level.units <= level_at(before, days) }
+}
+
+proof fn levels_are_shared(before: [Vessel], flasks: [Flask], draws: [Amount], after: [Vessel]) {
+  require is_shared_out(before, flasks, draws), vessels.have_received(before, after, draws)
+
+  spec shared = shared_days(before, flasks)
+  spec next = max(shared, 0) + 1
+  claim every at, magnet in after {
+    (shared < 0 or magnet.level.units >= level_at(before[at], shared))
+      and magnet.level.units <= level_at(before[at], next)
+      and (magnet.level.units == level_at(before[at], next))
+        == (draws[at].units == to_bring(before[at], next))
+  } by {
+    a_draw_reaches(before[at], magnet, draws[at], shared)
+    a_draw_reaches(before[at], magnet, draws[at], next)
+  }
+}
+
+proof fn whole_days_at(vessel: Vessel, days: Int) {
+  claim (vessels.whole_days(vessel) >= days)
+    == (vessel.level.units >= vessel.minimum.units + days * vessel.boil_off_per_day.units)
+}
+
+pub proof fn nearer_magnets_keep_up(
+  before: [Vessel],
+  flasks: [Flask],
+  draws: [Amount],
+  after: [Vessel],
+) {
+  require is_shared_out(before, flasks, draws), vessels.have_received(before, after, draws)
+  claim every near in 0..before.size {
+    every far in 0..before.size {
+      if is_ahead(before, near, far) and after[far].level > before[far].level {
+        after[near].level == after[near].capacity
+          or vessels.whole_days(after[near]) >= vessels.whole_days(after[far])
+      }
+    }
+  } by {
+    levels_are_shared(before, flasks, draws, after)
+    shared = shared_days(before, flasks)
+    next = max(shared, 0) + 1
+    a_draw_reaches(before[far], after[far], draws[far], shared)
+    whole_days_at(after[near], shared)
+    whole_days_at(after[near], next)
+    whole_days_at(after[far], shared + 1)
+    whole_days_at(after[far], next + 1)
+  }
+}
+
+pub proof fn no_magnet_goes_without(
+  before: [Vessel],
+  flasks: [Flask],
+  draws: [Amount],
+  after: [Vessel],
+) {
+  require is_shared_out(before, flasks, draws), vessels.have_received(before, after, draws)
+  claim every magnet in after {
+    if magnet.level - magnet.boil_off_per_day < magnet.minimum {
+      magnet.level == magnet.capacity or draws.sum().units == reserve.supply(flasks, 0)
+    }
+  }
+
+  levels_are_shared(before, flasks, draws, after)
+  prove demand_when_full(before, 0) == 0
+}
+
+proof fn shared_days_stay_covered(
+  before: [Vessel],
+  flasks: [Flask],
+  draws: [Amount],
+  after: [Vessel],
+  left: [Flask],
+) {
+  require is_shared_out(before, flasks, draws), vessels.have_received(before, after, draws)
+  require vessels.is_drawn_in_order(flasks, left, draws.sum()), shared_days(before, flasks) >= 0
+  claim reserve.is_covered(after, left, shared_days(before, flasks))
+
+  shared = shared_days(before, flasks)
+  levels_are_shared(before, flasks, draws, after)
+  prove every at, magnet in after {
+    reserve.must_draw(magnet, magnet.level.units, shared)
+      == reserve.must_draw(before[at], before[at].capacity.units, shared)
+  }
+
+  prove reserve.demand(after, shared) == demand_when_full(before, shared)
+  reserve.drawing_leaves(flasks, left, draws.sum(), shared)
+  prove draws.sum().units >= fills(before, shared)
+  a_draw_costs_no_more(flasks, fills(before, shared), draws.sum().units, shared)
+}
+
+proof fn fewer_are_covered(magnets: [Vessel], flasks: [Flask], fewer: Int, more: Int) {
+  require 0 <= fewer <= more
+  claim if reserve.is_covered(magnets, flasks, more) { reserve.is_covered(magnets, flasks, fewer) }
+
+  prove every magnet in magnets {
+    reserve.must_draw(magnet, magnet.level.units, fewer)
+      <= reserve.must_draw(magnet, magnet.level.units, more)
+  }
+
+  prove reserve.demand(magnets, fewer) <= reserve.demand(magnets, more)
+  prove reserve.supply(flasks, fewer) >= reserve.supply(flasks, more)
+}
+
+pub proof fn days_of_reserve_are_kept(
+  before: [Vessel],
+  flasks: [Flask],
+  draws: [Amount],
+  after: [Vessel],
+  left: [Flask],
+) {
+  require is_shared_out(before, flasks, draws), vessels.have_received(before, after, draws)
+  require vessels.is_drawn_in_order(flasks, left, draws.sum())
+  claim every had in 0..=3660 {
+    every has in 0..had - 1 {
+      not (reserve.is_days_of_reserve(before, flasks, had)
+        and reserve.is_days_of_reserve(after, left, has))
+    }
+  } by {
+    if reserve.is_covered(before, flasks, had) {
+      covered_days_can_be_shared(before, flasks, had - 1)
+      shared_days_stay_covered(before, flasks, draws, after, left)
+      fewer_are_covered(after, left, has + 1, shared_days(before, flasks))
+    }
+  }
+}
