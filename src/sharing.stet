@@ -9,34 +9,32 @@ import ./vessels { Flask, Vessel }
 // mustn't call it.
 
 // The level of a magnet that has been brought to so many days from its minimum, or else to full.
-pub spec fn level_at(magnet: Vessel, days: Int) -> Int {
+spec fn level_at(magnet: Vessel, days: Int) -> Int {
   wanted = magnet.minimum.units + days * magnet.boil_off_per_day.units
   max(magnet.level.units, min(wanted, magnet.capacity.units))
 }
 
 // What has to be drawn to bring it there in one transfer.
-pub spec fn to_bring(magnet: Vessel, days: Int) -> Int {
+spec fn to_bring(magnet: Vessel, days: Int) -> Int {
   arriving = level_at(magnet, days) - magnet.level.units
   (arriving * 10_000).ceil_div(10_000 - magnet.transfer_loss_percent.units)
 }
 
-pub spec fn fills(magnets: [Vessel], days: Int) -> Int {
-  magnets.sum(magnet => to_bring(magnet, days))
-}
+spec fn fills(magnets: [Vessel], days: Int) -> Int { magnets.sum(magnet => to_bring(magnet, days)) }
 
 // What the magnets would still lack for those days, because they can't hold it.
-pub spec fn demand_when_full(magnets: [Vessel], days: Int) -> Int {
+spec fn demand_when_full(magnets: [Vessel], days: Int) -> Int {
   magnets.sum(magnet => reserve.must_draw(magnet, magnet.capacity.units, days))
 }
 
 // Whether the flasks can bring every magnet to so many days, and then hold a reserve for as many.
-pub spec fn can_share(magnets: [Vessel], flasks: [Flask], days: Int) -> Bool {
+spec fn can_share(magnets: [Vessel], flasks: [Flask], days: Int) -> Bool {
   fills(magnets, days) <= reserve.supply(flasks, 0)
     and demand_when_full(magnets, days) <= reserve.supply_after(flasks, fills(magnets, days), days)
 }
 
 // The liquid that's above that reserve.
-pub spec fn above_reserve(magnets: [Vessel], flasks: [Flask], days: Int) -> Int {
+spec fn above_reserve(magnets: [Vessel], flasks: [Flask], days: Int) -> Int {
   demanded = demand_when_full(magnets, days)
   if demanded == 0 { return reserve.supply(flasks, 0) - fills(magnets, days) }
   reserve.supply_after(flasks, fills(magnets, days), days) - demanded
@@ -57,9 +55,7 @@ spec fn most_days(magnets: [Vessel], flasks: [Flask], limit: Int) -> Int {
   if can_share(magnets, flasks, limit) { limit } else { most_days(magnets, flasks, limit - 1) }
 }
 
-pub spec fn shared_days(magnets: [Vessel], flasks: [Flask]) -> Int {
-  most_days(magnets, flasks, 3660)
-}
+spec fn shared_days(magnets: [Vessel], flasks: [Flask]) -> Int { most_days(magnets, flasks, 3660) }
 
 // Whether the draws bring every magnet to the shared days, and then to one more, nearest first, as
 // far as the liquid above the reserve goes.
@@ -75,7 +71,7 @@ pub spec fn is_shared_out(magnets: [Vessel], flasks: [Flask], draws: [Amount]) -
 
 // Whether the draws add to the first ones, towards so many days and nearest first, as far as the
 // spare liquid goes.
-pub spec fn is_topped_up(
+spec fn is_topped_up(
   magnets: [Vessel],
   first: [Int],
   spare: Int,
@@ -147,7 +143,6 @@ fn largest_share(magnets: [Vessel], flasks: [Flask]) -> Share? {
   var too_many = units.max_days + 1
   while too_many - share.days > 1 {
     invariant share.days <= shared_days(magnets, flasks) < too_many <= 3661
-    invariant share.spare.units == above_reserve(magnets, flasks, share.days)
 
     middle = (share.days + too_many) / 2
     match spare_after(magnets, flasks, middle) {

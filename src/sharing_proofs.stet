@@ -30,18 +30,18 @@ proof fn fewer_can_be_shared(magnets: [Vessel], flasks: [Flask], fewer: Int, mor
     more_days_take_more(magnet, fewer, more)
   }
 
-  prove fills(magnets, fewer) <= fills(magnets, more)
-  prove demand_when_full(magnets, fewer) <= demand_when_full(magnets, more)
-
   less_is_left(flasks, fills(magnets, fewer), fills(magnets, more), fewer, more)
 }
 
+// Splitting a magnet's helium into two transfers rounds up by a millilitre more than one does, and
+// a day's boil-off is at least that much.
 proof fn a_day_pays_for_rounding(magnet: Vessel, days: Int) {
   require days >= 0
   claim to_bring(magnet, days) + reserve.must_draw(magnet, magnet.capacity.units, days)
     <= reserve.must_draw(magnet, magnet.level.units, days + 1)
 }
 
+// Drawing more takes no more from a later day's supply than the extra that was drawn.
 proof fn a_draw_costs_no_more(flasks: [Flask], drawn: Int, more_drawn: Int, days: Int) {
   require 0 <= drawn <= more_drawn and days >= 0
 
@@ -55,6 +55,7 @@ proof fn a_draw_costs_no_more(flasks: [Flask], drawn: Int, more_drawn: Int, days
   }
 }
 
+// All but one of the days of reserve can be shared.
 proof fn covered_days_can_be_shared(magnets: [Vessel], flasks: [Flask], days: Int) {
   require days >= 0 and reserve.is_covered(magnets, flasks, days + 1)
   claim can_share(magnets, flasks, days)
@@ -66,7 +67,6 @@ proof fn covered_days_can_be_shared(magnets: [Vessel], flasks: [Flask], days: In
     a_day_pays_for_rounding(magnet, days)
   }
 
-  prove fills(magnets, days) + demand_when_full(magnets, days) <= reserve.demand(magnets, days + 1)
   prove reserve.supply(flasks, days + 1)
     <= reserve.supply(flasks, days)
     <= reserve.supply(flasks, 0)
@@ -90,6 +90,7 @@ proof fn a_draw_reaches(before: Vessel, after: Vessel, draw: Amount, days: Int) 
   claim if draw.units <= to_bring(before, days) { after.level.units <= level_at(before, days) }
 }
 
+// Each magnet ends between the shared days and one more.
 proof fn levels_are_shared(before: [Vessel], flasks: [Flask], draws: [Amount], after: [Vessel]) {
   require is_shared_out(before, flasks, draws), vessels.have_received(before, after, draws)
 
@@ -111,6 +112,7 @@ proof fn whole_days_at(vessel: Vessel, days: Int) {
     == (vessel.level.units >= vessel.minimum.units + days * vessel.boil_off_per_day.units)
 }
 
+// A magnet gets helium only if each that's ahead of it ends full, or with as many whole days.
 pub proof fn nearer_magnets_keep_up(
   before: [Vessel],
   flasks: [Flask],
@@ -131,12 +133,12 @@ pub proof fn nearer_magnets_keep_up(
     next = max(shared, 0) + 1
     a_draw_reaches(before[far], after[far], draws[far], shared)
     whole_days_at(after[near], shared)
-    whole_days_at(after[near], next)
     whole_days_at(after[far], shared + 1)
     whole_days_at(after[far], next + 1)
   }
 }
 
+// A magnet with room is left short of a day only if the flasks are emptied.
 pub proof fn no_magnet_goes_without(
   before: [Vessel],
   flasks: [Flask],
@@ -154,6 +156,7 @@ pub proof fn no_magnet_goes_without(
   prove demand_when_full(before, 0) == 0
 }
 
+// The day after the shared ones is paid for out of what's spare, so those stay covered.
 proof fn shared_days_stay_covered(
   before: [Vessel],
   flasks: [Flask],
@@ -167,14 +170,9 @@ proof fn shared_days_stay_covered(
 
   shared = shared_days(before, flasks)
   levels_are_shared(before, flasks, draws, after)
-  prove every at, magnet in after {
-    reserve.must_draw(magnet, magnet.level.units, shared)
-      == reserve.must_draw(before[at], before[at].capacity.units, shared)
-  }
 
   prove reserve.demand(after, shared) == demand_when_full(before, shared)
   reserve.drawing_leaves(flasks, left, draws.sum(), shared)
-  prove draws.sum().units >= fills(before, shared)
   a_draw_costs_no_more(flasks, fills(before, shared), draws.sum().units, shared)
 }
 
@@ -186,11 +184,9 @@ proof fn fewer_are_covered(magnets: [Vessel], flasks: [Flask], fewer: Int, more:
     reserve.must_draw(magnet, magnet.level.units, fewer)
       <= reserve.must_draw(magnet, magnet.level.units, more)
   }
-
-  prove reserve.demand(magnets, fewer) <= reserve.demand(magnets, more)
-  prove reserve.supply(flasks, fewer) >= reserve.supply(flasks, more)
 }
 
+// The days of reserve can't fall by two or more.
 pub proof fn days_of_reserve_are_kept(
   before: [Vessel],
   flasks: [Flask],
