@@ -4,6 +4,7 @@ import time { Date }
 import server/scenarios as machine { CommandResult, run_command, start_command }
 import ./plans { Plan }
 import ./samples { small_file }
+import ./scenarios { Scenario }
 import ./sites { CampusFlasks, Site }
 import ./units { Interval, Name, Volume }
 import ./vessels { PositiveVolume, Vessel }
@@ -229,6 +230,55 @@ test "what a fast magnet can't hold of the shared days stays in flasks for it" w
 test "with too little to reach every minimum, the nearest magnet is brought to one day"
     with machine {
   site = march_site(2, [magnet("A", 94), magnet("B", 90)], [flask(15)])
+  expect_levels(site, """
+    date,reserve_days,bought,returned,leaked,overflowed,bag,cylinders,flasks,level of A,level of B
+    2027-03-01,0,0.000,0.000,4.000,0.000,0.000,0.000,0.000,95.000,100.000
+    2027-03-02,0,0.000,0.000,8.000,0.000,0.000,0.000,0.000,93.000,98.000
+
+    """)
+}
+
+// Both commands have to refuse the scenario, even when it isn't the one that's traced.
+fn expect_refusal(take scenario: Scenario, message: Str) {
+  var site = march_site(7, [magnet("A", 300)], [flask(250)])
+  site.scenarios = [scenario]
+  with_site(json.encode(site), () => {
+    expect run_command("compare site.json") == refused(message)
+    expect run_command("trace site.json --plan wait") == refused(message)
+  })
+}
+
+test "last year's outage is refused" with machine {
+  outage = Scenario {
+    name: "outage",
+    from: Date { year: 2026, month: 4, day: 1 },
+    until: Date { year: 2027, month: 2, day: 28 },
+    flasks_per_month: 0,
+  }
+
+  expect_refusal(outage, `scenario "outage": until is before the start, 2027-03-01`)
+}
+
+test "a scenario that begins after the last day is refused" with machine {
+  expect_refusal(
+    Scenario { name: "later", from: Date { year: 2027, month: 3, day: 8 }, flasks_per_month: 0 },
+    `scenario "later": from is after the last day, 2027-03-07`,
+  )
+}
+
+test "a scenario with no suppliers is refused" with machine {
+  expect_refusal(
+    Scenario { name: "strike", suppliers: [], flasks_per_month: 0 },
+    `scenario "strike": suppliers is empty`,
+  )
+}
+
+test "one day of overlap is enough for a scenario, even if no order falls in it" with machine {
+  var site = march_site(2, [magnet("A", 94), magnet("B", 90)], [flask(15)])
+  site.scenarios = [
+    Scenario { name: "ending", until: site.start, flasks_per_month: 0 },
+    Scenario { name: "beginning", from: site.date(1), flasks_per_month: 0 },
+  ]
   expect_levels(site, """
     date,reserve_days,bought,returned,leaked,overflowed,bag,cylinders,flasks,level of A,level of B
     2027-03-01,0,0.000,0.000,4.000,0.000,0.000,0.000,0.000,95.000,100.000
