@@ -91,4 +91,29 @@ test "every magnet, supplier, plan and order is checked, and not only the first"
   }) == `plan "none": "gasco" takes orders for 1 to 2 flasks`
 }
 
+// The small site runs from day 0 to day 5. Days -3 and 8 stand for a date that's left out.
+test "a scenario is accepted just if it would affect an order on one of the forecast's days" {
+  first = each(-3..=7)
+  last = each(-2..=8)
+  if last < first { return }
+
+  choices: List<List<Text>?> = [none, some([]), some(["gasco"]), some(["spot"])]
+  scenario = Scenario {
+    name: "tried",
+    from: if first == -3 { none } else { samples.day(first) },
+    until: if last == 8 { none } else { samples.day(last) },
+    suppliers: choices[each(0..4)],
+  }
+
+  var site = read(small_file)
+  site.suppliers.push(Supplier { ..samples.supplier, name: "spot" })
+  site.scenarios.insert(each(0, 1), scenario)
+  can_apply = List.filled_by(site.days, number => site.date(number)).any(date => {
+    site.suppliers.any(supplier => scenario.affects(supplier.name, date))
+  })
+
+  message = refusal_after((edit changed) => changed = copy site)
+  expect if can_apply { message == "accepted" } else { message.starts_with(`scenario "tried": `) }
+}
+
 expect read(small_file.replace(`"urgent_days": 1,`, "")).urgent_days == 3
