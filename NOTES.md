@@ -7,9 +7,6 @@
   in flasks to keep every magnet above its minimum for a number of days that the office chooses.
 - **What is a shortage?** Here it is a day on which the flasks can't fill the magnets that are due
   and still hold the protected reserve.
-- **Should a scenario that covers no order be refused?** One whose dates miss the forecast, or whose
-  `suppliers` is empty, is accepted and gives the same figures as "normal". So if `start` is moved on a
-  year and a scenario's dates aren't, every plan seems to survive it.
 
 ## Rules that must always hold
 1. Every litre is accounted for: what we started with or bought is liquid, gas, returned or lost.
@@ -62,3 +59,6 @@
   the same, the first listed is recommended.
 - A site is refused if a vessel's minimum or boil-off is 0, if a magnet wouldn't last a day from
   full, if an order comes before the start, or if a liquefier has no campus flasks to fill.
+- A site is also refused if any scenario's `until` is before the start, its `from` is after the last
+  day, or its `suppliers` is empty. One day of overlap is enough, even if no order falls in it, since
+  a plan may really dodge it.

@@ -48,7 +48,7 @@ currency. Fields in brackets may be left out.
 | A supplier | `name`, `flask_litres`, `flask_boil_off_per_day`, `price_per_litre`, `lead_days`, [`delivery_fee`], [`rent_per_flask_day`], the [`heel`] that goes back in each flask, and [`min_flasks`] and [`max_flasks`] (up to 1,000) for an order. With [`delays`], `percent` of orders are 1 to `up_to_days` days late. [`on_hand`] lists the levels of its flasks on campus, and [`on_order`] lists deliveries to come, each with `arrives` and `flasks`. |
 | A plan | `name` and `orders`. Fills begin on [`first_fill`], or at the start, and each vessel's first fill is [`stagger_days`] after the one listed before it. |
 | An order | `supplier`, the date of the `first`, and [`every_days`] if it repeats. It has either a number of `flasks`, or `top_up_to`, the litres to have in flasks or on the way. |
-| A scenario | `name`. Orders placed from [`from`] until [`until`] with its [`suppliers`] are [`late_days`] later, and each supplier sends no more than [`flasks_per_month`]. By default it covers every date and supplier. |
+| A scenario | `name`. Orders placed from [`from`] until [`until`] with its [`suppliers`] are [`late_days`] later, and each supplier sends no more than [`flasks_per_month`]. By default it covers every date and supplier. It's refused if its dates miss the forecast, or its `suppliers` is empty. |
 
 [NOTES.md](NOTES.md) has the finer rules, and the open questions.
 

@@ -99,9 +99,7 @@ fn Site.check(self) {
     for order in plan.orders { @check_order("plan \"{plan.name}\"", order) }
   }
 
-  for scenario in @scenarios {
-    for name in scenario.suppliers else [] { _ = @supplier("scenario \"{scenario.name}\"", name) }
-  }
+  for scenario in @scenarios { @check_scenario(scenario) }
 }
 
 fn check_unique(kind: Str, names: [Text]) {
@@ -127,4 +125,23 @@ fn Site.check_order(self, place: Str, order: Order) {
       "{place}: \"{supplier.name}\" takes orders for {supplier.min_flasks} to {supplier.max_flasks} flasks",
     )
   }
+}
+
+// Every plan would seem to survive a scenario that can't apply to any order.
+fn Site.check_scenario(self, scenario: Scenario) {
+  place = "scenario \"{scenario.name}\""
+  if scenario.suppliers is some(names) {
+    refuse_if(names.is_empty(), "{place}: suppliers is empty")
+    for name in names { _ = @supplier(place, name) }
+  }
+
+  last_day = @date(@days - 1)
+  refuse_if(
+    scenario.until is some(until) and until < @start,
+    "{place}: until is before the start, {@start}",
+  )
+  refuse_if(
+    scenario.from is some(from) and from > last_day,
+    "{place}: from is after the last day, {last_day}",
+  )
 }
