@@ -53,6 +53,7 @@
   `min_flasks`. A ration counts only the orders placed within its scenario's dates.
 - No delay or scenario changes a delivery in `on_order`.
 - Orders placed with one supplier on one day are equally late, and each pays a delivery fee.
+- The compressor and the liquefier break independently, even if their `breakdowns` are equal.
 - With no `recovery`, any gas that a vessel's `recovered_percent` sends to the bag overflows.
 - The scenario "normal" is always run. It has the suppliers' own delays, and the breakdowns.
 - The worst run has the most days below a minimum, and then the lowest reserve. Of plans that cost

@@ -48,3 +48,13 @@ test "each supplier is late on its own terms, and not on the same days as anothe
   // Each of the first two is late on one day in 4, so both are on one in 16.
   expect 150 < days.count(day => day.delays[0] > 0 and day.delays[1] > 0) < 225
 }
+
+test "the compressor and the liquefier break independently, even on equal terms" {
+  var site = unlucky_site()
+  site.recovery.liquefier.breakdowns = site.recovery.compressor.breakdowns
+  days = draw(site, 1, each(1..=3))
+  expect 650 < days.count(day => day.is_liquefier_down) < 850
+
+  // Each is down on one day in 4, so both are on one in 16.
+  expect 125 < days.count(day => day.is_compressor_down and day.is_liquefier_down) < 250
+}

@@ -3,6 +3,7 @@ import json
 import time { Date }
 import server/scenarios as machine { CommandResult, run_command, start_command }
 import ./plans { Plan }
+import ./recovery { Breakdowns, Compressor, Liquefier, Recovery }
 import ./samples { small_file }
 import ./scenarios { Scenario }
 import ./sites { CampusFlasks, Site }
@@ -283,6 +284,40 @@ test "one day of overlap is enough for a scenario, even if no order falls in it"
     date,reserve_days,bought,returned,leaked,overflowed,bag,cylinders,flasks,level of A,level of B
     2027-03-01,0,0.000,0.000,4.000,0.000,0.000,0.000,0.000,95.000,100.000
     2027-03-02,0,0.000,0.000,8.000,0.000,0.000,0.000,0.000,93.000,98.000
+
+    """)
+}
+
+// On 1 March only the compressor is down, and on 10 March only the liquefier is.
+test "two machines with equal breakdowns aren't always down together" with machine {
+  var site = march_site(14, [Vessel { ..magnet("A", 400), recovered_percent: 100 }], [flask(0)])
+  breakdowns = Breakdowns { every_days: 3, up_to_days: 2 }
+  site.recovery = Recovery {
+    bag: 50,
+    cylinders: 100,
+    in_cylinders: 50,
+    fill_hours: 24,
+    flask_recovered_percent: 0,
+    compressor: Compressor { litres_per_day: 10, breakdowns },
+    liquefier: Liquefier { litres_per_day: 3, cost_per_litre: 1, breakdowns },
+  }
+
+  expect_levels(site, """
+    date,reserve_days,bought,returned,leaked,overflowed,bag,cylinders,flasks,level of A
+    2027-03-01,150,0.000,0.000,0.000,0.000,2.000,47.000,3.000,398.000
+    2027-03-02,151,0.000,0.000,0.000,0.000,4.000,44.000,6.000,396.000
+    2027-03-03,151,0.000,0.000,0.000,0.000,6.000,41.000,9.000,394.000
+    2027-03-04,150,0.000,0.000,0.000,0.000,8.000,41.000,9.000,392.000
+    2027-03-05,151,0.000,0.000,0.000,0.000,0.000,48.000,12.000,390.000
+    2027-03-06,151,0.000,0.000,0.000,0.000,0.000,47.000,15.000,388.000
+    2027-03-07,150,0.000,0.000,0.000,0.000,2.000,47.000,15.000,386.000
+    2027-03-08,151,0.000,0.000,0.000,0.000,4.000,44.000,18.000,384.000
+    2027-03-09,151,0.000,0.000,0.000,0.000,0.000,47.000,21.000,382.000
+    2027-03-10,150,0.000,0.000,0.000,0.000,0.000,49.000,21.000,380.000
+    2027-03-11,149,0.000,0.000,0.000,0.000,0.000,51.000,21.000,378.000
+    2027-03-12,150,0.000,0.000,0.000,0.000,0.000,50.000,24.000,376.000
+    2027-03-13,149,0.000,0.000,0.000,0.000,2.000,50.000,24.000,374.000
+    2027-03-14,149,0.000,0.000,0.000,0.000,0.000,51.000,27.000,372.000
 
     """)
 }
