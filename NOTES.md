@@ -1,18 +1,13 @@
 # Notes
 
 ## Open questions about the spec
-- **May an experiment be filled in a shortage?** The spec only keeps it off the reserve. But since the
-  nearest magnet is "filled first", here an experiment also waits until every magnet is full.
-- **What is the protected reserve?** The spec gives no size. Here it is the liquid that has to stay
-  in flasks to keep every magnet above its minimum for a number of days that the office chooses.
-- **What is a shortage?** Here it is a day on which the flasks can't fill the magnets that are due
-  and still hold the protected reserve.
+None.
 
 ## Rules that must always hold
 1. Every litre is accounted for: what we started with or bought is liquid, gas, returned or lost.
 2. We order, receive and pay for whole flasks, and never get more than a ration allows.
 3. In a shortage, a magnet gets helium only if every nearer one is then full, or at least as many whole
-   days from its minimum. No experiment gets any until every magnet is full.
+   days from its minimum. Experiments wait until every magnet is full.
 4. No magnet is left to fall below its minimum while there is liquid in the flasks to give it.
 5. Optional experiments never draw on the protected reserve.
 6. The same seed gives the same forecast, and every plan meets the same delays and breakdowns.
@@ -23,6 +18,10 @@
 ## Other rules that a user would notice
 - A day goes: orders, deliveries, magnets' fills, experiments' fills, boil-off and recovery, and then
   spent flasks go back. Every day is a working day, and levels are judged at its end.
+- The protected reserve is the liquid that has to stay in flasks to keep every magnet above its minimum
+  for the site's `reserve_days`.
+- A shortage is a day on which the flasks can't fill the magnets that are due and still hold the
+  protected reserve.
 - In a shortage the fill calendar and `urgent_days` are set aside for the magnets, which share the
   flasks. "Filled first" means that the nearest is served first, and not that it's filled to the top.
   - To bring a magnet to N days is to raise it to its minimum plus N days' boil-off, or to full if it
