@@ -70,9 +70,9 @@ luck as it was drawn, and stop before the results are printed.
 | **The bag.** The rule that routes gas lets it overflow only when it's full and the compressor can take no more. | The sizes, rates and breakdowns that the rule is given. |
 | **The recommendation.** A run lasts the site's `days`, and fails just if one of them ends with any magnet below its minimum. Each plan's failed runs are counted exactly, over every run and scenario, and on the same luck as every other plan's. The recommended plan has none, and no other such plan has a lower total cost in normal supply. If there's such a plan, one is recommended. | Drawing the luck, the other columns of the comparison, and that the report names the plan that was chosen. |
 
-Those proofs are about one day at a time. That the magnets then stay cold with no more deliveries is
-only tested: for their days of reserve or `reserve_days`, whichever is fewer, less the one day that
-rounding transfers can cost.
+The proofs about the reserve and the fills cover one day at a time. That the magnets then stay cold
+with no more deliveries is only tested, for their days of reserve or `reserve_days` if that's fewer.
+Where transfers lose helium, the test allows a day for rounding them.
 
 Reading the site file, the options and all printing are only tested too. Besides cases worked out by
 hand, the tests compare every day of a forecast with a separate, plain model, src/model.tests, on
