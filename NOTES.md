@@ -11,9 +11,12 @@ None.
 4. No magnet is left to fall below its minimum while there is liquid in the flasks to give it.
 5. Optional experiments never draw on the protected reserve.
 6. The same seed gives the same forecast, and every plan meets the same delays and breakdowns.
-7. A plan that let a magnet fall below its minimum is never recommended, however cheap it is.
+7. Nothing is recommended that missed a limit, or let a magnet fall below its minimum in any run,
+   confirming runs included, however cheap it is.
 8. A shortage's fills never cut the days of reserve by more than the one day that rounding a transfer
    can cost.
+9. Every candidate that's cheaper than the recommended one failed a run or missed a limit.
+10. A candidate, written out as a plan, gets exactly the same figures from `compare`.
 
 ## Other rules that a user would notice
 - A day goes: orders, deliveries, magnets' fills, experiments' fills, boil-off and recovery, and then
@@ -62,3 +65,21 @@ None.
 - A site is also refused if any scenario's `until` is before the start, its `from` is after the last
   day, or its `suppliers` is empty. One day of overlap is enough, even if no order falls in it, since
   a plan may really dodge it.
+- Limits are judged on unrounded figures over `--runs`, and never on confirming runs. Equalling one
+  meets it. The site's are for normal supply alone, and a scenario's for that scenario alone.
+- A limit can't be negative, but may be more than any plan could reach. `min_left` is for the whole
+  campus, so it may be over 100,000 litres.
+- `compare` lists the misses of just the plans with no failed run, and words its verdict differently
+  only if it lists one. Its CSV lists none, but marks the same plan.
+- Every command refuses a site if any plan's `vary` has an empty list, a value that its field couldn't
+  have, or a list for a field that its order lacks. Any plan may vary `stagger_days`.
+- A plan with no lists, even one with an empty `vary`, has only candidate 0. Candidate 0's value for
+  each list is the one that's written in the plan, whether or not the list has it.
+- Only `search` refuses a plan with over 10,000 combinations. Candidate 0 isn't one of those, and
+  repeats are.
+- A search takes the candidates that pass by their unrounded cost in normal supply, and then by number.
+  A dropped one is reported with its earliest failed run, and the first scenario in which that failed.
+- A search's counts have thousands commas, as in "10,001 candidates" and "in 2,200 runs". Values, and
+  the number that names a candidate or a run, don't. Its tables are written just as `compare`'s are.
+- A search's CSV has the figures over `--runs`, so a dropped candidate shows no failed run there. It
+  marks the candidate that's recommended after the confirming runs.
