@@ -1,11 +1,12 @@
 // Tries every plan against every scenario, many times over.
 import parallel
 import ./forecast { Run }
+import ./limits { Limit, Limits }
 import ./luck { Luck }
 import ./plans { Plan }
 import ./scenarios { Scenario }
 import ./sites { Site }
-import ./units { Cents, Days, Litres }
+import ./units { Cents, Days, Litres, Name }
 
 pub type RunCount = Int where it >= 1
 
@@ -92,6 +93,11 @@ spec fn stays_cold(
   }
 }
 
+// Normal supply, and then the site's own scenarios.
+pub spec fn every_scenario(site: Site) -> [Scenario] {
+  [Scenario { ..scenarios.normal, limits: site.limits }] + site.scenarios
+}
+
 spec fn has_shape(records: [Record], site: Site) -> Bool {
   records.size == site.plans.size
     and every record in records { record.size == site.scenarios.size + 1 }
@@ -107,7 +113,7 @@ spec fn failures(site: Site, plan: Plan, scenario: Scenario, seed: Int, from: In
 // Whether each plan's record counts just those failures, in normal supply and in each scenario.
 spec fn counts_failures(records: [Record], site: Site, seed: Int, from: Int, to: Int) -> Bool {
   has_shape(records, site) and every plan_at, plan in site.plans {
-    every at, scenario in [scenarios.normal] + site.scenarios {
+    every at, scenario in every_scenario(site) {
       records[plan_at][at].failed_runs == failures(site, plan, scenario, seed, from, to)
     }
   }
@@ -183,37 +189,88 @@ pub fn compare(site: Site, seed: Int, runs: RunCount) -> List<Record> {
   records
 }
 
-spec fn never_failed(record: [Totals]) -> Bool {
+pub spec fn never_failed(record: [Totals]) -> Bool {
   every totals in record { totals.failed_runs == 0 }
 }
 
-// Of the plans that never let a magnet fall below its minimum, returns the position of the one
-// that's cheapest in the normal scenario. A ration lowers the bill, so the others' costs would
+pub fn has_failed_run(record: [Totals]) -> Bool { record.any(totals => totals.failed_runs > 0) }
+
+// A mean is judged by its total, so that nothing is rounded.
+fn Totals.misses(self, limit: Limit, given: Limits) -> Bool {
+  runs = i128(@runs)
+  match limit {
+    :max_idle_days => given.max_idle_days is some(most) and @idle_days > runs * most
+    :min_reserve_days => {
+      least = given.min_reserve_days else return false
+      worst = @worst else panic("there's at least one run")
+      worst.lowest_reserve < least
+    }
+    :min_left => given.min_left is some(least) and @left < runs * least.units
+  }
+}
+
+pub data Miss { scenario: Name, limit: Limit }
+
+// Lists the limits that a plan missed, by scenario and then by limit.
+pub fn misses(site: Site, record: [Totals]) -> List<Miss> {
+  var found = List<Miss>()
+  for at, scenario in site.all_scenarios() {
+    for limit in Limit.all {
+      if record[at].misses(limit, scenario.limits) {
+        found.push(Miss { scenario: scenario.name, limit })
+      }
+    }
+  }
+
+  found
+}
+
+// Returns the positions of the plans that pass: those with no failed run and no missed limit. The
+// cheapest in the normal scenario comes first. A ration lowers the bill, so the others' costs would
 // mislead.
-pub fn recommend(records: [Record]) -> Size? {
-  require records.all(record => record.size > 0)
-  claim if result is some(chosen) { chosen < records.size and never_failed(records[chosen]) }
+pub fn ranking(site: Site, records: [Record]) -> List<Size> {
+  var passing = List<Size>()
+  for at, record in records {
+    if not has_failed_run(record) and misses(site, record).is_empty() { passing.push(at) }
+  }
+
+  passing.sorted_by(at => (records[at][0].cost, at))
+}
+
+// Returns the position of the cheapest plan that passes.
+pub fn recommend(site: Site, records: [Record]) -> Size? {
+  claim if result is some(chosen) { chosen < records.size and passes(site, records[chosen]) }
   claim every record in records {
-    if never_failed(record) {
+    if passes(site, record) {
       result is some(chosen) and records[chosen][0].cost <= record[0].cost
     }
   }
 
-  var best: Size? = none
-  for at, record in records {
-    if record.any(totals => totals.failed_runs > 0) { continue }
-    if best is some(held) and records[held][0].cost <= record[0].cost { continue }
-    best = at
-  }
+  ranking(site, records).first()
+}
 
-  best
+spec fn meets(totals: Totals, given: Limits) -> Bool {
+  not (given.max_idle_days is some(most) and totals.idle_days > most * totals.runs)
+    and not (given.min_reserve_days is some(days)
+      and totals.worst is some(worst)
+      and worst.lowest_reserve < days)
+    and not (given.min_left is some(least) and totals.left < least.units * totals.runs)
+}
+
+// The site's limits are for normal supply, and each scenario's are for it alone.
+pub spec fn passes(site: Site, record: [Totals]) -> Bool {
+  record.size > site.scenarios.size
+    and never_failed(record)
+    and meets(record[0], site.limits)
+    and every at, scenario in site.scenarios { meets(record[at + 1], scenario.limits) }
 }
 
 // From the runs to the recommendation: the plan kept every magnet cold in every run that was asked
 // for, in normal supply and in each of the site's scenarios.
 pub proof fn recommended_plan_stays_cold(site: Site, seed: Int, runs: RunCount) {
-  claim if compare(site, seed, runs) returns records and recommend(records) returns some(chosen) {
-    every scenario in [scenarios.normal] + site.scenarios {
+  claim if compare(site, seed, runs) returns records
+      and recommend(site, records) returns some(chosen) {
+    every scenario in every_scenario(site) {
       every number in 1..=runs { stays_cold(site, site.plans[chosen], scenario, seed, number) }
     }
   }

@@ -76,6 +76,60 @@ test "the cheapest safe plan is recommended, and one failed run in any scenario 
   risky: Record = [Totals { cost: 1 }, Totals { failed_runs: 1 }]
   dear: Record = [Totals { cost: 9 }, Totals { cost: 1 }]
   fair: Record = [Totals { cost: 5 }, Totals { cost: 7 }]
-  expect recommend([risky, dear, fair, fair]) == 2
-  expect recommend([risky]) is none and recommend([]) is none
+  site = sites.read(small_file)
+  expect recommend(site, [risky, dear, fair, fair]) == 2
+  expect recommend(site, [risky]) is none and recommend(site, []) is none
+}
+
+const modest = Limits { max_idle_days: 5, min_reserve_days: 9, min_left: 200 }
+
+// A thousand runs that equal each of those limits.
+const borderline = Totals {
+  runs: 1000,
+  idle_days: 5000,
+  lowest_reserve: 20_000,
+  left: 200_000_000,
+  worst: Danger { run: 1, days_below_minimum: 0, lowest_reserve: 9 },
+}
+
+// These miss each by too little to show in a table, and their mean reserve is ample.
+const just_short = Totals {
+  ..borderline,
+  idle_days: 5001,
+  left: 199_999_999,
+  worst: Danger { run: 1, days_below_minimum: 0, lowest_reserve: 8 },
+}
+
+test "equalling a limit meets it, and figures are judged unrounded" {
+  limit = each(Limit.all)
+  expect not borderline.misses(limit, modest)
+  expect just_short.misses(limit, modest) and not just_short.misses(limit, Limits {})
+}
+
+test "the largest limits can be judged" {
+  most = Int.max_value()
+  huge = Limits { max_idle_days: most, min_reserve_days: most, min_left: Litres.units(most) }
+  expect Limit.all.map(limit => borderline.misses(limit, huge)) == [false, true, true]
+}
+
+test "the site's limits are for normal supply alone, and a scenario's for it alone" {
+  var site = sites.read(small_file)
+  site.limits = modest
+  expect misses(site, [borderline, just_short]).is_empty()
+  expect misses(site, [just_short, borderline])
+    == Limit.all.map(limit => Miss { scenario: "normal", limit })
+
+  site.limits = Limits {}
+  site.scenarios[0].limits = Limits { min_left: 200 }
+  expect misses(site, [just_short, borderline]).is_empty()
+  expect misses(site, [borderline, just_short]) == [Miss { scenario: "late", limit: :min_left }]
+}
+
+test "the plans that pass are ranked by their cost in normal supply, and then as listed" {
+  var site = sites.read(small_file)
+  site.scenarios[0].limits = modest
+  idle: Record = [Totals { cost: 1 }, just_short]
+  dear: Record = [Totals { cost: 9 }, borderline]
+  fair: Record = [Totals { cost: 8 }, Totals { ..borderline, cost: 7 }]
+  expect ranking(site, [dear, fair, idle, fair]) == [1, 3, 0]
 }

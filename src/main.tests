@@ -4,7 +4,7 @@ import time { Date }
 import server/scenarios as machine { CommandResult, run_command, start_command }
 import ./plans { Plan }
 import ./recovery { Breakdowns, Compressor, Liquefier, Recovery }
-import ./samples { small_file }
+import ./samples { lab_file, small_file }
 import ./scenarios { Scenario }
 import ./sites { CampusFlasks, Site }
 import ./units { Interval, Name, Volume }
@@ -320,4 +320,48 @@ test "two machines with equal breakdowns aren't always down together" with machi
     2027-03-14,149,0.000,0.000,0.000,0.000,0.000,51.000,27.000,372.000
 
     """)
+}
+
+fn expect_output(site: [u8], command: Str, stdout: Str) {
+  with_site(site, () => { expect run_command(command) == CommandResult { stdout } })
+}
+
+test "compare lists each miss, and recommends the cheapest plan that passes" with machine {
+  expect_output(
+    lab_file,
+    "compare site.json --runs 2",
+    """
+      2027-03-01 to 2027-04-11, 2 runs, seed 1
+
+      Scenario: normal
+                       Bought  Lost  Of which  Left  Reserve   Reserve  Idle  Failed  Worst
+      Plan       Cost       L     L  overflow     L     days  at worst  days    runs    run
+      nothing     252       0     0         0   130     31.0        31  36.0       0      1
+      lean      6,552     150    87        87   189     29.0        29  24.0       0      1
+      steady   16,878     400   186       186   336     30.0        30   0.0       0      1
+      weekly   18,946     450   204       204   369     31.0        31   0.0       0      1
+
+      Scenario: late
+                       Bought  Lost  Of which  Left  Reserve   Reserve  Idle  Failed  Worst
+      Plan       Cost       L     L  overflow     L     days  at worst  days    runs    run
+      nothing     252       0     0         0   130     31.0        31  36.0       0      1
+      lean      6,552     150    58        58   217     26.0        26  27.0       0      1
+      steady   10,690     250   131       131   243     27.0        27   7.0       0      1
+      weekly   12,660     300   149       149   275     31.0        31   7.0       0      1
+
+      Figures are means over the runs. Reserve days is a run's lowest point. Idle days are days that
+      experiments spent below their minimum. A run fails if a magnet falls below its own.
+
+      nothing misses max_idle_days in "normal".
+      nothing misses min_left in "normal".
+      nothing misses max_idle_days in "late".
+      lean misses max_idle_days in "normal".
+      lean misses min_reserve_days in "normal".
+      lean misses min_left in "normal".
+      lean misses max_idle_days in "late".
+      Recommended: steady, the cheapest in normal supply of those with no failed run or missed limit.
+      Its experiments fare worst in "late", with 7.0 idle days.
+
+      """,
+  )
 }

@@ -44,18 +44,36 @@ pub fn text(site: Site, seed: Int, runs: RunCount, records: [Record]) -> Text {
     page.add("\nScenario: {scenario.name}\n{unicode.format_table(rows, alignments)}")
   }
 
-  "{page}\n{legend}\n\n{verdict(site, records)}\n"
+  "{page}\n{legend}\n\n{verdict(site, records)}"
 }
 
 fn verdict(site: Site, records: [Record]) -> Text {
-  chosen = comparison.recommend(records)
-    else return "No plan is recommended: each let a magnet fall below its minimum in some run."
-  choice = "Recommended: {site.plans[chosen].name}, the cheapest in normal supply of those with no failed run."
+  var missed = ""
+  for at, record in records {
+    if comparison.has_failed_run(record) { continue }
+    for miss in comparison.misses(site, record) {
+      missed.add("{site.plans[at].name} misses {miss.limit.name} in \"{miss.scenario}\".\n")
+    }
+  }
 
-  // A plan can keep its magnets cold by starving the experiments, so the office is told of that.
-  idlest = records[chosen].find_max_by(totals => totals.idle_days) else panic("there's a scenario")
-  totals = records[chosen][idlest]
-  if totals.idle_days == 0 { return choice }
+  chosen = comparison.recommend(site, records) else {
+    if missed.is_empty() {
+      return "No plan is recommended: each let a magnet fall below its minimum in some run.\n"
+    }
+
+    return "{missed}No plan is recommended: each had a failed run or missed a limit.\n"
+  }
+
+  faults = if missed.is_empty() { "failed run" } else { "failed run or missed limit" }
+  choice = "Recommended: {site.plans[chosen].name}, the cheapest in normal supply of those with no {faults}."
+  "{missed}{choice}\n{idle_warning(site, records[chosen])}"
+}
+
+// A plan can keep its magnets cold by starving the experiments, so the office is told of that.
+fn idle_warning(site: Site, record: [Totals]) -> Text {
+  idlest = record.find_max_by(totals => totals.idle_days) else panic("there's a scenario")
+  totals = record[idlest]
+  if totals.idle_days == 0 { return "" }
   days = quotient_text(totals.idle_days, totals.runs, 1)
-  "{choice}\nIts experiments fare worst in \"{site.all_scenarios()[idlest].name}\", with {days} idle days."
+  "Its experiments fare worst in \"{site.all_scenarios()[idlest].name}\", with {days} idle days.\n"
 }

@@ -55,3 +55,24 @@ test "the CSV has the same figures, and marks the same plan" {
     "late,none,1900.00,500.000,400.000,300.000,200.000,12.50,9,4.50,0,7,yes",
   ]
 }
+
+test "misses are listed only for plans with no failed run" {
+  var site = sites.read(small_file)
+  site.limits.max_idle_days = 1
+  site.scenarios[0].limits.min_reserve_days = 10
+  expect verdict(site, records()) == """
+    none misses max_idle_days in "normal".
+    none misses min_reserve_days in "late".
+    No plan is recommended: each had a failed run or missed a limit.
+
+    """
+  expect not spreadsheet.of_comparison(site, records()).contains("yes")
+}
+
+test "the verdict's wording changes only if a miss is listed" {
+  var site = sites.read(small_file)
+  site.limits.max_idle_days = 2  // Only the plan that failed misses this.
+  expect verdict(site, records()) == verdict(sites.read(small_file), records())
+  expect verdict(site, [records()[0], records()[0]])
+    == "No plan is recommended: each let a magnet fall below its minimum in some run.\n"
+}

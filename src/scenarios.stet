@@ -1,5 +1,6 @@
 // A spell of trouble with supply, which plans are tried against.
 import time { Date, YearMonth }
+import ./limits { Limits }
 import ./suppliers { FlaskCount }
 import ./units { Days, Name }
 
@@ -10,6 +11,7 @@ pub data Scenario {
   suppliers: List<Text>? = none,  // Without this, it affects them all.
   late_days: Days = 0,
   flasks_per_month: FlaskCount? = none,  // Each supplier's ration for a calendar month.
+  limits: Limits = Limits {},
 } where not (from is some(first) and until is some(last) and last < first), "until is before from"
 
 // Plans are always tried against this too.

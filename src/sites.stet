@@ -1,6 +1,7 @@
 // A site file: the campus's equipment, its suppliers, and the plans and scenarios to compare.
 import json { Json }
 import time { Date }
+import ./limits { Limits }
 import ./plans { Plan }
 import ./recovery { Recovery }
 import ./scenarios { Scenario }
@@ -28,6 +29,7 @@ pub data Site {
   suppliers: List<Supplier>,
   plans: List<Plan>,
   scenarios: List<Scenario> = [],
+  limits: Limits = Limits {},  // These are for normal supply alone.
 }
 
 Site is Json
@@ -41,7 +43,9 @@ pub fn read(file: [u8]) -> Site {
 }
 
 // The site's own scenarios, after the normal one.
-pub fn Site.all_scenarios(self) -> List<Scenario> { [scenarios.normal] + @scenarios }
+pub fn Site.all_scenarios(self) -> List<Scenario> {
+  [Scenario { ..scenarios.normal, limits: @limits }] + @scenarios
+}
 
 pub fn Site.plan(self, name: Str) -> Plan {
   @plans.first_where(plan => plan.name == name)

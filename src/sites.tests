@@ -117,3 +117,29 @@ test "a scenario is accepted just if it would affect an order on one of the fore
 }
 
 expect read(small_file.replace(`"urgent_days": 1,`, "")).urgent_days == 3
+
+// Returns the message for the small site with these limits, which are its own or its scenario's.
+fn limits_refusal(before: Str, fields: Str) -> Text {
+  refusal(before, "\"limits\": \{{fields}}, {before}")
+}
+
+test "a limit can't be negative, and one for days is whole" {
+  expect limits_refusal(`"days"`, `"max_idle_days": -1`)
+    == `"limits.max_idle_days": must be at least 0`
+  expect limits_refusal(`"days"`, `"min_left": -0.001`) == `"limits.min_left": must be at least 0`
+  expect limits_refusal(`"late_days"`, `"min_reserve_days": -1`)
+    == `"scenarios[0].limits.min_reserve_days": must be at least 0`
+  expect limits_refusal(`"days"`, `"max_idle_days": 1.5`)
+    == `"limits.max_idle_days": must be a whole number`
+}
+
+test "a limit may be left out, or be 0, or be more than any one vessel's figures" {
+  expect limits_refusal(
+    each(`"days"`, `"late_days"`),
+    each(
+      "",
+      `"max_idle_days": 0, "min_reserve_days": 0, "min_left": 0`,
+      `"max_idle_days": 5000, "min_reserve_days": 5000, "min_left": 250000.5`,
+    ),
+  ) == "accepted"
+}

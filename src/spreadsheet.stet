@@ -18,7 +18,7 @@ pub fn of_comparison(site: Site, records: [Record]) -> Text {
     "reserve_at_worst", "idle_days", "failed_runs", "worst_run", "recommended",
   ])
 
-  chosen = comparison.recommend(records)
+  chosen = comparison.recommend(site, records)
   for scenario_at, scenario in site.all_scenarios() {
     for plan_at, plan in site.plans {
       totals = records[plan_at][scenario_at]
