@@ -2,11 +2,13 @@
 import json
 import time { Date }
 import server/scenarios as machine { CommandResult, run_command, start_command }
+import ./limits { Limits }
 import ./plans { Plan }
 import ./recovery { Breakdowns, Compressor, Liquefier, Recovery }
 import ./samples { lab_file, small_file }
 import ./scenarios { Scenario }
 import ./sites { CampusFlasks, Site }
+import ./suppliers { Order, OrderLists }
 import ./units { Interval, Name, Volume }
 import ./vessels { PositiveVolume, Vessel }
 
@@ -364,4 +366,27 @@ test "compare lists each miss, and recommends the cheapest plan that passes" wit
 
       """,
   )
+}
+
+// The lab with no limits or scenarios, and with just this plan.
+fn lab_with(take plan: Plan) -> Site {
+  Site { ..sites.read(lab_file), plans: [plan], limits: Limits {}, scenarios: [] }
+}
+
+const order_on_march_1 = Order {
+  supplier: "Gasco",
+  first: Date { year: 2027, month: 3, day: 1 },
+  flasks: 2,
+}
+
+test "every command refuses a wrong value in any plan's list" with machine {
+  order = Order { ..order_on_march_1, vary: OrderLists { flasks: [1, 5] } }
+  var site = lab_with(Plan { name: "bulk", orders: [order] })
+  refusal = refused(`plan "bulk", vary.flasks: "Gasco" takes orders for 1 to 4 flasks`)
+  with_site(json.encode(site), () => { expect run_command("compare site.json") == refusal })
+
+  site.plans.insert(0, sites.read(lab_file).plan("weekly"))
+  with_site(json.encode(site), () => {
+    expect run_command("trace site.json --plan weekly") == refusal
+  })
 }

@@ -48,5 +48,6 @@ pub fn order(on: Date, flasks: FlaskCount) -> Order {
 // A site that's small enough to work through by hand.
 pub const small_file: [u8] = embed "../test/small.json"
 
-// One magnet and one experiment for six weeks, with limits.
+// One magnet and one experiment for six weeks, with limits. The last plan, "weekly", has three
+// lists.
 pub const lab_file: [u8] = embed "../test/lab.json"

@@ -120,15 +120,29 @@ fn Site.supplier(self, place: Str, name: Str) -> Supplier {
     else fail Invalid { message: "{place}: no supplier is named \"{name}\"" }
 }
 
+// The values in an order's lists obey the same rules as those that are written in it.
 fn Site.check_order(self, place: Str, order: Order) {
   supplier = @supplier(place, order.supplier)
-  refuse_if(order.first < @start, "{place}: an order on {order.first} is before the start")
-  if order.flasks is some(count) {
-    refuse_if(
-      not supplier.min_flasks <= count <= supplier.max_flasks,
-      "{place}: \"{supplier.name}\" takes orders for {supplier.min_flasks} to {supplier.max_flasks} flasks",
-    )
+  @check_first(place, order.first)
+  if order.flasks is some(count) { check_flasks(place, supplier, count) }
+  if order.vary.first is some(dates) {
+    for date in dates { @check_first("{place}, vary.first", date) }
   }
+
+  if order.vary.flasks is some(counts) {
+    for count in counts { check_flasks("{place}, vary.flasks", supplier, count) }
+  }
+}
+
+fn Site.check_first(self, place: Str, first: Date) {
+  refuse_if(first < @start, "{place}: an order on {first} is before the start")
+}
+
+fn check_flasks(place: Str, supplier: Supplier, count: FlaskCount) {
+  refuse_if(
+    not supplier.min_flasks <= count <= supplier.max_flasks,
+    "{place}: \"{supplier.name}\" takes orders for {supplier.min_flasks} to {supplier.max_flasks} flasks",
+  )
 }
 
 // Every plan would seem to survive a scenario that can't apply to any order.

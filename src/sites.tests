@@ -143,3 +143,39 @@ test "a limit may be left out, or be 0, or be more than any one vessel's figures
     ),
   ) == "accepted"
 }
+
+// Returns the message for the small site, after its order is given these fields for its own.
+fn order_refusal(fields: Str) -> Text { refusal(`"flasks": 1`, fields) }
+
+test "a list can't be empty" {
+  field = each("first", "every_days", "flasks", "top_up_to")
+  expect order_refusal("\"flasks\": 1, \"vary\": \{\"{field}\": []}")
+    == "\"plans[0].orders[0].vary.{field}\": can't be empty"
+  expect refusal(`"orders": []`, `"orders": [], "vary": {"stagger_days": []}`)
+    == `"plans[1].vary.stagger_days": can't be empty`
+  expect order_refusal(`"flasks": 1, "vary": {}`) == "accepted"
+}
+
+test "an order may vary only the fields that it has" {
+  expect order_refusal(`"flasks": 1, "vary": {"every_days": [7]}`)
+    == `"plans[0].orders[0]": has no every_days to vary`
+  expect order_refusal(`"flasks": 1, "vary": {"top_up_to": [7]}`)
+    == `"plans[0].orders[0]": has no top_up_to to vary`
+  expect order_refusal(`"top_up_to": 1, "vary": {"flasks": [7]}`)
+    == `"plans[0].orders[0]": has no flasks to vary`
+  expect order_refusal(`"flasks": 1, "vary": {"supplier": ["gasco"]}`)
+    .contains("isn't allowed here")
+}
+
+test "each value in a list obeys its field's rules" {
+  expect order_refusal(`"flasks": 1, "vary": {"first": ["2027-01-01", "2026-12-31"]}`)
+    == `plan "one", vary.first: an order on 2026-12-31 is before the start`
+  expect order_refusal(`"flasks": 1, "vary": {"flasks": [1, 0]}`)
+    == `plan "one", vary.flasks: "gasco" takes orders for 1 to 1000 flasks`
+  expect order_refusal(`"flasks": 1, "every_days": 1, "vary": {"every_days": [1, 0]}`)
+    == `"plans[0].orders[0].vary.every_days[1]": must be 1 to 3660`
+  expect order_refusal(`"top_up_to": 1, "vary": {"top_up_to": [0, -1]}`)
+    == `"plans[0].orders[0].vary.top_up_to[1]": must be 0 to 100000`
+  expect refusal(`"orders": []`, `"orders": [], "vary": {"stagger_days": [0, 3661]}`)
+    == `"plans[1].vary.stagger_days[1]": must be 0 to 3660`
+}

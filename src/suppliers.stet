@@ -1,6 +1,6 @@
 // Suppliers' terms, and the orders on a plan's calendar.
 import time { Date }
-import ./units { Amount, Days, Interval, Name, Percent, Price, Volume }
+import ./units { Amount, Choices, Days, Interval, Name, Percent, Price, Volume }
 import ./vessels { Flask }
 
 const largest_order = 1000
@@ -58,6 +58,14 @@ pub fn Supplier.flasks_for(self, lacking: Amount) -> FlaskCount {
   lacking.units.ceil_div(@usable_per_flask().units).clamp(@min_flasks, @max_flasks)
 }
 
+// The values that a search tries for an order's fields.
+pub data OrderLists {
+  first: Choices<Date>? = none,
+  every_days: Choices<Interval>? = none,
+  flasks: Choices<FlaskCount>? = none,
+  top_up_to: Choices<Volume>? = none,
+}
+
 // A line of an order calendar.
 pub data Order {
   supplier: Text,
@@ -65,7 +73,12 @@ pub data Order {
   every_days: Interval? = none,  // Without this, it's placed just once.
   flasks: FlaskCount? = none,
   top_up_to: Volume? = none,  // The usable litres to have in flasks or on the way.
-} where (flasks is none) != (top_up_to is none), "needs either flasks or top_up_to"
+  vary: OrderLists = OrderLists {},
+}
+  where (flasks is none) != (top_up_to is none), "needs either flasks or top_up_to",
+    vary.every_days is none or every_days is not none, "has no every_days to vary",
+    vary.flasks is none or flasks is not none, "has no flasks to vary",
+    vary.top_up_to is none or top_up_to is not none, "has no top_up_to to vary"
 
 pub fn Order.is_placed_on(self, today: Date) -> Bool {
   since = time.days_between(@first, today)

@@ -33,6 +33,9 @@ pub type Days = Int where 0 <= it <= max_days
 
 pub type Interval = Int where 1 <= it <= max_days
 
+// The values to try for one field of a plan.
+pub type Choices<T> = List<T> where not it.is_empty(), "can't be empty"
+
 // Money, in any one currency.
 pub type Price = Hundredths where 0 <= it <= 1_000_000_000
 

@@ -31,7 +31,9 @@
     {"name": "steady", "orders": [
       {"supplier": "Gasco", "first": "2027-03-01", "every_days": 7, "top_up_to": 100}]},
     {"name": "weekly", "orders": [
-      {"supplier": "Gasco", "first": "2027-03-01", "every_days": 7, "top_up_to": 150}]}
+      {"supplier": "Gasco", "first": "2027-03-01", "every_days": 7, "top_up_to": 150,
+       "vary": {"top_up_to": [0, 62.5, 100], "every_days": [7, 14]}}],
+     "vary": {"stagger_days": [0, 3]}}
   ],
   "limits": {"max_idle_days": 0, "min_reserve_days": 30, "min_left": 250},
   "scenarios": [{"name": "late", "late_days": 10, "limits": {"max_idle_days": 7}}]
