@@ -2,6 +2,7 @@
 import cli
 import io
 import system
+import ./candidates { CandidateNumber, Candidates }
 import ./comparison { RunCount }
 import ./diary
 import ./luck
@@ -21,7 +22,9 @@ data Compare {
 }
 
 data Trace {
-  plan: Text,                 // the plan's name
+  plan: Text,  // the plan's name
+  // which of its candidates to follow, where 0 is the plan as written
+  candidate: CandidateNumber = 0,
   scenario: Text = "normal",  // the scenario's name
   run: RunCount = 1,          // which of compare's runs to follow
   seed: Int = 1,              // the seed that compare was given
@@ -41,7 +44,7 @@ fn output(command: Command) -> Text {
     :trace(file, options) => {
       site = sites.read(io.read(file.path()))
       lucks = luck.draw(site, options.seed, options.run)
-      plan = site.plan(options.plan)
+      plan = Candidates(site.plan(options.plan)).get(options.candidate).plan
       scenario = site.scenario(options.scenario)
       if options.csv { return spreadsheet.of_run(site, plan, scenario, lucks) }
       diary.text(site, plan, scenario, lucks)
