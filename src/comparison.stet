@@ -73,7 +73,7 @@ fn Totals.add(edit self, other: Totals) {
 pub type Record = List<Totals>
 
 // One run of one plan in one scenario, with nobody watching its days.
-fn outcome(site: Site, plan: Plan, scenario: Scenario, lucks: [Luck]) -> Run {
+pub fn outcome(site: Site, plan: Plan, scenario: Scenario, lucks: [Luck]) -> Run {
   claim forecast.run(site, plan, scenario, lucks) returned result
 
   forecast.run(site, plan, scenario, lucks, (_, _) => {})
