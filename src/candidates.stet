@@ -25,6 +25,27 @@ fn Setting.apply_to(self, edit plan: Plan) {
   }
 }
 
+pub fn Setting.label(self) -> Text {
+  match self {
+    :stagger_days(_) => "stagger_days"
+    :first(at, _) => "order {at + 1} first"
+    :every_days(at, _) => "order {at + 1} every_days"
+    :flasks(at, _) => "order {at + 1} flasks"
+    :top_up_to(at, _) => "order {at + 1} top_up_to"
+  }
+}
+
+// The value, as it would be written in a site file.
+pub fn Setting.value(self) -> Text {
+  match self {
+    :stagger_days(days) => "{days}"
+    :first(_, date) => "{date}"
+    :every_days(_, days) => "{days}"
+    :flasks(_, count) => "{count}"
+    :top_up_to(_, litres) => litres.text().without_trailing_zeros()
+  }
+}
+
 // One list, and the value that the plan has written in its field.
 type Variation { written: Setting, listed: Choices<Setting> }
 

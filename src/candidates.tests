@@ -72,3 +72,24 @@ test "a candidate can be found among more combinations than can be counted" {
   expect candidates.get(Int.max_value()).plan.orders.map(order => order.flasks else 0)
     == [1] + List.filled(62, 2) + [1]
 }
+
+test "a setting is labelled by its order's place in the plan, and its value has no commas" {
+  settings: List<Setting> = [
+    :stagger_days(1200),
+    :first(0, day(0)),
+    :every_days(0, 1000),
+    :flasks(1, 1000),
+    :top_up_to(2, 1000),
+    :top_up_to(3, 62.5),
+    :top_up_to(4, 0),
+  ]
+  expect settings.map(setting => "{setting.label()}: {setting.value()}") == [
+    "stagger_days: 1200",
+    "order 1 first: 2027-01-01",
+    "order 1 every_days: 1000",
+    "order 2 flasks: 1000",
+    "order 3 top_up_to: 1000",
+    "order 4 top_up_to: 62.5",
+    "order 5 top_up_to: 0",
+  ]
+}

@@ -4,21 +4,31 @@ import io
 import system
 import ./candidates { CandidateNumber, Candidates }
 import ./comparison { RunCount }
+import ./confirmation { ConfirmCount }
 import ./diary
 import ./luck
 import ./report
+import ./search
 import ./sites
 import ./spreadsheet
 
 // Forecasts a campus's liquid helium, and compares plans for buying it.
 type Command =
   | compare(site: cli.File, Compare)  // try every plan against every scenario
+  | search(site: cli.File, Search)    // find the cheapest of a plan's candidates that passes
   | trace(site: cli.File, Trace)      // follow one run of one plan, day by day
 
 data Compare {
   runs: RunCount = 200,  // how many runs of delays and breakdowns to try
   seed: Int = 1,         // the same seed gives the same runs
   csv: Bool,             // print CSV
+}
+
+data Search {
+  plan: Text,                    // the name of a plan with lists to vary
+  runs: RunCount = 200,          // how many runs to try every candidate on
+  confirm: ConfirmCount = 2000,  // how many more runs the recommended one has to survive
+  seed: Int = 1,                 // the same seed gives the same runs
 }
 
 data Trace {
@@ -40,6 +50,11 @@ fn output(command: Command) -> Text {
       records = comparison.compare(site, options.seed, options.runs)
       if options.csv { return spreadsheet.of_comparison(site, records) }
       report.text(site, options.seed, options.runs, records)
+    }
+    :search(file, options) => {
+      site = sites.read(io.read(file.path()))
+      found = search.run(site, site.plan(options.plan), options.seed, options.runs, options.confirm)
+      report.of_search(found, options.seed, options.runs, options.confirm)
     }
     :trace(file, options) => {
       site = sites.read(io.read(file.path()))

@@ -8,8 +8,8 @@ import ./recovery { Breakdowns, Compressor, Liquefier, Recovery }
 import ./samples { lab_file, small_file }
 import ./scenarios { Scenario }
 import ./sites { CampusFlasks, Site }
-import ./suppliers { Order, OrderLists }
-import ./units { Interval, Name, Volume }
+import ./suppliers { Delays, Order, OrderLists }
+import ./units { Interval, Litres, Name, Volume }
 import ./vessels { PositiveVolume, Vessel }
 
 fn with_site(site: [u8], scene: fn()) {
@@ -388,6 +388,7 @@ test "every command refuses a wrong value in any plan's list" with machine {
   site.plans.insert(0, sites.read(lab_file).plan("weekly"))
   with_site(json.encode(site), () => {
     expect run_command("trace site.json --plan weekly") == refusal
+    expect run_command("search site.json --plan weekly") == refusal
   })
 }
 
@@ -461,5 +462,175 @@ test "trace refuses a candidate that the plan doesn't have" with machine {
     expect run_command("trace site.json --plan lean --candidate 1")
       == refused(`plan "lean" has no candidate 1. Its last is 0`)
     expect run_command("trace site.json --plan weekly --candidate -1").exit_code == 2
+  })
+}
+
+test "search recommends the cheapest candidate that passes, with its values" with machine {
+  expect_output(
+    weekly_lab(),
+    "search site.json --plan weekly --runs 1 --confirm 0",
+    """
+      2027-03-01 to 2027-04-11, 1 run, seed 1
+
+      Scenario: normal
+                         Bought  Lost  Of which  Left  Reserve   Reserve  Idle  Failed  Worst
+      Plan         Cost       L     L  overflow     L     days  at worst  days    runs    run
+      weekly #0  18,946     450   204       204   369     31.0        31   0.0       0      1
+      weekly #6  12,618     300   171       171   252     30.0        30   0.0       0      1
+
+      Scenario: late
+                         Bought  Lost  Of which  Left  Reserve   Reserve  Idle  Failed  Worst
+      Plan         Cost       L     L  overflow     L     days  at worst  days    runs    run
+      weekly #0  12,660     300   149       149   275     31.0        31   7.0       0      1
+      weekly #6  12,574     300   133       133   291     27.0        27   7.0       0      1
+
+      Figures are means over the runs. Reserve days is a run's lowest point. Idle days are days that
+      experiments spent below their minimum. A run fails if a magnet falls below its own.
+
+      Tried 13 candidates: 0 had a failed run, 6 more missed a limit, and 7 passed.
+      Recommended: weekly #6, with no failed run in 1 run.
+        stagger_days: 0
+        order 1 every_days: 14
+        order 1 top_up_to: 100
+      Its experiments fare worst in "late", with 7.0 idle days.
+
+      """,
+  )
+}
+
+// The lab for 60 days, with no recovery and a supplier that's sometimes late.
+fn unreliable_lab() -> Site {
+  order = Order {
+    ..order_on_march_1,
+    every_days: 7,
+    flasks: none,
+    top_up_to: 300,
+    vary: OrderLists { top_up_to: [0, 60, 100, 200] },
+  }
+
+  var site = lab_with(Plan { name: "lean", orders: [order] })
+  site.days = 60
+  site.campus_flasks = []
+  site.recovery = recovery.not_installed
+  site.suppliers[0].delays = Delays { percent: 20, up_to_days: 15 }
+  site.scenarios = [Scenario { name: "late", late_days: 5 }]
+  site
+}
+
+test "search drops the candidates that were only lucky" with machine {
+  expect_output(
+    json.encode(unreliable_lab()),
+    "search site.json --plan lean --runs 2 --confirm 30",
+    """
+      2027-03-01 to 2027-04-29, 2 runs, seed 1
+
+      Scenario: normal
+                       Bought  Lost  Of which  Left  Reserve   Reserve  Idle  Failed  Worst
+      Plan       Cost       L     L  overflow     L     days  at worst  days    runs    run
+      lean #0  41,477   1,000   684       533   395     17.0        17   0.0       0      1
+      lean #4  35,271     850   632       533   298     17.0        17   0.0       0      1
+
+      Scenario: late
+                       Bought  Lost  Of which  Left  Reserve   Reserve  Idle  Failed  Worst
+      Plan       Cost       L     L  overflow     L     days  at worst  days    runs    run
+      lean #0  33,097     800   626       533   254     12.0        12   2.0       0      1
+      lean #4  28,967     700   593       533   189     12.0        12   2.0       0      1
+
+      Figures are means over the runs. Reserve days is a run's lowest point. Idle days are days that
+      experiments spent below their minimum. A run fails if a magnet falls below its own.
+
+      Tried 5 candidates: 1 had a failed run, 0 more missed a limit, and 4 passed.
+      Dropped: lean #3, which failed run 7 in "late".
+      Dropped: lean #2, which failed run 7 in "late".
+      Recommended: lean #4, with no failed run in 32 runs.
+        order 1 top_up_to: 200
+      Its experiments fare worst in "late", with 2.0 idle days.
+
+      """,
+  )
+}
+
+test "search exits with 0 even if no candidate passes" with machine {
+  site = Site { ..unreliable_lab(), limits: Limits { min_reserve_days: 90 } }
+  expect_output(
+    json.encode(site),
+    "search site.json --plan lean --runs 2",
+    """
+      2027-03-01 to 2027-04-29, 2 runs, seed 1
+
+      Scenario: normal
+                       Bought  Lost  Of which  Left  Reserve   Reserve  Idle  Failed  Worst
+      Plan       Cost       L     L  overflow     L     days  at worst  days    runs    run
+      lean #0  41,477   1,000   684       533   395     17.0        17   0.0       0      1
+
+      Scenario: late
+                       Bought  Lost  Of which  Left  Reserve   Reserve  Idle  Failed  Worst
+      Plan       Cost       L     L  overflow     L     days  at worst  days    runs    run
+      lean #0  33,097     800   626       533   254     12.0        12   2.0       0      1
+
+      Figures are means over the runs. Reserve days is a run's lowest point. Idle days are days that
+      experiments spent below their minimum. A run fails if a magnet falls below its own.
+
+      Tried 5 candidates: 1 had a failed run, 4 more missed a limit, and 0 passed.
+      No candidate is recommended.
+
+      """,
+  )
+}
+
+test "search recommends nothing if every candidate that passed is dropped" with machine {
+  var site = unreliable_lab()
+  site.plans[0].orders[0].top_up_to = 100
+  site.plans[0].orders[0].vary.top_up_to = [100]
+  with_site(json.encode(site), () => {
+    confirm = each(5, Int.max_value())
+    expect run_command("search site.json --plan lean --runs 2 --confirm {confirm}").stdout
+      .ends_with("""
+        Tried 2 candidates: 0 had a failed run, 0 more missed a limit, and 2 passed.
+        Dropped: lean #0, which failed run 7 in "late".
+        Dropped: lean #1, which failed run 7 in "late".
+        No candidate is recommended.
+
+        """)
+  })
+}
+
+test "search confirms on 2,000 runs after 200, and shows candidate 0 once if it wins" with machine {
+  with_site(small_file.replace(`"flasks": 1`, `"flasks": 1, "vary": {"flasks": [2, 1]}`), () => {
+    page = run_command("search site.json --plan one --seed 4").stdout
+    expect page.starts_with("2027-01-01 to 2027-01-06, 200 runs, seed 4\n")
+    expect page.count("\none #0 ") == 2 and page.count("\none #") == 2
+    expect page.ends_with(
+      "Recommended: one #0, with no failed run in 2,200 runs.\n  order 1 flasks: 1\n"
+    )
+  })
+}
+
+test "search refuses a plan with no lists or 10,001 combinations, and a wrong option" with machine {
+  order = Order {
+    ..order_on_march_1,
+    every_days: 7,
+    flasks: none,
+    top_up_to: 100,
+    vary: OrderLists {
+      every_days: List.filled_by(73, at => at + 1),
+      top_up_to: List.filled_by(137, at => Litres.units(at * 1000)),
+    },
+  }
+
+  var site = lab_with(Plan { name: "wide", orders: [order] })
+  site.plans.push(Plan { name: "plain", orders: [] })
+  with_site(json.encode(site), () => {
+    expect run_command("search site.json --plan wide")
+      == refused(`plan "wide" has over 10,000 combinations`)
+    expect run_command("search site.json --plan plain")
+      == refused(`plan "plain" has no lists to vary`)
+    expect run_command("search site.json --plan x")
+      == refused(`no plan is named "x". The site has: wide, plain`)
+    expect run_command("search site.json --plan wide --confirm -1").stderr.contains("--confirm")
+
+    // The other commands have no such limit.
+    expect run_command("compare site.json --runs 1").exit_code == 0
+    expect run_command("trace site.json --plan wide --candidate 10001").exit_code == 0
   })
 }

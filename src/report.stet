@@ -1,6 +1,8 @@
-// Words a comparison for the purchasing office.
+// Words a comparison or a search for the purchasing office.
 import unicode { Align }
 import ./comparison { Record, RunCount, Totals }
+import ./confirmation { ConfirmCount }
+import ./search { Search }
 import ./sites { Site }
 import ./units { quotient_text }
 
@@ -32,6 +34,10 @@ const legend = """
   """
 
 pub fn text(site: Site, seed: Int, runs: RunCount, records: [Record]) -> Text {
+  "{tables(site, seed, runs, records)}\n{verdict(site, records)}"
+}
+
+fn tables(site: Site, seed: Int, runs: RunCount, records: [Record]) -> Text {
   var page =
     "{site.start} to {site.date(site.days - 1)}, {runs.with_noun("run", "runs")}, seed {seed}\n"
   alignments = [Align.left] + List.filled(headings[0].size - 1, Align.right)
@@ -44,7 +50,7 @@ pub fn text(site: Site, seed: Int, runs: RunCount, records: [Record]) -> Text {
     page.add("\nScenario: {scenario.name}\n{unicode.format_table(rows, alignments)}")
   }
 
-  "{page}\n{legend}\n\n{verdict(site, records)}"
+  "{page}\n{legend}\n"
 }
 
 fn verdict(site: Site, records: [Record]) -> Text {
@@ -76,4 +82,39 @@ fn idle_warning(site: Site, record: [Totals]) -> Text {
   if totals.idle_days == 0 { return "" }
   days = quotient_text(totals.idle_days, totals.runs, 1)
   "Its experiments fare worst in \"{site.all_scenarios()[idlest].name}\", with {days} idle days.\n"
+}
+
+pub fn of_search(found: Search, seed: Int, runs: RunCount, confirm: ConfirmCount) -> Text {
+  var shown: List<Size> = [0]
+  if found.choice.recommended is some(chosen) { shown.push_unique(chosen) }
+  shortlist = Site { ..found.site, plans: shown.map(number => found.site.plans[number]) }
+  figures = tables(shortlist, seed, runs, shown.map(number => found.records[number]))
+  "{figures}\n{eliminations(found)}{search_verdict(found, runs, confirm)}"
+}
+
+fn eliminations(found: Search) -> Text {
+  tried = found.records.size
+  failed = found.records.count(record => comparison.has_failed_run(record))
+  passed = found.choice.passed
+  var lines = "Tried {tried.with_noun("candidate")}: {failed.with_commas()} had a failed run, "
+  lines.add(
+    "{(tried - failed - passed).with_commas()} more missed a limit, and {passed.with_commas()} passed.\n"
+  )
+
+  all_scenarios = found.site.all_scenarios()
+  for dropped in found.choice.dropped {
+    name = found.site.plans[dropped.candidate].name
+    scenario = all_scenarios[dropped.failure.scenario].name
+    lines.add("Dropped: {name}, which failed run {dropped.failure.run} in \"{scenario}\".\n")
+  }
+
+  lines
+}
+
+fn search_verdict(found: Search, runs: RunCount, confirm: ConfirmCount) -> Text {
+  chosen = found.choice.recommended else return "No candidate is recommended.\n"
+  name = found.site.plans[chosen].name
+  var lines = "Recommended: {name}, with no failed run in {(runs + confirm).with_noun("run")}.\n"
+  for setting in found.settings[chosen] { lines.add("  {setting.label()}: {setting.value()}\n") }
+  lines + idle_warning(found.site, found.records[chosen])
 }

@@ -1,5 +1,9 @@
+import ./candidates { Setting }
 import ./comparison { Danger }
+import ./confirmation { Failure }
+import ./plans { Plan }
 import ./samples { small_file }
+import ./search { Choice, Dropped }
 import ./spreadsheet
 
 // Ten runs, in which no two figures are the same.
@@ -75,4 +79,24 @@ test "the verdict's wording changes only if a miss is listed" {
   expect verdict(site, records()) == verdict(sites.read(small_file), records())
   expect verdict(site, [records()[0], records()[0]])
     == "No plan is recommended: each let a magnet fall below its minimum in some run.\n"
+}
+
+test "a search's counts have commas, and the numbers of its candidates and runs don't" {
+  var site = sites.read(small_file)
+  site.plans = List.filled_by(6000, number => Plan { name: "p #{number}", orders: [] })
+  dropped = Dropped { candidate: 4321, failure: Failure { run: 1234, scenario: 0 } }
+  found = Search {
+    site,
+    settings: List.filled(6000, List<Setting>()),
+    records: List.filled(1000, records()[0]) + List.filled(5000, records()[1]),
+    choice: Choice { passed: 3000, dropped: [dropped], recommended: 5432 },
+  }
+
+  expect of_search(found, 1, 10, 2000).ends_with("""
+    Tried 6,000 candidates: 1,000 had a failed run, 2,000 more missed a limit, and 3,000 passed.
+    Dropped: p #4321, which failed run 1234 in "normal".
+    Recommended: p #5432, with no failed run in 2,010 runs.
+    Its experiments fare worst in "late", with 4.5 idle days.
+
+    """)
 }
