@@ -29,6 +29,7 @@ data Search {
   runs: RunCount = 200,          // how many runs to try every candidate on
   confirm: ConfirmCount = 2000,  // how many more runs the recommended one has to survive
   seed: Int = 1,                 // the same seed gives the same runs
+  csv: Bool,                     // print every candidate as CSV
 }
 
 data Trace {
@@ -54,6 +55,7 @@ fn output(command: Command) -> Text {
     :search(file, options) => {
       site = sites.read(io.read(file.path()))
       found = search.run(site, site.plan(options.plan), options.seed, options.runs, options.confirm)
+      if options.csv { return spreadsheet.of_search(found) }
       report.of_search(found, options.seed, options.runs, options.confirm)
     }
     :trace(file, options) => {

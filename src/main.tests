@@ -634,3 +634,35 @@ test "search refuses a plan with no lists or 10,001 combinations, and a wrong op
     expect run_command("trace site.json --plan wide --candidate 10001").exit_code == 0
   })
 }
+
+test "search prints every candidate as CSV, with a column for each list" with machine {
+  dates: List<Date> = [Date { year: 2027, month: 3, day: 20 }, order_on_march_1.first]
+  orders: List<Order> = [
+    Order { ..order_on_march_1, flasks: 1 },
+    Order { ..order_on_march_1, vary: OrderLists { flasks: [2, 1], first: dates } },
+  ]
+  site = Site { ..lab_with(Plan { name: "twice", orders }), limits: Limits { max_idle_days: 13 } }
+  expect_output(
+    json.encode(site),
+    "search site.json --plan twice --runs 1 --confirm 1 --csv",
+    """
+      scenario,plan,cost,bought,lost,overflowed,left,reserve_days,reserve_at_worst,idle_days,failed_runs,worst_run,recommended,order 2 first,order 2 flasks
+      normal,twice #0,6500.00,150.000,92.750,92.750,182.625,26.00,26,13.00,0,1,yes,2027-03-01,2
+      normal,twice #1,6452.00,150.000,76.475,76.475,199.025,29.00,29,17.00,0,1,no,2027-03-20,2
+      normal,twice #2,4452.00,100.000,28.775,28.775,198.225,29.00,29,26.00,0,1,no,2027-03-20,1
+      normal,twice #3,6500.00,150.000,92.750,92.750,182.625,26.00,26,13.00,0,1,no,2027-03-01,2
+      normal,twice #4,4474.00,100.000,44.775,44.775,182.225,26.00,26,23.00,0,1,no,2027-03-01,1
+
+      """,
+  )
+}
+
+test "a search's CSV marks the candidate that was confirmed, and not a cheaper one that was dropped"
+    with machine {
+  with_site(json.encode(unreliable_lab()), () => {
+    sheet = run_command("search site.json --plan lean --runs 2 --confirm 30 --csv").stdout
+    marked = sheet.lines().filter(row => row.contains(",yes,"))
+    expect marked.size == 2
+    expect marked[0].starts_with("normal,lean #4,") and marked[1].starts_with("late,lean #4,")
+  })
+}

@@ -1,30 +1,41 @@
 // The same results as CSV, for a spreadsheet.
 import csv
+import ./candidates { Setting }
 import ./comparison { Record }
 import ./forecast
 import ./luck { Luck }
 import ./plans { Plan }
 import ./scenarios { Scenario }
+import ./search { Search }
 import ./sites { Site }
 import ./units { quotient_text }
 
 fn new_sheet() -> csv.Writer { csv.Writer.for_people(',', line_ending: :lf) }
 
-// One row for each scenario and plan.
 pub fn of_comparison(site: Site, records: [Record]) -> Text {
+  no_settings = List.filled(site.plans.size, List<Setting>())
+  of_plans(site, records, comparison.recommend(site, records), no_settings)
+}
+
+pub fn of_search(found: Search) -> Text {
+  of_plans(found.site, found.records, found.choice.recommended, found.settings)
+}
+
+// One row for each scenario and plan, which ends with that plan's settings.
+fn of_plans(site: Site, records: [Record], chosen: Size?, settings: [List<Setting>]) -> Text {
   var sheet = new_sheet()
-  sheet.write_row([
+  headings: List<Text> = [
     "scenario", "plan", "cost", "bought", "lost", "overflowed", "left", "reserve_days",
     "reserve_at_worst", "idle_days", "failed_runs", "worst_run", "recommended",
-  ])
+  ]
+  sheet.write_row(headings + settings[0].map(setting => setting.label()))
 
-  chosen = comparison.recommend(site, records)
   for scenario_at, scenario in site.all_scenarios() {
     for plan_at, plan in site.plans {
       totals = records[plan_at][scenario_at]
       runs = i128(totals.runs)
       worst = totals.worst else panic("there's at least one run")
-      sheet.write_row([
+      cells: List<Text> = [
         scenario.name,
         plan.name,
         quotient_text(totals.cost, runs * 100, 2),
@@ -38,7 +49,8 @@ pub fn of_comparison(site: Site, records: [Record]) -> Text {
         "{totals.failed_runs}",
         "{worst.run}",
         if chosen == plan_at { "yes" } else { "no" },
-      ])
+      ]
+      sheet.write_row(cells + settings[plan_at].map(setting => setting.value()))
     }
   }
 
