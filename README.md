@@ -8,15 +8,19 @@ plans by cost, gas lost and days of reserve.
     stet build -o out/helium
 
     out/helium compare examples/campus.json
+    out/helium search examples/campus.json --plan backup
     out/helium trace examples/campus.json --plan staggered --scenario "cut off" --run 109
 
 - `compare` prints a table for each scenario, over 200 runs or `--runs N`. It recommends the plan
-  that's cheapest in normal supply, of those that never let a magnet fall below its minimum. More
-  runs find rarer failures, so they can rule more plans out.
+  that's cheapest in normal supply, of those that pass: they never let a magnet fall below its
+  minimum, and miss none of the site file's limits. It lists the misses of plans with no failed run.
+  More runs find rarer failures, so they can rule more plans out.
+- `search` tries every combination of the values that a plan's `vary` lists, and recommends the
+  cheapest that passes and then survives 2,000 more runs, or `--confirm M`.
 - `trace` tells the story of one of those runs, such as the one in the "Worst run" column, and ends
-  with the account of every litre.
-- Both take `--seed N` and `--csv`. They exit with 2 for a wrong option or site file, and with 3 if
-  the output couldn't be written, or 141 if its reader went away.
+  with the account of every litre. With `--candidate N` it follows one of a search's candidates.
+- All take `--seed N` and `--csv`. They exit with 0 even if nothing is recommended, with 2 for a wrong
+  option or site file, and with 3 if the output couldn't be written, or 141 if its reader went away.
 
 Part of the example's comparison, in which staggering the same fills loses less from the bag:
 
@@ -33,6 +37,41 @@ isn't taken off the cost. Days of reserve are how long the magnets could stay at
 above if buying and liquefying stopped, and the flasks were shared among them. They suppose that
 every flask evaporates until the last of those days, so emptying the flasks sooner could last longer.
 
+## Searching for a plan
+The example's plan "backup" has four lists, which make 54 combinations:
+
+    {"name": "backup", "stagger_days": 3, "vary": {"stagger_days": [2, 3, 5]}, "orders": [
+      {"supplier": "National", "first": "2027-02-05", "every_days": 14, "top_up_to": 300,
+       "vary": {"every_days": [14, 28], "top_up_to": [100, 200, 300]}},
+      {"supplier": "Spot", "first": "2027-02-02", "every_days": 7, "top_up_to": 120,
+       "vary": {"top_up_to": [0, 60, 120]}}]}
+
+Candidate 0 is the plan as written, and the combinations are numbered from 1. The lists go: the
+stagger, and then each order's `first`, `every_days`, `flasks` and `top_up_to`. The last changes
+fastest. Part of what `search examples/campus.json --plan backup` prints:
+
+    Scenario: normal
+                         Bought   Lost  Of which   Left  Reserve   Reserve  Idle  Failed  Worst
+    Plan           Cost       L      L  overflow      L     days  at worst  days    runs    run
+    backup #0   143,029   2,380  2,353       873  1,608     24.6        11   7.8       0     21
+    backup #38  122,348   1,624  1,927       493  1,294     21.8        14  25.8       0     17
+
+    Tried 55 candidates: 13 had a failed run, 0 more missed a limit, and 42 passed.
+    Recommended: backup #38, with no failed run in 2,200 runs.
+      stagger_days: 5
+      order 1 every_days: 14
+      order 1 top_up_to: 100
+      order 2 top_up_to: 60
+    Its experiments fare worst in "late", with 89.4 idle days.
+
+The example has no limits, so that saving comes partly from idler experiments and less helium left.
+A site that had `"limits": {"max_idle_days": 15}` would rule #38 out.
+
+A candidate that passes and then fails a confirming run is listed as dropped, with the run and the
+scenario to `trace`, and the next cheapest is tried. Limits aren't judged on those runs. `--csv` has
+every candidate's figures and values. A search takes up to 10,000 combinations, and each takes as long
+as a plan does in `compare`: on four cores these 55 take 3 seconds, so 10,000 would take ten minutes.
+
 ## The site file
 Start from [examples/campus.json](examples/campus.json). Helium is in litres of liquid, to three
 places and up to 100,000. That goes for gas too: divide cubic metres by 0.75. Money is in any one
@@ -40,15 +79,16 @@ currency. Fields in brackets may be left out.
 
 | Part | Fields |
 |-|-|
-| The site | `start` (a date), `days` (up to 3,660), `magnets`, `suppliers`, `plans`, [`experiments`], [`campus_flasks`], [`recovery`], [`scenarios`]. `reserve_days` is how long the protected reserve has to keep the magnets cold. A vessel that's within [`urgent_days`], 3 by default, of its minimum is due whatever the calendar says. |
+| The site | `start` (a date), `days` (up to 3,660), `magnets`, `suppliers`, `plans`, [`experiments`], [`campus_flasks`], [`recovery`], [`scenarios`], [`limits`] for normal supply. `reserve_days` is how long the protected reserve has to keep the magnets cold. A vessel that's within [`urgent_days`], 3 by default, of its minimum is due whatever the calendar says. |
 | A magnet (protected) or an experiment (optional) | `name`, `capacity`, `level`, `minimum`, `boil_off_per_day`, `fill_every_days`, `transfer_loss_percent` (of what's drawn for a fill) and `recovered_percent` (of its gas, which reaches the bag). |
 | Campus flasks, which the liquefier fills | [`count`], `capacity`, [`level`] and `boil_off_per_day`, for each flask. |
 | Recovery | What the `bag` and the `cylinders` hold, [`in_cylinders`] at the start, the `fill_hours` in which a day's fills release their gas, `flask_recovered_percent`, a `compressor` and [a `liquefier`]. |
 | A compressor or a liquefier | `litres_per_day`, and the liquefier's `cost_per_litre`. With [`breakdowns`] it has one chance in `every_days` of breaking on each day that it isn't being repaired, and is then down for 1 to `up_to_days` days. |
 | A supplier | `name`, `flask_litres`, `flask_boil_off_per_day`, `price_per_litre`, `lead_days`, [`delivery_fee`], [`rent_per_flask_day`], the [`heel`] that goes back in each flask, and [`min_flasks`] and [`max_flasks`] (up to 1,000) for an order. With [`delays`], `percent` of orders are 1 to `up_to_days` days late. [`on_hand`] lists the levels of its flasks on campus, and [`on_order`] lists deliveries to come, each with `arrives` and `flasks`. |
-| A plan | `name` and `orders`. Fills begin on [`first_fill`], or at the start, and each vessel's first fill is [`stagger_days`] after the one listed before it. |
-| An order | `supplier`, the date of the `first`, and [`every_days`] if it repeats. It has either a number of `flasks`, or `top_up_to`, the litres to have in flasks or on the way. |
-| A scenario | `name`. Orders placed from [`from`] until [`until`] with its [`suppliers`] are [`late_days`] later, and each supplier sends no more than [`flasks_per_month`]. By default it covers every date and supplier. It's refused if its dates miss the forecast, or its `suppliers` is empty. |
+| A plan | `name` and `orders`. Fills begin on [`first_fill`], or at the start, and each vessel's first fill is [`stagger_days`] after the one listed before it. [`vary`] may have a list of values for `stagger_days`. |
+| An order | `supplier`, the date of the `first`, and [`every_days`] if it repeats. It has either a number of `flasks`, or `top_up_to`, the litres to have in flasks or on the way. [`vary`] may have a list of values for any of `first`, `every_days`, `flasks` and `top_up_to` that the order has. |
+| A scenario | `name`. Orders placed from [`from`] until [`until`] with its [`suppliers`] are [`late_days`] later, and each supplier sends no more than [`flasks_per_month`]. By default it covers every date and supplier. It's refused if its dates miss the forecast, or its `suppliers` is empty. Its [`limits`] are for it alone. |
+| Limits | [`max_idle_days`] for the mean idle days, [`min_reserve_days`] for the reserve at worst, and [`min_left`] for the mean litres left, which may be over 100,000. Days are whole, and none may be negative. Figures are judged unrounded, and equalling a limit meets it. |
 
 [NOTES.md](NOTES.md) has the finer rules, and the open questions.
 

@@ -48,9 +48,11 @@
       {"supplier": "National", "first": "2027-02-05", "every_days": 14, "top_up_to": 300}]},
     {"name": "staggered", "stagger_days": 3, "orders": [
       {"supplier": "National", "first": "2027-02-05", "every_days": 14, "top_up_to": 300}]},
-    {"name": "backup", "stagger_days": 3, "orders": [
-      {"supplier": "National", "first": "2027-02-05", "every_days": 14, "top_up_to": 300},
-      {"supplier": "Spot", "first": "2027-02-02", "every_days": 7, "top_up_to": 120}]}
+    {"name": "backup", "stagger_days": 3, "vary": {"stagger_days": [2, 3, 5]}, "orders": [
+      {"supplier": "National", "first": "2027-02-05", "every_days": 14, "top_up_to": 300,
+       "vary": {"every_days": [14, 28], "top_up_to": [100, 200, 300]}},
+      {"supplier": "Spot", "first": "2027-02-02", "every_days": 7, "top_up_to": 120,
+       "vary": {"top_up_to": [0, 60, 120]}}]}
   ],
 
   "scenarios": [

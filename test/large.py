@@ -1,5 +1,6 @@
 #!/usr/bin/env python3
-# Runs the built program on the example, on a large campus and with every figure at its limit.
+# Runs the built program on the example, on a large campus, with every figure at its limit and on
+# the widest search.
 import csv, io, json, os, subprocess
 from decimal import Decimal
 
@@ -81,6 +82,40 @@ def check_limits():
     assert Decimal(row["cost"]) == 3660 * (1000 * most * dearest + dearest), row
 
 
+def check_example_search():
+    """Writes the recommended candidate out from its printed values, and compares it by itself."""
+    site = example()
+    found = [row for row in rows(site, "search", "--plan", "backup") if row["recommended"] == "yes"]
+    assert [row["plan"] for row in found] == ["backup #38"] * 4  # As README.md shows.
+
+    [plan] = [plan for plan in site["plans"] if plan["name"] == "backup"]
+    del plan["vary"]
+    plan.update(name="backup #38", stagger_days=int(found[0]["stagger_days"]))
+    for number, order in enumerate(plan["orders"], 1):
+        for field in order.pop("vary"):
+            order[field] = json.loads(found[0][f"order {number} {field}"])
+    site["plans"] = [plan]
+    for compared, searched in zip(rows(site, "compare"), found, strict=True):
+        assert compared.items() <= searched.items(), compared
+
+
+def check_widest_search():
+    site = example()
+    site["days"] = 90
+    site["limits"] = {"max_idle_days": 0}
+    site["plans"][1]["orders"][0]["vary"] = {"top_up_to": [tenths / 10 for tenths in range(10_000)]}
+    results = rows(site, "search", "--plan", "top-up", "--runs", "2", "--confirm", "0")
+    assert len(results) == 4 * 10_001
+    assert (results[-1]["plan"], results[-1]["order 1 top_up_to"]) == ("top-up #10000", "999.9")
+
+    failed = {row["plan"] for row in results if row["failed_runs"] != "0"}
+    passed = [row for row in results[:10_001]
+              if row["plan"] not in failed and Decimal(row["idle_days"]) == 0]
+    assert min(passed, key=lambda row: Decimal(row["cost"]))["recommended"] == "yes"
+
+
 check_example()
+check_example_search()
+check_widest_search()
 check_large_campus()
 check_limits()
