@@ -108,7 +108,8 @@ luck as it was drawn, and stop before the results are printed.
 | **No magnet goes without.** One that would last a day from full ends a day below its minimum only if that day's fills left the flasks nothing to give. | That a site is refused if a magnet wouldn't last that day. |
 | **Experiments** never take the flasks below the reserve. A day on which one is filled ends with the flasks still covering all but one of the reserve's days. In a shortage they get nothing until every magnet is full. Otherwise one that's due is filled as far as the reserve allows. One that isn't due gets nothing. | The order in which they're served. |
 | **The bag.** The rule that routes gas lets it overflow only when it's full and the compressor can take no more. | The sizes, rates and breakdowns that the rule is given. |
-| **The recommendation.** A run lasts the site's `days`, and fails just if one of them ends with any magnet below its minimum. Each plan's failed runs are counted exactly, over every run and scenario, and on the same luck as every other plan's. The recommended plan has none, and no other such plan has a lower total cost in normal supply. If there's such a plan, one is recommended. | Drawing the luck, the other columns of the comparison, and that the report names the plan that was chosen. |
+| **The recommendation.** A run lasts the site's `days`, and fails just if one of them ends with any magnet below its minimum. Each plan's failed runs are counted exactly, over every run and scenario, and on the same luck as every other plan's. The recommended plan has none, and its figures meet the site's limits in normal supply and each scenario's in that scenario. No other such plan has a lower total cost in normal supply. If there's such a plan, one is recommended. | Drawing the luck, adding up the other columns of the comparison (which the limits are judged on), which misses are listed, and that the report names the plan that was chosen. |
+| **The search.** Its figures are `compare`'s for the candidates, on the same site, seed and runs. The recommended one's figures meet every limit, and it kept every magnet cold in every run and scenario, confirming runs included. Every candidate that's cheaper, or as cheap with a lower number, failed a run or missed a limit. If none is recommended, they all did. A dropped one really failed the run that's given, which is its earliest confirming run to fail, and first in the scenario that's given. | Making and numbering the candidates, that one gets the same figures when it's written out as a plan by itself, the counts, the order of the dropped ones, and which plans are refused. |
 
 The proofs about the reserve and the fills cover one day at a time. That the magnets then stay cold
 with no more deliveries is only tested, for their days of reserve or `reserve_days` if that's fewer.
@@ -116,7 +117,8 @@ Where transfers lose helium, the test allows a day for rounding them.
 
 Reading the site file, the options and all printing are only tested too. Besides cases worked out by
 hand, the tests compare every day of a forecast with a separate, plain model, src/model.tests, on
-made-up sites with several magnets and suppliers.
+made-up sites with several magnets and suppliers. They compare whole searches with a plain one too, in
+src/search.tests.
 
 Checked as the program runs: that no vessel or flask holds less than nothing or more than its
 capacity, and that no total overflows.

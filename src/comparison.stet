@@ -81,7 +81,7 @@ pub fn outcome(site: Site, plan: Plan, scenario: Scenario, lucks: [Luck]) -> Run
 
 // Whether a plan keeps every magnet at its minimum or above in this run. The run's luck comes from
 // the site, the seed and the number alone, so it's the same for every plan and scenario.
-spec fn stays_cold(
+pub spec fn stays_cold(
   site: Site,
   plan: Plan,
   scenario: Scenario,
@@ -111,7 +111,7 @@ spec fn failures(site: Site, plan: Plan, scenario: Scenario, seed: Int, from: In
 }
 
 // Whether each plan's record counts just those failures, in normal supply and in each scenario.
-spec fn counts_failures(records: [Record], site: Site, seed: Int, from: Int, to: Int) -> Bool {
+pub spec fn counts_failures(records: [Record], site: Site, seed: Int, from: Int, to: Int) -> Bool {
   has_shape(records, site) and every plan_at, plan in site.plans {
     every at, scenario in every_scenario(site) {
       records[plan_at][at].failed_runs == failures(site, plan, scenario, seed, from, to)
@@ -195,6 +195,25 @@ pub spec fn never_failed(record: [Totals]) -> Bool {
 
 pub fn has_failed_run(record: [Totals]) -> Bool { record.any(totals => totals.failed_runs > 0) }
 
+spec fn meets(totals: Totals, given: Limits) -> Bool {
+  not (given.max_idle_days is some(most) and totals.idle_days > most * totals.runs)
+    and not (given.min_reserve_days is some(days)
+      and totals.worst is some(worst)
+      and worst.lowest_reserve < days)
+    and not (given.min_left is some(least) and totals.left < least.units * totals.runs)
+}
+
+// The site's limits are for normal supply, and each scenario's are for it alone.
+spec fn meets_all(site: Site, record: [Totals]) -> Bool {
+  record.size > site.scenarios.size
+    and meets(record[0], site.limits)
+    and every at, scenario in site.scenarios { meets(record[at + 1], scenario.limits) }
+}
+
+pub spec fn passes(site: Site, record: [Totals]) -> Bool {
+  never_failed(record) and meets_all(site, record)
+}
+
 // A mean is judged by its total, so that nothing is rounded.
 fn Totals.misses(self, limit: Limit, given: Limits) -> Bool {
   runs = i128(@runs)
@@ -213,8 +232,14 @@ pub data Miss { scenario: Name, limit: Limit }
 
 // Lists the limits that a plan missed, by scenario and then by limit.
 pub fn misses(site: Site, record: [Totals]) -> List<Miss> {
+  claim result.is_empty() == meets_all(site, record)
+
   var found = List<Miss>()
   for at, scenario in site.all_scenarios() {
+    invariant at <= record.size
+    invariant found.is_empty()
+      == every done in 0..at { meets(record[done], every_scenario(site)[done].limits) }
+
     for limit in Limit.all {
       if record[at].misses(limit, scenario.limits) {
         found.push(Miss { scenario: scenario.name, limit })
@@ -225,10 +250,25 @@ pub fn misses(site: Site, record: [Totals]) -> List<Miss> {
   found
 }
 
+// Whether one plan is cheaper in normal supply than another, or costs the same and is listed first.
+pub spec fn is_ahead(records: [Record], one: Int, other: Int) -> Bool {
+  records[one][0].cost < records[other][0].cost
+    or (records[one][0].cost == records[other][0].cost and one < other)
+}
+
 // Returns the positions of the plans that pass: those with no failed run and no missed limit. The
 // cheapest in the normal scenario comes first. A ration lowers the bill, so the others' costs would
 // mislead.
 pub fn ranking(site: Site, records: [Record]) -> List<Size> {
+  claim every at in result { at < records.size and passes(site, records[at]) }
+  claim every at, record in records {
+    if passes(site, record) { result.has(at) }
+  }
+
+  claim every later in 0..result.size {
+    every earlier in 0..later { not is_ahead(records, result[later], result[earlier]) }
+  }
+
   var passing = List<Size>()
   for at, record in records {
     if not has_failed_run(record) and misses(site, record).is_empty() { passing.push(at) }
@@ -247,22 +287,6 @@ pub fn recommend(site: Site, records: [Record]) -> Size? {
   }
 
   ranking(site, records).first()
-}
-
-spec fn meets(totals: Totals, given: Limits) -> Bool {
-  not (given.max_idle_days is some(most) and totals.idle_days > most * totals.runs)
-    and not (given.min_reserve_days is some(days)
-      and totals.worst is some(worst)
-      and worst.lowest_reserve < days)
-    and not (given.min_left is some(least) and totals.left < least.units * totals.runs)
-}
-
-// The site's limits are for normal supply, and each scenario's are for it alone.
-pub spec fn passes(site: Site, record: [Totals]) -> Bool {
-  record.size > site.scenarios.size
-    and never_failed(record)
-    and meets(record[0], site.limits)
-    and every at, scenario in site.scenarios { meets(record[at + 1], scenario.limits) }
 }
 
 // From the runs to the recommendation: the plan kept every magnet cold in every run that was asked

@@ -1,6 +1,6 @@
 // Tries one plan on further runs, in case it was only lucky in the first ones.
 import parallel
-import ./comparison { RunCount }
+import ./comparison { RunCount, every_scenario, stays_cold }
 import ./luck
 import ./plans { Plan }
 import ./sites { Site }
@@ -10,8 +10,48 @@ pub type ConfirmCount = Int where it >= 0
 // `scenario` is a position among all the site's scenarios, of which the first is the normal one.
 pub data Failure { run: RunCount, scenario: Size }
 
+// Whether this run keeps every magnet at its minimum or above, in every scenario.
+pub spec fn survives(site: Site, plan: Plan, seed: Int, number: RunCount) -> Bool {
+  every scenario in every_scenario(site) { stays_cold(site, plan, scenario, seed, number) }
+}
+
+// The same, for each run after number `from`, up to number `to`.
+pub spec fn survives_all(site: Site, plan: Plan, seed: Int, from: Int, to: Int) -> Bool {
+  every number: RunCount {
+    if from < number <= to { survives(site, plan, seed, number) }
+  }
+}
+
+spec fn fails_first_in(site: Site, plan: Plan, seed: Int, number: RunCount, at: Size) -> Bool {
+  at < every_scenario(site).size
+    and not stays_cold(site, plan, every_scenario(site)[at], seed, number)
+    and every earlier in 0..at {
+      stays_cold(site, plan, every_scenario(site)[earlier], seed, number)
+    }
+}
+
+// Whether this is the first thing that goes wrong after run number `from`, up to number `to`.
+pub spec fn is_earliest(
+  failure: Failure,
+  site: Site,
+  plan: Plan,
+  seed: Int,
+  from: Int,
+  to: Int,
+) -> Bool {
+  from < failure.run <= to
+    and fails_first_in(site, plan, seed, failure.run, failure.scenario)
+    and survives_all(site, plan, seed, from, failure.run - 1)
+}
+
 // Returns the position of the first scenario in which this run fails.
 fn failing_scenario(site: Site, plan: Plan, seed: Int, number: RunCount) -> Size? {
+  claim if result is some(at) {
+    fails_first_in(site, plan, seed, number, at)
+  } else {
+    survives(site, plan, seed, number)
+  }
+
   lucks = luck.draw(site, seed, number)
   site.all_scenarios().find_where(scenario => {
     comparison.outcome(site, plan, scenario, lucks).days_below_minimum > 0
@@ -29,8 +69,16 @@ pub fn first_failure(
   runs: RunCount,
   count: ConfirmCount,
 ) -> Failure? {
+  claim if result is some(failure) {
+    is_earliest(failure, site, plan, seed, runs, runs + count)
+  } else {
+    survives_all(site, plan, seed, runs, runs + count)
+  }
+
   var done = 0
   while done < count {
+    invariant 0 <= done <= count and survives_all(site, plan, seed, runs, runs + done)
+
     first = runs + done + 1
     batch = parallel.filled_by(min(batch_size, count - done), at => {
       failing_scenario(site, plan, seed, first + at)

@@ -1,7 +1,7 @@
 // Finds the cheapest of a plan's candidates that serves the campus, and wasn't just lucky.
 import ./candidates { Candidates, Setting }
-import ./comparison { Record, RunCount }
-import ./confirmation { ConfirmCount, Failure }
+import ./comparison { Record, RunCount, is_ahead, passes }
+import ./confirmation { ConfirmCount, Failure, is_earliest, survives_all }
 import ./plans { Plan }
 import ./sites { Invalid, Site }
 
@@ -20,7 +20,36 @@ pub data Search {
   choice: Choice,
 }
 
+// If none is recommended, every candidate comes before the choice.
+spec fn is_before_choice(records: [Record], number: Int, recommended: Size?) -> Bool {
+  if recommended is some(chosen) { is_ahead(records, number, chosen) }
+}
+
 pub fn run(site: Site, plan: Plan, seed: Int, runs: RunCount, confirm: ConfirmCount) -> Search {
+  // The candidates are tried on the site as it is, and as `compare` would try them.
+  claim if succeeds {
+    identical(result.site, Site { ..site, plans: result.site.plans })
+      and comparison.compare(result.site, seed, runs) returned result.records
+  }
+
+  // What's recommended missed no limit, and kept every magnet cold in every run.
+  claim if succeeds and result.choice.recommended is some(chosen) {
+    chosen < result.site.plans.size
+      and passes(site, result.records[chosen])
+      and survives_all(result.site, result.site.plans[chosen], seed, 0, runs + confirm)
+  }
+
+  // Every candidate that's cheaper missed a limit or failed a run, as all did if none is
+  // recommended.
+  claim if succeeds {
+    every number, record in result.records {
+      if passes(site, record)
+          and is_before_choice(result.records, number, result.choice.recommended) {
+        not survives_all(result.site, result.site.plans[number], seed, runs, runs + confirm)
+      }
+    }
+  }
+
   listed = Candidates(plan)
   last = last_candidate(plan.name, listed)
   tried = List.filled_by(last + 1, number => listed.get(number))
@@ -48,6 +77,32 @@ fn choose(
   runs: RunCount,
   confirm: ConfirmCount,
 ) -> Choice {
+  proved require records.size == site.plans.size
+  claim if result.recommended is some(chosen) {
+    chosen < records.size
+      and passes(site, records[chosen])
+      and survives_all(site, site.plans[chosen], seed, runs, runs + confirm)
+  }
+
+  // One that passes is passed over only if it's dropped, and it's dropped only for a real failure.
+  claim every number, record in records {
+    if passes(site, record) and is_before_choice(records, number, result.recommended) {
+      any dropped in result.dropped { dropped.candidate == number }
+    }
+  }
+
+  claim every dropped in result.dropped {
+    dropped.candidate < records.size
+      and is_earliest(
+        dropped.failure,
+        site,
+        site.plans[dropped.candidate],
+        seed,
+        runs,
+        runs + confirm,
+      )
+  }
+
   passing = comparison.ranking(site, records)
   var dropped = List<Dropped>()
   for candidate in passing {
