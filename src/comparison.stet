@@ -111,7 +111,7 @@ spec fn failures(site: Site, plan: Plan, scenario: Scenario, seed: Int, from: In
 }
 
 // Whether each plan's record counts just those failures, in normal supply and in each scenario.
-pub spec fn counts_failures(records: [Record], site: Site, seed: Int, from: Int, to: Int) -> Bool {
+spec fn counts_failures(records: [Record], site: Site, seed: Int, from: Int, to: Int) -> Bool {
   has_shape(records, site) and every plan_at, plan in site.plans {
     every at, scenario in every_scenario(site) {
       records[plan_at][at].failed_runs == failures(site, plan, scenario, seed, from, to)
@@ -189,7 +189,7 @@ pub fn compare(site: Site, seed: Int, runs: RunCount) -> List<Record> {
   records
 }
 
-pub spec fn never_failed(record: [Totals]) -> Bool {
+spec fn never_failed(record: [Totals]) -> Bool {
   every totals in record { totals.failed_runs == 0 }
 }
 

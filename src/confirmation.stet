@@ -77,6 +77,7 @@ pub fn first_failure(
 
   var done = 0
   while done < count {
+    // The batches leave no gaps, so the first failure in this one is the earliest of all.
     invariant 0 <= done <= count and survives_all(site, plan, seed, runs, runs + done)
 
     first = runs + done + 1

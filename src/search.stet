@@ -30,6 +30,7 @@ pub fn run(site: Site, plan: Plan, seed: Int, runs: RunCount, confirm: ConfirmCo
   claim if succeeds {
     identical(result.site, Site { ..site, plans: result.site.plans })
       and comparison.compare(result.site, seed, runs) returned result.records
+      and choose(result.site, result.records, seed, runs, confirm) returned result.choice
   }
 
   // What's recommended missed no limit, and kept every magnet cold in every run.
