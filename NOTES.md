@@ -1,7 +1,12 @@
 # Notes
 
 ## Open questions about the spec
-None.
+1. **May a magnet be given helium outside `fill_days`, to keep it cold?** The ticket on fill days has
+   every vessel wait for one. Rule 4 below, which it doesn't name, says that no magnet is left to fall
+   below its minimum while there's liquid. They clash when a magnet wouldn't last until the next fill
+   day, and there rule 4 is kept: the magnet is *tided over*, with just enough for that day. So the
+   forecast supposes that somebody would come in. If nobody would, rule 4 has to change, and such runs
+   would fail. If they'd fill it to the top, only the amount changes.
 
 ## Rules that must always hold
 1. Every litre is accounted for: what we started with or bought is liquid, gas, returned or lost.
@@ -17,14 +22,22 @@ None.
    can cost.
 9. Every candidate that's cheaper than the recommended one failed a run or missed a limit.
 10. A candidate, written out as a plan, gets exactly the same figures from `compare`.
+11. A fill that's put off isn't forgotten: the vessel stays due until it has been filled.
+12. A site with no `fill_days`, or with all seven, never has a fill put off, and gets exactly the answers
+    that it got before there were fill days.
 
 ## Other rules that a user would notice
 - A day goes: orders, deliveries, magnets' fills, experiments' fills, boil-off and recovery, and then
-  spent flasks go back. Every day is a working day, and levels are judged at its end.
+  spent flasks go back. Only the fills wait for a fill day. Levels are judged at the end of every day.
+- A vessel comes due on any day, and gets what it needs on the next fill day. Several calls while it
+  waits make one fill, and waiting doesn't move its calendar.
+- On a day that isn't a fill day, the flasks only tide magnets over: those that would end the day below
+  their minimum are brought to 1 day, nearest first, as far as the liquid goes, shortage or not. They
+  stay due, unless that fills them. `trace` shows it like any fill. An experiment is never tided over.
 - The protected reserve is the liquid that has to stay in flasks to keep every magnet above its minimum
   for the site's `reserve_days`.
 - A shortage is a day on which the flasks can't fill the magnets that are due and still hold the
-  protected reserve.
+  protected reserve. It's judged every day, but shared only on fill days.
 - In a shortage the fill calendar and `urgent_days` are set aside for the magnets, which share the
   flasks. "Filled first" means that the nearest is served first, and not that it's filled to the top.
   - To bring a magnet to N days is to raise it to its minimum plus N days' boil-off, or to full if it
@@ -43,8 +56,10 @@ None.
 - Whether there's a shortage is judged by the flasks as the fills that are due would leave them. What's
   held back from an experiment is judged by the flasks as the magnets left them.
 - Days of reserve are 0 while a magnet is below its minimum, and are counted up to 3,660.
-- Experiments are served in the order listed. A vessel that gets only part of a fill stays due, and
-  one that's already full when the calendar calls for it isn't due.
+- Experiments are served in the order listed.
+- A vessel that the calendar called for stays due until it's full, and isn't due if it was full already.
+  One that's only urgent is due for as long as it's within `urgent_days`, so part of a fill on a fill
+  day can end that, whether or not it had to wait.
 - An experiment below its minimum is idle, but goes on boiling until it's empty.
 - A vessel that has run dry is refilled like any other. Warming up and cooling down aren't priced.
 - A stagger wraps around each vessel's own interval, and counts the magnets before the experiments.
