@@ -666,3 +666,18 @@ test "a search's CSV marks the candidate that was confirmed, and not a cheaper o
     expect marked[0].starts_with("normal,lean #4,") and marked[1].starts_with("late,lean #4,")
   })
 }
+
+test "every command refuses an empty fill_days, or a wrong name in it" with machine {
+  command =
+    each("compare site.json", "trace site.json --plan weekly", "search site.json --plan weekly")
+  with_site(
+    lab_file.replace(
+      `"days"`,
+      each(`"fill_days": [], "days"`, `"fill_days": ["Monday", "Sat"], "days"`),
+    ),
+    () => {
+      ended = run_command(command)
+      expect ended.exit_code == 2 and ended.stdout == "" and ended.stderr.contains("fill_days")
+    },
+  )
+}

@@ -8,6 +8,7 @@ import ./scenarios { Scenario }
 import ./suppliers { FlaskCount, Order, Supplier }
 import ./units { Days, Interval, Volume }
 import ./vessels { Vessel }
+import ./weekdays { Weekday }
 
 // So many flasks of one kind, which the campus owns.
 pub data CampusFlasks {
@@ -17,11 +18,14 @@ pub data CampusFlasks {
   boil_off_per_day: Volume,
 } where level <= capacity, "level is above capacity"
 
+pub type FillDays = List<Weekday> where not it.is_empty(), "can't be empty"
+
 pub data Site {
   start: Date,
   days: Interval,
   reserve_days: Days,
   urgent_days: Interval = 3,
+  fill_days: FillDays = Weekday.all,
   magnets: List<Vessel>,
   experiments: List<Vessel> = [],
   campus_flasks: List<CampusFlasks> = [],
@@ -65,6 +69,8 @@ fn unknown(kind: Str, name: Str, names: [Text]) -> Invalid {
 pub fn Site.date(self, day: Size) -> Date {
   @start.plus_days(day) else panic("a site's days were checked to be in the calendar")
 }
+
+pub fn Site.is_fill_day(self, date: Date) -> Bool { @fill_days.has(weekdays.of(date)) }
 
 fn refuse_if(is_wrong: Bool, message: Str) {
   if is_wrong { fail Invalid { message } }

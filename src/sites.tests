@@ -179,3 +179,43 @@ test "each value in a list obeys its field's rules" {
   expect refusal(`"orders": []`, `"orders": [], "vary": {"stagger_days": [0, 3661]}`)
     == `"plans[1].vary.stagger_days[1]": must be 0 to 3660`
 }
+
+// The small site's fill days in two weeks of March 2027, where the 1st is a Monday.
+fn fill_dates(fields: Str) -> List<Int> {
+  site = read(small_file.replace(`"days"`, "{fields} \"days\""))
+  List
+    .filled_by(14, at => at + 1)
+    .filter(day => site.is_fill_day(Date { year: 2027, month: 3, day }))
+}
+
+test "each name in fill_days is its own day of the week" {
+  names = ["Monday", "Tuesday", "Wednesday", "Thursday", "Friday", "Saturday", "Sunday"]
+  at = each(0..7)
+  expect fill_dates("\"fill_days\": [\"{names[at]}\"],") == [at + 1, at + 8]
+}
+
+test "the order and repeats of fill days don't matter, and without them every day is one" {
+  expect fill_dates(`"fill_days": ["Friday", "Tuesday", "Friday"],`) == [2, 5, 9, 12]
+  expect fill_dates("").size == 14
+}
+
+fn fill_days_refusal(value: Str) -> Text { refusal(`"days"`, "\"fill_days\": {value}, \"days\"") }
+
+test "fill days are a list of full English names, with a capital" {
+  expect fill_days_refusal("[]") == `"fill_days": can't be empty`
+  wrong = each(
+    `"Sat"`,
+    `"monday"`,
+    `"MONDAY"`,
+    `"Monday "`,
+    `"Montag"`,
+    `""`,
+    "1",
+    "null",
+    `{"Monday": []}`,
+    `{"Monday": null}`,
+  )
+  expect fill_days_refusal("[\"Monday\", {wrong}]").starts_with(`"fill_days[1]`)
+  expect fill_days_refusal(`"Monday"`).starts_with(`"fill_days": `)
+  expect fill_days_refusal("null").starts_with(`"fill_days": `)
+}
