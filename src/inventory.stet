@@ -196,6 +196,16 @@ pub fn Inventory.fill_magnets(edit self, policy: Policy) {
   @leaked += gas.leaked
 }
 
+// Gives a magnet that wouldn't last the day just enough to, since it can't wait for a fill day.
+pub fn Inventory.tide_magnets_over(edit self) {
+  draws = sharing.draws_for_today(@magnets, @flasks)
+  var gas = Gas {}
+  vessels.draw_from(edit @flasks, draws.sum())
+  vessels.transfer(edit @magnets, draws, edit gas)
+  @pipes += gas.piped
+  @leaked += gas.leaked
+}
+
 pub fn Inventory.fill_experiments(edit self, policy: Policy) {
   spec days = policy.reserve_days
   spec protected = reserve.size_for(reserve.demand(old @magnets, days), old @flasks, days)

@@ -86,6 +86,21 @@ test "experiments share what's above the reserve, in the order listed" {
   expect stock.usable() == 6
 }
 
+test "tiding over gives a magnet just what it lacks for today, and leaves it waiting" {
+  lossy = Vessel { ..waiting(vessel(21, 5)), transfer_loss_percent: 20, recovered_percent: 90 }
+  var stock = Inventory([waiting(vessel(21)), lossy], [waiting(vessel(0))], [flask(500)])
+  stock.tide_magnets_over()
+  expect stock.levels() == [21, 25, 0] and stock.usable() == 495
+  expect stock.pipes == 0.9 and stock.leaked == 0.1
+  expect (stock.magnets + stock.experiments).all(each => each.is_waiting)
+}
+
+test "with too little to tide every magnet over, the nearest is first, and then the first listed" {
+  var stock = Inventory([vessel(22, 4), vessel(22, 4), vessel(19, 4)], [], [flask(8)])
+  stock.tide_magnets_over()
+  expect stock.levels() == [24, 23, 24] and stock.usable() == 0
+}
+
 type Level = Int where 0 <= it <= 100
 type Rate = Int where 1 <= it <= 15
 data Draft { level: Level, rate: Rate, loss: Rate, is_waiting: Bool }

@@ -160,8 +160,7 @@ pub fn draws(magnets: [Vessel], flasks: [Flask]) -> List<Amount> {
   claim result.size == magnets.size and result.sum().units <= reserve.supply(flasks, 0)
   claim every at, draw in result { draw <= magnets[at].need() }
 
-  share = largest_share(magnets, flasks)
-    else return top_up(magnets, List.filled(magnets.size, 0), vessels.usable(flasks), 1)
+  share = largest_share(magnets, flasks) else return draws_for_today(magnets, flasks)
   prove every magnet in magnets {
     to_bring(magnet, share.days) <= to_bring(magnet, share.days + 1)
   } by {
@@ -174,6 +173,11 @@ pub fn draws(magnets: [Vessel], flasks: [Flask]) -> List<Amount> {
   first = magnets.map(magnet => draw_to_bring(magnet, share.days))
   prove first.sum().units == fills(magnets, share.days)
   top_up(magnets, first, share.spare, share.days + 1)
+}
+
+// Returns the draws that get the magnets through today, nearest first, as far as the liquid goes.
+pub fn draws_for_today(magnets: [Vessel], flasks: [Flask]) -> List<Amount> {
+  top_up(magnets, List.filled(magnets.size, 0), vessels.usable(flasks), 1)
 }
 
 // Adds to the draws until they bring each magnet to so many days, nearest first, as far as the
