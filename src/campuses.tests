@@ -8,6 +8,7 @@ import ./sites { CampusFlasks, Site }
 import ./suppliers { Delays, Expected, Order, Supplier }
 import ./units { Hundredths, Litres }
 import ./vessels { Vessel }
+import ./weekdays { Weekday }
 
 type Dice { rng: Rng }
 
@@ -134,4 +135,11 @@ pub fn made_up(seed: Int) -> Site {
     plans: List.filled_by(3, at => dice.plan("plan {at + 1}", supplier_count)),
     scenarios: [dice.scenario(supplier_count)],
   }
+}
+
+// The same site, with one to six fill days, in any order and perhaps repeated.
+pub fn with_days_off(seed: Int) -> Site {
+  var dice = Dice { rng: random.new(~seed) }
+  fill_days = List.filled_by(dice.number(1, 6), _ => Weekday.all[dice.number(0, 6)])
+  Site { ..made_up(seed), fill_days }
 }

@@ -171,7 +171,7 @@ fn Run.step(edit self, site: Site, plan: Plan, today: Date, luck: Luck) -> Day {
   })
 
   is_shortage = allocation.is_shortage(@stock.magnets, @stock.flasks, policy)
-  filled = @fill(policy, is_shortage)
+  filled = @fill(policy, is_shortage, site.is_fill_day(today))
 
   overflowed_before = @stock.overflowed
   spec after_fills = @stock
@@ -198,7 +198,7 @@ fn Run.step(edit self, site: Site, plan: Plan, today: Date, luck: Luck) -> Day {
 }
 
 // Returns the liquid that reached each vessel.
-fn Run.fill(edit self, policy: Policy, is_shortage: Bool) -> List<Litres> {
+fn Run.fill(edit self, policy: Policy, is_shortage: Bool, is_fill_day: Bool) -> List<Litres> {
   proved require is_shortage == allocation.is_shortage(@stock.magnets, @stock.flasks, policy)
 
   // The experiments have their turn, unless there's a shortage and a magnet still has room.
@@ -222,12 +222,16 @@ fn Run.fill(edit self, policy: Policy, is_shortage: Bool) -> List<Litres> {
   }
 
   before = @stock.levels()
-  @stock.fill_magnets(policy)
+  if is_fill_day {
+    @stock.fill_magnets(policy)
 
-  // Sharing can leave more than the protected reserve in the flasks. So by itself the reserve would
-  // let an experiment have liquid that a magnet has just been refused.
-  if not is_shortage or @stock.magnets.all(magnet => magnet.is_full()) {
-    @stock.fill_experiments(policy)
+    // Sharing can leave more than the protected reserve in the flasks. So by itself the reserve
+    // would let an experiment have liquid that a magnet has just been refused.
+    if not is_shortage or @stock.magnets.all(magnet => magnet.is_full()) {
+      @stock.fill_experiments(policy)
+    }
+  } else {
+    @stock.tide_magnets_over()
   }
 
   after = @stock.levels()

@@ -1,3 +1,4 @@
+import ./campuses
 import ./recovery { Breakdowns }
 import ./samples { day, small_file }
 import ./suppliers { Delays, Order }
@@ -204,6 +205,64 @@ test "a top-up doesn't count the heels of the flasks on campus" {
   expect follow(site).1[0].ordered.is_empty()
   site.plans[0].orders[0].top_up_to = 90.001
   expect follow(site).1[0].ordered.map(shipment => shipment.flasks) == [1]
+}
+
+// A quiet site from Saturday 2 January until the Monday, which is its only fill day.
+fn weekend_site(take magnets: List<Vessel>, in_flask: units.Volume) -> Site {
+  var site = quiet_site(magnets, in_flask)
+  site.start = day(1)
+  site.days = 3
+  site.fill_days = [:monday]
+  site.plans[0].first_fill = day(30)
+  site
+}
+
+test "a magnet that wouldn't last until a fill day is tided over, and nothing else is filled" {
+  var site = weekend_site([samples.vessel(23, 4), samples.vessel(22)], 500)
+  site.experiments = [samples.vessel(20)]
+  (finished, days) = follow(site)
+  expect days.map(each => each.filled) == [[1, 0, 0], [4, 0, 0], [80, 80, 82]]
+  expect (finished.days_below_minimum, finished.idle_days) == (0, 2)
+}
+
+test "a magnet that begins below its minimum is tided over, even in a shortage" {
+  (finished, days) = follow(weekend_site([samples.vessel(15), samples.vessel(22)], 9))
+  expect days.map(each => (each.is_shortage, each.filled))
+    == [(true, [6, 0]), (true, [1, 0]), (true, [1, 1])]
+  expect finished.days_below_minimum == 0
+}
+
+test "a delivery on a day off can tide a magnet over" {
+  var site = weekend_site([samples.vessel(20)], 0)
+  site.suppliers[0].on_order = [suppliers.Expected { arrives: day(2), flasks: 1 }]
+  (finished, days) = follow(site)
+  expect days.map(each => each.filled) == [[0], [2], [80]] and finished.days_below_minimum == 1
+}
+
+test "a fill that's put off stays due through a fill day with no helium" {
+  var site = weekend_site([samples.vessel(90)], 0)
+  site.days = 10
+  site.magnets[0].fill_every_days = 100
+  site.plans[0].first_fill = none
+  site.suppliers[0].on_order = [suppliers.Expected { arrives: day(4), flasks: 1 }]
+  expect follow(site).1.map(each => each.filled[0]) == [0, 0, 0, 0, 0, 0, 0, 0, 0, 19]
+}
+
+test "on a day off, only a magnet in danger gets helium, and none goes without while there's some" {
+  seed = each(0..100)
+  site = campuses.with_days_off(seed)
+  _ = run(site, site.plans[0], site.scenarios[0], luck.draw(site, seed, 1), (today, stock) => {
+    if site.is_fill_day(today.date) { return }
+
+    expect today.filled[stock.magnets.size..].all(litres => litres == 0)
+    for at, magnet in stock.magnets {
+      if today.filled[at] > 0 { expect magnet.level <= magnet.minimum }
+      if magnet.level < magnet.minimum {
+        // All that's left in the flasks was liquefied after the fills.
+        expect stock.usable() <= site.recovery.liquefier.litres_per_day
+      }
+    }
+  })
 }
 
 type Small = Int where 1 <= it <= 20

@@ -216,6 +216,12 @@ fn Model.spare_at(self, magnets: [Int], days: Int) -> Int? {
   if trial.reserve(days) > trial.usable() { none } else { trial.usable() - trial.reserve(days) }
 }
 
+fn Model.nearest_first(self, magnets: [Int]) -> List<Int> {
+  magnets.sorted_by(at => {
+    (@dewars[at].margin() * 24 * 60).floor_div(@dewars[at].given.boil_off_per_day.units)
+  })
+}
+
 fn Model.share_shortage(edit self, magnets: [Int]) {
   var shared: Int? = none, spare = @usable()
   for days in 0..=3660 {
@@ -223,9 +229,7 @@ fn Model.share_shortage(edit self, magnets: [Int]) {
     shared = days
   }
 
-  for at in magnets.sorted_by(at => {
-    (@dewars[at].margin() * 24 * 60).floor_div(@dewars[at].given.boil_off_per_day.units)
-  }) {
+  for at in @nearest_first(magnets) {
     dewar = @dewars[at]
     owed = if shared is some(days) {
       dewar.with_loss(dewar.level_at(days) - dewar.level)
@@ -239,20 +243,29 @@ fn Model.share_shortage(edit self, magnets: [Int]) {
   }
 }
 
-fn Model.fill(edit self) {
+fn Model.is_fill_day(self, today: Int) -> Bool {
+  since_a_monday = time.days_between(Date { year: 2024, month: 1, day: 1 }, @site.start) + today
+  names = ["monday", "tuesday", "wednesday", "thursday", "friday", "saturday", "sunday"]
+  @site.fill_days.any(weekday => weekday.name == names[since_a_monday % 7])
+}
+
+fn Model.fill(edit self, today: Int) {
   positions = List.filled_by(@dewars.size, at => at)
   magnets = positions.filter(at => @dewars[at].is_magnet)
   due = positions.filter(at => @is_due(@dewars[at]))
   due_magnets = due.filter(at => magnets.has(at))
   @is_shortage = not @can_fill(due_magnets)
-  if @is_shortage {
+  if not @is_fill_day(today) {
+    for at in @nearest_first(magnets) { @pour(at, @dewars[at].level_at(1), @usable()) }
+  } else if @is_shortage {
     @share_shortage(magnets)
   } else {
     for at in due_magnets { @fill_up(at, 0) }
   }
 
   protected = @reserve(@site.reserve_days)
-  may_experiment = not @is_shortage or magnets.all(at => @dewars[at].room() == 0)
+  may_experiment =
+    @is_fill_day(today) and (not @is_shortage or magnets.all(at => @dewars[at].room() == 0))
   for at in due {
     if may_experiment and not magnets.has(at) { @fill_up(at, protected) }
   }
@@ -316,7 +329,7 @@ fn Model.step(edit self, plan: Plan, scenario: Scenario, today: Int, chance: Luc
     }
   }
 
-  @fill()
+  @fill(today)
   for (from, to) in [(0, Int(@site.recovery.fill_hours)), (Int(@site.recovery.fill_hours), 24)] {
     @boil(from, to)
     @run_plant(from, to, chance)
@@ -378,9 +391,10 @@ fn expect_agreement(site: Site, plan: Plan, scenario: Scenario, lucks: [Luck]) {
 }
 
 fn expect_agreement_on(seed: Int) {
-  site = campuses.made_up(seed)
-  lucks = luck.draw(site, seed, 1)
-  for plan in site.plans { expect_agreement(site, plan, site.scenarios[0], lucks) }
+  for site in [campuses.made_up(seed), campuses.with_days_off(seed)] {
+    lucks = luck.draw(site, seed, 1)
+    for plan in site.plans { expect_agreement(site, plan, site.scenarios[0], lucks) }
+  }
 }
 
 // A quick `stet test` may try only four generated seeds, so these are always tried.
