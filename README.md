@@ -27,15 +27,20 @@ Part of the example's comparison, in which staggering the same fills loses less 
     Scenario: normal
                         Bought   Lost  Of which   Left  Reserve   Reserve  Idle  Failed  Worst
     Plan          Cost       L      L  overflow      L     days  at worst  days    runs    run
-    bulk       190,644   3,739  3,211     1,701  2,083     30.2        11  22.8       0     20
-    top-up     153,028   2,761  2,697     1,217  1,639     30.0        18  12.6       0     59
-    staggered  137,342   2,344  2,320       844  1,608     24.5        11  12.8       0     21
-    backup     143,029   2,380  2,353       873  1,608     24.6        11   7.8       0     21
+    bulk       190,651   3,739  3,210     1,702  2,084     30.3        12  24.0       0     20
+    top-up     152,836   2,756  2,696     1,217  1,635     30.0        18  13.4       0     20
+    staggered  145,308   2,545  2,473       988  1,650     25.8        11  10.7       0    191
+    backup     151,028   2,583  2,496     1,009  1,662     25.7        11   7.5       0    191
 
 Cost is flasks, delivery fees, rent and liquefying. "Left" is the helium on campus at the end, which
 isn't taken off the cost. Days of reserve are how long the magnets could stay at their minimum or
 above if buying and liquefying stopped, and the flasks were shared among them. They suppose that
 every flask evaporates until the last of those days, so emptying the flasks sooner could last longer.
+
+The example's labs fill from Monday to Friday, as its `fill_days` says. Fills that come due at the
+weekend bunch up on Monday, so "staggered" loses 988 L from the bag, where filling on any day would lose
+844. There's one exception to `fill_days`: a magnet that would end a day off below its minimum is given
+just enough for that day, if the flasks have it. [NOTES.md](NOTES.md) asks whether that's right.
 
 ## Searching for a plan
 The example's plan "backup" has four lists, which make 54 combinations:
@@ -53,19 +58,20 @@ fastest. Part of what `search examples/campus.json --plan backup` prints:
     Scenario: normal
                          Bought   Lost  Of which   Left  Reserve   Reserve  Idle  Failed  Worst
     Plan           Cost       L      L  overflow      L     days  at worst  days    runs    run
-    backup #0   143,029   2,380  2,353       873  1,608     24.6        11   7.8       0     21
-    backup #38  122,348   1,624  1,927       493  1,294     21.8        14  25.8       0     17
+    backup #0   151,028   2,583  2,496     1,009  1,662     25.7        11   7.5       0    191
+    backup #14  125,208   1,910  2,041       599  1,464     22.1         8  28.9       0    168
 
     Tried 55 candidates: 13 had a failed run, 0 more missed a limit, and 42 passed.
-    Recommended: backup #38, with no failed run in 2,200 runs.
-      stagger_days: 5
-      order 1 every_days: 14
-      order 1 top_up_to: 100
+    Dropped: backup #4, which failed run 236 in "cut off".
+    Recommended: backup #14, with no failed run in 2,200 runs.
+      stagger_days: 2
+      order 1 every_days: 28
+      order 1 top_up_to: 200
       order 2 top_up_to: 60
-    Its experiments fare worst in "late", with 89.4 idle days.
+    Its experiments fare worst in "late", with 86.0 idle days.
 
 The example has no limits, so that saving comes partly from idler experiments and less helium left.
-A site that had `"limits": {"max_idle_days": 15}` would rule #38 out.
+A site that had `"limits": {"max_idle_days": 15}` would rule #14 out.
 
 A candidate that passes and then fails a confirming run is listed as dropped, with the run and the
 scenario to `trace`, and the next cheapest is tried. Limits aren't judged on those runs. `--csv` has
@@ -79,7 +85,7 @@ currency. Fields in brackets may be left out.
 
 | Part | Fields |
 |-|-|
-| The site | `start` (a date), `days` (up to 3,660), `magnets`, `suppliers`, `plans`, [`experiments`], [`campus_flasks`], [`recovery`], [`scenarios`], [`limits`] for normal supply. `reserve_days` is how long the protected reserve has to keep the magnets cold. A vessel that's within [`urgent_days`], 3 by default, of its minimum is due whatever the calendar says. |
+| The site | `start` (a date), `days` (up to 3,660), `magnets`, `suppliers`, `plans`, [`experiments`], [`campus_flasks`], [`recovery`], [`scenarios`], [`limits`] for normal supply. `reserve_days` is how long the protected reserve has to keep the magnets cold. A vessel that's within [`urgent_days`], 3 by default, of its minimum is due whatever the calendar says. A vessel that's due waits for the next of the [`fill_days`], such as `["Monday", "Thursday"]`, which is every day by default. Their names are in English, in full, with a capital, and the list can't be empty. |
 | A magnet (protected) or an experiment (optional) | `name`, `capacity`, `level`, `minimum`, `boil_off_per_day`, `fill_every_days`, `transfer_loss_percent` (of what's drawn for a fill) and `recovered_percent` (of its gas, which reaches the bag). |
 | Campus flasks, which the liquefier fills | [`count`], `capacity`, [`level`] and `boil_off_per_day`, for each flask. |
 | Recovery | What the `bag` and the `cylinders` hold, [`in_cylinders`] at the start, the `fill_hours` in which a day's fills release their gas, `flask_recovered_percent`, a `compressor` and [a `liquefier`]. |

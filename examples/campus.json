@@ -2,6 +2,7 @@
   "start": "2027-02-01",
   "days": 364,
   "reserve_days": 21,
+  "fill_days": ["Monday", "Tuesday", "Wednesday", "Thursday", "Friday"],
 
   "magnets": [
     {"name": "NMR 400", "capacity": 60, "level": 45, "minimum": 15, "boil_off_per_day": 0.45,

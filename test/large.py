@@ -1,7 +1,7 @@
 #!/usr/bin/env python3
 # Runs the built program on the example, on a large campus, with every figure at its limit and on
 # the widest search.
-import csv, io, json, os, subprocess
+import csv, datetime, io, json, os, subprocess
 from decimal import Decimal
 
 EXAMPLE = os.path.join(os.path.dirname(os.path.abspath(__file__)), "..", "examples", "campus.json")
@@ -50,6 +50,22 @@ def check_example():
         assert min(int(day["reserve_days"]) for day in days) == int(row["reserve_at_worst"]), row
 
 
+def check_fill_days():
+    site = example()
+    days = rows(site, "trace", "--plan", "backup", "--candidate", "14")
+    filled_on = {datetime.date.fromisoformat(day["date"]).isoweekday()
+                 for before, day in zip(days, days[1:]) for name in day
+                 if name.startswith("level of") and Decimal(day[name]) > Decimal(before[name])}
+    assert max(filled_on) <= 5, filled_on
+
+    # With all seven or none, these are the figures that README.md had before there were fill days.
+    site["fill_days"] += ["Saturday", "Sunday"]
+    page = helium(site, "compare")
+    assert "staggered  137,342   2,344  2,320       844  1,608     24.5        11  12.8" in page
+    del site["fill_days"]
+    assert helium(site, "compare") == page
+
+
 def check_large_campus():
     site = example()
     site["days"] = 3660
@@ -86,11 +102,11 @@ def check_example_search():
     """Writes the recommended candidate out from its printed values, and compares it by itself."""
     site = example()
     found = [row for row in rows(site, "search", "--plan", "backup") if row["recommended"] == "yes"]
-    assert [row["plan"] for row in found] == ["backup #38"] * 4  # As README.md shows.
+    assert [row["plan"] for row in found] == ["backup #14"] * 4  # As README.md shows.
 
     [plan] = [plan for plan in site["plans"] if plan["name"] == "backup"]
     del plan["vary"]
-    plan.update(name="backup #38", stagger_days=int(found[0]["stagger_days"]))
+    plan.update(name="backup #14", stagger_days=int(found[0]["stagger_days"]))
     for number, order in enumerate(plan["orders"], 1):
         for field in order.pop("vary"):
             order[field] = json.loads(found[0][f"order {number} {field}"])
@@ -116,6 +132,7 @@ def check_widest_search():
 
 check_example()
 check_example_search()
+check_fill_days()
 check_widest_search()
 check_large_campus()
 check_limits()
