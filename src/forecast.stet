@@ -139,14 +139,33 @@ fn Run.step(edit self, site: Site, plan: Plan, today: Date, luck: Luck) -> Day {
   }
 
   // Today's deliveries are in before the fills, and rent is charged once, on the flasks that stay.
-  claim before Run.fill(_, _, _) { Office.receive(today: today) returned _ }
+  claim before Run.fill(_, _, _, _) { Office.receive(today: today) returned _ }
   claim Office.charge_rent.calls.size == 1
   claim every Office.charge_rent(_, stock) returned _ { stock.flasks == @stock.flasks }
 
-  // The fills keep to the site's own policy, and the magnets always have their turn.
+  // The fills keep to the site's own policy, and the magnets have their turn on each fill day.
   claim before Inventory.fill_magnets(_, given) { is_policy_of(site, given) }
   claim before Inventory.fill_experiments(_, given) { is_policy_of(site, given) }
-  claim before Inventory.boil(_, _) { Inventory.fill_magnets returned _ }
+  claim before Inventory.boil(_, _) {
+    if site.is_fill_day(today) {
+      Inventory.fill_magnets returned _
+    } else {
+      Inventory.tide_magnets_over returned _
+    }
+  }
+
+  // Magnets are tided over only on the other days, and nothing else is filled on those.
+  claim if site.is_fill_day(today) {
+    Inventory.tide_magnets_over never called
+  } else {
+    every Run.fill(filled) returned _ {
+      vessels.are_tided_over((old @stock).magnets, filled.stock.magnets)
+        and filled.stock.experiments.size == (old @stock).experiments.size
+        and every at, experiment in filled.stock.experiments {
+          experiment.level == (old @stock).experiments[at].level
+        }
+    }
+  }
 
   // The levels that are judged are those that the fills left, less one day's boil-off.
   claim Run.fill.calls.size == 1
@@ -201,8 +220,12 @@ fn Run.step(edit self, site: Site, plan: Plan, today: Date, luck: Luck) -> Day {
 fn Run.fill(edit self, policy: Policy, is_shortage: Bool, is_fill_day: Bool) -> List<Litres> {
   proved require is_shortage == allocation.is_shortage(@stock.magnets, @stock.flasks, policy)
 
-  // The experiments have their turn, unless there's a shortage and a magnet still has room.
-  claim if is_shortage and @stock.magnets.any(magnet => magnet.level < magnet.capacity) {
+  claim if not is_fill_day { vessels.are_tided_over((old @stock).magnets, @stock.magnets) }
+
+  // On a fill day the experiments have their turn, unless there's a shortage and a magnet still has
+  // room.
+  claim if not is_fill_day
+      or (is_shortage and @stock.magnets.any(magnet => magnet.level < magnet.capacity)) {
     @stock.experiments == (old @stock).experiments
   } else {
     Inventory.fill_experiments returned _

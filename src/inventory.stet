@@ -198,10 +198,37 @@ pub fn Inventory.fill_magnets(edit self, policy: Policy) {
 
 // Gives a magnet that wouldn't last the day just enough to, since it can't wait for a fill day.
 pub fn Inventory.tide_magnets_over(edit self) {
+  spec before = old @magnets
+  claim vessels.are_tided_over(before, @magnets)
+
+  // A magnet that has room isn't left to fall below its minimum today while there's liquid to give.
+  claim every magnet in @magnets {
+    if magnet.level - magnet.boil_off_per_day < magnet.minimum {
+      magnet.level == magnet.capacity or @usable() == 0
+    }
+  }
+
+  // It keeps a shortage's two promises: nearer magnets keep up, and it costs a day of reserve at
+  // most.
+  claim every near in 0..before.size {
+    every far in 0..before.size {
+      if before[near].minutes_to_minimum() < before[far].minutes_to_minimum()
+          and @magnets[far].level > before[far].level {
+        @magnets[near].level == @magnets[near].capacity
+          or vessels.whole_days(@magnets[near]) >= vessels.whole_days(@magnets[far])
+      }
+    }
+  }
+
+  claim reserve.days(@magnets, @flasks) >= reserve.days(before, old @flasks) - 1
+
   draws = sharing.draws_for_today(@magnets, @flasks)
   var gas = Gas {}
   vessels.draw_from(edit @flasks, draws.sum())
   vessels.transfer(edit @magnets, draws, edit gas)
+  proof sharing.tiding_over_gives_a_day(before, old @flasks, draws, @magnets)
+  proof sharing.tiding_over_keeps_order(before, old @flasks, draws, @magnets)
+  proof sharing.tiding_over_keeps_the_reserve(before, old @flasks, draws, @magnets, @flasks)
   @pipes += gas.piped
   @leaked += gas.leaked
 }

@@ -62,11 +62,16 @@ spec fn shared_days(magnets: [Vessel], flasks: [Flask]) -> Int { most_days(magne
 pub spec fn is_shared_out(magnets: [Vessel], flasks: [Flask], draws: [Amount]) -> Bool {
   shared = shared_days(magnets, flasks)
   if shared < 0 {
-    is_topped_up(magnets, magnets.map(_ => 0), reserve.supply(flasks, 0), 1, draws)
+    is_tided_over(magnets, flasks, draws)
   } else {
     first = magnets.map(magnet => to_bring(magnet, shared))
     is_topped_up(magnets, first, above_reserve(magnets, flasks, shared), shared + 1, draws)
   }
+}
+
+// Whether the draws bring the magnets to 1 day, nearest first, as far as the liquid goes.
+pub spec fn is_tided_over(magnets: [Vessel], flasks: [Flask], draws: [Amount]) -> Bool {
+  is_topped_up(magnets, magnets.map(_ => 0), reserve.supply(flasks, 0), 1, draws)
 }
 
 // Whether the draws add to the first ones, towards so many days and nearest first, as far as the
@@ -177,6 +182,10 @@ pub fn draws(magnets: [Vessel], flasks: [Flask]) -> List<Amount> {
 
 // Returns the draws that get the magnets through today, nearest first, as far as the liquid goes.
 pub fn draws_for_today(magnets: [Vessel], flasks: [Flask]) -> List<Amount> {
+  claim is_tided_over(magnets, flasks, result)
+  claim result.size == magnets.size and result.sum().units <= reserve.supply(flasks, 0)
+  claim every at, draw in result { draw <= magnets[at].need() }
+
   top_up(magnets, List.filled(magnets.size, 0), vessels.usable(flasks), 1)
 }
 

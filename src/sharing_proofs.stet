@@ -209,3 +209,86 @@ pub proof fn days_of_reserve_are_kept(
     }
   }
 }
+
+// Tiding over takes no magnet past 1 day, and leaves one short of that only if the flasks are
+// emptied.
+pub proof fn tiding_over_gives_a_day(
+  before: [Vessel],
+  flasks: [Flask],
+  draws: [Amount],
+  after: [Vessel],
+) {
+  require is_tided_over(before, flasks, draws), vessels.have_received(before, after, draws)
+  claim every at, magnet in after {
+    magnet.level.units <= level_at(before[at], 1)
+      and (magnet.level.units == level_at(before[at], 1)
+        or draws.sum().units == reserve.supply(flasks, 0))
+  } by {
+    a_draw_reaches(before[at], magnet, draws[at], 1)
+  }
+}
+
+// A magnet is tided over only if each that's ahead of it ends full, or with as many whole days.
+pub proof fn tiding_over_keeps_order(
+  before: [Vessel],
+  flasks: [Flask],
+  draws: [Amount],
+  after: [Vessel],
+) {
+  require is_tided_over(before, flasks, draws), vessels.have_received(before, after, draws)
+  claim every near in 0..before.size {
+    every far in 0..before.size {
+      if is_ahead(before, near, far) and after[far].level > before[far].level {
+        after[near].level == after[near].capacity
+          or vessels.whole_days(after[near]) >= vessels.whole_days(after[far])
+      }
+    }
+  } by {
+    a_draw_reaches(before[near], after[near], draws[near], 1)
+    a_draw_reaches(before[far], after[far], draws[far], 1)
+    whole_days_at(after[near], 1)
+    whole_days_at(after[far], 2)
+  }
+}
+
+// What a magnet is given for today comes off what it lacks for later, but for the rounding.
+proof fn today_counts_toward_later(before: Vessel, after: Vessel, draw: Amount, days: Int) {
+  require days >= 1
+    and vessels.has_received(before, after, draw)
+    and draw.units <= to_bring(before, 1)
+  claim draw.units + reserve.must_draw(after, after.level.units, days)
+    <= reserve.must_draw(before, before.level.units, days + 1)
+}
+
+// Tiding over can't cut the days of reserve by two or more.
+pub proof fn tiding_over_keeps_the_reserve(
+  before: [Vessel],
+  flasks: [Flask],
+  draws: [Amount],
+  after: [Vessel],
+  left: [Flask],
+) {
+  require is_tided_over(before, flasks, draws), vessels.have_received(before, after, draws)
+  require vessels.is_drawn_in_order(flasks, left, draws.sum())
+  claim every had in 0..=3660 {
+    every has in 0..had - 1 {
+      not (reserve.is_days_of_reserve(before, flasks, had)
+        and reserve.is_days_of_reserve(after, left, has))
+    }
+  } by {
+    if reserve.is_covered(before, flasks, had) {
+      fewer_are_covered(before, flasks, has + 2, had)
+      prove every at, magnet in after {
+        draws[at].units + reserve.must_draw(magnet, magnet.level.units, has + 1)
+          <= reserve.must_draw(before[at], before[at].level.units, has + 2)
+      } by {
+        today_counts_toward_later(before[at], magnet, draws[at], has + 1)
+      }
+
+      prove draws.sum().units + reserve.demand(after, has + 1) <= reserve.demand(before, has + 2)
+      prove reserve.supply(flasks, has + 2) <= reserve.supply(flasks, has + 1)
+      reserve.drawing_leaves(flasks, left, draws.sum(), has + 1)
+      a_draw_costs_no_more(flasks, 0, draws.sum().units, has + 1)
+    }
+  }
+}

@@ -70,7 +70,14 @@ pub fn Site.date(self, day: Size) -> Date {
   @start.plus_days(day) else panic("a site's days were checked to be in the calendar")
 }
 
-pub fn Site.is_fill_day(self, date: Date) -> Bool { @fill_days.has(weekdays.of(date)) }
+pub fn Site.is_fill_day(self, date: Date) -> Bool {
+  claim result == any weekday in @fill_days { Int(weekday) + 1 == date.weekday() }
+
+  // A site with all seven never puts a fill off.
+  claim if every weekday: Weekday { @fill_days.has(weekday) } { result }
+
+  @fill_days.has(weekdays.of(date))
+}
 
 fn refuse_if(is_wrong: Bool, message: Str) {
   if is_wrong { fail Invalid { message } }

@@ -229,6 +229,17 @@ pub spec fn have_received(before: [Vessel], after: [Vessel], draws: [Amount]) ->
     and every at, draw in draws { has_received(before[at], after[at], draw) }
 }
 
+// Whether these are the same vessels, and none was given more than it needs to last the day.
+pub spec fn are_tided_over(before: [Vessel], after: [Vessel]) -> Bool {
+  after.size == before.size and every at, vessel in after {
+    vessel.minimum == before[at].minimum
+      and vessel.boil_off_per_day == before[at].boil_off_per_day
+      and before[at].level
+        <= vessel.level
+        <= max(before[at].level, vessel.minimum + vessel.boil_off_per_day)
+  }
+}
+
 // Transfers what was drawn for the vessel. What doesn't arrive as liquid is added to the gas.
 fn Vessel.receive(edit self, draw: Amount, edit gas: Gas) {
   proved require draw <= @need()
