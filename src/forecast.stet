@@ -10,7 +10,7 @@ import ./reserve
 import ./scenarios { Scenario }
 import ./sites { Site }
 import ./units { Amount, Cents, Days, Hours, Litres }
-import ./vessels { Flask }
+import ./vessels { Flask, Vessel }
 
 // What happened on one day.
 pub data Day {
@@ -102,6 +102,34 @@ spec fn is_policy_of(site: Site, policy: Policy) -> Bool {
   policy.reserve_days == site.reserve_days and policy.urgent_days == site.urgent_days
 }
 
+// Whether each vessel that was waiting, or that the calendar called for today, ends the day waiting
+// unless the fills left it full. `first` is the position of the first of them.
+spec fn remembers_calls(
+  site: Site,
+  plan: Plan,
+  today: Date,
+  first: Size,
+  before: [Vessel],
+  filled: [Vessel],
+  after: [Vessel],
+) -> Bool {
+  before.size == filled.size == after.size and every at, vessel in before {
+    if vessel.is_waiting
+        or (vessel.level < vessel.capacity
+          and plan.calls_for_fill(site.start, today, first + at, vessel.fill_every_days)) {
+      after[at].is_waiting or filled[at].level == filled[at].capacity
+    }
+  }
+}
+
+// Whether each vessel that was within the site's urgent days of its minimum still is.
+spec fn are_still_urgent(site: Site, before: [Vessel], after: [Vessel]) -> Bool {
+  after.size == before.size and every at, vessel in before {
+    urgent_below = vessel.minimum.units + site.urgent_days * vessel.boil_off_per_day.units
+    if vessel.level.units < urgent_below { after[at].level.units < urgent_below }
+  }
+}
+
 fn Run.step(edit self, site: Site, plan: Plan, today: Date, luck: Luck) -> Day {
   // The day counts against the run if any magnet ends it below its minimum.
   claim @days_below_minimum == old @days_below_minimum + if has_warm_magnet(@stock) { 1 } else { 0 }
@@ -167,6 +195,33 @@ fn Run.step(edit self, site: Site, plan: Plan, today: Date, luck: Luck) -> Day {
     }
   }
 
+  // A fill that's put off isn't forgotten, whether it was called for or urgent.
+  claim every Run.fill(filled) returned _ {
+    remembers_calls(
+      site,
+      plan,
+      today,
+      0,
+      (old @stock).magnets,
+      filled.stock.magnets,
+      @stock.magnets,
+    )
+      and remembers_calls(
+        site,
+        plan,
+        today,
+        @stock.magnets.size,
+        (old @stock).experiments,
+        filled.stock.experiments,
+        @stock.experiments,
+      )
+  }
+
+  claim if not site.is_fill_day(today) {
+    are_still_urgent(site, (old @stock).magnets, @stock.magnets)
+      and are_still_urgent(site, (old @stock).experiments, @stock.experiments)
+  }
+
   // The levels that are judged are those that the fills left, less one day's boil-off.
   claim Run.fill.calls.size == 1
   claim every Run.fill(filled) returned _ {
@@ -220,6 +275,8 @@ fn Run.step(edit self, site: Site, plan: Plan, today: Date, luck: Luck) -> Day {
 fn Run.fill(edit self, policy: Policy, is_shortage: Bool, is_fill_day: Bool) -> List<Litres> {
   proved require is_shortage == allocation.is_shortage(@stock.magnets, @stock.flasks, policy)
 
+  claim vessels.are_still_waiting((old @stock).magnets, @stock.magnets)
+    and vessels.are_still_waiting((old @stock).experiments, @stock.experiments)
   claim if not is_fill_day { vessels.are_tided_over((old @stock).magnets, @stock.magnets) }
 
   // On a fill day the experiments have their turn, unless there's a shortage and a magnet still has

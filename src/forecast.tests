@@ -2,7 +2,6 @@ import ./campuses
 import ./recovery { Breakdowns }
 import ./samples { day, small_file }
 import ./suppliers { Delays, Order }
-import ./vessels { Vessel }
 
 // Returns the finished run of the site's first plan, and its days.
 fn follow(site: Site, scenario: Scenario = scenarios.normal, seed: Int = 1) -> (Run, List<Day>) {

@@ -114,6 +114,22 @@ pub fn Inventory.return_spent_flasks(edit self) {
 // Puts each vessel that the calendar calls for on the waiting list, unless it's full already. A
 // vessel's position counts through the magnets and then the experiments.
 pub fn Inventory.call_for_fills(edit self, is_called: fn(Size, Vessel) -> Bool) {
+  claim @magnets.size == old @magnets.size and @experiments.size == old @experiments.size
+  claim every at, magnet in old @magnets {
+    @magnets[at] == Vessel {
+      ..magnet,
+      is_waiting: magnet.is_waiting or (is_called(at, magnet) and magnet.level < magnet.capacity),
+    }
+  }
+
+  claim every at, experiment in old @experiments {
+    @experiments[at] == Vessel {
+      ..experiment,
+      is_waiting: experiment.is_waiting
+        or (is_called(@magnets.size + at, experiment) and experiment.level < experiment.capacity),
+    }
+  }
+
   magnet_count = @magnets.size
   for at, edit magnet in @magnets {
     if is_called(at, magnet) and not magnet.is_full() { magnet.is_waiting = true }
@@ -128,7 +144,7 @@ pub fn Inventory.call_for_fills(edit self, is_called: fn(Size, Vessel) -> Bool) 
 
 pub fn Inventory.fill_magnets(edit self, policy: Policy) {
   spec before = old @magnets
-  claim @magnets.size == before.size
+  claim @magnets.size == before.size and vessels.are_still_waiting(before, @magnets)
 
   // A shortage is shared, and each magnet gets its share in one transfer.
   claim if allocation.is_shortage(before, old @flasks, policy) {
@@ -199,7 +215,7 @@ pub fn Inventory.fill_magnets(edit self, policy: Policy) {
 // Gives a magnet that wouldn't last the day just enough to, since it can't wait for a fill day.
 pub fn Inventory.tide_magnets_over(edit self) {
   spec before = old @magnets
-  claim vessels.are_tided_over(before, @magnets)
+  claim vessels.are_tided_over(before, @magnets) and vessels.are_still_waiting(before, @magnets)
 
   // A magnet that has room isn't left to fall below its minimum today while there's liquid to give.
   claim every magnet in @magnets {
@@ -240,6 +256,7 @@ pub fn Inventory.fill_experiments(edit self, policy: Policy) {
   // Experiments never draw on the protected reserve, but one that's due gets whatever is above it.
   claim @usable().units >= min((old self).usable().units, protected) and @magnets == old @magnets
   claim @experiments.size == old @experiments.size
+  claim vessels.are_still_waiting(old @experiments, @experiments)
   claim every at, experiment in @experiments {
     if policy.is_due((old @experiments)[at]) {
       experiment.level == experiment.capacity or @usable().units <= protected

@@ -164,6 +164,7 @@ pub spec fn have_boiled(before: [Vessel], after: [Vessel], from: Int, to: Int) -
       and vessel.minimum == before[at].minimum
       and vessel.boil_off_per_day == rate
       and vessel.transfer_loss_percent == before[at].transfer_loss_percent
+      and vessel.is_waiting == before[at].is_waiting
   }
 }
 
@@ -222,6 +223,14 @@ pub spec fn has_received(before: Vessel, after: Vessel, draw: Amount) -> Bool {
       == before.level.units + draw.units * (10_000 - before.transfer_loss_percent.units) / 10_000
     and (draw > 0 or after.level == before.level)
     and (draw != before.need() or after.level == after.capacity)
+    and after.is_waiting == (before.is_waiting and after.level < after.capacity)
+}
+
+// Whether each vessel that was waiting for a fill still is, unless it's now full.
+pub spec fn are_still_waiting(before: [Vessel], after: [Vessel]) -> Bool {
+  after.size == before.size and every at, vessel in after {
+    if before[at].is_waiting { vessel.is_waiting or vessel.level == vessel.capacity }
+  }
 }
 
 pub spec fn have_received(before: [Vessel], after: [Vessel], draws: [Amount]) -> Bool {
