@@ -247,6 +247,17 @@ test "a fill that's put off stays due through a fill day with no helium" {
   expect follow(site).1.map(each => each.filled[0]) == [0, 0, 0, 0, 0, 0, 0, 0, 0, 19]
 }
 
+test "part of a fill ends an experiment's wait if it was only urgent, but not if it was called" {
+  var site = weekend_site([samples.vessel(100)], 30)
+  site.days = 4
+  site.fill_days = [:monday, :tuesday]
+  site.experiments = [samples.vessel(22)]
+  site.suppliers[0].on_order = [suppliers.Expected { arrives: day(4), flasks: 1 }]
+  expect follow(site).1.map(each => each.filled[1]) == [0, 0, 30, 0]
+  site.plans[0].first_fill = none
+  expect follow(site).1.map(each => each.filled[1]) == [0, 0, 30, 51]
+}
+
 test "on a day off, only a magnet in danger gets helium, and none goes without while there's some" {
   seed = each(0..100)
   site = campuses.with_days_off(seed)

@@ -144,6 +144,7 @@ test "with no more deliveries, the magnets stay cold for the days of reserve tha
   drafts: [Draft; 3],
   levels: [Level; 4],
   has_losses: Bool,
+  is_day_off: [Bool; 7],
 ) {
   var magnets = drafts.map(draft => draft.vessel())
   for edit magnet in magnets {
@@ -156,8 +157,14 @@ test "with no more deliveries, the magnets stay cold for the days of reserve tha
 
   // Ordinary fills keep only the policy's days, and rounding the transfers can cost the last one.
   promised = min(reserve.days(stock.magnets, stock.flasks), policy.reserve_days)
-  for _ in 0..promised - if has_losses { 1 } else { 0 } {
-    stock.fill_magnets(policy)
+  has_days_off = each(false, true)
+  for day in 0..promised - if has_losses { 1 } else { 0 } {
+    if has_days_off and is_day_off[day % 7] {
+      stock.tide_magnets_over()
+    } else {
+      stock.fill_magnets(policy)
+    }
+
     stock.boil(units.all_day)
     expect not stock.magnets.any(each => each.is_below_minimum())
   }
