@@ -110,9 +110,10 @@ luck as it was drawn, and stop before the results are printed.
 | **Deliveries.** An order takes its own supplier's lead time and delay, and the scenario's too if that covers it. It comes as whole flasks of that supplier's size. Only a ration cuts it, to what's left of that supplier's flasks for the month. | The deliveries in `on_order`, and that a flask has its supplier's heel and boil-off. |
 | **The bill.** Each supplier is owed, at its own prices, for just the flasks and deliveries that came from it, and for each night that its flasks stayed. | The litres that are charged for liquefying, and adding up the runs' costs. |
 | **The reserve** is what the magnets lack for the site's `reserve_days`, with the loss of one transfer each, plus what the flasks would evaporate meanwhile. It's nothing if they lack nothing. By the same measure, the flasks cover a day's "days of reserve" and not one more, unless that's 3,660 or a magnet is below its minimum. | |
-| **Magnets' fills.** A shortage is a day on which the flasks can't fill the magnets that are due, or what those fills would leave in them is less than the reserve. In one, the magnets are brought to the shared days and then towards one more, just as NOTES.md says, with one transfer each. A magnet gets helium only if every one that was nearer its minimum, in days and to the minute, is then full or at least as many whole days from its minimum. Those fills cut the days of reserve by one at most. On any other day, just the magnets that are due are filled, to the top, and the flasks then cover the reserve's days. One within the site's `urgent_days` is due. | Which days the calendar calls for a fill. |
-| **No magnet goes without.** One that would last a day from full ends a day below its minimum only if that day's fills left the flasks nothing to give. | That a site is refused if a magnet wouldn't last that day. |
-| **Experiments** never take the flasks below the reserve. A day on which one is filled ends with the flasks still covering all but one of the reserve's days. In a shortage they get nothing until every magnet is full. Otherwise one that's due is filled as far as the reserve allows. One that isn't due gets nothing. | The order in which they're served. |
+| **Magnets' fills.** A shortage is a day on which the flasks can't fill the magnets that are due, or what those fills would leave in them is less than the reserve. In one that falls on a fill day, the magnets are brought to the shared days and then towards one more, just as NOTES.md says, with one transfer each. A magnet gets helium only if every one that was nearer its minimum, in days and to the minute, is then full or at least as many whole days from its minimum. Those fills cut the days of reserve by one at most. On any other fill day, just the magnets that are due are filled, to the top, and the flasks then cover the reserve's days. One within the site's `urgent_days` is due. | Which days the calendar calls for a fill. |
+| **Fill days.** A day is one just if `fill_days` has its day of the week, so with all seven no fill is put off. On any other day, no experiment gets helium, and a magnet gets no more than it needs to last that day. Nearer magnets keep up, and the days of reserve are cut by one at most, as in a shortage. A vessel that the calendar called for stays due until it's full, and one that's urgent on such a day is still urgent at the end of it. | Which day of the week each name means, that a shortage shows on the other days, and that a site with no `fill_days`, or all seven, gets the same answers as before there were any. |
+| **No magnet goes without,** on a fill day or any other. One that would last a day from full ends a day below its minimum only if that day's fills left the flasks nothing to give. | That a site is refused if a magnet wouldn't last that day. |
+| **Experiments** never take the flasks below the reserve. A day on which one is filled ends with the flasks still covering all but one of the reserve's days. In a shortage they get nothing until every magnet is full. Otherwise, on a fill day, one that's due is filled as far as the reserve allows. One that isn't due gets nothing. | The order in which they're served. |
 | **The bag.** The rule that routes gas lets it overflow only when it's full and the compressor can take no more. | The sizes, rates and breakdowns that the rule is given. |
 | **The recommendation.** A run lasts the site's `days`, and fails just if one of them ends with any magnet below its minimum. Each plan's failed runs are counted exactly, over every run and scenario, and on the same luck as every other plan's. The recommended plan has none, and its figures meet the site's limits in normal supply and each scenario's in that scenario. No other such plan has a lower total cost in normal supply. If there's such a plan, one is recommended. | Drawing the luck, adding up the other columns of the comparison (which the limits are judged on), which misses are listed, and that the report names the plan that was chosen. |
 | **The search.** Its figures are `compare`'s for the candidates, on the same site, seed and runs. The recommended one's figures meet every limit, and it kept every magnet cold in every run and scenario, confirming runs included. Every candidate that's cheaper, or as cheap with a lower number, failed a run or missed a limit. If none is recommended, they all did. A dropped one really failed the run that's given, which is its earliest confirming run to fail, and first in the scenario that's given. | Making and numbering the candidates, that one gets the same figures when it's written out as a plan by itself, the counts, the order of the dropped ones, and which plans are refused. |
@@ -123,8 +124,8 @@ Where transfers lose helium, the test allows a day for rounding them.
 
 Reading the site file, the options and all printing are only tested too. Besides cases worked out by
 hand, the tests compare every day of a forecast with a separate, plain model, src/model.tests, on
-made-up sites with several magnets and suppliers. They compare whole searches with a plain one too, in
-src/search.tests.
+made-up sites with several magnets and suppliers, with and without `fill_days`. They compare whole
+searches with a plain one too, in src/search.tests.
 
 Checked as the program runs: that no vessel or flask holds less than nothing or more than its
 capacity, and that no total overflows.
