@@ -103,7 +103,6 @@ proof fn levels_are_shared(before: [Vessel], flasks: [Flask], draws: [Amount], a
         == (draws[at].units == to_bring(before[at], next))
   } by {
     a_draw_reaches(before[at], magnet, draws[at], shared)
-    a_draw_reaches(before[at], magnet, draws[at], next)
   }
 }
 
@@ -223,8 +222,6 @@ pub proof fn tiding_over_gives_a_day(
     magnet.level.units <= level_at(before[at], 1)
       and (magnet.level.units == level_at(before[at], 1)
         or draws.sum().units == reserve.supply(flasks, 0))
-  } by {
-    a_draw_reaches(before[at], magnet, draws[at], 1)
   }
 }
 
@@ -245,8 +242,6 @@ pub proof fn tiding_over_keeps_order(
     }
   } by {
     a_draw_reaches(before[near], after[near], draws[near], 1)
-    a_draw_reaches(before[far], after[far], draws[far], 1)
-    whole_days_at(after[near], 1)
     whole_days_at(after[far], 2)
   }
 }
