@@ -111,7 +111,7 @@ luck as it was drawn, and stop before the results are printed.
 | **The bill.** Each supplier is owed, at its own prices, for just the flasks and deliveries that came from it, and for each night that its flasks stayed. | The litres that are charged for liquefying, and adding up the runs' costs. |
 | **The reserve** is what the magnets lack for the site's `reserve_days`, with the loss of one transfer each, plus what the flasks would evaporate meanwhile. It's nothing if they lack nothing. By the same measure, the flasks cover a day's "days of reserve" and not one more, unless that's 3,660 or a magnet is below its minimum. | |
 | **Magnets' fills.** A shortage is a day on which the flasks can't fill the magnets that are due, or what those fills would leave in them is less than the reserve. In one that falls on a fill day, the magnets are brought to the shared days and then towards one more, just as NOTES.md says, with one transfer each. A magnet gets helium only if every one that was nearer its minimum, in days and to the minute, is then full or at least as many whole days from its minimum. Those fills cut the days of reserve by one at most. On any other fill day, just the magnets that are due are filled, to the top, and the flasks then cover the reserve's days. One within the site's `urgent_days` is due. | Which days the calendar calls for a fill. |
-| **Fill days.** A day is one just if `fill_days` has its day of the week, so with all seven no fill is put off. On any other day, no experiment gets helium, and a magnet gets no more than it needs to last that day. Nearer magnets keep up, and the days of reserve are cut by one at most, as in a shortage. A vessel that the calendar called for stays due until it's full, and one that's urgent on such a day is still urgent at the end of it. | Which day of the week each name means, that a shortage shows on the other days, and that a site with no `fill_days`, or all seven, gets the same answers as before there were any. |
+| **Fill days.** A day is one just if `fill_days` has its day of the week, so with all seven no fill is put off. On any other day, no experiment gets helium, and a magnet gets no more than it needs to last that day. As in a shortage, it gets that only if every nearer one is then full or at least as many whole days from its minimum, and the days of reserve are cut by one at most. A vessel that the calendar called for stays due until it's full, and one that's urgent on such a day is still urgent at the end of it. | Which day of the week each name means, that a shortage shows on the other days, and that a site with no `fill_days`, or all seven, gets the same answers as before there were any. |
 | **No magnet goes without,** on a fill day or any other. One that would last a day from full ends a day below its minimum only if that day's fills left the flasks nothing to give. | That a site is refused if a magnet wouldn't last that day. |
 | **Experiments** never take the flasks below the reserve. A day on which one is filled ends with the flasks still covering all but one of the reserve's days. In a shortage they get nothing until every magnet is full. Otherwise, on a fill day, one that's due is filled as far as the reserve allows. One that isn't due gets nothing. | The order in which they're served. |
 | **The bag.** The rule that routes gas lets it overflow only when it's full and the compressor can take no more. | The sizes, rates and breakdowns that the rule is given. |
