@@ -85,7 +85,7 @@ currency. Fields in brackets may be left out.
 
 | Part | Fields |
 |-|-|
-| The site | `start` (a date), `days` (up to 3,660), `magnets`, `suppliers`, `plans`, [`experiments`], [`campus_flasks`], [`recovery`], [`scenarios`], [`limits`] for normal supply. `reserve_days` is how long the protected reserve has to keep the magnets cold. A vessel that's within [`urgent_days`], 3 by default, of its minimum is due whatever the calendar says. A vessel that's due waits for the next of the [`fill_days`], such as `["Monday", "Thursday"]`, which is every day by default. Their names are in English, in full, with a capital, and the list can't be empty. |
+| The site | `start` (a date), `days` (up to 3,660), `magnets`, `suppliers`, `plans`, [`experiments`], [`campus_flasks`], [`recovery`], [`scenarios`], [`limits`] for normal supply. `reserve_days` is how long the protected reserve has to keep the magnets cold. A vessel that's less than [`urgent_days`], 3 by default, from its minimum is due whatever the calendar says. A vessel that's due waits for the next of the [`fill_days`], such as `["Monday", "Thursday"]`, which is every day by default. Their names are in English, in full, with a capital, and the list can't be empty. |
 | A magnet (protected) or an experiment (optional) | `name`, `capacity`, `level`, `minimum`, `boil_off_per_day`, `fill_every_days`, `transfer_loss_percent` (of what's drawn for a fill) and `recovered_percent` (of its gas, which reaches the bag). |
 | Campus flasks, which the liquefier fills | [`count`], `capacity`, [`level`] and `boil_off_per_day`, for each flask. |
 | Recovery | What the `bag` and the `cylinders` hold, [`in_cylinders`] at the start, the `fill_hours` in which a day's fills release their gas, `flask_recovered_percent`, a `compressor` and [a `liquefier`]. |
@@ -93,39 +93,48 @@ currency. Fields in brackets may be left out.
 | A supplier | `name`, `flask_litres`, `flask_boil_off_per_day`, `price_per_litre`, `lead_days`, [`delivery_fee`], [`rent_per_flask_day`], the [`heel`] that goes back in each flask, and [`min_flasks`] and [`max_flasks`] (up to 1,000) for an order. With [`delays`], `percent` of orders are 1 to `up_to_days` days late. [`on_hand`] lists the levels of its flasks on campus, and [`on_order`] lists deliveries to come, each with `arrives` and `flasks`. |
 | A plan | `name` and `orders`. Fills begin on [`first_fill`], or at the start, and each vessel's first fill is [`stagger_days`] after the one listed before it. [`vary`] may have a list of values for `stagger_days`. |
 | An order | `supplier`, the date of the `first`, and [`every_days`] if it repeats. It has either a number of `flasks`, or `top_up_to`, the litres to have in flasks or on the way. [`vary`] may have a list of values for any of `first`, `every_days`, `flasks` and `top_up_to` that the order has. |
-| A scenario | `name`. Orders placed from [`from`] until [`until`] with its [`suppliers`] are [`late_days`] later, and each supplier sends no more than [`flasks_per_month`]. By default it covers every date and supplier. It's refused if its dates miss the forecast, or its `suppliers` is empty. Its [`limits`] are for it alone. |
+| A scenario | `name`. Orders placed from [`from`] until [`until`] with its [`suppliers`] are [`late_days`] later, and each supplier sends no more than [`flasks_per_month`] for one calendar month's orders. By default it covers every date and supplier. It's refused if its dates miss the forecast, or its `suppliers` is empty. Its [`limits`] are for it alone. |
 | Limits | [`max_idle_days`] for the mean idle days, [`min_reserve_days`] for the reserve at worst, and [`min_left`] for the mean litres left, which may be over 100,000. Days are whole, and none may be negative. Figures are judged unrounded, and equalling a limit meets it. |
 
 [NOTES.md](NOTES.md) has the finer rules, and the open questions.
 
 ## What's proved, and what's tested
-The proofs are about forecasts that finish. They start from the site as it was read and each run's
-luck as it was drawn, and stop before the results are printed.
+The proofs are about forecasts that finish. These limits apply to all the rules below:
 
-| Proved | Where the proof stops: these are only tested |
+- **Input and output are only tested:** reading the site file and the options, drawing the delays and
+  breakdowns, and all printing, including that a report names the plan that was chosen.
+- **The figures in the tables are only tested,** apart from the failed runs. So it's proved that the
+  right plan is chosen by its costs and limits, but not that those figures are added up rightly.
+- **"No failed run" is about the runs that were tried.** The example's "staggered" has none in 200 runs,
+  and 3 in 2,200. It also supposes that somebody comes in on a day off for a magnet that wouldn't last it.
+- **The rules for the reserve and the fills cover one day at a time.** It's only tested that, with no
+  more deliveries, the magnets then stay cold for their days of reserve, or `reserve_days` if that's
+  fewer. Rounding the transfer losses can cost the last of those days.
+
+| Proved | Only tested |
 |-|-|
 | **The account.** What the campus began with or bought always equals what's liquid, gas, returned or lost. | Which of those a litre ends up in, and the opening stock of flasks and gas. |
-| **Boil-off.** After the fills, each magnet and experiment loses just one day's boil-off, or all that it holds. No flask loses more than its own meanwhile. The step that boils flasks takes just their share for the hours that it's given. | A flask's exact level at the day's end, and how much gas is recovered. |
+| **Boil-off.** Each day, a magnet or experiment loses just one day's boil-off, or all that it holds. No flask boils off more than its own daily rate. | A flask's exact level at the day's end, and how much gas is recovered. |
 | **Orders.** Each order that's due is placed, with the supplier that it names. A top-up asks for the fewest flasks that reach its target, within that supplier's limits. It counts flasks on campus and on the way, without their heels. | Which days an order is due on. |
-| **Deliveries.** An order takes its own supplier's lead time and delay, and the scenario's too if that covers it. It comes as whole flasks of that supplier's size. Only a ration cuts it, to what's left of that supplier's flasks for the month. | The deliveries in `on_order`, and that a flask has its supplier's heel and boil-off. |
-| **The bill.** Each supplier is owed, at its own prices, for just the flasks and deliveries that came from it, and for each night that its flasks stayed. | The litres that are charged for liquefying, and adding up the runs' costs. |
-| **The reserve** is what the magnets lack for the site's `reserve_days`, with the loss of one transfer each, plus what the flasks would evaporate meanwhile. It's nothing if they lack nothing. By the same measure, the flasks cover a day's "days of reserve" and not one more, unless that's 3,660 or a magnet is below its minimum. | |
-| **Magnets' fills.** A shortage is a day on which the flasks can't fill the magnets that are due, or what those fills would leave in them is less than the reserve. In one that falls on a fill day, the magnets are brought to the shared days and then towards one more, just as NOTES.md says, with one transfer each. A magnet gets helium only if every one that was nearer its minimum, in days and to the minute, is then full or at least as many whole days from its minimum. Those fills cut the days of reserve by one at most. On any other fill day, just the magnets that are due are filled, to the top, and the flasks then cover the reserve's days. One within the site's `urgent_days` is due. | Which days the calendar calls for a fill. |
-| **Fill days.** A day is one just if `fill_days` has its day of the week, so with all seven no fill is put off. On any other day, no experiment gets helium, and a magnet gets no more than it needs to last that day. As in a shortage, it gets that only if every nearer one is then full or at least as many whole days from its minimum, and the days of reserve are cut by one at most. A vessel that the calendar called for stays due until it's full, and one that's urgent on such a day is still urgent at the end of it. | Which day of the week each name means, that a shortage shows on the other days, and that a site with no `fill_days`, or all seven, gets the same answers as before there were any. |
-| **No magnet goes without,** on a fill day or any other. One that would last a day from full ends a day below its minimum only if that day's fills left the flasks nothing to give. | That a site is refused if a magnet wouldn't last that day. |
-| **Experiments** never take the flasks below the reserve. A day on which one is filled ends with the flasks still covering all but one of the reserve's days. In a shortage they get nothing until every magnet is full. Otherwise, on a fill day, one that's due is filled as far as the reserve allows. One that isn't due gets nothing. | The order in which they're served. |
-| **The bag.** The rule that routes gas lets it overflow only when it's full and the compressor can take no more. | The sizes, rates and breakdowns that the rule is given. |
-| **The recommendation.** A run lasts the site's `days`, and fails just if one of them ends with any magnet below its minimum. Each plan's failed runs are counted exactly, over every run and scenario, and on the same luck as every other plan's. The recommended plan has none, and its figures meet the site's limits in normal supply and each scenario's in that scenario. No other such plan has a lower total cost in normal supply. If there's such a plan, one is recommended. | Drawing the luck, adding up the other columns of the comparison (which the limits are judged on), which misses are listed, and that the report names the plan that was chosen. |
-| **The search.** Its figures are `compare`'s for the candidates, on the same site, seed and runs. The recommended one's figures meet every limit, and it kept every magnet cold in every run and scenario, confirming runs included. Every candidate that's cheaper, or as cheap with a lower number, failed a run or missed a limit. If none is recommended, they all did. A dropped one really failed the run that's given, which is its earliest confirming run to fail, and first in the scenario that's given. | Making and numbering the candidates, that one gets the same figures when it's written out as a plan by itself, the counts, the order of the dropped ones, and which plans are refused. |
+| **Deliveries.** An order takes its supplier's lead time and delay, plus the scenario's if that covers it. It comes as whole flasks of that supplier's size. Only a ration cuts it, to what that supplier has left for the month in which it's ordered. | The deliveries in `on_order`, and that a flask has its supplier's heel and boil-off. |
+| **The bill.** Each supplier is owed, at its own prices, for just the flasks and deliveries that came from it, and for each night that its flasks stayed. | That a spent flask goes back the same day, and the litres that are charged for liquefying. |
+| **The reserve** is what the magnets lack for the site's `reserve_days`, plus the loss of one transfer each, plus what the flasks would evaporate meanwhile. It's nothing if they lack nothing. | |
+| **Days of reserve** are the most days, up to 3,660, for which the flasks hold such a reserve. They're 0 while a magnet is below its minimum. | |
+| **What's due.** A vessel that the calendar called for stays due until it's full. One that's less than `urgent_days` from its minimum is due too, and stays so through days off. Part of a fill can end that second kind of wait. | That the calendar calls on the right days, and on no others. |
+| **Fill days** are the days of the week in `fill_days`, so with all seven no fill is put off. On a day off no experiment gets helium, and a magnet gets no more than it needs to last that day. | Which day of the week each name means, and that a site with no `fill_days`, or all seven, gets the same answers as before that field was added. |
+| **Ordinary fills.** On a fill day with no shortage, the magnets that are due are filled to the top, and no others. The flasks then still hold the reserve, though any days of reserve beyond `reserve_days` may be gone. | |
+| **A shortage** is a day on which the flasks can't both fill the magnets that are due and still hold the reserve. If it's a fill day, the magnets share the flasks just as NOTES.md says, with one transfer each. | That `trace` marks the right days as shortages. |
+| **Nearest first.** In a shortage or on a day off, a magnet gets helium only if every one that was nearer its minimum is then full, or has at least as many whole days left. Those fills cut the days of reserve by one at most. | |
+| **No magnet goes without.** On any day, a magnet ends below its minimum only if the fills left the flasks nothing to give, or if it wouldn't last a day even from full. | That a site is refused if a magnet wouldn't last a day from full. |
+| **Experiments** never take the flasks below the reserve. A day on which one is filled ends with all but one of the reserve's days still in hand. In a shortage they get nothing until every magnet is full. Otherwise, on a fill day, those that are due are filled as far as the reserve allows, and no others. | The order in which they're served. |
+| **The bag** overflows only when it's full and the compressor can take no more. | That this rule is given the site's sizes and rates and the day's breakdowns, and that its answer is what's recorded. |
+| **Failed runs.** A run lasts the site's `days`, and fails just if one of them ends with a magnet below its minimum. Failed runs are counted exactly, in every scenario, and every plan meets the same delays and breakdowns. | |
+| **The recommendation.** A plan passes if it has no failed run, and its figures meet the site's limits in normal supply and each scenario's in that scenario. If any plan passes, `compare` recommends the one that's cheapest in normal supply. Otherwise it recommends none. | Which misses are listed, and which plan wins a tie. |
+| **The search** gets its figures just as `compare` does. The candidate that it recommends passes, and has no failed confirming run. Every one that's cheaper, or as cheap with a lower number, failed a run or missed a limit. If none is recommended, they all did. The run and scenario given for a dropped one are its first failure. | Making and numbering the candidates, that one gets the same figures when it's written out as a plan by itself, the counts, the order of the dropped ones, and which plans are refused. |
 
-The proofs about the reserve and the fills cover one day at a time. That the magnets then stay cold
-with no more deliveries is only tested, for their days of reserve or `reserve_days` if that's fewer.
-Where transfers lose helium, the test allows a day for rounding them.
-
-Reading the site file, the options and all printing are only tested too. Besides cases worked out by
-hand, the tests compare every day of a forecast with a separate, plain model, src/model.tests, on
-made-up sites with several magnets and suppliers, with and without `fill_days`. They compare whole
-searches with a plain one too, in src/search.tests.
+Besides cases worked out by hand, the tests compare every day of a forecast with a separate, plain
+model, src/model.tests, on made-up sites with several magnets and suppliers, with and without
+`fill_days`. They compare whole searches with a plain one too, in src/search.tests.
 
 Checked as the program runs: that no vessel or flask holds less than nothing or more than its
 capacity, and that no total overflows.
