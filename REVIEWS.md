@@ -14,8 +14,9 @@
   of 10,000 combinations with one run each takes 18 s and 126 MB.
 
 ### Known gaps, for the owner to decide
-README.md or NOTES.md names each of these, so none counts as a bug. The likeliest to hurt is first.
-Unless it's the example, the site starts on Monday 2027-03-01 and has no losses but the vessels' own.
+An owner could fairly have wanted each of these, so none counts as a bug. The likeliest to hurt is
+first. The made-up sites have flasks that don't evaporate, and start on Monday 2027-03-01 unless another
+date is given.
 
 1. **`compare` can recommend a plan that a few more runs would rule out.** On the example it recommends
    "staggered". With `--runs 2200`, that plan fails 3 runs in "cut off", and "backup" is recommended.
@@ -37,8 +38,9 @@ Unless it's the example, the site starts on Monday 2027-03-01 and has no losses 
    - A ration counts orders, and not arrivals. With a ration of 1 and a lead time of 5 days, orders on
      30 March and 2 April both arrive in April.
    - A scenario with neither `late_days` nor `flasks_per_month` is accepted, and just repeats "normal".
-     No document mentions this one. The ticket that refused other empty scenarios said to accept the rest.
-6. **An urgent fill that was put off can end before the vessel is full.** A 100 L experiment holds 22 L
+     README.md and NOTES.md don't mention this, but an earlier ticket said to accept any scenario
+     that passes its checks.
+6. **An urgent fill that was put off can end before the vessel is full.** A 100 L experiment starts at 22 L
    on Saturday 6 March, with a minimum of 20 L, and boils 1 L a day. On Monday it gets the 30 L that
    there are. A flask comes on Tuesday, and it gets no more. One that the calendar had called would.
    Is that what the ticket means by "stays due until it has been filled"?
