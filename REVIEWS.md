@@ -1,5 +1,60 @@
 # Reviews
 
+## 2027-01-09, at f500d57: one small bug
+
+This review looked where the one below didn't.
+
+### Bug: rounding can cost many days of reserve, and not just the last
+    {"start": "2027-03-01", "days": 330, "reserve_days": 365,
+     "magnets": [{"name": "A", "capacity": 21, "level": 21, "minimum": 20, "boil_off_per_day": 0.01,
+       "transfer_loss_percent": 25, "recovered_percent": 0, "fill_every_days": 28}],
+     "campus_flasks": [{"capacity": 10, "level": 3, "boil_off_per_day": 0}],
+     "suppliers": [], "plans": [{"name": "p", "orders": []}]}
+
+- **Input:** `trace` that site with `--plan p`.
+- **The right answer:** 1 March ends with 324 days of reserve, so A should stay cold through 19 January
+  2028, or the 18th at worst. README.md says that magnets stay cold for their days of reserve, or
+  `reserve_days` if that's fewer, and that rounding "can cost the last of those days".
+- **What it did:** A is `BELOW MINIMUM` on 9 January, so 11 days were lost.
+- **How far it goes:** it takes a magnet that boils very little. Of 2,000 made-up sites with no supply,
+  whose magnets boil 0.3 L a day or less and have little room, 455 lost two days or more. Of 2,000 with
+  ordinary magnets, none did. The run is still counted as failed: it's the reserve that's overstated.
+  This goes beyond gap 7 below.
+
+### What else was tried, with nothing wrong
+- 1,500 made-up sites with random delays, breakdowns, recovery, scenarios and limits, against a new model
+  that was given each run's luck from a trace of another plan. Every event, level, account and cost in
+  `trace` matched, as did `compare`'s means, worst runs, misses and choice, in text and in CSV.
+- The same sites with no `fill_days`, and with all seven, against the program as built at b8ed10a, before
+  there were fill days. `trace` and `compare --csv` printed just the same.
+- The luck itself, over 200,000 days and ten seeds. Delays and breakdowns come at the stated rates, the
+  two machines and two equal suppliers are independent, and no run repeats another.
+- Names with commas, quotes, a leading `=`, `+` or `-`, and other scripts. The largest amounts, prices,
+  seeds and run numbers. README.md's two sample reports.
+- Size, on four cores: 150 vessels over five years take 15 s, and 520 orders over ten years 3 s. A
+  search that drops about 300 candidates takes 13 s. One of 9,990 combinations and 30 scenarios, over
+  7 days and 16 runs, takes 9 s and 1 GB.
+
+### More gaps, for the owner to decide
+None counts as a bug, and the likeliest to hurt is first. Each input is the example, changed as it says.
+
+1. **A late order keeps a backup supplier from being used.** A top-up counts what's on the way, however
+   late it is. With National 180 days late, "backup" buys from Spot just once in run 1, through 228 days
+   of shortage, and averages 358.8 idle days. If National sends nothing at all, it averages 18.9. Should
+   an overdue order still count?
+2. **A long `reserve_days` can starve the experiments beside full flasks.** The reserve supposes that
+   every flask waits until the last day, so buying more doesn't cover it. Take `"reserve_days": 90`, and a
+   plan of four National flasks a week from 1 February. In run 1, all 364 days are shortages and no
+   experiment is ever filled, though the flasks hold 6,660 L on 19 August.
+3. **A mistyped year in an order or a delivery is accepted,** though in a scenario it's refused. Give
+   National two flasks `on_order` for 2028-03-01, after the last day. They count as on the way all year,
+   so the three top-up plans buy nothing in normal supply, and "bulk" is recommended. An order's `first`
+   or a `first_fill` after the last day is accepted without a word too.
+4. **A magnet that starts warm doesn't fail a run,** if it's filled on the first day. With NMR 400's
+   `level` at 0, no plan has a failed run in normal supply, and the trace just shows "+60.0 L".
+5. **The CSV has no byte-order mark.** `stet doc csv.Writer.for_people` says that Excel then shows names
+   with non-ASCII letters wrongly. That wasn't tried here.
+
 ## 2027-01-09, at 5887246: no bug found
 
 ### What was tried
