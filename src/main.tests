@@ -8,7 +8,7 @@ import ./recovery { Breakdowns, Compressor, Liquefier, Recovery }
 import ./samples { lab_file, small_file }
 import ./scenarios { Scenario }
 import ./sites { CampusFlasks, Site }
-import ./suppliers { Delays, Order, OrderLists }
+import ./suppliers { Delays, Order, OrderLists, Supplier }
 import ./units { Interval, Litres, Name, Volume }
 import ./vessels { PositiveVolume, Vessel }
 
@@ -910,6 +910,61 @@ test "a search with all seven fill days is the search that it always was" with m
       Dropped: lean #1, which failed run 239 in "normal".
       Dropped: lean #2, which failed run 239 in "normal".
       No candidate is recommended.
+
+      """,
+  )
+}
+
+// The lab's magnet and supplier alone, with no rent, and with none of the gas recovered.
+fn bare_lab(days: Interval, take plan: Plan) -> Site {
+  var site = without_recovery(lab_with(plan))
+  site.days = days
+  site.experiments = []
+  site.magnets[0].recovered_percent = 0
+  site.suppliers[0].rent_per_flask_day = 0
+  site
+}
+
+// Gasco's first order is overdue from 5 March, and Spot doesn't count it even on the 9th.
+test "a late order doesn't stop the backup supplier, and isn't placed again" with machine {
+  daily = Order { ..weekly_top_up, every_days: 1, top_up_to: 90 }
+  orders: List<Order> = [daily, Order { ..daily, supplier: "Spot", top_up_to: 20 }]
+  var site = bare_lab(10, Plan { name: "backup", orders, first_fill: march(8) })
+  site.suppliers.push(Supplier {
+    ..site.suppliers[0],
+    name: "Spot",
+    flask_litres: 30,
+    price_per_litre: 60,
+    lead_days: 1,
+  })
+
+  site.scenarios = [Scenario { name: "late", suppliers: ["Gasco"], late_days: 5 }]
+  expect_output(
+    json.encode(site),
+    "trace site.json --plan backup --scenario late",
+    """
+      Date        In flasks L  Gas L  Reserve days  Events
+      2027-03-01          0.0    0.0            19  ordered 2 flasks from Gasco
+      2027-03-05          0.0    0.0            15  ordered 1 flask from Spot
+      2027-03-06         27.5    0.0            20  received 1 flask from Spot
+      2027-03-08          0.0    0.0            22  shortage; NMR +21.6 L
+      2027-03-09         52.0    0.0            48  ordered 1 flask from Spot; received 2 flasks from Gasco, 5 days late; NMR +34.4 L
+      2027-03-10         78.5    0.0            48  ordered 1 flask from Gasco; received 1 flask from Spot
+
+      Account                      Litres
+      At the start                 60.000
+      Bought                      160.000
+      Total in                    220.000
+      Liquid                      180.500
+      Gas                           0.000
+      Returned to suppliers         1.500
+      Lost before the bag          38.000
+      Lost as the bag overflowed    0.000
+      Total accounted for         220.000
+
+      Cost: 7,900.00
+      Lowest reserve: 15 days
+      Days with a magnet below its minimum: 0
 
       """,
   )
