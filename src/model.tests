@@ -29,8 +29,9 @@ data Can { level: Int, capacity: Int, heel: Int = 0, boil_off: Int, owner: Int? 
 
 fn Can.usable(self) -> Int { max(@level - @heel, 0) }
 
-// Every order that was ever sent, including those that have arrived.
-data Sent { supplier: Int, flasks: Int, arrives: Int, rationed_on: Date? = none }
+// Every order that was ever sent, including those that have arrived. It's overdue from the day
+// after `promised`.
+data Sent { supplier: Int, flasks: Int, promised: Int, arrives: Int, rationed_on: Date? = none }
 
 type Model {
   site: Site,
@@ -70,7 +71,7 @@ fn Model.new(site: Site) -> Model {
     for level in terms.on_hand { model.add_can(supplier, level.units) }
     for each in terms.on_order {
       arrives = time.days_between(site.start, each.arrives)
-      model.sent.push(Sent { supplier, flasks: each.flasks, arrives })
+      model.sent.push(Sent { supplier, flasks: each.flasks, promised: arrives, arrives })
     }
   }
 
@@ -110,7 +111,10 @@ fn Model.order(edit self, order: Order, scenario: Scenario, today: Int, chance: 
   terms = @site.suppliers[supplier]
   var flasks: Int = order.flasks else 0
   if order.top_up_to is some(target) {
-    coming = @sent.filter(each => each.arrives >= today)
+    coming = @sent.filter(each => {
+      today <= if each.supplier == supplier { each.arrives } else { each.promised }
+    })
+
     expected = @usable() + coming.sum(each => each.flasks * @usable_when_full(each.supplier))
     while expected + flasks * @usable_when_full(supplier) < target.units { flasks += 1 }
     if flasks > 0 {
@@ -118,7 +122,8 @@ fn Model.order(edit self, order: Order, scenario: Scenario, today: Int, chance: 
     }
   }
 
-  var sent = Sent { supplier, flasks, arrives: today + terms.lead_days + chance.delays[supplier] }
+  promised = today + terms.lead_days
+  var sent = Sent { supplier, flasks, promised, arrives: promised + chance.delays[supplier] }
   date = @site.start.plus_days(today) else panic("it's near 2027")
   is_spared = (scenario.from is some(from) and date < from)
     or (scenario.until is some(until) and date > until)

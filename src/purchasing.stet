@@ -58,6 +58,15 @@ spec fn Shipment.usable(self, accounts: [Account]) -> Int {
   @flasks * (account.supplier.flask_litres.units - account.supplier.heel.units)
 }
 
+// The usable millilitres on the way that a top-up from this supplier counts: all of its own, and
+// the others' until the day that they'd have come if they weren't late.
+spec fn counted_on(shipments: [Shipment], accounts: [Account], supplier: Int, today: Date) -> Int {
+  shipments.sum(each => {
+    is_overdue = today.day_number() + each.days_late > each.arrives
+    if is_overdue and each.supplier != supplier { 0 } else { each.usable(accounts) }
+  })
+}
+
 spec fn flasks_from(shipments: [Shipment], supplier: Int) -> Int {
   shipments.sum(shipment => if shipment.supplier == supplier { shipment.flasks } else { 0 })
 }
@@ -104,7 +113,6 @@ pub fn Office.place(
   delays: [Days],
 ) -> Shipment? {
   spec before = old @accounts
-  spec expected = in_flasks.units + (old @on_the_way).sum(each => each.usable(before))
   spec is_affected = scenarios.covers(old @scenario, order.supplier, today)
   spec is_rationed = is_affected and (old @scenario).flasks_per_month is not none
 
@@ -114,13 +122,16 @@ pub fn Office.place(
     account.supplier == before[at].supplier and owed(account) == owed(before[at])
   }
 
-  // It goes to the supplier that it names, and asks for what the plan says.
+  // It goes to the supplier that it names, and asks for what the plan says. A top-up never counts
+  // another supplier's overdue flasks.
   claim if result is some(sent) {
+    expected = in_flasks.units + counted_on(old @on_the_way, before, sent.supplier, today)
     sent.supplier < before.size
       and before[sent.supplier].supplier.name == order.supplier
       and suppliers.asks_for(order, before[sent.supplier].supplier, expected, sent.wanted)
   } else {
-    any account in before {
+    any at, account in before {
+      expected = in_flasks.units + counted_on(old @on_the_way, before, at, today)
       account.supplier.name == order.supplier
         and suppliers.asks_for(order, account.supplier, expected, 0)
     }
