@@ -25,6 +25,7 @@
 11. A fill that's put off isn't forgotten: the vessel stays due until it has been filled.
 12. A site with no `fill_days`, or with all seven, never has a fill put off, and gets exactly the answers
     that it got before there were fill days.
+13. A top-up never counts another supplier's overdue flasks.
 
 ## Other rules that a user would notice
 - A day goes: orders, deliveries, magnets' fills, experiments' fills, boil-off and recovery, and then
@@ -68,7 +69,7 @@
   due for each night on campus.
 - Flasks that a ration refuses are cancelled, cost nothing, and may take an order below
   `min_flasks`. A ration counts only the orders placed within its scenario's dates.
-- No delay or scenario changes a delivery in `on_order`.
+- No delay or scenario changes a delivery in `on_order`, so it's never overdue.
 - Orders placed with one supplier on one day are equally late, and each pays a delivery fee.
 - The compressor and the liquefier break independently, even if their `breakdowns` are equal.
 - With no `recovery`, any gas that a vessel's `recovered_percent` sends to the bag overflows.

@@ -30,7 +30,7 @@ Part of the example's comparison, in which staggering the same fills loses less 
     bulk       190,651   3,739  3,210     1,702  2,084     30.3        12  24.0       0     20
     top-up     152,836   2,756  2,696     1,217  1,635     30.0        18  13.4       0     20
     staggered  145,308   2,545  2,473       988  1,650     25.8        11  10.7       0    191
-    backup     151,028   2,583  2,496     1,009  1,662     25.7        11   7.5       0    191
+    backup     154,547   2,603  2,502     1,014  1,675     25.7        11   6.8       0    191
 
 Cost is flasks, delivery fees, rent and liquefying. "Left" is the helium on campus at the end, which
 isn't taken off the cost. Days of reserve are how long the magnets could stay at their minimum or
@@ -58,20 +58,21 @@ fastest. Part of what `search examples/campus.json --plan backup` prints:
     Scenario: normal
                          Bought   Lost  Of which   Left  Reserve   Reserve  Idle  Failed  Worst
     Plan           Cost       L      L  overflow      L     days  at worst  days    runs    run
-    backup #0   151,028   2,583  2,496     1,009  1,662     25.7        11   7.5       0    191
-    backup #14  125,208   1,910  2,041       599  1,464     22.1         8  28.9       0    168
+    backup #0   154,547   2,603  2,502     1,014  1,675     25.7        11   6.8       0    191
+    backup #38  128,549   1,726  2,002       563  1,318     22.1        10  24.4       0     44
 
     Tried 55 candidates: 13 had a failed run, 0 more missed a limit, and 42 passed.
     Dropped: backup #4, which failed run 236 in "cut off".
-    Recommended: backup #14, with no failed run in 2,200 runs.
-      stagger_days: 2
-      order 1 every_days: 28
-      order 1 top_up_to: 200
+    Dropped: backup #16, which failed run 236 in "cut off".
+    Recommended: backup #38, with no failed run in 2,200 runs.
+      stagger_days: 5
+      order 1 every_days: 14
+      order 1 top_up_to: 100
       order 2 top_up_to: 60
-    Its experiments fare worst in "late", with 86.0 idle days.
+    Its experiments fare worst in "cut off", with 35.2 idle days.
 
 The example has no limits, so that saving comes partly from idler experiments and less helium left.
-A site that had `"limits": {"max_idle_days": 15}` would rule #14 out.
+A site that had `"limits": {"max_idle_days": 15}` would rule #38 out.
 
 A candidate that passes and then fails a confirming run is listed as dropped, with the run and the
 scenario to `trace`, and the next cheapest is tried. Limits aren't judged on those runs. `--csv` has
@@ -92,7 +93,7 @@ currency. Fields in brackets may be left out.
 | A compressor or a liquefier | `litres_per_day`, and the liquefier's `cost_per_litre`. With [`breakdowns`] it has one chance in `every_days` of breaking on each day that it isn't being repaired, and is then down for 1 to `up_to_days` days. |
 | A supplier | `name`, `flask_litres`, `flask_boil_off_per_day`, `price_per_litre`, `lead_days`, [`delivery_fee`], [`rent_per_flask_day`], the [`heel`] that goes back in each flask, and [`min_flasks`] and [`max_flasks`] (up to 1,000) for an order. With [`delays`], `percent` of orders are 1 to `up_to_days` days late. [`on_hand`] lists the levels of its flasks on campus, and [`on_order`] lists deliveries to come, each with `arrives` and `flasks`. |
 | A plan | `name` and `orders`. Fills begin on [`first_fill`], or at the start, and each vessel's first fill is [`stagger_days`] after the one listed before it. [`vary`] may have a list of values for `stagger_days`. |
-| An order | `supplier`, the date of the `first`, and [`every_days`] if it repeats. It has either a number of `flasks`, or `top_up_to`, the litres to have in flasks or on the way. [`vary`] may have a list of values for any of `first`, `every_days`, `flasks` and `top_up_to` that the order has. |
+| An order | `supplier`, the date of the `first`, and [`every_days`] if it repeats. It has either a number of `flasks`, or `top_up_to`, the litres to have in flasks or on the way. An order is overdue from the day after its date plus `lead_days`. A top-up counts its own supplier's overdue flasks, but not another's, even on the morning that they arrive. [`vary`] may have a list of values for any of `first`, `every_days`, `flasks` and `top_up_to` that the order has. |
 | A scenario | `name`. Orders placed from [`from`] until [`until`] with its [`suppliers`] are [`late_days`] later, and each supplier sends no more than [`flasks_per_month`] for one calendar month's orders. By default it covers every date and supplier. It's refused if its dates miss the forecast, or its `suppliers` is empty. Its [`limits`] are for it alone. |
 | Limits | [`max_idle_days`] for the mean idle days, [`min_reserve_days`] for the reserve at worst, and [`min_left`] for the mean litres left, which may be over 100,000. Days are whole, and none may be negative. Figures are judged unrounded, and equalling a limit meets it. |
 
@@ -115,7 +116,7 @@ The proofs are about forecasts that finish. These limits apply to all the rules 
 |-|-|
 | **The account.** What the campus began with or bought always equals what's liquid, gas, returned or lost. | Which of those a litre ends up in, and the opening stock of flasks and gas. |
 | **Boil-off.** Each day, a magnet or experiment loses just one day's boil-off, or all that it holds. No flask boils off more than its own daily rate. | A flask's exact level at the day's end, and how much gas is recovered. |
-| **Orders.** Each order that's due is placed, with the supplier that it names. A top-up asks for the fewest flasks that reach its target, within that supplier's limits. It counts flasks on campus and on the way, without their heels. | Which days an order is due on. |
+| **Orders.** Each order that's due is placed, with the supplier that it names. A top-up asks for the fewest flasks that reach its target, within that supplier's limits. It counts flasks on campus and on the way, without their heels, and never another supplier's overdue ones. | Which days an order is due on. |
 | **Deliveries.** An order takes its supplier's lead time and delay, plus the scenario's if that covers it. It comes as whole flasks of that supplier's size. Only a ration cuts it, to what that supplier has left for the month in which it's ordered. | The deliveries in `on_order`, and that a flask has its supplier's heel and boil-off. |
 | **The bill.** Each supplier is owed, at its own prices, for just the flasks and deliveries that came from it, and for each night that its flasks stayed. | That a spent flask goes back the same day, and the litres that are charged for liquefying. |
 | **The reserve** is what the magnets lack for the site's `reserve_days`, plus the loss of one transfer each, plus what the flasks would evaporate meanwhile. It's nothing if they lack nothing. | |

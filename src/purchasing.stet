@@ -40,6 +40,9 @@ pub data Shipment {
 
 fn Shipment.has_arrived(self, today: Date) -> Bool { today.day_number() >= @arrives }
 
+// Whether today is after its order's date plus the lead time, even if it arrives later today.
+fn Shipment.is_overdue(self, today: Date) -> Bool { today.day_number() + @days_late > @arrives }
+
 pub type Office { scenario: Scenario, accounts: List<Account>, on_the_way: List<Shipment> }
   claim every shipment in @on_the_way { shipment.supplier < @accounts.size }
 
@@ -171,8 +174,13 @@ pub fn Office.place(
 
   position = @accounts.find_where(account => account.supplier.name == order.supplier)
     else panic("a site's orders name its suppliers")
-  coming =
-    @on_the_way.sum(each => @accounts[each.supplier].supplier.usable_per_flask() * each.flasks)
+
+  // A supplier's own overdue flasks still count, or it would be sent the same order again.
+  coming = @on_the_way.sum(each => {
+    if each.is_overdue(today) and each.supplier != position { return 0 }
+    @accounts[each.supplier].supplier.usable_per_flask() * each.flasks
+  })
+
   edit account = @accounts[position]
   wanted = order.flasks_wanted(account.supplier, in_flasks + coming)
   if wanted == 0 { return none }

@@ -27,6 +27,16 @@ test "a top-up counts what's on the way" {
   expect office.place(top_up, day(1), 9, [0])?.flasks == 1
 }
 
+test "a top-up stops counting another supplier's flasks the day after they're due, but not its own" {
+  var office = Office([supplier, backup], scenarios.normal)
+  _ = office.place(order(day(0), 1), day(0), 0, [4, 0])  // It's due on day 2, and comes on day 6.
+  top_up = Order { ..order(day(0), 0), flasks: none, top_up_to: 95 }
+  today = each(0..=6)
+  expect office.place(top_up, day(today), 0, [0, 0]) is none
+  from_backup = office.place(Order { ..top_up, supplier: "backup" }, day(today), 0, [0, 0])
+  expect (from_backup is not none) == (today > 2)
+}
+
 test "a ration is for each supplier and calendar month, so ordering more often doesn't beat it" {
   var office = Office([supplier, backup], Scenario { name: "short", flasks_per_month: 3 })
   expect office.flasks_sent(0, 2) == 2 and office.flasks_sent(7, 2) == 1

@@ -97,7 +97,7 @@ pub spec fn asks_for(order: Order, supplier: Supplier, expected: Int, count: Int
     and (expected + (count - 1) * each_flask < target.units or count == supplier.min_flasks)
 }
 
-// `expected` is the usable liquid that's in flasks or on the way.
+// `expected` is the usable liquid that's in flasks, or on the way and counted on.
 pub fn Order.flasks_wanted(self, supplier: Supplier, expected: Amount) -> FlaskCount {
   claim asks_for(self, supplier, expected.units, result)
 

@@ -50,6 +50,16 @@ def check_example():
         assert min(int(day["reserve_days"]) for day in days) == int(row["reserve_at_worst"]), row
 
 
+def check_backup_supplier():
+    """A supplier that's half a year late leaves the labs about as idle as one that sends nothing."""
+    site = example()
+    site["scenarios"] = [{"name": "late", "suppliers": ["National"], "late_days": 180},
+                         {"name": "nothing", "suppliers": ["National"], "flasks_per_month": 0}]
+    site["plans"] = [plan for plan in site["plans"] if plan["name"] == "backup"]
+    _, late, nothing = [Decimal(row["idle_days"]) for row in rows(site, "compare")]
+    assert late < nothing + 5, (late, nothing)
+
+
 def check_fill_days():
     site = example()
     days = rows(site, "trace", "--plan", "backup", "--candidate", "14")
@@ -102,11 +112,11 @@ def check_example_search():
     """Writes the recommended candidate out from its printed values, and compares it by itself."""
     site = example()
     found = [row for row in rows(site, "search", "--plan", "backup") if row["recommended"] == "yes"]
-    assert [row["plan"] for row in found] == ["backup #14"] * 4  # As README.md shows.
+    assert [row["plan"] for row in found] == ["backup #38"] * 4  # As README.md shows.
 
     [plan] = [plan for plan in site["plans"] if plan["name"] == "backup"]
     del plan["vary"]
-    plan.update(name="backup #14", stagger_days=int(found[0]["stagger_days"]))
+    plan.update(name="backup #38", stagger_days=int(found[0]["stagger_days"]))
     for number, order in enumerate(plan["orders"], 1):
         for field in order.pop("vary"):
             order[field] = json.loads(found[0][f"order {number} {field}"])
@@ -132,6 +142,7 @@ def check_widest_search():
 
 check_example()
 check_example_search()
+check_backup_supplier()
 check_fill_days()
 check_widest_search()
 check_large_campus()
