@@ -1,6 +1,6 @@
-// Tries one plan on further runs, in case it was only lucky in the first ones.
+// Tries the plans that pass on further runs, in case they were only lucky in the first ones.
 import parallel
-import ./comparison { RunCount, every_scenario, stays_cold }
+import ./comparison { Record, RunCount, every_scenario, is_ahead, passes, stays_cold }
 import ./luck
 import ./plans { Plan }
 import ./sites { Site }
@@ -93,4 +93,52 @@ pub fn first_failure(
   }
 
   none
+}
+
+// A plan that passed, and then failed a confirming run. `plan` is its position in the site.
+pub data Dropped { plan: Size, failure: Failure }
+
+pub data Choice { passed: Size, dropped: List<Dropped>, recommended: Size? }
+
+// If none is recommended, every plan comes before the choice.
+pub spec fn is_before_choice(records: [Record], number: Int, recommended: Size?) -> Bool {
+  if recommended is some(chosen) { is_ahead(records, number, chosen) }
+}
+
+// Takes the site's plans that pass, cheapest first, until one survives the confirming runs.
+pub fn choose(
+  site: Site,
+  records: [Record],
+  seed: Int,
+  runs: RunCount,
+  confirm: ConfirmCount,
+) -> Choice {
+  proved require records.size == site.plans.size
+  claim if result.recommended is some(chosen) {
+    chosen < records.size
+      and passes(site, records[chosen])
+      and survives_all(site, site.plans[chosen], seed, runs, runs + confirm)
+  }
+
+  // One that passes is passed over only if it's dropped, and it's dropped only for a real failure.
+  claim every number, record in records {
+    if passes(site, record) and is_before_choice(records, number, result.recommended) {
+      any dropped in result.dropped { dropped.plan == number }
+    }
+  }
+
+  claim every dropped in result.dropped {
+    dropped.plan < records.size
+      and is_earliest(dropped.failure, site, site.plans[dropped.plan], seed, runs, runs + confirm)
+  }
+
+  passing = comparison.ranking(site, records)
+  var dropped = List<Dropped>()
+  for plan in passing {
+    failure = first_failure(site, site.plans[plan], seed, runs, confirm)
+      else return Choice { passed: passing.size, dropped, recommended: plan }
+    dropped.push(Dropped { plan, failure })
+  }
+
+  Choice { passed: passing.size, dropped, recommended: none }
 }

@@ -103,7 +103,7 @@ fn eliminations(found: Search) -> Text {
 
   all_scenarios = found.site.all_scenarios()
   for dropped in found.choice.dropped {
-    name = found.site.plans[dropped.candidate].name
+    name = found.site.plans[dropped.plan].name
     scenario = all_scenarios[dropped.failure.scenario].name
     lines.add("Dropped: {name}, which failed run {dropped.failure.run} in \"{scenario}\".\n")
   }

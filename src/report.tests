@@ -1,9 +1,8 @@
 import ./candidates { Setting }
 import ./comparison { Danger }
-import ./confirmation { Failure }
+import ./confirmation { Choice, Dropped, Failure }
 import ./plans { Plan }
 import ./samples { small_file }
-import ./search { Choice, Dropped }
 import ./spreadsheet
 
 // Ten runs, in which no two figures are the same.
@@ -84,7 +83,7 @@ test "the verdict's wording changes only if a miss is listed" {
 test "a search's counts have commas, and the numbers of its candidates and runs don't" {
   var site = sites.read(small_file)
   site.plans = List.filled_by(6000, number => Plan { name: "p #{number}", orders: [] })
-  dropped = Dropped { candidate: 4321, failure: Failure { run: 1234, scenario: 0 } }
+  dropped = Dropped { plan: 4321, failure: Failure { run: 1234, scenario: 0 } }
   found = Search {
     site,
     settings: List.filled(6000, List<Setting>()),

@@ -1,16 +1,11 @@
 // Finds the cheapest of a plan's candidates that serves the campus, and wasn't just lucky.
 import ./candidates { Candidates, Setting }
-import ./comparison { Record, RunCount, is_ahead, passes }
-import ./confirmation { ConfirmCount, Failure, is_earliest, survives_all }
+import ./comparison { Record, RunCount, passes }
+import ./confirmation { Choice, ConfirmCount, choose, is_before_choice, survives_all }
 import ./plans { Plan }
 import ./sites { Invalid, Site }
 
 const max_combinations = 10_000
-
-// A candidate that passed, and then failed a confirming run.
-pub data Dropped { candidate: Size, failure: Failure }
-
-pub data Choice { passed: Size, dropped: List<Dropped>, recommended: Size? }
 
 // A candidate's number is its position in `site.plans`, `settings` and `records`.
 pub data Search {
@@ -18,11 +13,6 @@ pub data Search {
   settings: List<List<Setting>>,
   records: List<Record>,
   choice: Choice,
-}
-
-// If none is recommended, every candidate comes before the choice.
-spec fn is_before_choice(records: [Record], number: Int, recommended: Size?) -> Bool {
-  if recommended is some(chosen) { is_ahead(records, number, chosen) }
 }
 
 pub fn run(site: Site, plan: Plan, seed: Int, runs: RunCount, confirm: ConfirmCount) -> Search {
@@ -68,49 +58,4 @@ fn last_candidate(name: Str, listed: Candidates) -> Size {
       message: "plan \"{name}\" has over {max_combinations.with_commas()} combinations",
     }
   }
-}
-
-// Takes the site's plans that pass, cheapest first, until one survives the confirming runs.
-fn choose(
-  site: Site,
-  records: [Record],
-  seed: Int,
-  runs: RunCount,
-  confirm: ConfirmCount,
-) -> Choice {
-  proved require records.size == site.plans.size
-  claim if result.recommended is some(chosen) {
-    chosen < records.size
-      and passes(site, records[chosen])
-      and survives_all(site, site.plans[chosen], seed, runs, runs + confirm)
-  }
-
-  // One that passes is passed over only if it's dropped, and it's dropped only for a real failure.
-  claim every number, record in records {
-    if passes(site, record) and is_before_choice(records, number, result.recommended) {
-      any dropped in result.dropped { dropped.candidate == number }
-    }
-  }
-
-  claim every dropped in result.dropped {
-    dropped.candidate < records.size
-      and is_earliest(
-        dropped.failure,
-        site,
-        site.plans[dropped.candidate],
-        seed,
-        runs,
-        runs + confirm,
-      )
-  }
-
-  passing = comparison.ranking(site, records)
-  var dropped = List<Dropped>()
-  for candidate in passing {
-    failure = confirmation.first_failure(site, site.plans[candidate], seed, runs, confirm)
-      else return Choice { passed: passing.size, dropped, recommended: candidate }
-    dropped.push(Dropped { candidate, failure })
-  }
-
-  Choice { passed: passing.size, dropped, recommended: none }
 }

@@ -1,5 +1,6 @@
 import json
 import ./campuses
+import ./confirmation { Dropped, Failure }
 import ./forecast { Run }
 import ./limits { Limits }
 import ./luck
@@ -103,7 +104,7 @@ fn plain_search(site: Site, seed: Int, runs: Int, confirm: Int) -> Choice {
     candidate = costs.find(least) else panic("it's one of them")
     failure = plain_failure(site, plans[candidate], seed, runs + 1, runs + confirm)
       else return Choice { ..choice, recommended: candidate }
-    choice.dropped.push(Dropped { candidate, failure })
+    choice.dropped.push(Dropped { plan: candidate, failure })
     costs[candidate] = none
   }
 
