@@ -969,3 +969,54 @@ test "a late order doesn't stop the backup supplier, and isn't placed again" wit
       """,
   )
 }
+
+// Of its four plans, "lean" misses a limit, and "thin" and "steady" first fail in run 7.
+fn lucky_lab() -> Site {
+  daily = Order { ..order_on_march_1, every_days: 1, flasks: 1 }
+  var site = bare_lab(60, Plan { name: "daily", orders: [daily] })
+  targets: List<(Text, Volume)> = [("lean", 60), ("steady", 150), ("thin", 100)]
+  for (name, top_up_to) in targets {
+    site.plans.push(Plan { name, orders: [Order { ..weekly_top_up, top_up_to }] })
+  }
+
+  site.experiments = [Vessel { ..sites.read(lab_file).experiments[0], recovered_percent: 0 }]
+  site.suppliers[0].delays = Delays { percent: 20, up_to_days: 15 }
+  site.scenarios = [Scenario { name: "late", late_days: 5, limits: Limits { max_idle_days: 15 } }]
+  site
+}
+
+test "compare drops the plans that were only lucky" with machine {
+  expect_output(
+    json.encode(lucky_lab()),
+    "compare site.json --runs 2",
+    """
+      2027-03-01 to 2027-04-29, 2 runs, seed 1
+
+      Scenario: normal
+                       Bought   Lost  Of which   Left  Reserve   Reserve  Idle  Failed  Worst
+      Plan       Cost       L      L  overflow      L     days  at worst  days    runs    run
+      daily   115,500   2,750  1,127         0  1,701     17.0        17   0.0       0      1
+      lean     26,900     650    554         0    178     17.0        17   0.0       0      1
+      steady   30,900     750    601         0    231     17.0        17   0.0       0      1
+      thin     26,800     650    578         0    154     17.0        17   0.0       0      1
+
+      Scenario: late
+                       Bought   Lost  Of which   Left  Reserve   Reserve  Idle  Failed  Worst
+      Plan       Cost       L      L  overflow      L     days  at worst  days    runs    run
+      daily   106,050   2,525  1,003         0  1,601     12.0        12   3.0       0      1
+      lean     16,400     400    408         0     80     12.0        12  30.5       0      1
+      steady   26,650     650    573         0    159     12.0        12   2.0       0      1
+      thin     22,550     550    523         0    111     12.0        12  10.5       0      1
+
+      Figures are means over the runs. Reserve days is a run's lowest point. Idle days are days that
+      experiments spent below their minimum. A run fails if a magnet falls below its own.
+
+      lean misses max_idle_days in "late".
+      Dropped: thin, which failed run 7 in "late".
+      Dropped: steady, which failed run 7 in "late".
+      Recommended: daily, the cheapest in normal supply of those with no failed run or missed limit.
+      Its experiments fare worst in "late", with 3.0 idle days.
+
+      """,
+  )
+}
