@@ -289,17 +289,6 @@ pub fn recommend(site: Site, records: [Record]) -> Size? {
   ranking(site, records).first()
 }
 
-// From the runs to the recommendation: the plan kept every magnet cold in every run that was asked
-// for, in normal supply and in each of the site's scenarios.
-pub proof fn recommended_plan_stays_cold(site: Site, seed: Int, runs: RunCount) {
-  claim if compare(site, seed, runs) returns records
-      and recommend(site, records) returns some(chosen) {
-    every scenario in every_scenario(site) {
-      every number in 1..=runs { stays_cold(site, site.plans[chosen], scenario, seed, number) }
-    }
-  }
-}
-
 proof fn a_failure_is_counted(
   site: Site,
   plan: Plan,

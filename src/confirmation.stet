@@ -142,3 +142,17 @@ pub fn choose(
 
   Choice { passed: passing.size, dropped, recommended: none }
 }
+
+// From the runs to the recommendation: the plan kept every magnet cold in every run, confirming
+// runs included, in normal supply and in each of the site's scenarios.
+pub proof fn recommended_plan_stays_cold(
+  site: Site,
+  seed: Int,
+  runs: RunCount,
+  confirm: ConfirmCount,
+) {
+  claim if comparison.compare(site, seed, runs) returns records
+      and comparison.recommend(site, records) returns some(chosen) {
+    survives_all(site, site.plans[chosen], seed, 0, runs + confirm)
+  }
+}
