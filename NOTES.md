@@ -16,11 +16,11 @@
 4. No magnet is left to fall below its minimum while there is liquid in the flasks to give it.
 5. Optional experiments never draw on the protected reserve.
 6. The same seed gives the same forecast, and every plan meets the same delays and breakdowns.
-7. Nothing is recommended that missed a limit, or let a magnet fall below its minimum in any run,
-   confirming runs included, however cheap it is.
+7. Neither `compare` nor `search` recommends anything that missed a limit, or let a magnet fall below
+   its minimum in any run, confirming runs included, however cheap it is.
 8. A shortage's fills never cut the days of reserve by more than the one day that rounding a transfer
    can cost.
-9. Every candidate that's cheaper than the recommended one failed a run or missed a limit.
+9. Every plan or candidate that's cheaper than the recommended one failed a run or missed a limit.
 10. A candidate, written out as a plan, gets exactly the same figures from `compare`.
 11. A fill that's put off isn't forgotten: the vessel stays due until it has been filled.
 12. A site with no `fill_days`, or with all seven, never has a fill put off, and gets exactly the answers
@@ -74,8 +74,7 @@
 - The compressor and the liquefier break independently, even if their `breakdowns` are equal.
 - With no `recovery`, any gas that a vessel's `recovered_percent` sends to the bag overflows.
 - The scenario "normal" is always run. It has the suppliers' own delays, and the breakdowns.
-- The worst run has the most days below a minimum, and then the lowest reserve. Of plans that cost
-  the same, the first listed is recommended.
+- The worst run has the most days below a minimum, and then the lowest reserve.
 - A site is refused if a vessel's minimum or boil-off is 0, if a magnet wouldn't last a day from
   full, if an order comes before the start, or if a liquefier has no campus flasks to fill.
 - A site is also refused if any scenario's `until` is before the start, its `from` is after the last
@@ -86,16 +85,17 @@
 - A limit can't be negative, but may be more than any plan could reach. `min_left` is for the whole
   campus, so it may be over 100,000 litres.
 - `compare` lists the misses of just the plans with no failed run, and words its verdict differently
-  only if it lists one. Its CSV lists none, but marks the same plan.
+  only if it lists one. A dropped plan doesn't change the wording. Its CSV lists neither.
 - Every command refuses a site if any plan's `vary` has an empty list, a value that its field couldn't
   have, or a list for a field that its order lacks. Any plan may vary `stagger_days`.
 - A plan with no lists, even one with an empty `vary`, has only candidate 0. Candidate 0's value for
   each list is the one that's written in the plan, whether or not the list has it.
 - Only `search` refuses a plan with over 10,000 combinations. Candidate 0 isn't one of those, and
   repeats are.
-- A search takes the candidates that pass by their unrounded cost in normal supply, and then by number.
-  A dropped one is reported with its earliest failed run, and the first scenario in which that failed.
+- The plans or candidates that pass are confirmed in order of their unrounded cost in normal supply,
+  and then as listed or numbered. A dropped one is reported with its earliest failed run, and the first
+  scenario in which that failed.
 - A search's counts have thousands commas, as in "10,001 candidates" and "in 2,200 runs". Values, and
   the number that names a candidate or a run, don't. Its tables are written just as `compare`'s are.
-- A search's CSV has the figures over `--runs`, so a dropped candidate shows no failed run there. It
-  marks the candidate that's recommended after the confirming runs.
+- Tables and CSV have the figures over `--runs`, so a dropped plan or candidate shows no failed run
+  there. The CSV marks the one that's recommended after the confirming runs, if any.

@@ -16,7 +16,10 @@ plans by cost, gas lost and days of reserve.
   minimum, and miss none of the site file's limits. It lists the misses of plans with no failed run.
   More runs find rarer failures, so they can rule more plans out.
 - `search` tries every combination of the values that a plan's `vary` lists, and recommends the
-  cheapest that passes and then survives 2,000 more runs, or `--confirm M`.
+  cheapest that passes.
+- Both confirm their choice on 2,000 more runs, or `--confirm M`. One that fails a confirming run is
+  listed as dropped, with the run and the scenario to `trace`, and the next cheapest is tried. Limits
+  aren't judged on those runs, and they're left out of the tables and the CSV's figures.
 - `trace` tells the story of one of those runs, such as the one in the "Worst run" column, and ends
   with the account of every litre. With `--candidate N` it follows one of a search's candidates.
 - All take `--seed N` and `--csv`. They exit with 0 even if nothing is recommended, with 2 for a wrong
@@ -31,6 +34,10 @@ Part of the example's comparison, in which staggering the same fills loses less 
     top-up     152,836   2,756  2,696     1,217  1,635     30.0        18  13.4       0     20
     staggered  145,308   2,545  2,473       988  1,650     25.8        11  10.7       0    191
     backup     154,547   2,603  2,502     1,014  1,675     25.7        11   6.8       0    191
+
+    Dropped: staggered, which failed run 236 in "cut off".
+    Recommended: backup, the cheapest in normal supply of those with no failed run.
+    Its experiments fare worst in "late", with 17.8 idle days.
 
 Cost is flasks, delivery fees, rent and liquefying. "Left" is the helium on campus at the end, which
 isn't taken off the cost. Days of reserve are how long the magnets could stay at their minimum or
@@ -74,10 +81,9 @@ fastest. Part of what `search examples/campus.json --plan backup` prints:
 The example has no limits, so that saving comes partly from idler experiments and less helium left.
 A site that had `"limits": {"max_idle_days": 15}` would rule #38 out.
 
-A candidate that passes and then fails a confirming run is listed as dropped, with the run and the
-scenario to `trace`, and the next cheapest is tried. Limits aren't judged on those runs. `--csv` has
-every candidate's figures and values. A search takes up to 10,000 combinations, and each takes as long
-as a plan does in `compare`: on four cores these 55 take 3 seconds, so 10,000 would take ten minutes.
+`--csv` has every candidate's figures and values. A search takes up to 10,000 combinations, and each
+takes as long as a plan does in `compare`: on four cores these 55 take 3 seconds, so 10,000 would take
+ten minutes.
 
 ## The site file
 Start from [examples/campus.json](examples/campus.json). Helium is in litres of liquid, to three
@@ -130,8 +136,8 @@ The proofs are about forecasts that finish. These limits apply to all the rules 
 | **Experiments** never take the flasks below the reserve. A day on which one is filled ends with all but one of the reserve's days still in hand. In a shortage they get nothing until every magnet is full. Otherwise, on a fill day, those that are due are filled as far as the reserve allows, and no others. | The order in which they're served. |
 | **The bag** overflows only when it's full and the compressor can take no more. | That this rule is given the site's sizes and rates and the day's breakdowns, and that its answer is what's recorded. |
 | **Failed runs.** A run lasts the site's `days`, and fails just if one of them ends with a magnet below its minimum. Failed runs are counted exactly, in every scenario, and every plan meets the same delays and breakdowns. | |
-| **The recommendation.** A plan passes if it has no failed run, and its figures meet the site's limits in normal supply and each scenario's in that scenario. If any plan passes, `compare` recommends the one that's cheapest in normal supply. Otherwise it recommends none. | Which misses are listed, and which plan wins a tie. |
-| **The search** gets its figures just as `compare` does. The candidate that it recommends passes, and has no failed confirming run. Every one that's cheaper, or as cheap with a lower number, failed a run or missed a limit. If none is recommended, they all did. The run and scenario given for a dropped one are its first failure. | Making and numbering the candidates, that one gets the same figures when it's written out as a plan by itself, the counts, the order of the dropped ones, and which plans are refused. |
+| **The recommendation.** A plan passes if it has no failed run, and its figures meet the site's limits in normal supply and each scenario's in that scenario. What `compare` recommends passes, and has no failed confirming run. Every plan that's cheaper in normal supply, or as cheap and listed earlier, failed a run or missed a limit. If none is recommended, they all did. The run and scenario given for a dropped one are its first failure. | Which misses are listed, and the order of the dropped ones. |
+| **The search** gets its figures, and chooses among its candidates, just as `compare` does among plans. A tie goes to the lower number. | Making and numbering the candidates, that one gets the same figures when it's written out as a plan by itself, the counts, and which plans are refused. |
 
 Besides cases worked out by hand, the tests compare every day of a forecast with a separate, plain
 model, src/model.tests, on made-up sites with several magnets and suppliers, with and without

@@ -277,18 +277,6 @@ pub fn ranking(site: Site, records: [Record]) -> List<Size> {
   passing.sorted_by(at => (records[at][0].cost, at))
 }
 
-// Returns the position of the cheapest plan that passes.
-pub fn recommend(site: Site, records: [Record]) -> Size? {
-  claim if result is some(chosen) { chosen < records.size and passes(site, records[chosen]) }
-  claim every record in records {
-    if passes(site, record) {
-      result is some(chosen) and records[chosen][0].cost <= record[0].cost
-    }
-  }
-
-  ranking(site, records).first()
-}
-
 proof fn a_failure_is_counted(
   site: Site,
   plan: Plan,

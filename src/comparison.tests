@@ -72,13 +72,13 @@ test "a plan's results don't depend on the plans beside it, or on its place amon
   expect compare(site, seed, 3) == [before[1], before[0], before[0]]
 }
 
-test "the cheapest safe plan is recommended, and one failed run in any scenario rules a plan out" {
+test "the cheapest safe plan comes first, and one failed run in any scenario rules a plan out" {
   risky: Record = [Totals { cost: 1 }, Totals { failed_runs: 1 }]
   dear: Record = [Totals { cost: 9 }, Totals { cost: 1 }]
   fair: Record = [Totals { cost: 5 }, Totals { cost: 7 }]
   site = sites.read(small_file)
-  expect recommend(site, [risky, dear, fair, fair]) == 2
-  expect recommend(site, [risky]) is none and recommend(site, []) is none
+  expect ranking(site, [risky, dear, fair, fair]) == [2, 3, 1]
+  expect ranking(site, [risky]).is_empty() and ranking(site, []).is_empty()
 }
 
 const modest = Limits { max_idle_days: 5, min_reserve_days: 9, min_left: 200 }

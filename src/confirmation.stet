@@ -152,7 +152,8 @@ pub proof fn recommended_plan_stays_cold(
   confirm: ConfirmCount,
 ) {
   claim if comparison.compare(site, seed, runs) returns records
-      and comparison.recommend(site, records) returns some(chosen) {
+      and choose(site, records, seed, runs, confirm) returns choice
+      and choice.recommended is some(chosen) {
     survives_all(site, site.plans[chosen], seed, 0, runs + confirm)
   }
 }

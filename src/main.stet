@@ -19,9 +19,10 @@ type Command =
   | trace(site: cli.File, Trace)      // follow one run of one plan, day by day
 
 data Compare {
-  runs: RunCount = 200,  // how many runs of delays and breakdowns to try
-  seed: Int = 1,         // the same seed gives the same runs
-  csv: Bool,             // print CSV
+  runs: RunCount = 200,          // how many runs of delays and breakdowns to try
+  confirm: ConfirmCount = 2000,  // how many more runs the recommended plan has to survive
+  seed: Int = 1,                 // the same seed gives the same runs
+  csv: Bool,                     // print CSV
 }
 
 data Search {
@@ -49,8 +50,9 @@ fn output(command: Command) -> Text {
     :compare(file, options) => {
       site = sites.read(io.read(file.path()))
       records = comparison.compare(site, options.seed, options.runs)
-      if options.csv { return spreadsheet.of_comparison(site, records) }
-      report.text(site, options.seed, options.runs, records)
+      choice = confirmation.choose(site, records, options.seed, options.runs, options.confirm)
+      if options.csv { return spreadsheet.of_comparison(site, records, choice) }
+      report.text(site, options.seed, options.runs, records, choice)
     }
     :search(file, options) => {
       site = sites.read(io.read(file.path()))

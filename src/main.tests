@@ -119,7 +119,8 @@ test "a damaged site file is refused or forecast, and never crashes" (
   index = Int(position) % file.size
   if new_byte is some(byte) { file[index] = byte } else { file.truncate(index) }
   site = sites.read(file) catch _ { return }
-  _ = report.text(site, 1, 1, comparison.compare(site, 1, 1))
+  records = comparison.compare(site, 1, 1)
+  _ = report.text(site, 1, 1, records, confirmation.choose(site, records, 1, 1, 1))
 }
 
 test "a reader that goes away ends the tool with 141" with machine {
@@ -1019,4 +1020,46 @@ test "compare drops the plans that were only lucky" with machine {
 
       """,
   )
+}
+
+test "compare confirms on just the runs that follow, and its CSV marks the confirmed plan"
+    with machine {
+  with_site(json.encode(lucky_lab()), () => {
+    unconfirmed = run_command("compare site.json --runs 2 --confirm 4 --csv").stdout
+    confirmed = run_command("compare site.json --runs 2 --confirm 5 --csv").stdout
+    expect marked_plans(unconfirmed) == ["thin", "thin"]
+    expect marked_plans(confirmed) == ["daily", "daily"]
+    expect confirmed.replace(",yes", ",no") == unconfirmed.replace(",yes", ",no")
+    expect run_command("compare site.json --confirm -1").stderr.contains("--confirm")
+    expect run_command("compare --help").stdout.contains("(2000 by default)")
+  })
+}
+
+fn marked_plans(sheet: Str) -> List<Text> {
+  sheet.lines().filter(row => row.ends_with(",yes")).map(row => "{row.split(',').list()[1]}")
+}
+
+test "compare recommends nothing if every plan that passed is dropped" with machine {
+  var site = lucky_lab()
+  site.plans = [site.plan("lean"), site.plan("thin")]
+  with_site(json.encode(site), () => {
+    expect marked_plans(run_command("compare site.json --runs 2 --csv").stdout).is_empty()
+    expect run_command("compare site.json --runs 2").stdout.ends_with("""
+
+      lean misses max_idle_days in "late".
+      Dropped: thin, which failed run 7 in "late".
+      No plan is recommended: each had a failed run or missed a limit.
+
+      """)
+  })
+
+  site.plans = [site.plan("thin")]
+  with_site(json.encode(site), () => {
+    expect run_command("compare site.json --runs 2").stdout.ends_with("""
+
+      Dropped: thin, which failed run 7 in "late".
+      No plan is recommended: each let a magnet fall below its minimum in some run.
+
+      """)
+  })
 }

@@ -1,7 +1,7 @@
 // Words a comparison or a search for the purchasing office.
 import unicode { Align }
 import ./comparison { Record, RunCount, Totals }
-import ./confirmation { ConfirmCount }
+import ./confirmation { Choice, ConfirmCount }
 import ./search { Search }
 import ./sites { Site }
 import ./units { quotient_text }
@@ -33,8 +33,8 @@ const legend = """
   experiments spent below their minimum. A run fails if a magnet falls below its own.
   """
 
-pub fn text(site: Site, seed: Int, runs: RunCount, records: [Record]) -> Text {
-  "{tables(site, seed, runs, records)}\n{verdict(site, records)}"
+pub fn text(site: Site, seed: Int, runs: RunCount, records: [Record], choice: Choice) -> Text {
+  "{tables(site, seed, runs, records)}\n{verdict(site, records, choice)}"
 }
 
 fn tables(site: Site, seed: Int, runs: RunCount, records: [Record]) -> Text {
@@ -53,26 +53,44 @@ fn tables(site: Site, seed: Int, runs: RunCount, records: [Record]) -> Text {
   "{page}\n{legend}\n"
 }
 
-fn verdict(site: Site, records: [Record]) -> Text {
-  var missed = ""
-  for at, record in records {
-    if comparison.has_failed_run(record) { continue }
-    for miss in comparison.misses(site, record) {
-      missed.add("{site.plans[at].name} misses {miss.limit.name} in \"{miss.scenario}\".\n")
-    }
-  }
-
-  chosen = comparison.recommend(site, records) else {
+fn verdict(site: Site, records: [Record], choice: Choice) -> Text {
+  missed = miss_lines(site, records)
+  ruled_out = missed + dropped_lines(site, choice)
+  chosen = choice.recommended else {
     if missed.is_empty() {
-      return "No plan is recommended: each let a magnet fall below its minimum in some run.\n"
+      return "{ruled_out}No plan is recommended: each let a magnet fall below its minimum in some run.\n"
     }
 
-    return "{missed}No plan is recommended: each had a failed run or missed a limit.\n"
+    return "{ruled_out}No plan is recommended: each had a failed run or missed a limit.\n"
   }
 
   faults = if missed.is_empty() { "failed run" } else { "failed run or missed limit" }
-  choice = "Recommended: {site.plans[chosen].name}, the cheapest in normal supply of those with no {faults}."
-  "{missed}{choice}\n{idle_warning(site, records[chosen])}"
+  advice = "Recommended: {site.plans[chosen].name}, the cheapest in normal supply of those with no {faults}."
+  "{ruled_out}{advice}\n{idle_warning(site, records[chosen])}"
+}
+
+fn miss_lines(site: Site, records: [Record]) -> Text {
+  var lines = ""
+  for at, record in records {
+    if comparison.has_failed_run(record) { continue }
+    for miss in comparison.misses(site, record) {
+      lines.add("{site.plans[at].name} misses {miss.limit.name} in \"{miss.scenario}\".\n")
+    }
+  }
+
+  lines
+}
+
+fn dropped_lines(site: Site, choice: Choice) -> Text {
+  all_scenarios = site.all_scenarios()
+  var lines = ""
+  for dropped in choice.dropped {
+    name = site.plans[dropped.plan].name
+    scenario = all_scenarios[dropped.failure.scenario].name
+    lines.add("Dropped: {name}, which failed run {dropped.failure.run} in \"{scenario}\".\n")
+  }
+
+  lines
 }
 
 // A plan can keep its magnets cold by starving the experiments, so the office is told of that.
@@ -101,14 +119,7 @@ fn eliminations(found: Search) -> Text {
     "{(tried - failed - passed).with_commas()} more missed a limit, and {passed.with_commas()} passed.\n"
   )
 
-  all_scenarios = found.site.all_scenarios()
-  for dropped in found.choice.dropped {
-    name = found.site.plans[dropped.plan].name
-    scenario = all_scenarios[dropped.failure.scenario].name
-    lines.add("Dropped: {name}, which failed run {dropped.failure.run} in \"{scenario}\".\n")
-  }
-
-  lines
+  lines + dropped_lines(found.site, found.choice)
 }
 
 fn search_verdict(found: Search, runs: RunCount, confirm: ConfirmCount) -> Text {

@@ -26,8 +26,20 @@ fn records() -> List<Record> {
   [[totals(1000, 80), totals(900, 60, failed_runs: 3)], [totals(2000, 15), totals(1900, 45)]]
 }
 
+// The choice with no confirming runs.
+fn choice(site: Site, figures: [Record]) -> Choice { confirmation.choose(site, figures, 4, 10, 0) }
+
+fn verdict_on(site: Site, figures: [Record]) -> Text {
+  verdict(site, figures, choice(site, figures))
+}
+
+fn csv_of(site: Site) -> Text {
+  spreadsheet.of_comparison(site, records(), choice(site, records()))
+}
+
 test "each figure is in its own cell, and the plan that's named is the one that never failed" {
-  expect text(sites.read(small_file), 4, 10, records()) == """
+  site = sites.read(small_file)
+  expect text(site, 4, 10, records(), choice(site, records())) == """
     2027-01-01 to 2027-01-06, 10 runs, seed 4
 
     Scenario: normal
@@ -51,7 +63,7 @@ test "each figure is in its own cell, and the plan that's named is the one that 
 }
 
 test "the CSV has the same figures, and marks the same plan" {
-  expect spreadsheet.of_comparison(sites.read(small_file), records()).lines()[1..] == [
+  expect csv_of(sites.read(small_file)).lines()[1..] == [
     "normal,one,1000.00,500.000,400.000,300.000,200.000,12.50,9,8.00,0,7,no",
     "normal,none,2000.00,500.000,400.000,300.000,200.000,12.50,9,1.50,0,7,yes",
     "late,one,900.00,500.000,400.000,300.000,200.000,12.50,9,6.00,3,7,no",
@@ -63,20 +75,20 @@ test "misses are listed only for plans with no failed run" {
   var site = sites.read(small_file)
   site.limits.max_idle_days = 1
   site.scenarios[0].limits.min_reserve_days = 10
-  expect verdict(site, records()) == """
+  expect verdict_on(site, records()) == """
     none misses max_idle_days in "normal".
     none misses min_reserve_days in "late".
     No plan is recommended: each had a failed run or missed a limit.
 
     """
-  expect not spreadsheet.of_comparison(site, records()).contains("yes")
+  expect not csv_of(site).contains("yes")
 }
 
 test "the verdict's wording changes only if a miss is listed" {
   var site = sites.read(small_file)
   site.limits.max_idle_days = 2  // Only the plan that failed misses this.
-  expect verdict(site, records()) == verdict(sites.read(small_file), records())
-  expect verdict(site, [records()[0], records()[0]])
+  expect verdict_on(site, records()) == verdict_on(sites.read(small_file), records())
+  expect verdict_on(site, [records()[0], records()[0]])
     == "No plan is recommended: each let a magnet fall below its minimum in some run.\n"
 }
 

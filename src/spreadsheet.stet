@@ -2,6 +2,7 @@
 import csv
 import ./candidates { Setting }
 import ./comparison { Record }
+import ./confirmation { Choice }
 import ./forecast
 import ./luck { Luck }
 import ./plans { Plan }
@@ -12,9 +13,9 @@ import ./units { quotient_text }
 
 fn new_sheet() -> csv.Writer { csv.Writer.for_people(',', line_ending: :lf) }
 
-pub fn of_comparison(site: Site, records: [Record]) -> Text {
+pub fn of_comparison(site: Site, records: [Record], choice: Choice) -> Text {
   no_settings = List.filled(site.plans.size, List<Setting>())
-  of_plans(site, records, comparison.recommend(site, records), no_settings)
+  of_plans(site, records, choice.recommended, no_settings)
 }
 
 pub fn of_search(found: Search) -> Text {

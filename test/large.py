@@ -42,6 +42,7 @@ def check_example():
     results = rows(site, "compare", "--seed", "7")
     assert results == rows(site, "compare", "--seed", "7")
     assert results != rows(site, "compare", "--seed", "8")
+    assert {row["plan"] for row in results if row["recommended"] == "yes"} == {"backup"}
 
     # Tracing the worst run shows the same run that compare saw.
     for row in results:
@@ -56,7 +57,7 @@ def check_backup_supplier():
     site["scenarios"] = [{"name": "late", "suppliers": ["National"], "late_days": 180},
                          {"name": "nothing", "suppliers": ["National"], "flasks_per_month": 0}]
     site["plans"] = [plan for plan in site["plans"] if plan["name"] == "backup"]
-    _, late, nothing = [Decimal(row["idle_days"]) for row in rows(site, "compare")]
+    _, late, nothing = [Decimal(row["idle_days"]) for row in rows(site, "compare", "--confirm", "0")]
     assert late < nothing + 5, (late, nothing)
 
 
@@ -70,10 +71,10 @@ def check_fill_days():
 
     # With all seven or none, these are the figures that README.md had before there were fill days.
     site["fill_days"] += ["Saturday", "Sunday"]
-    page = helium(site, "compare")
+    page = helium(site, "compare", "--confirm", "0")
     assert "staggered  137,342   2,344  2,320       844  1,608     24.5        11  12.8" in page
     del site["fill_days"]
-    assert helium(site, "compare") == page
+    assert helium(site, "compare", "--confirm", "0") == page
 
 
 def check_large_campus():
@@ -86,7 +87,7 @@ def check_large_campus():
     site["plans"] = [{"name": "large", "stagger_days": 1, "orders": [
         {"supplier": "National", "first": site["start"], "every_days": 7, "top_up_to": 40000}]}]
     check_balance(site, "large")
-    assert len(rows(site, "compare", "--runs", "4")) == 4
+    assert len(rows(site, "compare", "--runs", "4", "--confirm", "4")) == 4
 
 
 def check_limits():
@@ -104,7 +105,7 @@ def check_limits():
         {"supplier": "National", "first": site["start"], "every_days": 1, "flasks": 1000}]}]
     check_balance(site, "limits")
     assert "Total accounted for" in helium(site, "trace", "--plan", "limits")
-    [row] = rows(site, "compare", "--runs", "2")
+    [row] = rows(site, "compare", "--runs", "2", "--confirm", "2")
     assert Decimal(row["cost"]) == 3660 * (1000 * most * dearest + dearest), row
 
 
