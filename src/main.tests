@@ -8,7 +8,7 @@ import ./recovery { Breakdowns, Compressor, Liquefier, Recovery }
 import ./samples { lab_file, small_file }
 import ./scenarios { Scenario }
 import ./sites { CampusFlasks, Site }
-import ./suppliers { Delays, Order, OrderLists, Supplier }
+import ./suppliers { Delays, Expected, Order, OrderLists, Supplier }
 import ./units { Interval, Litres, Name, Volume }
 import ./vessels { PositiveVolume, Vessel }
 
@@ -1062,4 +1062,40 @@ test "compare recommends nothing if every plan that passed is dropped" with mach
 
       """)
   })
+}
+
+fn expect_every_command_refuses(site: Site, message: Str) {
+  with_site(json.encode(site), () => {
+    expect run_command("compare site.json") == refused(message)
+    expect run_command("search site.json --plan steady") == refused(message)
+    expect run_command("trace site.json --plan steady") == refused(message)
+  })
+}
+
+const steady = Plan { name: "steady", orders: [Order { ..weekly_top_up, top_up_to: 90 }] }
+
+test "every command refuses a delivery on order after the last day" with machine {
+  var site = bare_lab(42, steady)
+  site.suppliers[0].on_order = [Expected { arrives: site.date(42), flasks: 2 }]
+  expect_every_command_refuses(
+    site,
+    `supplier "Gasco": a delivery on order arrives after the last day, 2027-04-11`,
+  )
+}
+
+test "every command refuses a mistyped year in any plan's order, or in its list" with machine {
+  mistyped = Date { year: 2028, month: 3, day: 1 }
+  order = Order { ..order_on_march_1, flasks: 1, vary: OrderLists { first: [march(1), mistyped] } }
+  var site = bare_lab(42, steady)
+  site.plans.push(Plan { name: "extra", orders: [order] })
+  expect_every_command_refuses(
+    site,
+    `plan "extra", vary.first: an order on 2028-03-01 is after the last day, 2027-04-11`,
+  )
+
+  site.plans[1].orders = [Order { ..order_on_march_1, first: mistyped }]
+  expect_every_command_refuses(
+    site,
+    `plan "extra": an order on 2028-03-01 is after the last day, 2027-04-11`,
+  )
 }
