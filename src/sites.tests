@@ -1,4 +1,5 @@
 import ./samples { small_file }
+import ./suppliers { Expected, OrderLists }
 
 // Returns the message for the small site with one edit.
 fn refusal(before: Str, after: Str) -> Text {
@@ -80,7 +81,7 @@ test "every magnet, supplier, plan and order is checked, and not only the first"
   expect refusal_after((edit site) => site.magnets.push(fast))
     == `magnet "fast" would fall below its minimum within a day of being filled`
 
-  arrived = suppliers.Expected { arrives: samples.day(-1), flasks: 1 }
+  arrived = Expected { arrives: samples.day(-1), flasks: 1 }
   spot = Supplier { ..samples.supplier, name: "spot", on_order: [arrived] }
   expect refusal_after((edit site) => site.suppliers.push(spot))
     == `supplier "spot": a delivery on order arrives before the start`
@@ -114,6 +115,42 @@ test "a scenario is accepted just if it would affect an order on one of the fore
 
   message = refusal_after((edit changed) => changed = copy site)
   expect if can_apply { message == "accepted" } else { message.starts_with(`scenario "tried": `) }
+}
+
+// Each date is tried in each place, after a good one, and on a site of one day and of six.
+test "a delivery or an order is accepted just if its date is one of the forecast's days" {
+  var site = read(small_file)
+  site.days = each(1, 6)
+  site.suppliers.push(Supplier { ..samples.supplier, name: "spot" })
+  date = samples.day(each(-365, -1, 0, 1, 5, 6, 365))
+  good = samples.order(site.start, 1)
+  culprit = match each(0..4) {
+    0 => {
+      site.suppliers[1].on_order =
+        [site.start, date].map(arrives => Expected { arrives, flasks: 1 })
+      `supplier "spot"`
+    }
+    1 => {
+      site.plans[1].orders = [good, Order { ..good, first: date }]
+      `plan "none"`
+    }
+    2 => {
+      site.plans[1].orders = [good, Order { ..good, first: date, every_days: 1 }]
+      `plan "none"`
+    }
+    else => {
+      site.plans[1].orders = [
+        good,
+        Order { ..good, vary: OrderLists { first: [site.start, date] } },
+      ]
+      `plan "none"`
+    }
+  }
+
+  days = List.filled_by(site.days, number => site.date(number))
+  message = refusal_after((edit changed) => changed = copy site)
+  expect if days.has(date) { message == "accepted" } else { message.starts_with(culprit) }
+  if date > days[site.days - 1] { expect message.ends_with("last day, {days[site.days - 1]}") }
 }
 
 expect read(small_file.replace(`"urgent_days": 1,`, "")).urgent_days == 3
