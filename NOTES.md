@@ -76,7 +76,10 @@
 - The scenario "normal" is always run. It has the suppliers' own delays, and the breakdowns.
 - The worst run has the most days below a minimum, and then the lowest reserve.
 - A site is refused if a vessel's minimum or boil-off is 0, if a magnet wouldn't last a day from
-  full, if an order comes before the start, or if a liquefier has no campus flasks to fill.
+  full, or if a liquefier has no campus flasks to fill.
+- Every command refuses an `on_order` delivery or an order's `first`, also in `vary`, that's before the
+  start or after the last day. The message names the supplier or plan, and for a late one the last day.
+  An order may still arrive after the last day.
 - A site is also refused if any scenario's `until` is before the start, its `from` is after the last
   day, or its `suppliers` is empty. One day of overlap is enough, even if no order falls in it, since
   a plan may really dodge it.

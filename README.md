@@ -97,9 +97,9 @@ currency. Fields in brackets may be left out.
 | Campus flasks, which the liquefier fills | [`count`], `capacity`, [`level`] and `boil_off_per_day`, for each flask. |
 | Recovery | What the `bag` and the `cylinders` hold, [`in_cylinders`] at the start, the `fill_hours` in which a day's fills release their gas, `flask_recovered_percent`, a `compressor` and [a `liquefier`]. |
 | A compressor or a liquefier | `litres_per_day`, and the liquefier's `cost_per_litre`. With [`breakdowns`] it has one chance in `every_days` of breaking on each day that it isn't being repaired, and is then down for 1 to `up_to_days` days. |
-| A supplier | `name`, `flask_litres`, `flask_boil_off_per_day`, `price_per_litre`, `lead_days`, [`delivery_fee`], [`rent_per_flask_day`], the [`heel`] that goes back in each flask, and [`min_flasks`] and [`max_flasks`] (up to 1,000) for an order. With [`delays`], `percent` of orders are 1 to `up_to_days` days late. [`on_hand`] lists the levels of its flasks on campus, and [`on_order`] lists deliveries to come, each with `arrives` and `flasks`. |
-| A plan | `name` and `orders`. Fills begin on [`first_fill`], or at the start, and each vessel's first fill is [`stagger_days`] after the one listed before it. [`vary`] may have a list of values for `stagger_days`. |
-| An order | `supplier`, the date of the `first`, and [`every_days`] if it repeats. It has either a number of `flasks`, or `top_up_to`, the litres to have in flasks or on the way. An order is overdue from the day after its date plus `lead_days`. A top-up counts its own supplier's overdue flasks, but not another's, even on the morning that they arrive. [`vary`] may have a list of values for any of `first`, `every_days`, `flasks` and `top_up_to` that the order has. |
+| A supplier | `name`, `flask_litres`, `flask_boil_off_per_day`, `price_per_litre`, `lead_days`, [`delivery_fee`], [`rent_per_flask_day`], the [`heel`] that goes back in each flask, and [`min_flasks`] and [`max_flasks`] (up to 1,000) for an order. With [`delays`], `percent` of orders are 1 to `up_to_days` days late. [`on_hand`] lists the levels of its flasks on campus, and [`on_order`] lists deliveries to come, each with `arrives`, which has to be one of the forecast's days, and `flasks`. |
+| A plan | `name` and `orders`. Fills begin on [`first_fill`], or at the start, and each vessel's first fill is [`stagger_days`] after the one listed before it. A `first_fill` after the last day turns the fill calendar off, so vessels are filled only when they're urgent, or in a shortage. [`vary`] may have a list of values for `stagger_days`. |
+| An order | `supplier`, the date of the `first`, which has to be one of the forecast's days, and [`every_days`] if it repeats. It has either a number of `flasks`, or `top_up_to`, the litres to have in flasks or on the way. An order is overdue from the day after its date plus `lead_days`. A top-up counts its own supplier's overdue flasks, but not another's, even on the morning that they arrive. [`vary`] may have a list of values for any of `first`, `every_days`, `flasks` and `top_up_to` that the order has, and they obey the same rules. |
 | A scenario | `name`. Orders placed from [`from`] until [`until`] with its [`suppliers`] are [`late_days`] later, and each supplier sends no more than [`flasks_per_month`] for one calendar month's orders. By default it covers every date and supplier. It's refused if its dates miss the forecast, or its `suppliers` is empty. Its [`limits`] are for it alone. |
 | Limits | [`max_idle_days`] for the mean idle days, [`min_reserve_days`] for the reserve at worst, and [`min_left`] for the mean litres left, which may be over 100,000. Days are whole, and none may be negative. Figures are judged unrounded, and equalling a limit meets it. |
 

@@ -38,8 +38,7 @@ pub fn text(site: Site, seed: Int, runs: RunCount, records: [Record], choice: Ch
 }
 
 fn tables(site: Site, seed: Int, runs: RunCount, records: [Record]) -> Text {
-  var page =
-    "{site.start} to {site.date(site.days - 1)}, {runs.with_noun("run", "runs")}, seed {seed}\n"
+  var page = "{site.start} to {site.last_day()}, {runs.with_noun("run", "runs")}, seed {seed}\n"
   alignments = [Align.left] + List.filled(headings[0].size - 1, Align.right)
   for scenario_at, scenario in site.all_scenarios() {
     var rows = headings

@@ -70,6 +70,8 @@ pub fn Site.date(self, day: Size) -> Date {
   @start.plus_days(day) else panic("a site's days were checked to be in the calendar")
 }
 
+pub fn Site.last_day(self) -> Date { @date(@days - 1) }
+
 pub fn Site.is_fill_day(self, date: Date) -> Bool {
   claim result == any weekday in @fill_days { Int(weekday) + 1 == date.weekday() }
 
@@ -106,10 +108,9 @@ fn Site.check(self) {
   }
 
   for supplier in @suppliers {
-    refuse_if(
-      supplier.on_order.any(expected => expected.arrives < @start),
-      "supplier \"{supplier.name}\": a delivery on order arrives before the start",
-    )
+    for expected in supplier.on_order {
+      @check_date("supplier \"{supplier.name}\": a delivery on order arrives", expected.arrives)
+    }
   }
 
   for plan in @plans {
@@ -148,7 +149,13 @@ fn Site.check_order(self, place: Str, order: Order) {
 }
 
 fn Site.check_first(self, place: Str, first: Date) {
-  refuse_if(first < @start, "{place}: an order on {first} is before the start")
+  @check_date("{place}: an order on {first} is", first)
+}
+
+// A date outside the forecast is probably mistyped. `lead_in` begins the message.
+fn Site.check_date(self, lead_in: Str, date: Date) {
+  refuse_if(date < @start, "{lead_in} before the start")
+  refuse_if(date > @last_day(), "{lead_in} after the last day, {@last_day()}")
 }
 
 fn check_flasks(place: Str, supplier: Supplier, count: FlaskCount) {
@@ -166,13 +173,12 @@ fn Site.check_scenario(self, scenario: Scenario) {
     for name in names { _ = @supplier(place, name) }
   }
 
-  last_day = @date(@days - 1)
   refuse_if(
     scenario.until is some(until) and until < @start,
     "{place}: until is before the start, {@start}",
   )
   refuse_if(
-    scenario.from is some(from) and from > last_day,
-    "{place}: from is after the last day, {last_day}",
+    scenario.from is some(from) and from > @last_day(),
+    "{place}: from is after the last day, {@last_day()}",
   )
 }

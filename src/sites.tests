@@ -153,6 +153,9 @@ test "a delivery or an order is accepted just if its date is one of the forecast
   if date > days[site.days - 1] { expect message.ends_with("last day, {days[site.days - 1]}") }
 }
 
+// This turns the fill calendar off.
+expect refusal(`"first_fill": "2027-01-03"`, `"first_fill": "2028-01-03"`) == "accepted"
+
 expect read(small_file.replace(`"urgent_days": 1,`, "")).urgent_days == 3
 
 // Returns the message for the small site with these limits, which are its own or its scenario's.
