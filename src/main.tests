@@ -1099,3 +1099,111 @@ test "every command refuses a mistyped year in any plan's order, or in its list"
     `plan "extra": an order on 2028-03-01 is after the last day, 2027-04-11`,
   )
 }
+
+// Its dates are as late as they may be, and the magnet is tided over from Thursday to Sunday.
+test "compare says that its plan needs fills on days off" with machine {
+  order = Order { supplier: "Gasco", first: march(21), flasks: 1 }
+  first_fill = Date { year: 2028, month: 3, day: 1 }
+  var site = bare_lab(21, Plan { name: "p", orders: [order], first_fill })
+  site.fill_days = [:monday]
+  site.magnets[0] = Vessel {
+    ..site.magnets[0],
+    level: 100,
+    boil_off_per_day: 8,
+    fill_every_days: 28,
+  }
+
+  site.campus_flasks = [CampusFlasks { capacity: 1000, level: 1000, boil_off_per_day: 0 }]
+  site.suppliers[0].on_order = [Expected { arrives: march(21), flasks: 2 }]
+  expect_output(
+    json.encode(site),
+    "compare site.json",
+    """
+      2027-03-01 to 2027-03-21, 200 runs, seed 1
+
+      Scenario: normal
+                   Bought  Lost  Of which   Left  Reserve   Reserve  Idle  Failed  Worst
+      Plan   Cost       L     L  overflow      L     days  at worst  days    runs    run
+      p     4,100     100   197         0  1,003     89.0        89   0.0       0      1
+
+      Figures are means over the runs. Reserve days is a run's lowest point. Idle days are days that
+      experiments spent below their minimum. A run fails if a magnet falls below its own.
+
+      Recommended: p, the cheapest in normal supply of those with no failed run.
+      It needs a fill on a day off in "normal", in 200 of 200 runs.
+
+      """,
+  )
+}
+
+test "search says in which scenarios its candidate needs fills on days off, and how often"
+    with machine {
+  order = Order {
+    ..order_on_march_1,
+    first: march(4),
+    every_days: 7,
+    vary: OrderLists { flasks: [1, 3] },
+  }
+
+  var site = bare_lab(28, Plan { name: "p", orders: [order] })
+  site.fill_days = [:monday]
+  site.magnets[0] = Vessel { ..site.magnets[0], level: 80, boil_off_per_day: 7, fill_every_days: 7 }
+  site.experiments = [
+    Vessel {
+      ..site.magnets[0],
+      name: "Rig",
+      capacity: 30,
+      level: 30,
+      minimum: 10,
+      boil_off_per_day: 2,
+    },
+  ]
+  site.suppliers[0] = Supplier {
+    ..site.suppliers[0],
+    flask_litres: 70,
+    lead_days: 1,
+    on_hand: [40],
+    delays: Delays { percent: 30, up_to_days: 3 },
+  }
+
+  site.scenarios = [
+    Scenario { name: "late", late_days: 2 },
+    Scenario { name: "later", late_days: 4 },
+  ]
+  expect_output(
+    json.encode(site),
+    "search site.json --plan p --runs 10 --confirm 20",
+    """
+      2027-03-01 to 2027-03-28, 10 runs, seed 1
+
+      Scenario: normal
+                    Bought  Lost  Of which  Left  Reserve   Reserve  Idle  Failed  Worst
+      Plan    Cost       L     L  overflow     L     days  at worst  days    runs    run
+      p #0  21,660     532   341         0   335      7.9         7   0.0       0      7
+      p #1  11,020     266   304         0   106      5.3         4  10.0       0      1
+
+      Scenario: late
+                    Bought  Lost  Of which  Left  Reserve   Reserve  Idle  Failed  Worst
+      Plan    Cost       L     L  overflow     L     days  at worst  days    runs    run
+      p #0  21,660     532   333         0   343      5.9         5   0.4       0      7
+      p #1  11,020     266   299         0   112      3.6         2   9.9       0      3
+
+      Scenario: later
+                    Bought  Lost  Of which  Left  Reserve   Reserve  Idle  Failed  Worst
+      Plan    Cost       L     L  overflow     L     days  at worst  days    runs    run
+      p #0  17,100     420   330         0   234      3.9         3   8.9       0      7
+      p #1   8,700     210   273         0    82      3.1         2  18.0       0      1
+
+      Figures are means over the runs. Reserve days is a run's lowest point. Idle days are days that
+      experiments spent below their minimum. A run fails if a magnet falls below its own.
+
+      Tried 3 candidates: 0 had a failed run, 0 more missed a limit, and 3 passed.
+      Recommended: p #1, with no failed run in 30 runs.
+        order 1 flasks: 1
+      Its experiments fare worst in "later", with 18.0 idle days.
+      It needs a fill on a day off in "late", in 5 of 10 runs.
+      It needs a fill on a day off in "later", in 10 of 10 runs.
+
+      """,
+  )
+}
