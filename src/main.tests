@@ -2,6 +2,8 @@
 import json
 import time { Date }
 import server/scenarios as machine { CommandResult, run_command, start_command }
+import ./campuses
+import ./forecast
 import ./limits { Limits }
 import ./plans { Plan }
 import ./recovery { Breakdowns, Compressor, Liquefier, Recovery }
@@ -1206,4 +1208,52 @@ test "search says in which scenarios its candidate needs fills on days off, and 
 
       """,
   )
+}
+
+// Watches each run's days for a magnet that gets helium on a day off.
+fn day_off_lines(site: Site, plan: Plan, runs: Int) -> List<Text> {
+  var lines = List<Text>()
+  for scenario in site.all_scenarios() {
+    var tided_runs = Set<Int>()
+    for number in 1..=runs {
+      _ = forecast.run(site, plan, scenario, luck.draw(site, 1, number), (today, _) => {
+        if not site.is_fill_day(today.date) and today.filled[..site.magnets.size].sum() > 0 {
+          tided_runs.add(number)
+        }
+      })
+    }
+
+    if tided_runs.size > 0 {
+      lines.push(
+        "It needs a fill on a day off in \"{scenario.name}\", in {tided_runs.size} of {runs} runs."
+      )
+    }
+  }
+
+  lines
+}
+
+test "whatever is recommended, the report ends with just the fills on days off that it needs"
+    with machine {
+  command = each("compare site.json", `search site.json --plan "plan 1"`)
+  var line_counts = Set<Int>()
+  with_site([], () => {
+    for seed in 0..60 {
+      var site = campuses.with_days_off(seed)
+      site.plans[0].vary.stagger_days = [0, 4]
+      machine.write_file("site.json", json.encode(site))
+      ended = run_command("{command} --runs 5 --confirm 3")
+      expect ended.exit_code == 0
+
+      searched = Candidates(site.plans[0])
+      tried = site.plans + List.filled_by(3, number => searched.get(number).plan)
+      chosen = tried.first_where(plan => ended.stdout.contains("Recommended: {plan.name},"))
+      expected = if chosen is some(plan) { day_off_lines(site, plan, 5) } else { [] }
+      expect ended.stdout.count("day off") == expected.size
+      expect ended.stdout.trim_end().ends_with(expected.join("\n"))
+      if chosen is not none { line_counts.add(expected.size) }
+    }
+  })
+
+  expect line_counts == Set.of([0, 1, 2])
 }
