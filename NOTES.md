@@ -35,6 +35,8 @@
 - On a day that isn't a fill day, the flasks only tide magnets over: those that would end the day below
   their minimum are brought to 1 day, nearest first, as far as the liquid goes, shortage or not. They
   stay due, unless that fills them. `trace` shows it like any fill. An experiment is never tided over.
+- A run needs a fill on a day off if any magnet is tided over in it, however often. Confirming runs
+  aren't counted. With `--runs 1`, the line ends "in 1 of 1 run".
 - The protected reserve is the liquid that has to stay in flasks to keep every magnet above its minimum
   for the site's `reserve_days`.
 - A shortage is a day on which the flasks can't fill the magnets that are due and still hold the

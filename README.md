@@ -49,6 +49,11 @@ weekend bunch up on Monday, so "staggered" loses 988 L from the bag, where filli
 844. There's one exception to `fill_days`: a magnet that would end a day off below its minimum is given
 just enough for that day, if the flasks have it. [NOTES.md](NOTES.md) asks whether that's right.
 
+A plan that relies on that still passes. If it's recommended, `compare` and `search` end with a line
+for each scenario in which it does, which counts the runs out of `--runs`. The CSV doesn't show it.
+
+    It needs a fill on a day off in "late", in 5 of 200 runs.
+
 ## Searching for a plan
 The example's plan "backup" has four lists, which make 54 combinations:
 
@@ -128,7 +133,7 @@ The proofs are about forecasts that finish. These limits apply to all the rules 
 | **The reserve** is what the magnets lack for the site's `reserve_days`, plus the loss of one transfer each, plus what the flasks would evaporate meanwhile. It's nothing if they lack nothing. | |
 | **Days of reserve** are the most days, up to 3,660, for which the flasks hold such a reserve. They're 0 while a magnet is below its minimum. | |
 | **What's due.** A vessel that the calendar called for stays due until it's full. One that's less than `urgent_days` from its minimum is due too, and stays so through days off. Part of a fill can end that second kind of wait. | That the calendar calls on the right days, and on no others. |
-| **Fill days** are the days of the week in `fill_days`, so with all seven no fill is put off. On a day off no experiment gets helium, and a magnet gets no more than it needs to last that day. | Which day of the week each name means, and that a site with no `fill_days`, or all seven, gets the same answers as before that field was added. |
+| **Fill days** are the days of the week in `fill_days`, so with all seven no fill is put off. On a day off no experiment gets helium, and a magnet gets no more than it needs to last that day. | The runs that are reported to need a fill on a day off, which day of the week each name means, and that a site with no `fill_days`, or all seven, gets the same answers as before that field was added. |
 | **Ordinary fills.** On a fill day with no shortage, the magnets that are due are filled to the top, and no others. The flasks then still hold the reserve, though any days of reserve beyond `reserve_days` may be gone. | |
 | **A shortage** is a day on which the flasks can't both fill the magnets that are due and still hold the reserve. If it's a fill day, the magnets share the flasks just as NOTES.md says, with one transfer each. | That `trace` marks the right days as shortages. |
 | **Nearest first.** In a shortage or on a day off, a magnet gets helium only if every one that was nearer its minimum is then full, or has at least as many whole days left. Those fills cut the days of reserve by one at most. | |

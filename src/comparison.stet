@@ -21,6 +21,7 @@ fn Danger.rank(self) -> (Int, Int, Int) { (-@days_below_minimum, @lowest_reserve
 pub data Totals {
   runs: Size = 0,
   failed_runs: Size = 0,  // Those in which a magnet fell below its minimum.
+  tided_runs: Size = 0,   // Those in which a magnet was tided over on a day off.
   cost: Cents = 0,
   bought: i128 = 0,
   lost: i128 = 0,
@@ -37,6 +38,7 @@ fn Totals.of(site: Site, number: Int, run: Run) -> Totals {
   Totals {
     runs: 1,
     failed_runs: if run.days_below_minimum > 0 { 1 } else { 0 },
+    tided_runs: if run.days_tided_over > 0 { 1 } else { 0 },
     cost: run.cost(site),
     bought: run.stock.delivered.units,
     lost: run.stock.lost().units,
@@ -57,6 +59,7 @@ fn Totals.add(edit self, other: Totals) {
 
   @runs += other.runs
   @failed_runs += other.failed_runs
+  @tided_runs += other.tided_runs
   @cost += other.cost
   @bought += other.bought
   @lost += other.lost

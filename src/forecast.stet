@@ -32,6 +32,7 @@ pub type Run {
   pub readonly lowest_reserve: Days = units.max_days,
   pub readonly days_below_minimum: Size = 0,  // Days that ended with any magnet below its minimum.
   pub readonly idle_days: Size = 0,  // Days that an experiment ended below its own, added up.
+  pub readonly days_tided_over: Size = 0,  // Days off on which a magnet had to be given helium.
 }
 
 // Returns the finished run. `observe` sees each day, and the inventory at the end of it.
@@ -245,7 +246,9 @@ fn Run.step(edit self, site: Site, plan: Plan, today: Date, luck: Luck) -> Day {
   })
 
   is_shortage = allocation.is_shortage(@stock.magnets, @stock.flasks, policy)
-  filled = @fill(policy, is_shortage, site.is_fill_day(today))
+  is_fill_day = site.is_fill_day(today)
+  filled = @fill(policy, is_shortage, is_fill_day)
+  if not is_fill_day and filled.any(litres => litres > 0) { @days_tided_over += 1 }
 
   overflowed_before = @stock.overflowed
   spec after_fills = @stock

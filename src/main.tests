@@ -1238,7 +1238,7 @@ test "whatever is recommended, the report ends with just the fills on days off t
   command = each("compare site.json", `search site.json --plan "plan 1"`)
   var line_counts = Set<Int>()
   with_site([], () => {
-    for seed in 0..60 {
+    for seed in 0..200 {
       var site = campuses.with_days_off(seed)
       site.plans[0].vary.stagger_days = [0, 4]
       machine.write_file("site.json", json.encode(site))

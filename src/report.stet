@@ -65,7 +65,7 @@ fn verdict(site: Site, records: [Record], choice: Choice) -> Text {
 
   faults = if missed.is_empty() { "failed run" } else { "failed run or missed limit" }
   advice = "Recommended: {site.plans[chosen].name}, the cheapest in normal supply of those with no {faults}."
-  "{ruled_out}{advice}\n{idle_warning(site, records[chosen])}"
+  "{ruled_out}{advice}\n{warnings(site, records[chosen])}"
 }
 
 fn miss_lines(site: Site, records: [Record]) -> Text {
@@ -92,6 +92,11 @@ fn dropped_lines(site: Site, choice: Choice) -> Text {
   lines
 }
 
+// What the office should know about the plan that's recommended.
+fn warnings(site: Site, record: [Totals]) -> Text {
+  idle_warning(site, record) + day_off_warnings(site, record)
+}
+
 // A plan can keep its magnets cold by starving the experiments, so the office is told of that.
 fn idle_warning(site: Site, record: [Totals]) -> Text {
   idlest = record.find_max_by(totals => totals.idle_days) else panic("there's a scenario")
@@ -99,6 +104,19 @@ fn idle_warning(site: Site, record: [Totals]) -> Text {
   if totals.idle_days == 0 { return "" }
   days = quotient_text(totals.idle_days, totals.runs, 1)
   "Its experiments fare worst in \"{site.all_scenarios()[idlest].name}\", with {days} idle days.\n"
+}
+
+// It can also rely on somebody coming in on a day off.
+fn day_off_warnings(site: Site, record: [Totals]) -> Text {
+  var lines = ""
+  for at, scenario in site.all_scenarios() {
+    totals = record[at]
+    if totals.tided_runs == 0 { continue }
+    share = "{totals.tided_runs.with_commas()} of {totals.runs.with_noun("run")}"
+    lines.add("It needs a fill on a day off in \"{scenario.name}\", in {share}.\n")
+  }
+
+  lines
 }
 
 pub fn of_search(found: Search, seed: Int, runs: RunCount, confirm: ConfirmCount) -> Text {
@@ -126,5 +144,5 @@ fn search_verdict(found: Search, runs: RunCount, confirm: ConfirmCount) -> Text 
   name = found.site.plans[chosen].name
   var lines = "Recommended: {name}, with no failed run in {(runs + confirm).with_noun("run")}.\n"
   for setting in found.settings[chosen] { lines.add("  {setting.label()}: {setting.value()}\n") }
-  lines + idle_warning(found.site, found.records[chosen])
+  lines + warnings(found.site, found.records[chosen])
 }

@@ -111,3 +111,11 @@ test "a search's counts have commas, and the numbers of its candidates and runs 
 
     """)
 }
+
+test "the runs that need a fill on a day off have commas, and one run is singular" {
+  site = sites.read(small_file)
+  expect day_off_warnings(site, [Totals { runs: 2500 }, Totals { runs: 2500, tided_runs: 1234 }])
+    == "It needs a fill on a day off in \"late\", in 1,234 of 2,500 runs.\n"
+  expect day_off_warnings(site, [Totals { runs: 1, tided_runs: 1 }, Totals { runs: 1 }])
+    == "It needs a fill on a day off in \"normal\", in 1 of 1 run.\n"
+}
