@@ -1257,3 +1257,67 @@ test "whatever is recommended, the report ends with just the fills on days off t
 
   expect line_counts == Set.of([0, 1, 2])
 }
+
+// One magnet that's a litre above its minimum and loses a quarter of each transfer, and no supply.
+fn lossy_site(
+  days: Interval,
+  capacity: Volume,
+  boil_off_per_day: PositiveVolume,
+  in_flask: Volume,
+) -> Site {
+  lossy = Vessel {
+    ..magnet("A", 21, boil_off_per_day),
+    capacity,
+    minimum: 20,
+    transfer_loss_percent: 25,
+    fill_every_days: 28,
+  }
+
+  Site {
+    ..march_site(days, [lossy], [CampusFlasks { ..flask(in_flask), capacity: 10 }]),
+    suppliers: [],
+    plans: [Plan { name: "p", orders: [] }],
+  }
+}
+
+// The first day ends with 324 days of reserve, and the magnet is topped up on most of them.
+test "a slow magnet stays cold for all its days of reserve" with machine {
+  expect_output(
+    json.encode(Site { ..lossy_site(325, 21, 0.01, 3), reserve_days: 365 }),
+    "compare site.json --runs 1 --confirm 0",
+    """
+      2027-03-01 to 2028-01-19, 1 run, seed 1
+
+      Scenario: normal
+                  Bought  Lost  Of which  Left  Reserve   Reserve  Idle  Failed  Worst
+      Plan  Cost       L     L  overflow     L     days  at worst  days    runs    run
+      p        0       0     4         0    20      5.0         5   0.0       0      1
+
+      Figures are means over the runs. Reserve days is a run's lowest point. Idle days are days that
+      experiments spent below their minimum. A run fails if a magnet falls below its own.
+
+      Recommended: p, the cheapest in normal supply of those with no failed run.
+
+      """,
+  )
+}
+
+test "a magnet that's tided over day after day gets its last day of reserve" with machine {
+  site = Site { ..lossy_site(8, 100, 1, 8), start: march(2), reserve_days: 7, fill_days: [:monday] }
+  expect_output(
+    json.encode(site),
+    "trace site.json --plan p --csv",
+    """
+      date,reserve_days,bought,returned,leaked,overflowed,bag,cylinders,flasks,level of A
+      2027-03-02,6,0.000,0.000,1.000,0.000,0.000,0.000,8.000,20.000
+      2027-03-03,5,0.000,0.000,2.333,0.000,0.000,0.000,6.667,20.000
+      2027-03-04,4,0.000,0.000,3.666,0.000,0.000,0.000,5.334,20.000
+      2027-03-05,3,0.000,0.000,4.999,0.000,0.000,0.000,4.001,20.000
+      2027-03-06,2,0.000,0.000,6.332,0.000,0.000,0.000,2.668,20.000
+      2027-03-07,1,0.000,0.000,7.665,0.000,0.000,0.000,1.335,20.000
+      2027-03-08,0,0.000,0.000,8.998,0.000,0.000,0.000,0.000,20.002
+      2027-03-09,0,0.000,0.000,9.998,0.000,0.000,0.000,0.000,19.002
+
+      """,
+  )
+}
