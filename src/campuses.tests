@@ -143,3 +143,34 @@ pub fn with_days_off(seed: Int) -> Site {
   fill_days = List.filled_by(dice.number(1, 6), _ => Weekday.all[dice.number(0, 6)])
   Site { ..made_up(seed), fill_days }
 }
+
+// A site with no helium to come. Its magnets boil millilitres a day and have little room, so they
+// take many small transfers, in which rounding counts.
+pub fn running_down(seed: Int) -> Site {
+  var dice = Dice { rng: random.new(seed) }
+  var site = if dice.is_one_in(2) { made_up(seed) } else { with_days_off(seed) }
+  site.days = 120
+  site.reserve_days = dice.number(1, 150)
+  site.recovery = recovery.not_installed
+  site.suppliers = []
+  site.scenarios = []
+  site.plans = [Plan { ..site.plans[0], orders: [] }]
+  for edit magnet in site.magnets {
+    rate = dice.number(1, 30)
+    room = dice.number(rate, 20 * rate)
+    magnet = Vessel {
+      ..magnet,
+      capacity: magnet.minimum + Litres.units(room),
+      level: magnet.minimum + Litres.units(dice.number(0, room)),
+      boil_off_per_day: Litres.units(rate),
+      transfer_loss_percent: dice.hundredths(if dice.is_one_in(5) { 99 } else { 40 }),
+    }
+  }
+
+  for edit kind in site.campus_flasks {
+    kind.level = Litres.units(dice.number(0, 3000))
+    kind.boil_off_per_day = Litres.units(dice.number(0, 3))
+  }
+
+  site
+}

@@ -99,6 +99,11 @@ pub spec fn has_warm_magnet(stock: Inventory) -> Bool {
   any magnet in stock.magnets { magnet.level < magnet.minimum }
 }
 
+// A site is refused unless this is so.
+spec fn can_hold_a_day(magnets: [Vessel]) -> Bool {
+  every magnet in magnets { magnet.minimum <= magnet.capacity - magnet.boil_off_per_day }
+}
+
 spec fn is_policy_of(site: Site, policy: Policy) -> Bool {
   policy.reserve_days == site.reserve_days and policy.urgent_days == site.urgent_days
 }
@@ -139,6 +144,13 @@ fn Run.step(edit self, site: Site, plan: Plan, today: Date, luck: Luck) -> Day {
       + @stock.experiments.count(experiment => experiment.level < experiment.minimum)
   claim result.days_of_reserve == reserve.days(@stock.magnets, @stock.flasks)
     and @lowest_reserve == min(old @lowest_reserve, result.days_of_reserve)
+
+  // The days of reserve are really there, up to the site's `reserve_days`. A day that begins with
+  // some ends with every magnet cold, and uses up just one.
+  spec promised = min(reserve.days((old @stock).magnets, (old @stock).flasks), site.reserve_days)
+  claim if promised > 0 and can_hold_a_day((old @stock).magnets) {
+    not has_warm_magnet(@stock) and result.days_of_reserve >= promised - 1
+  }
 
   // A day on which an experiment is filled ends with the rest of the reserve's days still in hand.
   claim if site.reserve_days > 0

@@ -275,6 +275,28 @@ test "on a day off, only a magnet in danger gets helium, and none goes without w
   })
 }
 
+// Each day's figure is a promise, which the rest of the run has to keep.
+fn expect_reserve_to_last(site: Site) {
+  var number = 0, cold_until = -1
+  _ = run(site, site.plans[0], scenarios.normal, luck.draw(site, 1, 1), (today, stock) => {
+    if number <= cold_until {
+      expect stock.magnets.all(magnet => magnet.level >= magnet.minimum)
+    }
+
+    cold_until = max(cold_until, number + min(today.days_of_reserve, site.reserve_days))
+    number += 1
+  })
+}
+
+test "with no more helium, the magnets stay cold for all their days of reserve, on 300 sites" {
+  expect_reserve_to_last(campuses.running_down(each(0..300)))
+}
+
+test "the magnets stay cold for all their days of reserve, on any site" (seed: Int) {
+  expect_reserve_to_last(campuses.running_down(seed))
+  expect_reserve_to_last(campuses.with_days_off(seed))
+}
+
 type Small = Int where 1 <= it <= 20
 data Draft { level: Small, rate: Small, loss: Small, interval: Small }
 

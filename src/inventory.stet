@@ -176,9 +176,9 @@ pub fn Inventory.fill_magnets(edit self, policy: Policy) {
     reserve.is_covered(@magnets, @flasks, policy.reserve_days)
   }
 
-  // A shortage's fills cost at most one day of reserve, which rounding a transfer can take.
+  // A shortage's fills never cut the days of reserve.
   claim if allocation.is_shortage(before, old @flasks, policy) {
-    reserve.days(@magnets, @flasks) >= reserve.days(before, old @flasks) - 1
+    reserve.days(@magnets, @flasks) >= reserve.days(before, old @flasks)
   }
 
   // A magnet that has room isn't left to fall below its minimum today while there's liquid to give.
@@ -224,8 +224,7 @@ pub fn Inventory.tide_magnets_over(edit self) {
     }
   }
 
-  // It keeps a shortage's two promises: nearer magnets keep up, and it costs a day of reserve at
-  // most.
+  // It keeps a shortage's two promises: nearer magnets keep up, and it costs no days of reserve.
   claim every near in 0..before.size {
     every far in 0..before.size {
       if before[near].minutes_to_minimum() < before[far].minutes_to_minimum()
@@ -236,7 +235,7 @@ pub fn Inventory.tide_magnets_over(edit self) {
     }
   }
 
-  claim reserve.days(@magnets, @flasks) >= reserve.days(before, old @flasks) - 1
+  claim reserve.days(@magnets, @flasks) >= reserve.days(before, old @flasks)
 
   draws = sharing.draws_for_today(@magnets, @flasks)
   var gas = Gas {}

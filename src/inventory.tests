@@ -125,8 +125,8 @@ test "after experiments have drawn, the flasks still keep every magnet cold for 
   stock.fill_experiments(policy)
   if stock.experiments[0].level == 0 { return }
 
-  // Each magnet is given just what it lacks each day. The spare 0.02 L allows for rounding.
-  var magnets = copy stock.magnets, left = stock.flasks + [flask(0.02)], gas = Gas {}
+  // Each magnet is given just what it lacks each day.
+  var magnets = copy stock.magnets, left = copy stock.flasks, gas = Gas {}
   for _ in 0..policy.reserve_days {
     draws =
       magnets.map(each => each.draw_for(max(each.minimum + each.boil_off_per_day - each.level, 0)))
@@ -155,10 +155,10 @@ test "with no more deliveries, the magnets stay cold for the days of reserve tha
   flasks = levels.map(level => Flask { ..rented, level: Litres.units(level * 1000) })
   var stock = Inventory(magnets, [], flasks)
 
-  // Ordinary fills keep only the policy's days, and rounding the transfers can cost the last one.
+  // Ordinary fills keep only the policy's days.
   promised = min(reserve.days(stock.magnets, stock.flasks), policy.reserve_days)
   has_days_off = each(false, true)
-  for day in 0..promised - if has_losses { 1 } else { 0 } {
+  for day in 0..promised {
     if has_days_off and is_day_off[day % 7] {
       stock.tide_magnets_over()
     } else {
