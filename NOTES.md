@@ -18,14 +18,15 @@
 6. The same seed gives the same forecast, and every plan meets the same delays and breakdowns.
 7. Neither `compare` nor `search` recommends anything that missed a limit, or let a magnet fall below
    its minimum in any run, confirming runs included, however cheap it is.
-8. A shortage's fills never cut the days of reserve by more than the one day that rounding a transfer
-   can cost.
+8. A shortage's fills never cut the days of reserve, and nor does tiding a magnet over.
 9. Every plan or candidate that's cheaper than the recommended one failed a run or missed a limit.
 10. A candidate, written out as a plan, gets exactly the same figures from `compare`.
 11. A fill that's put off isn't forgotten: the vessel stays due until it has been filled.
 12. A site with no `fill_days`, or with all seven, never has a fill put off, and gets exactly the answers
     that it got before there were fill days.
 13. A top-up never counts another supplier's overdue flasks.
+14. With no more helium, the magnets stay cold for all their days of reserve, or `reserve_days` if that's
+    fewer.
 
 ## Other rules that a user would notice
 - A day goes: orders, deliveries, magnets' fills, experiments' fills, boil-off and recovery, and then
@@ -54,6 +55,8 @@
     goes.
   - Nearness is in days, to the minute, as it was before the fills. Ties go to the magnet listed first.
 - All that a magnet gets in a day is one transfer.
+- The flasks can make a fill only if they hold its whole draw, even where rounding would let a little
+  less fill the vessel.
 - The reserve allows for transfer losses, and supposes that every flask evaporates until its last
   day. Gas doesn't count toward it.
 - Whether there's a shortage is judged by the flasks as the fills that are due would leave them. What's

@@ -32,17 +32,21 @@ Part of the example's comparison, in which staggering the same fills loses less 
     Plan          Cost       L      L  overflow      L     days  at worst  days    runs    run
     bulk       190,651   3,739  3,210     1,702  2,084     30.3        12  24.0       0     20
     top-up     152,836   2,756  2,696     1,217  1,635     30.0        18  13.4       0     20
-    staggered  145,308   2,545  2,473       988  1,650     25.8        11  10.7       0    191
+    staggered  145,308   2,545  2,472       988  1,650     25.8        11  10.7       0    191
     backup     154,547   2,603  2,502     1,014  1,675     25.7        11   6.8       0    191
 
     Dropped: staggered, which failed run 236 in "cut off".
     Recommended: backup, the cheapest in normal supply of those with no failed run.
-    Its experiments fare worst in "late", with 17.8 idle days.
+    Its experiments fare worst in "late", with 17.7 idle days.
 
 Cost is flasks, delivery fees, rent and liquefying. "Left" is the helium on campus at the end, which
 isn't taken off the cost. Days of reserve are how long the magnets could stay at their minimum or
 above if buying and liquefying stopped, and the flasks were shared among them. They suppose that
 every flask evaporates until the last of those days, so emptying the flasks sooner could last longer.
+
+Transfers are rounded in the vessel's favour. What's drawn for an amount to arrive is rounded down to
+the millilitre, and what arrives from a draw is rounded up. So a transfer's loss can be understated by
+less than a millilitre.
 
 The example's labs fill from Monday to Friday, as its `fill_days` says. Fills that come due at the
 weekend bunch up on Monday, so "staggered" loses 988 L from the bag, where filling on any day would lose
@@ -71,7 +75,7 @@ fastest. Part of what `search examples/campus.json --plan backup` prints:
                          Bought   Lost  Of which   Left  Reserve   Reserve  Idle  Failed  Worst
     Plan           Cost       L      L  overflow      L     days  at worst  days    runs    run
     backup #0   154,547   2,603  2,502     1,014  1,675     25.7        11   6.8       0    191
-    backup #38  128,549   1,726  2,002       563  1,318     22.1        10  24.4       0     44
+    backup #38  128,534   1,726  2,002       563  1,318     22.1        10  24.4       0     44
 
     Tried 55 candidates: 13 had a failed run, 0 more missed a limit, and 42 passed.
     Dropped: backup #4, which failed run 236 in "cut off".
@@ -121,7 +125,7 @@ The proofs are about forecasts that finish. These limits apply to all the rules 
   and 3 in 2,200. It also supposes that somebody comes in on a day off for a magnet that wouldn't last it.
 - **The rules for the reserve and the fills cover one day at a time.** It's only tested that, with no
   more deliveries, the magnets then stay cold for their days of reserve, or `reserve_days` if that's
-  fewer. Rounding the transfer losses can cost the last of those days.
+  fewer.
 
 | Proved | Only tested |
 |-|-|
@@ -136,7 +140,7 @@ The proofs are about forecasts that finish. These limits apply to all the rules 
 | **Fill days** are the days of the week in `fill_days`, so with all seven no fill is put off. On a day off no experiment gets helium, and a magnet gets no more than it needs to last that day. | The runs that are reported to need a fill on a day off, which day of the week each name means, and that a site with no `fill_days`, or all seven, gets the same answers as before that field was added. |
 | **Ordinary fills.** On a fill day with no shortage, the magnets that are due are filled to the top, and no others. The flasks then still hold the reserve, though any days of reserve beyond `reserve_days` may be gone. | |
 | **A shortage** is a day on which the flasks can't both fill the magnets that are due and still hold the reserve. If it's a fill day, the magnets share the flasks just as NOTES.md says, with one transfer each. | That `trace` marks the right days as shortages. |
-| **Nearest first.** In a shortage or on a day off, a magnet gets helium only if every one that was nearer its minimum is then full, or has at least as many whole days left. Those fills cut the days of reserve by one at most. | |
+| **Nearest first.** In a shortage or on a day off, a magnet gets helium only if every one that was nearer its minimum is then full, or has at least as many whole days left. Those fills never cut the days of reserve. | |
 | **No magnet goes without.** On any day, a magnet ends below its minimum only if the fills left the flasks nothing to give, or if it wouldn't last a day even from full. | That a site is refused if a magnet wouldn't last a day from full. |
 | **Experiments** never take the flasks below the reserve. A day on which one is filled ends with all but one of the reserve's days still in hand. In a shortage they get nothing until every magnet is full. Otherwise, on a fill day, those that are due are filled as far as the reserve allows, and no others. | The order in which they're served. |
 | **The bag** overflows only when it's full and the compressor can take no more. | That this rule is given the site's sizes and rates and the day's breakdowns, and that its answer is what's recorded. |

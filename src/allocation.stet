@@ -24,7 +24,7 @@ pub spec fn should_fill(vessel: Vessel, policy: Policy) -> Bool {
 // The millilitres that have to be drawn to fill a vessel.
 spec fn to_fill(vessel: Vessel) -> Int {
   room = vessel.capacity.units - vessel.level.units
-  (room * 10_000).ceil_div(10_000 - vessel.transfer_loss_percent.units)
+  room * 10_000 / (10_000 - vessel.transfer_loss_percent.units)
 }
 
 pub fn Policy.is_due(self, vessel: Vessel) -> Bool {

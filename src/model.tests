@@ -23,7 +23,7 @@ fn Dewar.level_at(self, days: Int) -> Int { @level + min(@lacks(days), @room()) 
 
 fn Dewar.kept_share(self) -> Int { 10_000 - @given.transfer_loss_percent.units }
 
-fn Dewar.with_loss(self, arriving: Int) -> Int { (arriving * 10_000).ceil_div(@kept_share()) }
+fn Dewar.with_loss(self, arriving: Int) -> Int { arriving * 10_000 / @kept_share() }
 
 data Can { level: Int, capacity: Int, heel: Int = 0, boil_off: Int, owner: Int? = none }
 
@@ -191,7 +191,7 @@ fn Model.pour(edit self, at: Int, level: Int, most: Int) {
     left -= taken
   }
 
-  arriving = drawn * dewar.kept_share() / 10_000
+  arriving = (drawn * dewar.kept_share()).ceil_div(10_000)
   @dewars[at].level += arriving
   @dewars[at].filled = arriving
   @release(drawn - arriving, dewar.given.recovered_percent.units)
@@ -202,20 +202,28 @@ fn Model.fill_up(edit self, at: Int, floor: Int) {
   @pour(at, @dewars[at].given.capacity.units, max(@usable() - floor, 0))
 }
 
+// Whether the flasks hold the whole draw that raises a vessel to a level.
+fn Model.can_raise(self, at: Int, level: Int) -> Bool {
+  @dewars[at].with_loss(level - @dewars[at].level) <= @usable()
+}
+
 // Tries the fills on a copy, to see whether they can be finished and the reserve still be held.
 fn Model.can_fill(self, magnets: [Int]) -> Bool {
   var trial = copy self
-  for at in magnets { trial.fill_up(at, 0) }
-  magnets.all(at => trial.dewars[at].room() == 0)
-    and trial.reserve(@site.reserve_days) <= trial.usable()
+  for at in magnets {
+    if not trial.can_raise(at, @dewars[at].given.capacity.units) { return false }
+    trial.fill_up(at, 0)
+  }
+
+  trial.reserve(@site.reserve_days) <= trial.usable()
 }
 
 // Brings the magnets to so many days on a copy, and returns what's then above their reserve.
 fn Model.spare_at(self, magnets: [Int], days: Int) -> Int? {
   var trial = copy self
   for at in magnets {
+    if not trial.can_raise(at, @dewars[at].level_at(days)) { return none }
     trial.pour(at, @dewars[at].level_at(days), trial.usable())
-    if trial.dewars[at].level < @dewars[at].level_at(days) { return none }
   }
 
   if trial.reserve(days) > trial.usable() { none } else { trial.usable() - trial.reserve(days) }
@@ -405,6 +413,12 @@ fn expect_agreement_on(seed: Int) {
 // A quick `stet test` may try only four generated seeds, so these are always tried.
 test "every day of a forecast agrees with the plain model, on 100 sites" {
   expect_agreement_on(each(0..100))
+}
+
+test "the plain model agrees on sites where every millilitre of a transfer counts" {
+  seed = each(0..30)
+  site = campuses.running_down(seed)
+  expect_agreement(site, site.plans[0], scenarios.normal, luck.draw(site, seed, 1))
 }
 
 test "the plain model agrees on a site whose reserve outlasts the longest forecast" {

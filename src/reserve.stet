@@ -11,7 +11,7 @@ pub spec fn must_draw(magnet: Vessel, level: Int, days: Int) -> Int {
 
   short_by = magnet.minimum.units - (level - days * magnet.boil_off_per_day.units)
   if short_by <= 0 { return 0 }
-  (short_by * 10_000).ceil_div(10_000 - magnet.transfer_loss_percent.units)
+  short_by * 10_000 / (10_000 - magnet.transfer_loss_percent.units)
 }
 
 pub spec fn demand(magnets: [Vessel], days: Int) -> Int {

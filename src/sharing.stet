@@ -17,7 +17,7 @@ spec fn level_at(magnet: Vessel, days: Int) -> Int {
 // What has to be drawn to bring it there in one transfer.
 spec fn to_bring(magnet: Vessel, days: Int) -> Int {
   arriving = level_at(magnet, days) - magnet.level.units
-  (arriving * 10_000).ceil_div(10_000 - magnet.transfer_loss_percent.units)
+  arriving * 10_000 / (10_000 - magnet.transfer_loss_percent.units)
 }
 
 spec fn fills(magnets: [Vessel], days: Int) -> Int { magnets.sum(magnet => to_bring(magnet, days)) }

@@ -43,6 +43,6 @@ test "nothing is held back from a magnet for itself" {
 test "the shared days stop at 3,660, and the day after that is part of the same transfer" {
   expect draws([vessel(20, 0.001)], [flask(50)]) == [3.661]
 
-  // As two transfers, each rounded up, this would take 5.229 L and 0.002 L.
+  // As two transfers, each rounded down, this would take 5.228 L and 0.001 L.
   expect draws([Vessel { ..vessel(20, 0.001), transfer_loss_percent: 30 }], [flask(50)]) == [5.23]
 }

@@ -33,12 +33,11 @@ proof fn fewer_can_be_shared(magnets: [Vessel], flasks: [Flask], fewer: Int, mor
   less_is_left(flasks, fills(magnets, fewer), fills(magnets, more), fewer, more)
 }
 
-// Splitting a magnet's helium into two transfers rounds up by a millilitre more than one does, and
-// a day's boil-off is at least that much.
-proof fn a_day_pays_for_rounding(magnet: Vessel, days: Int) {
+// Draws are rounded down, so two transfers never take more than one would.
+proof fn splitting_takes_no_more(magnet: Vessel, days: Int) {
   require days >= 0
   claim to_bring(magnet, days) + reserve.must_draw(magnet, magnet.capacity.units, days)
-    <= reserve.must_draw(magnet, magnet.level.units, days + 1)
+    <= reserve.must_draw(magnet, magnet.level.units, days)
 }
 
 // Drawing more takes no more from a later day's supply than the extra that was drawn.
@@ -55,21 +54,19 @@ proof fn a_draw_costs_no_more(flasks: [Flask], drawn: Int, more_drawn: Int, days
   }
 }
 
-// All but one of the days of reserve can be shared.
+// All the days of reserve can be shared.
 proof fn covered_days_can_be_shared(magnets: [Vessel], flasks: [Flask], days: Int) {
-  require days >= 0 and reserve.is_covered(magnets, flasks, days + 1)
+  require days >= 0 and reserve.is_covered(magnets, flasks, days)
   claim can_share(magnets, flasks, days)
 
   prove every magnet in magnets {
     to_bring(magnet, days) + reserve.must_draw(magnet, magnet.capacity.units, days)
-      <= reserve.must_draw(magnet, magnet.level.units, days + 1)
+      <= reserve.must_draw(magnet, magnet.level.units, days)
   } by {
-    a_day_pays_for_rounding(magnet, days)
+    splitting_takes_no_more(magnet, days)
   }
 
-  prove reserve.supply(flasks, days + 1)
-    <= reserve.supply(flasks, days)
-    <= reserve.supply(flasks, 0)
+  prove reserve.supply(flasks, days) <= reserve.supply(flasks, 0)
 
   a_draw_costs_no_more(flasks, 0, fills(magnets, days), days)
 }
@@ -83,10 +80,10 @@ proof fn a_draw_leaves_no_more(flasks: [Flask], drawn: Int, days: Int) {
   }
 }
 
-// Each transfer is rounded up by too little to take a magnet past the level that it's meant for.
+// What arrives is rounded up by too little to take a magnet past the level that it's meant for.
 proof fn a_draw_reaches(before: Vessel, after: Vessel, draw: Amount, days: Int) {
   require vessels.has_received(before, after, draw)
-  claim (draw.units >= to_bring(before, days)) == (after.level.units >= level_at(before, days))
+  claim if draw.units >= to_bring(before, days) { after.level.units >= level_at(before, days) }
   claim if draw.units <= to_bring(before, days) { after.level.units <= level_at(before, days) }
 }
 
@@ -99,8 +96,8 @@ proof fn levels_are_shared(before: [Vessel], flasks: [Flask], draws: [Amount], a
   claim every at, magnet in after {
     (shared < 0 or magnet.level.units >= level_at(before[at], shared))
       and magnet.level.units <= level_at(before[at], next)
-      and (magnet.level.units == level_at(before[at], next))
-        == (draws[at].units == to_bring(before[at], next))
+      and (magnet.level.units == level_at(before[at], next)
+        or draws[at].units < to_bring(before[at], next))
   } by {
     a_draw_reaches(before[at], magnet, draws[at], shared)
   }
@@ -185,7 +182,7 @@ proof fn fewer_are_covered(magnets: [Vessel], flasks: [Flask], fewer: Int, more:
   }
 }
 
-// The days of reserve can't fall by two or more.
+// The days of reserve can't fall.
 pub proof fn days_of_reserve_are_kept(
   before: [Vessel],
   flasks: [Flask],
@@ -196,13 +193,13 @@ pub proof fn days_of_reserve_are_kept(
   require is_shared_out(before, flasks, draws), vessels.have_received(before, after, draws)
   require vessels.is_drawn_in_order(flasks, left, draws.sum())
   claim every had in 0..=3660 {
-    every has in 0..had - 1 {
+    every has in 0..had {
       not (reserve.is_days_of_reserve(before, flasks, had)
         and reserve.is_days_of_reserve(after, left, has))
     }
   } by {
     if reserve.is_covered(before, flasks, had) {
-      covered_days_can_be_shared(before, flasks, had - 1)
+      covered_days_can_be_shared(before, flasks, had)
       shared_days_stay_covered(before, flasks, draws, after, left)
       fewer_are_covered(after, left, has + 1, shared_days(before, flasks))
     }
@@ -246,16 +243,16 @@ pub proof fn tiding_over_keeps_order(
   }
 }
 
-// What a magnet is given for today comes off what it lacks for later, but for the rounding.
+// What a magnet is given for today comes off what it lacks for later.
 proof fn today_counts_toward_later(before: Vessel, after: Vessel, draw: Amount, days: Int) {
   require days >= 1
     and vessels.has_received(before, after, draw)
     and draw.units <= to_bring(before, 1)
   claim draw.units + reserve.must_draw(after, after.level.units, days)
-    <= reserve.must_draw(before, before.level.units, days + 1)
+    <= reserve.must_draw(before, before.level.units, days)
 }
 
-// Tiding over can't cut the days of reserve by two or more.
+// Tiding over can't cut the days of reserve.
 pub proof fn tiding_over_keeps_the_reserve(
   before: [Vessel],
   flasks: [Flask],
@@ -266,22 +263,21 @@ pub proof fn tiding_over_keeps_the_reserve(
   require is_tided_over(before, flasks, draws), vessels.have_received(before, after, draws)
   require vessels.is_drawn_in_order(flasks, left, draws.sum())
   claim every had in 0..=3660 {
-    every has in 0..had - 1 {
+    every has in 0..had {
       not (reserve.is_days_of_reserve(before, flasks, had)
         and reserve.is_days_of_reserve(after, left, has))
     }
   } by {
     if reserve.is_covered(before, flasks, had) {
-      fewer_are_covered(before, flasks, has + 2, had)
+      fewer_are_covered(before, flasks, has + 1, had)
       prove every at, magnet in after {
         draws[at].units + reserve.must_draw(magnet, magnet.level.units, has + 1)
-          <= reserve.must_draw(before[at], before[at].level.units, has + 2)
+          <= reserve.must_draw(before[at], before[at].level.units, has + 1)
       } by {
         today_counts_toward_later(before[at], magnet, draws[at], has + 1)
       }
 
-      prove draws.sum().units + reserve.demand(after, has + 1) <= reserve.demand(before, has + 2)
-      prove reserve.supply(flasks, has + 2) <= reserve.supply(flasks, has + 1)
+      prove draws.sum().units + reserve.demand(after, has + 1) <= reserve.demand(before, has + 1)
       reserve.drawing_leaves(flasks, left, draws.sum(), has + 1)
       a_draw_costs_no_more(flasks, 0, draws.sum().units, has + 1)
     }

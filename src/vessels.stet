@@ -42,13 +42,14 @@ pub spec fn whole_days(vessel: Vessel) -> Int {
   (vessel.level.units - vessel.minimum.units).floor_div(vessel.boil_off_per_day.units)
 }
 
-// Returns what has to be drawn from flasks for this much to arrive in the vessel.
+// Returns what has to be drawn from flasks for this much to arrive in the vessel. Transfers are
+// rounded in the vessel's favour, so that many small ones never take more than the single one that
+// the reserve allows for.
 pub fn Vessel.draw_for(self, arriving: Amount) -> Amount {
-  // That much is enough after the transfer loss, and a millilitre less wouldn't be.
   spec kept = 10_000 - @transfer_loss_percent.units
-  claim (result.units - 1) * kept < arriving.units * 10_000 <= result.units * kept
+  claim result.units * kept <= arriving.units * 10_000 < (result.units + 1) * kept
 
-  Litres.units((arriving.units * units.whole).ceil_div(units.whole - @transfer_loss_percent.units))
+  Litres.units(arriving.units * units.whole / (units.whole - @transfer_loss_percent.units))
 }
 
 // What has to be drawn from flasks to fill it.
@@ -220,7 +221,8 @@ pub spec fn has_received(before: Vessel, after: Vessel, draw: Amount) -> Bool {
     and after.transfer_loss_percent == before.transfer_loss_percent
     and after.level >= before.level
     and after.level.units
-      == before.level.units + draw.units * (10_000 - before.transfer_loss_percent.units) / 10_000
+      == before.level.units
+        + (draw.units * (10_000 - before.transfer_loss_percent.units)).ceil_div(10_000)
     and (draw > 0 or after.level == before.level)
     and (draw != before.need() or after.level == after.capacity)
     and after.is_waiting == (before.is_waiting and after.level < after.capacity)
@@ -255,9 +257,9 @@ fn Vessel.receive(edit self, draw: Amount, edit gas: Gas) {
   claim @level + gas.total() == old @level + (old gas).total() + draw
   claim has_received(old self, self, draw)
 
-  arriving = units.percent_of(draw, 100 - @transfer_loss_percent)
-  @level += arriving
-  gas.add(draw - arriving, @recovered_percent)
+  lost = units.percent_of(draw, @transfer_loss_percent)  // So what arrives is rounded up.
+  @level += draw - lost
+  gas.add(lost, @recovered_percent)
   if @is_full() { @is_waiting = false }
 }
 
