@@ -148,7 +148,7 @@ fn Run.step(edit self, site: Site, plan: Plan, today: Date, luck: Luck) -> Day {
   // The days of reserve are really there, up to the site's `reserve_days`. A day that begins with
   // some ends with every magnet cold, and uses up just one.
   spec promised = min(reserve.days((old @stock).magnets, (old @stock).flasks), site.reserve_days)
-  claim if promised > 0 and can_hold_a_day((old @stock).magnets) {
+  claim if promised > 0 and can_hold_a_day(@stock.magnets) {
     not has_warm_magnet(@stock) and result.days_of_reserve >= promised - 1
   }
 
@@ -259,8 +259,25 @@ fn Run.step(edit self, site: Site, plan: Plan, today: Date, luck: Luck) -> Day {
 
   is_shortage = allocation.is_shortage(@stock.magnets, @stock.flasks, policy)
   is_fill_day = site.is_fill_day(today)
+  prove if promised > 0 { reserve.is_covered(@stock.magnets, @stock.flasks, promised) } by {
+    opening = old @stock
+    reserve.days_reach(
+      opening.magnets,
+      opening.flasks,
+      reserve.days(opening.magnets, opening.flasks),
+      promised,
+    )
+    prove reserve.demand(@stock.magnets, promised) == reserve.demand(opening.magnets, promised)
+  }
+
   filled = @fill(policy, is_shortage, is_fill_day)
   if not is_fill_day and filled.any(litres => litres > 0) { @days_tided_over += 1 }
+
+  prove every magnet in @stock.magnets {
+    if magnet.level - magnet.boil_off_per_day < magnet.minimum {
+      magnet.level == magnet.capacity or reserve.supply(@stock.flasks, 0) == 0
+    }
+  }
 
   overflowed_before = @stock.overflowed
   spec after_fills = @stock
@@ -274,10 +291,25 @@ fn Run.step(edit self, site: Site, plan: Plan, today: Date, luck: Luck) -> Day {
     )
   }
 
+  prove if promised > 0 and can_hold_a_day(@stock.magnets) {
+    not has_warm_magnet(@stock) and reserve.is_covered(@stock.magnets, @stock.flasks, promised - 1)
+  } by {
+    reserve.covered_magnets_stay_cold(
+      after_fills.magnets, after_fills.flasks, @stock.magnets, promised,
+    )
+    reserve.a_day_passes(
+      after_fills.magnets, after_fills.flasks, @stock.magnets, @stock.flasks, promised,
+    )
+  }
+
   @stock.return_spent_flasks()
   @office.charge_rent(@stock)
 
   days_of_reserve = reserve.days(@stock.magnets, @stock.flasks)
+  proof if promised > 1 {
+    reserve.days_reach(@stock.magnets, @stock.flasks, days_of_reserve, promised - 1)
+  }
+
   @lowest_reserve = min(@lowest_reserve, days_of_reserve)
   if @stock.magnets.any(magnet => magnet.is_below_minimum()) { @days_below_minimum += 1 }
   @idle_days += @stock.experiments.count(experiment => experiment.is_below_minimum())
@@ -312,9 +344,18 @@ fn Run.fill(edit self, policy: Policy, is_shortage: Bool, is_fill_day: Bool) -> 
 
   claim every magnet in @stock.magnets {
     if magnet.level - magnet.boil_off_per_day < magnet.minimum {
-      magnet.level == magnet.capacity or @stock.usable() == 0
+      magnet.level == magnet.capacity or reserve.supply(@stock.flasks, 0) == 0
     }
   }
+
+  // The fills keep whatever part of the protected reserve there was.
+  claim reserve.stays_covered(
+    (old @stock).magnets,
+    (old @stock).flasks,
+    @stock.magnets,
+    @stock.flasks,
+    policy.reserve_days,
+  )
 
   before = @stock.levels()
   if is_fill_day {

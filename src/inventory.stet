@@ -90,6 +90,9 @@ pub fn Inventory.receive(edit self, flask: Flask, count: Size) {
   }
 
   claim @delivered.units == old @delivered.units + count * flask.capacity.units
+  claim every days: Size {
+    reserve.supply(@flasks, days) >= reserve.supply(old @flasks, days)
+  }
 
   full = Flask { ..flask, level: flask.capacity }
   for _ in 0..count {
@@ -176,6 +179,9 @@ pub fn Inventory.fill_magnets(edit self, policy: Policy) {
     reserve.is_covered(@magnets, @flasks, policy.reserve_days)
   }
 
+  // The fills keep whatever part of the protected reserve there was.
+  claim reserve.stays_covered(before, old @flasks, @magnets, @flasks, policy.reserve_days)
+
   // A shortage's fills never cut the days of reserve.
   claim if allocation.is_shortage(before, old @flasks, policy) {
     reserve.days(@magnets, @flasks) >= reserve.days(before, old @flasks)
@@ -184,7 +190,7 @@ pub fn Inventory.fill_magnets(edit self, policy: Policy) {
   // A magnet that has room isn't left to fall below its minimum today while there's liquid to give.
   claim every magnet in @magnets {
     if magnet.level - magnet.boil_off_per_day < magnet.minimum {
-      magnet.level == magnet.capacity or @usable() == 0
+      magnet.level == magnet.capacity or reserve.supply(@flasks, 0) == 0
     }
   }
 
@@ -194,12 +200,14 @@ pub fn Inventory.fill_magnets(edit self, policy: Policy) {
   proof reserve.drawing_leaves(old @flasks, @flasks, draws.sum(), policy.reserve_days)
   vessels.transfer(edit @magnets, draws, edit gas)
 
+  prove reserve.supply(@flasks, 0) == reserve.supply(old @flasks, 0) - draws.sum().units
   spec is_short = allocation.is_shortage(before, old @flasks, policy)
   prove if is_short { vessels.have_received(before, @magnets, draws) }
   proof if is_short {
     sharing.nearer_magnets_keep_up(before, old @flasks, draws, @magnets)
     sharing.no_magnet_goes_without(before, old @flasks, draws, @magnets)
     sharing.days_of_reserve_are_kept(before, old @flasks, draws, @magnets, @flasks)
+    reserve.days_are_kept(before, old @flasks, @magnets, @flasks)
   }
 
   // The magnets and the flasks are now just as the test for a shortage supposed.
@@ -207,6 +215,8 @@ pub fn Inventory.fill_magnets(edit self, policy: Policy) {
     reserve.demand(@magnets, policy.reserve_days)
       == allocation.demand_after_due_fills(before, policy)
   }
+
+  proof reserve.all_fewer_are_covered(@magnets, @flasks, policy.reserve_days)
 
   @pipes += gas.piped
   @leaked += gas.leaked
@@ -220,7 +230,7 @@ pub fn Inventory.tide_magnets_over(edit self) {
   // A magnet that has room isn't left to fall below its minimum today while there's liquid to give.
   claim every magnet in @magnets {
     if magnet.level - magnet.boil_off_per_day < magnet.minimum {
-      magnet.level == magnet.capacity or @usable() == 0
+      magnet.level == magnet.capacity or reserve.supply(@flasks, 0) == 0
     }
   }
 
@@ -236,6 +246,7 @@ pub fn Inventory.tide_magnets_over(edit self) {
   }
 
   claim reserve.days(@magnets, @flasks) >= reserve.days(before, old @flasks)
+  claim reserve.stays_covered(before, old @flasks, @magnets, @flasks, units.max_days)
 
   draws = sharing.draws_for_today(@magnets, @flasks)
   var gas = Gas {}
@@ -244,6 +255,7 @@ pub fn Inventory.tide_magnets_over(edit self) {
   proof sharing.tiding_over_gives_a_day(before, old @flasks, draws, @magnets)
   proof sharing.tiding_over_keeps_order(before, old @flasks, draws, @magnets)
   proof sharing.tiding_over_keeps_the_reserve(before, old @flasks, draws, @magnets, @flasks)
+  proof reserve.days_are_kept(before, old @flasks, @magnets, @flasks)
   @pipes += gas.piped
   @leaked += gas.leaked
 }
@@ -269,6 +281,9 @@ pub fn Inventory.fill_experiments(edit self, policy: Policy) {
     reserve.is_covered(@magnets, @flasks, days)
   }
 
+  // If they leave the flasks alone, whatever part of the reserve there was is still there.
+  claim reserve.stays_covered(old @magnets, old @flasks, @magnets, @flasks, days)
+
   spare = max(@usable() - reserve.litres(@magnets, @flasks, policy.reserve_days), 0)
   draws = allocation.for_experiments(@experiments, spare, policy)
   var gas = Gas {}
@@ -277,6 +292,8 @@ pub fn Inventory.fill_experiments(edit self, policy: Policy) {
   // What's left is at least the reserve as it was, and the draw can only have made that smaller.
   proof reserve.drawing_loses_no_more(old @flasks, @flasks, days)
   prove if draws.sum() > 0 { reserve.is_covered(@magnets, @flasks, days) }
+  proof reserve.all_fewer_are_covered(@magnets, @flasks, days)
+  prove if draws.sum() == 0 { @flasks == old @flasks }
   prove every draw in draws { draw <= draws.sum() }
   vessels.transfer(edit @experiments, draws, edit gas)
   @pipes += gas.piped

@@ -1,6 +1,7 @@
 // The purchasing office's books for one run: what it ordered, what's on the way and what it owes.
 import time { Date, YearMonth }
 import ./inventory { Inventory }
+import ./reserve
 import ./scenarios { Ration, Scenario }
 import ./suppliers { FlaskCount, Order, Supplier }
 import ./units { Amount, Cents, Days, Litres, Percent }
@@ -233,6 +234,11 @@ pub fn Office.receive(
 
   claim stock.delivered.units
     == (old stock).delivered.units + result.sum(each => each.contents(before))
+
+  // A delivery never cuts the reserve.
+  claim every days: Size {
+    reserve.supply(stock.flasks, days) >= reserve.supply((old stock).flasks, days)
+  }
 
   arrived = @on_the_way.filter(shipment => shipment.has_arrived(today))
   @on_the_way.retain(shipment => not shipment.has_arrived(today))

@@ -45,6 +45,19 @@ pub spec fn is_days_of_reserve(magnets: [Vessel], flasks: [Flask], days: Int) ->
   is_covered(magnets, flasks, days) and (days == 3660 or not is_covered(magnets, flasks, days + 1))
 }
 
+// Whether all the days that were covered, up to `most`, still are after some change.
+pub spec fn stays_covered(
+  magnets: [Vessel],
+  flasks: [Flask],
+  later_magnets: [Vessel],
+  later_flasks: [Flask],
+  most: Int,
+) -> Bool {
+  every days in 1..=most {
+    if is_covered(magnets, flasks, days) { is_covered(later_magnets, later_flasks, days) }
+  }
+}
+
 // The reserve for a demand: that, and what the flasks would lose meanwhile.
 pub spec fn size_for(demanded: Int, flasks: [Flask], days: Int) -> Int {
   if demanded == 0 { 0 } else { demanded + supply(flasks, 0) - supply(flasks, days) }
@@ -70,6 +83,53 @@ pub proof fn drawing_leaves(before: [Flask], after: [Flask], drawn: Amount, days
   }
 }
 
+pub proof fn fewer_are_covered(magnets: [Vessel], flasks: [Flask], fewer: Int, more: Int) {
+  require 0 <= fewer <= more
+  claim if is_covered(magnets, flasks, more) { is_covered(magnets, flasks, fewer) }
+
+  prove every magnet in magnets {
+    must_draw(magnet, magnet.level.units, fewer) <= must_draw(magnet, magnet.level.units, more)
+  }
+}
+
+pub proof fn all_fewer_are_covered(magnets: [Vessel], flasks: [Flask], more: Int) {
+  claim every fewer in 0..=more {
+    if is_covered(magnets, flasks, more) { is_covered(magnets, flasks, fewer) }
+  } by {
+    fewer_are_covered(magnets, flasks, fewer, more)
+  }
+}
+
+// The days of reserve reach a number just if no magnet is warm and the flasks cover that many.
+pub proof fn days_reach(magnets: [Vessel], flasks: [Flask], counted: Days, days: Interval) {
+  require is_days_of_reserve(magnets, flasks, counted)
+  claim (counted >= days)
+    == (is_covered(magnets, flasks, days)
+      and every magnet in magnets { magnet.level >= magnet.minimum })
+
+  if counted >= days {
+    fewer_are_covered(magnets, flasks, days, counted)
+  } else {
+    fewer_are_covered(magnets, flasks, counted + 1, days)
+  }
+}
+
+// If no magnet falls, and what was covered still is, the days of reserve can't fall.
+pub proof fn days_are_kept(before: [Vessel], flasks: [Flask], after: [Vessel], left: [Flask]) {
+  require stays_covered(before, flasks, after, left, 3660), after.size == before.size
+  require every at, magnet in after {
+    magnet.level >= before[at].level and magnet.minimum == before[at].minimum
+  }
+
+  claim every had in 0..=3660 {
+    every has in 0..had {
+      not (is_days_of_reserve(before, flasks, had) and is_days_of_reserve(after, left, has))
+    }
+  } by {
+    fewer_are_covered(after, left, has + 1, had)
+  }
+}
+
 // A reserve that covered so many days covers one fewer after a day's boil-off.
 pub proof fn a_day_passes(
   magnets: [Vessel],
@@ -82,6 +142,36 @@ pub proof fn a_day_passes(
   require vessels.have_waited(flasks, later_flasks, 0, 24)
   claim demand(later_magnets, days - 1) <= demand(magnets, days)
   claim supply(later_flasks, days - 1) >= supply(flasks, days)
+}
+
+// Fills leave a magnet short of a day only if it's full or the flasks are empty. But empty flasks
+// cover no days while any magnet is short.
+pub proof fn covered_magnets_stay_cold(
+  magnets: [Vessel],
+  flasks: [Flask],
+  later: [Vessel],
+  days: Interval,
+) {
+  require is_covered(magnets, flasks, days), vessels.have_boiled(magnets, later, 0, 24)
+  require every magnet in magnets {
+    if magnet.level - magnet.boil_off_per_day < magnet.minimum {
+      magnet.level == magnet.capacity or supply(flasks, 0) == 0
+    }
+  }
+
+  claim every magnet in later {
+    if magnet.minimum <= magnet.capacity - magnet.boil_off_per_day {
+      magnet.level >= magnet.minimum
+    }
+  }
+
+  prove supply(flasks, days) <= supply(flasks, 0)
+  prove every magnet in magnets {
+    must_draw(magnet, magnet.level.units, days) <= demand(magnets, days)
+  }
+
+  prove supply(flasks, 0) > 0
+    or every magnet in magnets { magnet.level - magnet.boil_off_per_day >= magnet.minimum }
 }
 
 // Returns what has to be drawn for a magnet at this level to last so many days.

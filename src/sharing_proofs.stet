@@ -172,16 +172,6 @@ proof fn shared_days_stay_covered(
   a_draw_costs_no_more(flasks, fills(before, shared), draws.sum().units, shared)
 }
 
-proof fn fewer_are_covered(magnets: [Vessel], flasks: [Flask], fewer: Int, more: Int) {
-  require 0 <= fewer <= more
-  claim if reserve.is_covered(magnets, flasks, more) { reserve.is_covered(magnets, flasks, fewer) }
-
-  prove every magnet in magnets {
-    reserve.must_draw(magnet, magnet.level.units, fewer)
-      <= reserve.must_draw(magnet, magnet.level.units, more)
-  }
-}
-
 // The days of reserve can't fall.
 pub proof fn days_of_reserve_are_kept(
   before: [Vessel],
@@ -192,16 +182,15 @@ pub proof fn days_of_reserve_are_kept(
 ) {
   require is_shared_out(before, flasks, draws), vessels.have_received(before, after, draws)
   require vessels.is_drawn_in_order(flasks, left, draws.sum())
-  claim every had in 0..=3660 {
-    every has in 0..had {
-      not (reserve.is_days_of_reserve(before, flasks, had)
-        and reserve.is_days_of_reserve(after, left, has))
-    }
+  claim reserve.stays_covered(before, flasks, after, left, 3660)
+
+  prove every days in 1..=3660 {
+    if reserve.is_covered(before, flasks, days) { reserve.is_covered(after, left, days) }
   } by {
-    if reserve.is_covered(before, flasks, had) {
-      covered_days_can_be_shared(before, flasks, had)
+    if reserve.is_covered(before, flasks, days) {
+      covered_days_can_be_shared(before, flasks, days)
       shared_days_stay_covered(before, flasks, draws, after, left)
-      fewer_are_covered(after, left, has + 1, shared_days(before, flasks))
+      reserve.fewer_are_covered(after, left, days, shared_days(before, flasks))
     }
   }
 }
@@ -262,24 +251,20 @@ pub proof fn tiding_over_keeps_the_reserve(
 ) {
   require is_tided_over(before, flasks, draws), vessels.have_received(before, after, draws)
   require vessels.is_drawn_in_order(flasks, left, draws.sum())
-  claim every had in 0..=3660 {
-    every has in 0..had {
-      not (reserve.is_days_of_reserve(before, flasks, had)
-        and reserve.is_days_of_reserve(after, left, has))
-    }
-  } by {
-    if reserve.is_covered(before, flasks, had) {
-      fewer_are_covered(before, flasks, has + 1, had)
-      prove every at, magnet in after {
-        draws[at].units + reserve.must_draw(magnet, magnet.level.units, has + 1)
-          <= reserve.must_draw(before[at], before[at].level.units, has + 1)
-      } by {
-        today_counts_toward_later(before[at], magnet, draws[at], has + 1)
-      }
+  claim reserve.stays_covered(before, flasks, after, left, 3660)
 
-      prove draws.sum().units + reserve.demand(after, has + 1) <= reserve.demand(before, has + 1)
-      reserve.drawing_leaves(flasks, left, draws.sum(), has + 1)
-      a_draw_costs_no_more(flasks, 0, draws.sum().units, has + 1)
+  prove every days in 1..=3660 {
+    if reserve.is_covered(before, flasks, days) { reserve.is_covered(after, left, days) }
+  } by {
+    prove every at, magnet in after {
+      draws[at].units + reserve.must_draw(magnet, magnet.level.units, days)
+        <= reserve.must_draw(before[at], before[at].level.units, days)
+    } by {
+      today_counts_toward_later(before[at], magnet, draws[at], days)
     }
+
+    prove draws.sum().units + reserve.demand(after, days) <= reserve.demand(before, days)
+    reserve.drawing_leaves(flasks, left, draws.sum(), days)
+    a_draw_costs_no_more(flasks, 0, draws.sum().units, days)
   }
 }
