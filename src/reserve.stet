@@ -107,11 +107,7 @@ pub proof fn days_reach(magnets: [Vessel], flasks: [Flask], counted: Days, days:
     == (is_covered(magnets, flasks, days)
       and every magnet in magnets { magnet.level >= magnet.minimum })
 
-  if counted >= days {
-    fewer_are_covered(magnets, flasks, days, counted)
-  } else {
-    fewer_are_covered(magnets, flasks, counted + 1, days)
-  }
+  if counted >= days { fewer_are_covered(magnets, flasks, days, counted) }
 }
 
 // If no magnet falls, and what was covered still is, the days of reserve can't fall.
@@ -164,14 +160,6 @@ pub proof fn covered_magnets_stay_cold(
       magnet.level >= magnet.minimum
     }
   }
-
-  prove supply(flasks, days) <= supply(flasks, 0)
-  prove every magnet in magnets {
-    must_draw(magnet, magnet.level.units, days) <= demand(magnets, days)
-  }
-
-  prove supply(flasks, 0) > 0
-    or every magnet in magnets { magnet.level - magnet.boil_off_per_day >= magnet.minimum }
 }
 
 // Returns what has to be drawn for a magnet at this level to last so many days.

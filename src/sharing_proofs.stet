@@ -26,18 +26,9 @@ proof fn fewer_can_be_shared(magnets: [Vessel], flasks: [Flask], fewer: Int, mor
     to_bring(magnet, fewer) <= to_bring(magnet, more)
       and reserve.must_draw(magnet, magnet.capacity.units, fewer)
         <= reserve.must_draw(magnet, magnet.capacity.units, more)
-  } by {
-    more_days_take_more(magnet, fewer, more)
   }
 
   less_is_left(flasks, fills(magnets, fewer), fills(magnets, more), fewer, more)
-}
-
-// Draws are rounded down, so two transfers never take more than one would.
-proof fn splitting_takes_no_more(magnet: Vessel, days: Int) {
-  require days >= 0
-  claim to_bring(magnet, days) + reserve.must_draw(magnet, magnet.capacity.units, days)
-    <= reserve.must_draw(magnet, magnet.level.units, days)
 }
 
 // Drawing more takes no more from a later day's supply than the extra that was drawn.
@@ -59,11 +50,10 @@ proof fn covered_days_can_be_shared(magnets: [Vessel], flasks: [Flask], days: In
   require days >= 0 and reserve.is_covered(magnets, flasks, days)
   claim can_share(magnets, flasks, days)
 
+  // Draws are rounded down, so two transfers never take more than one would.
   prove every magnet in magnets {
     to_bring(magnet, days) + reserve.must_draw(magnet, magnet.capacity.units, days)
       <= reserve.must_draw(magnet, magnet.level.units, days)
-  } by {
-    splitting_takes_no_more(magnet, days)
   }
 
   prove reserve.supply(flasks, days) <= reserve.supply(flasks, 0)
@@ -227,7 +217,6 @@ pub proof fn tiding_over_keeps_order(
       }
     }
   } by {
-    a_draw_reaches(before[near], after[near], draws[near], 1)
     whole_days_at(after[far], 2)
   }
 }
