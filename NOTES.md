@@ -1,12 +1,7 @@
 # Notes
 
 ## Open questions about the spec
-1. **May a magnet be given helium outside `fill_days`, to keep it cold?** The ticket on fill days has
-   every vessel wait for one. Rule 4 below, which it doesn't name, says that no magnet is left to fall
-   below its minimum while there's liquid. They clash when a magnet wouldn't last until the next fill
-   day, and there rule 4 is kept: the magnet is *tided over*, with just enough for that day. So the
-   forecast supposes that somebody would come in. If nobody would, rule 4 has to change, and such runs
-   would fail. If they'd fill it to the top, only the amount changes.
+None.
 
 ## Rules that must always hold
 1. Every litre is accounted for: what we started with or bought is liquid, gas, returned or lost.
@@ -21,9 +16,9 @@
 8. A shortage's fills never cut the days of reserve, and nor does tiding a magnet over.
 9. Every plan or candidate that's cheaper than the recommended one failed a run or missed a limit.
 10. A candidate, written out as a plan, gets exactly the same figures from `compare`.
-11. A fill that's put off isn't forgotten: the vessel stays due until it has been filled.
-12. A site with no `fill_days`, or with all seven, never has a fill put off, and gets exactly the answers
-    that it got before there were fill days.
+11. A fill that's put off isn't forgotten: the vessel stays due until it has been filled. Part of a fill
+    can end the wait of one that's only urgent, which means less than `urgent_days` from its minimum.
+12. Leaving out `fill_days` gives the same answers as listing all seven.
 13. A top-up never counts another supplier's overdue flasks.
 14. With no more helium, the magnets stay cold for all their days of reserve, or `reserve_days` if that's
     fewer.
@@ -33,9 +28,10 @@
   spent flasks go back. Only the fills wait for a fill day. Levels are judged at the end of every day.
 - A vessel comes due on any day, and gets what it needs on the next fill day. Several calls while it
   waits make one fill, and waiting doesn't move its calendar.
-- On a day that isn't a fill day, the flasks only tide magnets over: those that would end the day below
-  their minimum are brought to 1 day, nearest first, as far as the liquid goes, shortage or not. They
-  stay due, unless that fills them. `trace` shows it like any fill. An experiment is never tided over.
+- On a day that isn't a fill day, somebody comes in only to *tide magnets over*: those that would end
+  the day below their minimum are brought to 1 day, nearest first, as far as the liquid goes, shortage
+  or not. They stay due, unless that fills them. `trace` shows it like any fill. An experiment is never
+  tided over.
 - A run needs a fill on a day off if any magnet is tided over in it, however often. Confirming runs
   aren't counted. With `--runs 1`, the line ends "in 1 of 1 run".
 - The protected reserve is the liquid that has to stay in flasks to keep every magnet above its minimum
@@ -64,8 +60,7 @@
 - Days of reserve are 0 while a magnet is below its minimum, and are counted up to 3,660.
 - Experiments are served in the order listed.
 - A vessel that the calendar called for stays due until it's full, and isn't due if it was full already.
-  One that's only urgent is due for as long as it's within `urgent_days`, so part of a fill on a fill
-  day can end that, whether or not it had to wait.
+  One that the calendar didn't call is due only while it's urgent, whether or not it had to wait.
 - An experiment below its minimum is idle, but goes on boiling until it's empty.
 - A vessel that has run dry is refilled like any other. Warming up and cooling down aren't priced.
 - A stagger wraps around each vessel's own interval, and counts the magnets before the experiments.

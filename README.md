@@ -9,7 +9,7 @@ plans by cost, gas lost and days of reserve.
 
     out/helium compare examples/campus.json
     out/helium search examples/campus.json --plan backup
-    out/helium trace examples/campus.json --plan staggered --scenario "cut off" --run 109
+    out/helium trace examples/campus.json --plan staggered --scenario "cut off" --run 236
 
 - `compare` prints a table for each scenario, over 200 runs or `--runs N`. It recommends the plan
   that's cheapest in normal supply, of those that pass: they never let a magnet fall below its
@@ -44,14 +44,19 @@ isn't taken off the cost. Days of reserve are how long the magnets could stay at
 above if buying and liquefying stopped, and the flasks were shared among them. They suppose that
 every flask evaporates until the last of those days, so emptying the flasks sooner could last longer.
 
+**A `reserve_days` near a flask's own life can starve the experiments, however much is bought.** Only
+what would be left in a flask by then counts toward the reserve. The example's flasks from National last
+96 days. With `reserve_days` at 90 and four of them a week, run 1 never fills an experiment, though the
+flasks come to hold over 7,000 L.
+
 Transfers are rounded in the vessel's favour. What's drawn for an amount to arrive is rounded down to
 the millilitre, and what arrives from a draw is rounded up. So a transfer's loss can be understated by
 less than a millilitre.
 
 The example's labs fill from Monday to Friday, as its `fill_days` says. Fills that come due at the
 weekend bunch up on Monday, so "staggered" loses 988 L from the bag, where filling on any day would lose
-844. There's one exception to `fill_days`: a magnet that would end a day off below its minimum is given
-just enough for that day, if the flasks have it. [NOTES.md](NOTES.md) asks whether that's right.
+844. There's one exception to `fill_days`: somebody comes in for a magnet that would end a day off below
+its minimum, and gives it just enough for that day, if the flasks have it.
 
 A plan that relies on that still passes. If it's recommended, `compare` and `search` end with a line
 for each scenario in which it does, which counts the runs out of `--runs`. The CSV doesn't show it.
@@ -91,8 +96,8 @@ The example has no limits, so that saving comes partly from idler experiments an
 A site that had `"limits": {"max_idle_days": 15}` would rule #38 out.
 
 `--csv` has every candidate's figures and values. A search takes up to 10,000 combinations, and each
-takes as long as a plan does in `compare`: on four cores these 55 take 3 seconds, so 10,000 would take
-ten minutes.
+takes as long as a plan does in `compare`: on four cores these 55 take 7 seconds, so 10,000 would take
+twenty minutes.
 
 ## The site file
 Start from [examples/campus.json](examples/campus.json). Helium is in litres of liquid, to three
@@ -112,7 +117,7 @@ currency. Fields in brackets may be left out.
 | A scenario | `name`. Orders placed from [`from`] until [`until`] with its [`suppliers`] are [`late_days`] later, and each supplier sends no more than [`flasks_per_month`] for one calendar month's orders. By default it covers every date and supplier. It's refused if its dates miss the forecast, or its `suppliers` is empty. Its [`limits`] are for it alone. |
 | Limits | [`max_idle_days`] for the mean idle days, [`min_reserve_days`] for the reserve at worst, and [`min_left`] for the mean litres left, which may be over 100,000. Days are whole, and none may be negative. Figures are judged unrounded, and equalling a limit meets it. |
 
-[NOTES.md](NOTES.md) has the finer rules, and the open questions.
+[NOTES.md](NOTES.md) has the finer rules.
 
 ## What's proved, and what's tested
 The proofs are about forecasts that finish. These limits apply to all the rules below:
@@ -138,7 +143,7 @@ The proofs are about forecasts that finish. These limits apply to all the rules 
 | **The reserve lasts.** Count the days of reserve up to `reserve_days`. A day that begins with any ends with every magnet cold, and at most one fewer. So with no more helium, the magnets stay cold for all of them. | That a site is refused if a magnet wouldn't last a day from full, which this relies on. |
 | **Transfers** round what's drawn down to the millilitre, and what arrives up. | |
 | **What's due.** A vessel that the calendar called for stays due until it's full. One that's less than `urgent_days` from its minimum is due too, and stays so through days off. Part of a fill can end that second kind of wait. | That the calendar calls on the right days, and on no others. |
-| **Fill days** are the days of the week in `fill_days`, so with all seven no fill is put off. On a day off no experiment gets helium, and a magnet gets no more than it needs to last that day. | The runs that are reported to need a fill on a day off, which day of the week each name means, and that a site with no `fill_days`, or all seven, gets the same answers as before that field was added. |
+| **Fill days** are the days of the week in `fill_days`, so with all seven no fill is put off. On a day off no experiment gets helium, and a magnet gets no more than it needs to last that day. | The runs that are reported to need a fill on a day off, which day of the week each name means, and that leaving out `fill_days` gives the same answers as listing all seven. |
 | **Ordinary fills.** On a fill day with no shortage, the magnets that are due are filled to the top, and no others. The flasks then still hold the reserve, though any days of reserve beyond `reserve_days` may be gone. | |
 | **A shortage** is a day on which the flasks can't both fill the magnets that are due and still hold the reserve. If it's a fill day, the magnets share the flasks just as NOTES.md says, with one transfer each. | That `trace` marks the right days as shortages. |
 | **Nearest first.** In a shortage or on a day off, a magnet gets helium only if every one that was nearer its minimum is then full, or has at least as many whole days left. Those fills never cut the days of reserve. | |

@@ -2,7 +2,8 @@
 
 ## 2027-01-09, at f500d57: one small bug
 
-This review looked where the one below didn't.
+This review looked where the one below didn't. Since then, its bug and gaps 1 and 3 have been fixed, and
+README.md warns of gap 2.
 
 ### Bug: rounding can cost many days of reserve, and not just the last
     {"start": "2027-03-01", "days": 330, "reserve_days": 365,
@@ -56,6 +57,8 @@ None counts as a bug, and the likeliest to hurt is first. Each input is the exam
    with non-ASCII letters wrongly. That wasn't tried here.
 
 ## 2027-01-09, at 5887246: no bug found
+
+Since then, gaps 1, 2 and 7 have been fixed, and the owner has accepted gap 6.
 
 ### What was tried
 - 6,000 made-up sites, against a model written apart from the repository's. They had odd `fill_days`,

@@ -6,7 +6,7 @@ import ./vessels { Flask, Vessel }
 
 pub data Policy {
   reserve_days: Days,     // How long the protected reserve has to keep the magnets cold.
-  urgent_days: Interval,  // A vessel this near its minimum is due whatever the calendar says.
+  urgent_days: Interval,  // A vessel nearer its minimum is due whatever the calendar says.
 }
 
 pub fn Policy.is_urgent(self, vessel: Vessel) -> Bool {

@@ -128,7 +128,7 @@ spec fn remembers_calls(
   }
 }
 
-// Whether each vessel that was within the site's urgent days of its minimum still is.
+// Whether each vessel that was less than the site's urgent days from its minimum still is.
 spec fn are_still_urgent(site: Site, before: [Vessel], after: [Vessel]) -> Bool {
   after.size == before.size and every at, vessel in before {
     urgent_below = vessel.minimum.units + site.urgent_days * vessel.boil_off_per_day.units

@@ -190,7 +190,7 @@ test "an experiment that's full when it's called isn't left due by a shortage" {
     == [(true, [0, 0]), (false, [71, 0])]
 }
 
-test "magnets and experiments are due within the site's urgent days" {
+test "magnets and experiments are due when they're less than the urgent days from their minimum" {
   var site = quiet_site([samples.vessel(25), samples.vessel(24)], 1000)
   site.experiments = [samples.vessel(25), samples.vessel(24)]
   site.urgent_days = 5

@@ -886,7 +886,7 @@ test "staggers that land on a weekend are no better than none" with machine {
   )
 }
 
-test "a search with all seven fill days is the search that it always was" with machine {
+test "a search with all seven fill days puts no fill off" with machine {
   top_up = Order { ..weekly_top_up, top_up_to: 100, vary: OrderLists { every_days: [7, 14, 21] } }
   orders: List<Order> = [Order { ..order_on_march_1, flasks: 1 }, top_up]
   var site = without_recovery(lab_with(Plan { name: "lean", orders }))

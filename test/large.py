@@ -69,7 +69,7 @@ def check_fill_days():
                  if name.startswith("level of") and Decimal(day[name]) > Decimal(before[name])}
     assert max(filled_on) <= 5, filled_on
 
-    # With all seven or none, these are the figures that README.md had before there were fill days.
+    # Leaving fill_days out is the same as listing all seven. README.md quotes the 844 L.
     site["fill_days"] += ["Saturday", "Sunday"]
     page = helium(site, "compare", "--confirm", "0")
     assert "staggered  137,342   2,344  2,320       844  1,608     24.5        11  12.8" in page
