@@ -140,7 +140,7 @@ The proofs are about forecasts that finish. These limits apply to all the rules 
 | **The bill.** Each supplier is owed, at its own prices, for just the flasks and deliveries that came from it, and for each night that its flasks stayed. | That a spent flask goes back the same day, and the litres that are charged for liquefying. |
 | **The reserve** is what the magnets lack for the site's `reserve_days`, plus the loss of one transfer each, plus what the flasks would evaporate meanwhile. It's nothing if they lack nothing. | |
 | **Days of reserve** are the most days, up to 3,660, for which the flasks hold such a reserve. They're 0 while a magnet is below its minimum. | |
-| **The reserve lasts.** Count the days of reserve up to `reserve_days`. A day that begins with any ends with every magnet cold, and at most one fewer. So with no more helium, the magnets stay cold for all of them. | That a site is refused if a magnet wouldn't last a day from full, which this relies on. |
+| **The reserve lasts.** Count the days of reserve up to `reserve_days`. A day that begins with any ends with every magnet cold, and uses up at most one of them. So with no more helium, the magnets stay cold for all of them. | That a site is refused if a magnet wouldn't last a day from full, which this relies on. |
 | **Transfers** round what's drawn down to the millilitre, and what arrives up. | |
 | **What's due.** A vessel that the calendar called for stays due until it's full. One that's less than `urgent_days` from its minimum is due too, and stays so through days off. Part of a fill can end that second kind of wait. | That the calendar calls on the right days, and on no others. |
 | **Fill days** are the days of the week in `fill_days`, so with all seven no fill is put off. On a day off no experiment gets helium, and a magnet gets no more than it needs to last that day. | The runs that are reported to need a fill on a day off, which day of the week each name means, and that leaving out `fill_days` gives the same answers as listing all seven. |

@@ -281,7 +281,7 @@ pub fn Inventory.fill_experiments(edit self, policy: Policy) {
     reserve.is_covered(@magnets, @flasks, days)
   }
 
-  // If they leave the flasks alone, whatever part of the reserve there was is still there.
+  // Even if the flasks hold only part of the protected reserve, that part is kept.
   claim reserve.stays_covered(old @magnets, old @flasks, @magnets, @flasks, days)
 
   spare = max(@usable() - reserve.litres(@magnets, @flasks, policy.reserve_days), 0)
