@@ -4,6 +4,11 @@ import time { Date }
 import server/scenarios as machine { CommandResult, run_command, start_command }
 import ./campuses
 import ./forecast
+import ./labs {
+  bare_lab, campus_flask, gasco, lab_with, lossy_site, lucky_lab, magnet, march, nmr, rig,
+  two_flasks, unreliable_lab, waiting_site, weekday_lab, monday_to_friday, weekly, weekly_lab,
+  weekly_top_up,
+}
 import ./limits { Limits }
 import ./plans { Plan }
 import ./recovery { Breakdowns, Compressor, Liquefier, Recovery }
@@ -133,37 +138,6 @@ test "a reader that goes away ends the tool with 141" with machine {
   })
 }
 
-// Holds 400 L, must keep 100 L, loses nothing in a fill, and has none of its gas recovered.
-fn magnet(take name: Name, level: Volume, boil_off_per_day: PositiveVolume = 2) -> Vessel {
-  Vessel {
-    name,
-    capacity: 400,
-    level,
-    minimum: 100,
-    boil_off_per_day,
-    transfer_loss_percent: 0,
-    recovered_percent: 0,
-    fill_every_days: 60,
-  }
-}
-
-fn flask(level: Volume, boil_off_per_day: Volume = 0) -> CampusFlasks {
-  CampusFlasks { capacity: 300, level, boil_off_per_day }
-}
-
-// Starts on 1 March 2027. Its one plan orders nothing, and calls for no fills until June.
-fn march_site(days: Interval, take magnets: List<Vessel>, take flasks: List<CampusFlasks>) -> Site {
-  Site {
-    start: Date { year: 2027, month: 3, day: 1 },
-    days,
-    reserve_days: 21,
-    magnets,
-    campus_flasks: flasks,
-    suppliers: [samples.supplier],
-    plans: [Plan { name: "wait", orders: [], first_fill: Date { year: 2027, month: 6, day: 1 } }],
-  }
-}
-
 fn expect_levels(site: Site, csv: Str) {
   with_site(json.encode(site), () => {
     expect run_command("trace site.json --plan wait --csv") == CommandResult { stdout: csv }
@@ -171,8 +145,8 @@ fn expect_levels(site: Site, csv: Str) {
 }
 
 test "two magnets that are near their minimum share the last flask" with machine {
-  var site = march_site(7, [magnet("A", 108), magnet("B", 110)], [flask(250)])
-  site.plans[0].first_fill = Date { year: 2027, month: 3, day: 3 }
+  var site = waiting_site(7, [magnet("A", 108), magnet("B", 110)], [campus_flask(250)])
+  site.plans[0].first_fill = march(3)
   expect_levels(site, """
     date,reserve_days,bought,returned,leaked,overflowed,bag,cylinders,flasks,level of A,level of B
     2027-03-01,66,0.000,0.000,4.000,0.000,0.000,0.000,250.000,106.000,108.000
@@ -187,8 +161,8 @@ test "two magnets that are near their minimum share the last flask" with machine
 }
 
 test "the reserve that an experiment leaves keeps both magnets cold" with machine {
-  small = Vessel { ..magnet("A", 25, 1), capacity: 100, minimum: 20 }
-  var site = march_site(8, [small, Vessel { ..small, name: "B", level: 26 }], [flask(300)])
+  small = Vessel { ..samples.vessel(25), name: "A", recovered_percent: 0, fill_every_days: 60 }
+  var site = waiting_site(8, [small, Vessel { ..small, name: "B", level: 26 }], [campus_flask(300)])
   site.experiments = [Vessel { ..small, name: "Rig", capacity: 1000, level: 0 }]
   expect_levels(site, """
     date,reserve_days,bought,returned,leaked,overflowed,bag,cylinders,flasks,level of A,level of B,level of Rig
@@ -213,7 +187,7 @@ test "what's left over goes to the nearest magnets, and a tie to the one listed 
     Vessel { ..magnet("Near", 110, 5), transfer_loss_percent: 50 },
     magnet("Tied", 112),
   ]
-  expect_levels(march_site(2, magnets, [flask(138.5, 3)]), """
+  expect_levels(waiting_site(2, magnets, [campus_flask(138.5, 3)]), """
     date,reserve_days,bought,returned,leaked,overflowed,bag,cylinders,flasks,level of Far,level of Next,level of Near,level of Tied
     2027-03-01,11,0.000,0.000,69.300,0.000,0.000,0.000,0.000,298.000,123.200,160.000,122.000
     2027-03-02,10,0.000,0.000,80.300,0.000,0.000,0.000,0.000,296.000,121.200,155.000,120.000
@@ -223,7 +197,8 @@ test "what's left over goes to the nearest magnets, and a tie to the one listed 
 
 test "what a fast magnet can't hold of the shared days stays in flasks for it" with machine {
   fast = Vessel { ..magnet("Fast", 130, 10), capacity: 200, transfer_loss_percent: 20 }
-  site = march_site(3, [magnet("Slow", 102, 1), fast], [flask(60, 2), flask(180, 1)])
+  site =
+    waiting_site(3, [magnet("Slow", 102, 1), fast], [campus_flask(60, 2), campus_flask(180, 1)])
   expect_levels(site, """
     date,reserve_days,bought,returned,leaked,overflowed,bag,cylinders,flasks,level of Slow,level of Fast
     2027-03-01,18,0.000,0.000,29.500,0.000,0.000,0.000,133.500,119.000,190.000
@@ -235,7 +210,7 @@ test "what a fast magnet can't hold of the shared days stays in flasks for it" w
 
 test "with too little to reach every minimum, the nearest magnet is brought to one day"
     with machine {
-  site = march_site(2, [magnet("A", 94), magnet("B", 90)], [flask(15)])
+  site = waiting_site(2, [magnet("A", 94), magnet("B", 90)], [campus_flask(15)])
   expect_levels(site, """
     date,reserve_days,bought,returned,leaked,overflowed,bag,cylinders,flasks,level of A,level of B
     2027-03-01,0,0.000,0.000,4.000,0.000,0.000,0.000,0.000,95.000,100.000
@@ -246,7 +221,7 @@ test "with too little to reach every minimum, the nearest magnet is brought to o
 
 // Both commands have to refuse the scenario, even when it isn't the one that's traced.
 fn expect_refusal(take scenario: Scenario, message: Str) {
-  var site = march_site(7, [magnet("A", 300)], [flask(250)])
+  var site = waiting_site(7, [magnet("A", 300)], [campus_flask(250)])
   site.scenarios = [scenario]
   with_site(json.encode(site), () => {
     expect run_command("compare site.json") == refused(message)
@@ -267,7 +242,7 @@ test "last year's outage is refused" with machine {
 
 test "a scenario that begins after the last day is refused" with machine {
   expect_refusal(
-    Scenario { name: "later", from: Date { year: 2027, month: 3, day: 8 }, flasks_per_month: 0 },
+    Scenario { name: "later", from: march(8), flasks_per_month: 0 },
     `scenario "later": from is after the last day, 2027-03-07`,
   )
 }
@@ -280,7 +255,7 @@ test "a scenario with no suppliers is refused" with machine {
 }
 
 test "one day of overlap is enough for a scenario, even if no order falls in it" with machine {
-  var site = march_site(2, [magnet("A", 94), magnet("B", 90)], [flask(15)])
+  var site = waiting_site(2, [magnet("A", 94), magnet("B", 90)], [campus_flask(15)])
   site.scenarios = [
     Scenario { name: "ending", until: site.start, flasks_per_month: 0 },
     Scenario { name: "beginning", from: site.date(1), flasks_per_month: 0 },
@@ -295,7 +270,8 @@ test "one day of overlap is enough for a scenario, even if no order falls in it"
 
 // On 1 March only the compressor is down, and on 10 March only the liquefier is.
 test "two machines with equal breakdowns aren't always down together" with machine {
-  var site = march_site(14, [Vessel { ..magnet("A", 400), recovered_percent: 100 }], [flask(0)])
+  var site =
+    waiting_site(14, [Vessel { ..magnet("A", 400), recovered_percent: 100 }], [campus_flask(0)])
   breakdowns = Breakdowns { every_days: 3, up_to_days: 2 }
   site.recovery = Recovery {
     bag: 50,
@@ -371,42 +347,22 @@ test "compare lists each miss, and recommends the cheapest plan that passes" wit
   )
 }
 
-// The lab with no limits or scenarios, and with just this plan.
-fn lab_with(take plan: Plan) -> Site {
-  Site { ..sites.read(lab_file), plans: [plan], limits: Limits {}, scenarios: [] }
-}
-
-const order_on_march_1 = Order {
-  supplier: "Gasco",
-  first: Date { year: 2027, month: 3, day: 1 },
-  flasks: 2,
-}
-
 test "every command refuses a wrong value in any plan's list" with machine {
-  order = Order { ..order_on_march_1, vary: OrderLists { flasks: [1, 5] } }
+  order = Order { ..two_flasks, vary: OrderLists { flasks: [1, 5] } }
   var site = lab_with(Plan { name: "bulk", orders: [order] })
   refusal = refused(`plan "bulk", vary.flasks: "Gasco" takes orders for 1 to 4 flasks`)
   with_site(json.encode(site), () => { expect run_command("compare site.json") == refusal })
 
-  site.plans.insert(0, sites.read(lab_file).plan("weekly"))
+  site.plans.insert(0, weekly)
   with_site(json.encode(site), () => {
     expect run_command("trace site.json --plan weekly") == refusal
     expect run_command("search site.json --plan weekly") == refusal
   })
 }
 
-// The lab with just its plan "weekly", and with looser limits.
-fn weekly_lab() -> List<u8> {
-  var site = sites.read(lab_file)
-  site.plans = [site.plan("weekly")]
-  site.limits = Limits { max_idle_days: 5 }
-  site.scenarios[0].limits = Limits { max_idle_days: 14 }
-  json.encode(site).bytes
-}
-
 test "trace follows a candidate" with machine {
   expect_output(
-    weekly_lab(),
+    json.encode(weekly_lab),
     "trace site.json --plan weekly --candidate 11 --csv",
     """
       date,reserve_days,bought,returned,leaked,overflowed,bag,cylinders,flasks,level of NMR,level of Rig
@@ -470,7 +426,7 @@ test "trace refuses a candidate that the plan doesn't have" with machine {
 
 test "search recommends the cheapest candidate that passes, with its values" with machine {
   expect_output(
-    weekly_lab(),
+    json.encode(weekly_lab),
     "search site.json --plan weekly --runs 1 --confirm 0",
     """
       2027-03-01 to 2027-04-11, 1 run, seed 1
@@ -501,28 +457,9 @@ test "search recommends the cheapest candidate that passes, with its values" wit
   )
 }
 
-// The lab for 60 days, with no recovery and a supplier that's sometimes late.
-fn unreliable_lab() -> Site {
-  order = Order {
-    ..order_on_march_1,
-    every_days: 7,
-    flasks: none,
-    top_up_to: 300,
-    vary: OrderLists { top_up_to: [0, 60, 100, 200] },
-  }
-
-  var site = lab_with(Plan { name: "lean", orders: [order] })
-  site.days = 60
-  site.campus_flasks = []
-  site.recovery = recovery.not_installed
-  site.suppliers[0].delays = Delays { percent: 20, up_to_days: 15 }
-  site.scenarios = [Scenario { name: "late", late_days: 5 }]
-  site
-}
-
 test "search drops the candidates that were only lucky" with machine {
   expect_output(
-    json.encode(unreliable_lab()),
+    json.encode(unreliable_lab),
     "search site.json --plan lean --runs 2 --confirm 30",
     """
       2027-03-01 to 2027-04-29, 2 runs, seed 1
@@ -554,7 +491,7 @@ test "search drops the candidates that were only lucky" with machine {
 }
 
 test "search exits with 0 even if no candidate passes" with machine {
-  site = Site { ..unreliable_lab(), limits: Limits { min_reserve_days: 90 } }
+  site = Site { ..unreliable_lab, limits: Limits { min_reserve_days: 90 } }
   expect_output(
     json.encode(site),
     "search site.json --plan lean --runs 2",
@@ -582,7 +519,7 @@ test "search exits with 0 even if no candidate passes" with machine {
 }
 
 test "search recommends nothing if every candidate that passed is dropped" with machine {
-  var site = unreliable_lab()
+  var site = unreliable_lab
   site.plans[0].orders[0].top_up_to = 100
   site.plans[0].orders[0].vary.top_up_to = [100]
   with_site(json.encode(site), () => {
@@ -611,10 +548,7 @@ test "search confirms on 2,000 runs after 200, and shows candidate 0 once if it 
 
 test "search refuses a plan with no lists or 10,001 combinations, and a wrong option" with machine {
   order = Order {
-    ..order_on_march_1,
-    every_days: 7,
-    flasks: none,
-    top_up_to: 100,
+    ..weekly_top_up(100),
     vary: OrderLists {
       every_days: List.filled_by(73, at => at + 1),
       top_up_to: List.filled_by(137, at => Litres.units(at * 1000)),
@@ -639,10 +573,10 @@ test "search refuses a plan with no lists or 10,001 combinations, and a wrong op
 }
 
 test "search prints every candidate as CSV, with a column for each list" with machine {
-  dates: List<Date> = [Date { year: 2027, month: 3, day: 20 }, order_on_march_1.first]
+  dates: List<Date> = [march(20), march(1)]
   orders: List<Order> = [
-    Order { ..order_on_march_1, flasks: 1 },
-    Order { ..order_on_march_1, vary: OrderLists { flasks: [2, 1], first: dates } },
+    Order { ..two_flasks, flasks: 1 },
+    Order { ..two_flasks, vary: OrderLists { flasks: [2, 1], first: dates } },
   ]
   site = Site { ..lab_with(Plan { name: "twice", orders }), limits: Limits { max_idle_days: 13 } }
   expect_output(
@@ -662,7 +596,7 @@ test "search prints every candidate as CSV, with a column for each list" with ma
 
 test "a search's CSV marks the candidate that was confirmed, and not a cheaper one that was dropped"
     with machine {
-  with_site(json.encode(unreliable_lab()), () => {
+  with_site(json.encode(unreliable_lab), () => {
     sheet = run_command("search site.json --plan lean --runs 2 --confirm 30 --csv").stdout
     marked = sheet.lines().filter(row => row.contains(",yes,"))
     expect marked.size == 2
@@ -685,31 +619,19 @@ test "every command refuses an empty fill_days, or a wrong name in it" with mach
   )
 }
 
-// The lab with fills from Monday to Friday, a larger campus flask, and just this plan.
-fn weekday_lab(take plan: Plan) -> Site {
-  Site {
-    ..lab_with(plan),
-    fill_days: [:monday, :tuesday, :wednesday, :thursday, :friday],
-    campus_flasks: [CampusFlasks { capacity: 200, level: 150, boil_off_per_day: 0.5 }],
-  }
-}
-
-fn without_recovery(take site: Site) -> Site {
-  Site { ..site, campus_flasks: [], recovery: recovery.not_installed }
-}
-
-fn march(day: Int) -> Date { Date { year: 2027, month: 3, day } }
-
-const weekly_top_up = Order { ..order_on_march_1, every_days: 7, flasks: none, top_up_to: 150 }
-
 test "a Saturday's fill waits for Monday, and the calendar doesn't move" with machine {
   orders = [march(4), march(13)].map(first => Order { supplier: "Gasco", first, flasks: 1 })
-  var site = without_recovery(weekday_lab(Plan { name: "p", orders }))
-  site.start = Date { year: 2027, month: 2, day: 27 }
-  site.days = 22
-  site.magnets[0].fill_every_days = 10
-  site.experiments[0].boil_off_per_day = 2
-  site.suppliers[0].on_hand = [50, 50, 50]
+  site = Site {
+    start: Date { year: 2027, month: 2, day: 27 },
+    days: 22,
+    reserve_days: 7,
+    fill_days: monday_to_friday,
+    magnets: [Vessel { ..nmr, fill_every_days: 10 }],
+    experiments: [Vessel { ..rig, boil_off_per_day: 2 }],
+    suppliers: [Supplier { ..gasco, on_hand: [50, 50, 50] }],
+    plans: [Plan { name: "p", orders }],
+  }
+
   expect_output(
     json.encode(site),
     "trace site.json --plan p",
@@ -758,20 +680,18 @@ test "a Saturday's fill waits for Monday, and the calendar doesn't move" with ma
 }
 
 test "a shortage shows every day, and is shared on fill days" with machine {
-  var site = without_recovery(weekday_lab(Plan { name: "p", orders: [], first_fill: march(6) }))
-  site.start = march(5)
-  site.days = 5
-  site.magnets[0].level = 27
-  site.magnets.push(Vessel {
-    ..site.magnets[0],
-    name: "MRI",
-    capacity: 200,
-    level: 80,
-    minimum: 50,
-    boil_off_per_day: 3,
-  })
+  mri = Vessel { ..nmr, name: "MRI", capacity: 200, level: 80, minimum: 50, boil_off_per_day: 3 }
+  site = Site {
+    start: march(5),
+    days: 5,
+    reserve_days: 7,
+    fill_days: monday_to_friday,
+    magnets: [Vessel { ..nmr, level: 27 }, mri],
+    experiments: [rig],
+    suppliers: [Supplier { ..gasco, on_hand: [42] }],
+    plans: [Plan { name: "p", orders: [], first_fill: march(6) }],
+  }
 
-  site.suppliers[0].on_hand = [42]
   expect_output(
     json.encode(site),
     "trace site.json --plan p",
@@ -838,7 +758,13 @@ test "several calls make one fill, and an experiment goes idle while it waits" w
 }
 
 test "compare keeps to the fill days in every plan and scenario" with machine {
-  weekend = Plan { name: "weekend", orders: [weekly_top_up], first_fill: march(6), stagger_days: 1 }
+  weekend = Plan {
+    name: "weekend",
+    orders: [weekly_top_up(150)],
+    first_fill: march(6),
+    stagger_days: 1,
+  }
+
   var site = weekday_lab(weekend)
   site.plans.push(Plan { ..weekend, name: "midweek", first_fill: march(2) })
   site.scenarios = [Scenario { name: "late", late_days: 5 }]
@@ -870,7 +796,7 @@ test "compare keeps to the fill days in every plan and scenario" with machine {
 }
 
 test "staggers that land on a weekend are no better than none" with machine {
-  var site = weekday_lab(Plan { name: "weekly", orders: [weekly_top_up] })
+  var site = weekday_lab(Plan { name: "weekly", orders: [weekly_top_up(150)] })
   site.plans[0].vary.stagger_days = [6, 5, 4]
   expect_output(
     json.encode(site),
@@ -887,12 +813,18 @@ test "staggers that land on a weekend are no better than none" with machine {
 }
 
 test "a search with all seven fill days puts no fill off" with machine {
-  top_up = Order { ..weekly_top_up, top_up_to: 100, vary: OrderLists { every_days: [7, 14, 21] } }
-  orders: List<Order> = [Order { ..order_on_march_1, flasks: 1 }, top_up]
-  var site = without_recovery(lab_with(Plan { name: "lean", orders }))
-  site.days = 60
-  site.fill_days = [:sunday, :saturday, :friday, :thursday, :wednesday, :tuesday, :monday]
-  site.suppliers[0].delays = Delays { percent: 2, up_to_days: 25 }
+  top_up = Order { ..weekly_top_up(100), vary: OrderLists { every_days: [7, 14, 21] } }
+  site = Site {
+    start: march(1),
+    days: 60,
+    reserve_days: 7,
+    fill_days: [:sunday, :saturday, :friday, :thursday, :wednesday, :tuesday, :monday],
+    magnets: [nmr],
+    experiments: [rig],
+    suppliers: [Supplier { ..gasco, delays: Delays { percent: 2, up_to_days: 25 } }],
+    plans: [Plan { name: "lean", orders: [Order { ..two_flasks, flasks: 1 }, top_up] }],
+  }
+
   expect_output(
     json.encode(site),
     "search site.json --plan lean --runs 2 --confirm 500 --seed 2",
@@ -918,19 +850,9 @@ test "a search with all seven fill days puts no fill off" with machine {
   )
 }
 
-// The lab's magnet and supplier alone, with no rent, and with none of the gas recovered.
-fn bare_lab(days: Interval, take plan: Plan) -> Site {
-  var site = without_recovery(lab_with(plan))
-  site.days = days
-  site.experiments = []
-  site.magnets[0].recovered_percent = 0
-  site.suppliers[0].rent_per_flask_day = 0
-  site
-}
-
 // Gasco's first order is overdue from 5 March, and Spot doesn't count it even on the 9th.
 test "a late order doesn't stop the backup supplier, and isn't placed again" with machine {
-  daily = Order { ..weekly_top_up, every_days: 1, top_up_to: 90 }
+  daily = Order { ..weekly_top_up(90), every_days: 1 }
   orders: List<Order> = [daily, Order { ..daily, supplier: "Spot", top_up_to: 20 }]
   var site = bare_lab(10, Plan { name: "backup", orders, first_fill: march(8) })
   site.suppliers.push(Supplier {
@@ -973,24 +895,9 @@ test "a late order doesn't stop the backup supplier, and isn't placed again" wit
   )
 }
 
-// Of its four plans, "lean" misses a limit, and "thin" and "steady" first fail in run 7.
-fn lucky_lab() -> Site {
-  daily = Order { ..order_on_march_1, every_days: 1, flasks: 1 }
-  var site = bare_lab(60, Plan { name: "daily", orders: [daily] })
-  targets: List<(Text, Volume)> = [("lean", 60), ("steady", 150), ("thin", 100)]
-  for (name, top_up_to) in targets {
-    site.plans.push(Plan { name, orders: [Order { ..weekly_top_up, top_up_to }] })
-  }
-
-  site.experiments = [Vessel { ..sites.read(lab_file).experiments[0], recovered_percent: 0 }]
-  site.suppliers[0].delays = Delays { percent: 20, up_to_days: 15 }
-  site.scenarios = [Scenario { name: "late", late_days: 5, limits: Limits { max_idle_days: 15 } }]
-  site
-}
-
 test "compare drops the plans that were only lucky" with machine {
   expect_output(
-    json.encode(lucky_lab()),
+    json.encode(lucky_lab),
     "compare site.json --runs 2",
     """
       2027-03-01 to 2027-04-29, 2 runs, seed 1
@@ -1026,7 +933,7 @@ test "compare drops the plans that were only lucky" with machine {
 
 test "compare confirms on just the runs that follow, and its CSV marks the confirmed plan"
     with machine {
-  with_site(json.encode(lucky_lab()), () => {
+  with_site(json.encode(lucky_lab), () => {
     unconfirmed = run_command("compare site.json --runs 2 --confirm 4 --csv").stdout
     confirmed = run_command("compare site.json --runs 2 --confirm 5 --csv").stdout
     expect marked_plans(unconfirmed) == ["thin", "thin"]
@@ -1042,7 +949,7 @@ fn marked_plans(sheet: Str) -> List<Text> {
 }
 
 test "compare recommends nothing if every plan that passed is dropped" with machine {
-  var site = lucky_lab()
+  var site = lucky_lab
   site.plans = [site.plan("lean"), site.plan("thin")]
   with_site(json.encode(site), () => {
     expect marked_plans(run_command("compare site.json --runs 2 --csv").stdout).is_empty()
@@ -1074,7 +981,7 @@ fn expect_every_command_refuses(site: Site, message: Str) {
   })
 }
 
-const steady = Plan { name: "steady", orders: [Order { ..weekly_top_up, top_up_to: 90 }] }
+const steady = Plan { name: "steady", orders: [weekly_top_up(90)] }
 
 test "every command refuses a delivery on order after the last day" with machine {
   var site = bare_lab(42, steady)
@@ -1087,7 +994,7 @@ test "every command refuses a delivery on order after the last day" with machine
 
 test "every command refuses a mistyped year in any plan's order, or in its list" with machine {
   mistyped = Date { year: 2028, month: 3, day: 1 }
-  order = Order { ..order_on_march_1, flasks: 1, vary: OrderLists { first: [march(1), mistyped] } }
+  order = Order { ..two_flasks, flasks: 1, vary: OrderLists { first: [march(1), mistyped] } }
   var site = bare_lab(42, steady)
   site.plans.push(Plan { name: "extra", orders: [order] })
   expect_every_command_refuses(
@@ -1095,7 +1002,7 @@ test "every command refuses a mistyped year in any plan's order, or in its list"
     `plan "extra", vary.first: an order on 2028-03-01 is after the last day, 2027-04-11`,
   )
 
-  site.plans[1].orders = [Order { ..order_on_march_1, first: mistyped }]
+  site.plans[1].orders = [Order { ..two_flasks, first: mistyped }]
   expect_every_command_refuses(
     site,
     `plan "extra": an order on 2028-03-01 is after the last day, 2027-04-11`,
@@ -1141,7 +1048,7 @@ test "compare says that its plan needs fills on days off" with machine {
 test "search says in which scenarios its candidate needs fills on days off, and how often"
     with machine {
   order = Order {
-    ..order_on_march_1,
+    ..two_flasks,
     first: march(4),
     every_days: 7,
     vary: OrderLists { flasks: [1, 3] },
@@ -1256,28 +1163,6 @@ test "whatever is recommended, the report ends with just the fills on days off t
   })
 
   expect line_counts == Set.of([0, 1, 2])
-}
-
-// One magnet that's a litre above its minimum and loses a quarter of each transfer, and no supply.
-fn lossy_site(
-  days: Interval,
-  capacity: Volume,
-  boil_off_per_day: PositiveVolume,
-  in_flask: Volume,
-) -> Site {
-  lossy = Vessel {
-    ..magnet("A", 21, boil_off_per_day),
-    capacity,
-    minimum: 20,
-    transfer_loss_percent: 25,
-    fill_every_days: 28,
-  }
-
-  Site {
-    ..march_site(days, [lossy], [CampusFlasks { ..flask(in_flask), capacity: 10 }]),
-    suppliers: [],
-    plans: [Plan { name: "p", orders: [] }],
-  }
 }
 
 // The first day ends with 324 days of reserve, and the magnet is topped up on most of them.
