@@ -19,10 +19,27 @@ import ./suppliers { Delays, Expected, Order, OrderLists, Supplier }
 import ./units { Interval, Litres, Name, Volume }
 import ./vessels { PositiveVolume, Vessel }
 
-fn with_site(site: [u8], scene: fn()) {
+// Runs the scene on a machine whose site.json holds these bytes.
+fn with_file(file: [u8], scene: fn()) {
   machine.run(main, autostart: false, () => {
-    machine.write_file("site.json", site)
+    machine.write_file("site.json", file)
     scene()
+  })
+}
+
+fn with_site(site: Site, scene: fn()) { with_file(json.encode(site), scene) }
+
+fn expect_output(site: Site, command: Str, stdout: Str) {
+  with_site(site, () => { expect run_command(command) == CommandResult { stdout } })
+}
+
+// `search` and `trace` are given the site's first plan, which needn't be the one at fault.
+fn expect_every_command_refuses(site: Site, message: Str) {
+  plan = site.plans[0].name
+  with_site(site, () => {
+    expect run_command("compare site.json") == refused(message)
+    expect run_command("search site.json --plan {plan}") == refused(message)
+    expect run_command("trace site.json --plan {plan}") == refused(message)
   })
 }
 
@@ -33,14 +50,14 @@ fn refused(message: Str) -> CommandResult {
 const compared: [u8] = embed "../test/small.compare.txt"
 
 test "compare prints a table for each scenario, and recommends a plan" with machine {
-  with_site(small_file, () => {
+  with_file(small_file, () => {
     expect run_command("compare site.json --runs 3")
       == CommandResult { stdout: compared.utf8_lossy() }
   })
 }
 
 test "compare recommends nothing if every plan fails in some scenario" with machine {
-  with_site(small_file.replace(`"late_days": 1`, `"late_days": 9`), () => {
+  with_file(small_file.replace(`"late_days": 1`, `"late_days": 9`), () => {
     expect run_command("compare site.json --runs 1").stdout.ends_with(
       "\nNo plan is recommended: each let a magnet fall below its minimum in some run.\n"
     )
@@ -48,7 +65,7 @@ test "compare recommends nothing if every plan fails in some scenario" with mach
 }
 
 test "a recommendation says if it leaves experiments idle" with machine {
-  with_site(small_file.replace(`"level": 3,`, `"level": 0,`), () => {
+  with_file(small_file.replace(`"level": 3,`, `"level": 0,`), () => {
     expect run_command("compare site.json --runs 2").stdout
       .ends_with("\nIts experiments fare worst in \"normal\", with 1.0 idle days.\n")
   })
@@ -57,7 +74,7 @@ test "a recommendation says if it leaves experiments idle" with machine {
 const traced: [u8] = embed "../test/small.trace.txt"
 
 test "trace tells one run's story, and accounts for all its helium" with machine {
-  with_site(small_file, () => {
+  with_file(small_file, () => {
     expect run_command("trace site.json --plan one --scenario late")
       == CommandResult { stdout: traced.utf8_lossy() }
     expect run_command("trace site.json --plan none").stdout
@@ -77,7 +94,7 @@ test "trace tells of rations, breakdowns and idle experiments" with machine {
       `"litres_per_day"`,
       `"breakdowns": {"every_days": 1, "up_to_days": 1}, "litres_per_day"`,
     )
-  with_site(troubled, () => {
+  with_file(troubled, () => {
     expect run_command("trace site.json --plan one --scenario late").stdout.contains(
       "ordered 1 flask from gasco, rationed to 0; compressor down; liquefier down; bag overflowed 2.0 L; rig idle\n"
     )
@@ -85,7 +102,7 @@ test "trace tells of rations, breakdowns and idle experiments" with machine {
 }
 
 test "compare prints CSV, in which a name can't be a formula" with machine {
-  with_site(small_file.replace(`"none"`, `"=1,2"`), () => {
+  with_file(small_file.replace(`"none"`, `"=1,2"`), () => {
     expect run_command("compare site.json --runs 2 --csv").stdout == """
       scenario,plan,cost,bought,lost,overflowed,left,reserve_days,reserve_at_worst,idle_days,failed_runs,worst_run,recommended
       normal,one,3288.00,100.000,11.000,5.000,152.000,1.00,1,0.00,0,1,yes
@@ -98,7 +115,7 @@ test "compare prints CSV, in which a name can't be a formula" with machine {
 }
 
 test "trace prints every day's levels as CSV" with machine {
-  with_site(small_file.replace(`"days": 6`, `"days": 3`), () => {
+  with_file(small_file.replace(`"days": 6`, `"days": 3`), () => {
     expect run_command("trace site.json --plan one --csv").stdout == """
       date,reserve_days,bought,returned,leaked,overflowed,bag,cylinders,flasks,level of nmr,level of rig
       2027-01-01,2,0.000,0.000,1.000,0.000,0.000,6.000,6.000,48.000,2.000
@@ -110,7 +127,7 @@ test "trace prints every day's levels as CSV" with machine {
 }
 
 test "a missing file, a wrong site or a wrong option exits with 2" with machine {
-  with_site(small_file.replace(`"rig"`, `"nmr"`), () => {
+  with_file(small_file.replace(`"rig"`, `"nmr"`), () => {
     expect run_command("compare x") == refused(`"x": no such file or folder`)
     expect run_command("compare site.json") == refused(`two vessels are named "nmr"`)
     expect run_command("compare site.json --runs 0").exit_code == 2
@@ -131,51 +148,53 @@ test "a damaged site file is refused or forecast, and never crashes" (
 }
 
 test "a reader that goes away ends the tool with 141" with machine {
-  with_site(small_file, () => {
+  with_file(small_file, () => {
     process = start_command("compare site.json --runs 1")
     process.close_output()
     expect process.wait_for_exit(1m) == 141
   })
 }
 
-fn expect_levels(site: Site, csv: Str) {
-  with_site(json.encode(site), () => {
-    expect run_command("trace site.json --plan wait --csv") == CommandResult { stdout: csv }
-  })
-}
-
 test "two magnets that are near their minimum share the last flask" with machine {
   var site = waiting_site(7, [magnet("A", 108), magnet("B", 110)], [campus_flask(250)])
   site.plans[0].first_fill = march(3)
-  expect_levels(site, """
-    date,reserve_days,bought,returned,leaked,overflowed,bag,cylinders,flasks,level of A,level of B
-    2027-03-01,66,0.000,0.000,4.000,0.000,0.000,0.000,250.000,106.000,108.000
-    2027-03-02,65,0.000,0.000,8.000,0.000,0.000,0.000,250.000,104.000,106.000
-    2027-03-03,64,0.000,0.000,12.000,0.000,0.000,0.000,0.000,228.000,228.000
-    2027-03-04,63,0.000,0.000,16.000,0.000,0.000,0.000,0.000,226.000,226.000
-    2027-03-05,62,0.000,0.000,20.000,0.000,0.000,0.000,0.000,224.000,224.000
-    2027-03-06,61,0.000,0.000,24.000,0.000,0.000,0.000,0.000,222.000,222.000
-    2027-03-07,60,0.000,0.000,28.000,0.000,0.000,0.000,0.000,220.000,220.000
+  expect_output(
+    site,
+    "trace site.json --plan wait --csv",
+    """
+      date,reserve_days,bought,returned,leaked,overflowed,bag,cylinders,flasks,level of A,level of B
+      2027-03-01,66,0.000,0.000,4.000,0.000,0.000,0.000,250.000,106.000,108.000
+      2027-03-02,65,0.000,0.000,8.000,0.000,0.000,0.000,250.000,104.000,106.000
+      2027-03-03,64,0.000,0.000,12.000,0.000,0.000,0.000,0.000,228.000,228.000
+      2027-03-04,63,0.000,0.000,16.000,0.000,0.000,0.000,0.000,226.000,226.000
+      2027-03-05,62,0.000,0.000,20.000,0.000,0.000,0.000,0.000,224.000,224.000
+      2027-03-06,61,0.000,0.000,24.000,0.000,0.000,0.000,0.000,222.000,222.000
+      2027-03-07,60,0.000,0.000,28.000,0.000,0.000,0.000,0.000,220.000,220.000
 
-    """)
+      """,
+  )
 }
 
 test "the reserve that an experiment leaves keeps both magnets cold" with machine {
   small = Vessel { ..samples.vessel(25), name: "A", recovered_percent: 0, fill_every_days: 60 }
   var site = waiting_site(8, [small, Vessel { ..small, name: "B", level: 26 }], [campus_flask(300)])
   site.experiments = [Vessel { ..small, name: "Rig", capacity: 1000, level: 0 }]
-  expect_levels(site, """
-    date,reserve_days,bought,returned,leaked,overflowed,bag,cylinders,flasks,level of A,level of B,level of Rig
-    2027-03-01,20,0.000,0.000,3.000,0.000,0.000,0.000,31.000,24.000,25.000,268.000
-    2027-03-02,19,0.000,0.000,6.000,0.000,0.000,0.000,0.000,39.000,39.000,267.000
-    2027-03-03,18,0.000,0.000,9.000,0.000,0.000,0.000,0.000,38.000,38.000,266.000
-    2027-03-04,17,0.000,0.000,12.000,0.000,0.000,0.000,0.000,37.000,37.000,265.000
-    2027-03-05,16,0.000,0.000,15.000,0.000,0.000,0.000,0.000,36.000,36.000,264.000
-    2027-03-06,15,0.000,0.000,18.000,0.000,0.000,0.000,0.000,35.000,35.000,263.000
-    2027-03-07,14,0.000,0.000,21.000,0.000,0.000,0.000,0.000,34.000,34.000,262.000
-    2027-03-08,13,0.000,0.000,24.000,0.000,0.000,0.000,0.000,33.000,33.000,261.000
+  expect_output(
+    site,
+    "trace site.json --plan wait --csv",
+    """
+      date,reserve_days,bought,returned,leaked,overflowed,bag,cylinders,flasks,level of A,level of B,level of Rig
+      2027-03-01,20,0.000,0.000,3.000,0.000,0.000,0.000,31.000,24.000,25.000,268.000
+      2027-03-02,19,0.000,0.000,6.000,0.000,0.000,0.000,0.000,39.000,39.000,267.000
+      2027-03-03,18,0.000,0.000,9.000,0.000,0.000,0.000,0.000,38.000,38.000,266.000
+      2027-03-04,17,0.000,0.000,12.000,0.000,0.000,0.000,0.000,37.000,37.000,265.000
+      2027-03-05,16,0.000,0.000,15.000,0.000,0.000,0.000,0.000,36.000,36.000,264.000
+      2027-03-06,15,0.000,0.000,18.000,0.000,0.000,0.000,0.000,35.000,35.000,263.000
+      2027-03-07,14,0.000,0.000,21.000,0.000,0.000,0.000,0.000,34.000,34.000,262.000
+      2027-03-08,13,0.000,0.000,24.000,0.000,0.000,0.000,0.000,33.000,33.000,261.000
 
-    """)
+      """,
+  )
 }
 
 // The shared days are 12. Near is brought to 13, and the liquid runs out on Next's turn.
@@ -187,46 +206,53 @@ test "what's left over goes to the nearest magnets, and a tie to the one listed 
     Vessel { ..magnet("Near", 110, 5), transfer_loss_percent: 50 },
     magnet("Tied", 112),
   ]
-  expect_levels(waiting_site(2, magnets, [campus_flask(138.5, 3)]), """
-    date,reserve_days,bought,returned,leaked,overflowed,bag,cylinders,flasks,level of Far,level of Next,level of Near,level of Tied
-    2027-03-01,11,0.000,0.000,69.300,0.000,0.000,0.000,0.000,298.000,123.200,160.000,122.000
-    2027-03-02,10,0.000,0.000,80.300,0.000,0.000,0.000,0.000,296.000,121.200,155.000,120.000
+  site = waiting_site(2, magnets, [campus_flask(138.5, 3)])
+  expect_output(
+    site,
+    "trace site.json --plan wait --csv",
+    """
+      date,reserve_days,bought,returned,leaked,overflowed,bag,cylinders,flasks,level of Far,level of Next,level of Near,level of Tied
+      2027-03-01,11,0.000,0.000,69.300,0.000,0.000,0.000,0.000,298.000,123.200,160.000,122.000
+      2027-03-02,10,0.000,0.000,80.300,0.000,0.000,0.000,0.000,296.000,121.200,155.000,120.000
 
-    """)
+      """,
+  )
 }
 
 test "what a fast magnet can't hold of the shared days stays in flasks for it" with machine {
   fast = Vessel { ..magnet("Fast", 130, 10), capacity: 200, transfer_loss_percent: 20 }
   site =
     waiting_site(3, [magnet("Slow", 102, 1), fast], [campus_flask(60, 2), campus_flask(180, 1)])
-  expect_levels(site, """
-    date,reserve_days,bought,returned,leaked,overflowed,bag,cylinders,flasks,level of Slow,level of Fast
-    2027-03-01,18,0.000,0.000,29.500,0.000,0.000,0.000,133.500,119.000,190.000
-    2027-03-02,17,0.000,0.000,44.000,0.000,0.000,0.000,120.000,118.000,190.000
-    2027-03-03,16,0.000,0.000,58.500,0.000,0.000,0.000,106.500,117.000,190.000
+  expect_output(
+    site,
+    "trace site.json --plan wait --csv",
+    """
+      date,reserve_days,bought,returned,leaked,overflowed,bag,cylinders,flasks,level of Slow,level of Fast
+      2027-03-01,18,0.000,0.000,29.500,0.000,0.000,0.000,133.500,119.000,190.000
+      2027-03-02,17,0.000,0.000,44.000,0.000,0.000,0.000,120.000,118.000,190.000
+      2027-03-03,16,0.000,0.000,58.500,0.000,0.000,0.000,106.500,117.000,190.000
 
-    """)
+      """,
+  )
 }
 
 test "with too little to reach every minimum, the nearest magnet is brought to one day"
     with machine {
   site = waiting_site(2, [magnet("A", 94), magnet("B", 90)], [campus_flask(15)])
-  expect_levels(site, """
-    date,reserve_days,bought,returned,leaked,overflowed,bag,cylinders,flasks,level of A,level of B
-    2027-03-01,0,0.000,0.000,4.000,0.000,0.000,0.000,0.000,95.000,100.000
-    2027-03-02,0,0.000,0.000,8.000,0.000,0.000,0.000,0.000,93.000,98.000
+  expect_output(
+    site,
+    "trace site.json --plan wait --csv",
+    """
+      date,reserve_days,bought,returned,leaked,overflowed,bag,cylinders,flasks,level of A,level of B
+      2027-03-01,0,0.000,0.000,4.000,0.000,0.000,0.000,0.000,95.000,100.000
+      2027-03-02,0,0.000,0.000,8.000,0.000,0.000,0.000,0.000,93.000,98.000
 
-    """)
+      """,
+  )
 }
 
-// Both commands have to refuse the scenario, even when it isn't the one that's traced.
-fn expect_refusal(take scenario: Scenario, message: Str) {
-  var site = waiting_site(7, [magnet("A", 300)], [campus_flask(250)])
-  site.scenarios = [scenario]
-  with_site(json.encode(site), () => {
-    expect run_command("compare site.json") == refused(message)
-    expect run_command("trace site.json --plan wait") == refused(message)
-  })
+fn site_with_scenario(take scenario: Scenario) -> Site {
+  Site { ..waiting_site(7, [magnet("A", 300)], [campus_flask(250)]), scenarios: [scenario] }
 }
 
 test "last year's outage is refused" with machine {
@@ -237,21 +263,23 @@ test "last year's outage is refused" with machine {
     flasks_per_month: 0,
   }
 
-  expect_refusal(outage, `scenario "outage": until is before the start, 2027-03-01`)
+  expect_every_command_refuses(
+    site_with_scenario(outage),
+    `scenario "outage": until is before the start, 2027-03-01`,
+  )
 }
 
 test "a scenario that begins after the last day is refused" with machine {
-  expect_refusal(
-    Scenario { name: "later", from: march(8), flasks_per_month: 0 },
+  later = Scenario { name: "later", from: march(8), flasks_per_month: 0 }
+  expect_every_command_refuses(
+    site_with_scenario(later),
     `scenario "later": from is after the last day, 2027-03-07`,
   )
 }
 
 test "a scenario with no suppliers is refused" with machine {
-  expect_refusal(
-    Scenario { name: "strike", suppliers: [], flasks_per_month: 0 },
-    `scenario "strike": suppliers is empty`,
-  )
+  strike = Scenario { name: "strike", suppliers: [], flasks_per_month: 0 }
+  expect_every_command_refuses(site_with_scenario(strike), `scenario "strike": suppliers is empty`)
 }
 
 test "one day of overlap is enough for a scenario, even if no order falls in it" with machine {
@@ -260,12 +288,16 @@ test "one day of overlap is enough for a scenario, even if no order falls in it"
     Scenario { name: "ending", until: site.start, flasks_per_month: 0 },
     Scenario { name: "beginning", from: site.date(1), flasks_per_month: 0 },
   ]
-  expect_levels(site, """
-    date,reserve_days,bought,returned,leaked,overflowed,bag,cylinders,flasks,level of A,level of B
-    2027-03-01,0,0.000,0.000,4.000,0.000,0.000,0.000,0.000,95.000,100.000
-    2027-03-02,0,0.000,0.000,8.000,0.000,0.000,0.000,0.000,93.000,98.000
+  expect_output(
+    site,
+    "trace site.json --plan wait --csv",
+    """
+      date,reserve_days,bought,returned,leaked,overflowed,bag,cylinders,flasks,level of A,level of B
+      2027-03-01,0,0.000,0.000,4.000,0.000,0.000,0.000,0.000,95.000,100.000
+      2027-03-02,0,0.000,0.000,8.000,0.000,0.000,0.000,0.000,93.000,98.000
 
-    """)
+      """,
+  )
 }
 
 // On 1 March only the compressor is down, and on 10 March only the liquefier is.
@@ -283,35 +315,33 @@ test "two machines with equal breakdowns aren't always down together" with machi
     liquefier: Liquefier { litres_per_day: 3, cost_per_litre: 1, breakdowns },
   }
 
-  expect_levels(site, """
-    date,reserve_days,bought,returned,leaked,overflowed,bag,cylinders,flasks,level of A
-    2027-03-01,150,0.000,0.000,0.000,0.000,2.000,47.000,3.000,398.000
-    2027-03-02,151,0.000,0.000,0.000,0.000,4.000,44.000,6.000,396.000
-    2027-03-03,151,0.000,0.000,0.000,0.000,6.000,41.000,9.000,394.000
-    2027-03-04,150,0.000,0.000,0.000,0.000,8.000,41.000,9.000,392.000
-    2027-03-05,151,0.000,0.000,0.000,0.000,0.000,48.000,12.000,390.000
-    2027-03-06,151,0.000,0.000,0.000,0.000,0.000,47.000,15.000,388.000
-    2027-03-07,150,0.000,0.000,0.000,0.000,2.000,47.000,15.000,386.000
-    2027-03-08,151,0.000,0.000,0.000,0.000,4.000,44.000,18.000,384.000
-    2027-03-09,151,0.000,0.000,0.000,0.000,0.000,47.000,21.000,382.000
-    2027-03-10,150,0.000,0.000,0.000,0.000,0.000,49.000,21.000,380.000
-    2027-03-11,149,0.000,0.000,0.000,0.000,0.000,51.000,21.000,378.000
-    2027-03-12,150,0.000,0.000,0.000,0.000,0.000,50.000,24.000,376.000
-    2027-03-13,149,0.000,0.000,0.000,0.000,2.000,50.000,24.000,374.000
-    2027-03-14,149,0.000,0.000,0.000,0.000,0.000,51.000,27.000,372.000
+  expect_output(
+    site,
+    "trace site.json --plan wait --csv",
+    """
+      date,reserve_days,bought,returned,leaked,overflowed,bag,cylinders,flasks,level of A
+      2027-03-01,150,0.000,0.000,0.000,0.000,2.000,47.000,3.000,398.000
+      2027-03-02,151,0.000,0.000,0.000,0.000,4.000,44.000,6.000,396.000
+      2027-03-03,151,0.000,0.000,0.000,0.000,6.000,41.000,9.000,394.000
+      2027-03-04,150,0.000,0.000,0.000,0.000,8.000,41.000,9.000,392.000
+      2027-03-05,151,0.000,0.000,0.000,0.000,0.000,48.000,12.000,390.000
+      2027-03-06,151,0.000,0.000,0.000,0.000,0.000,47.000,15.000,388.000
+      2027-03-07,150,0.000,0.000,0.000,0.000,2.000,47.000,15.000,386.000
+      2027-03-08,151,0.000,0.000,0.000,0.000,4.000,44.000,18.000,384.000
+      2027-03-09,151,0.000,0.000,0.000,0.000,0.000,47.000,21.000,382.000
+      2027-03-10,150,0.000,0.000,0.000,0.000,0.000,49.000,21.000,380.000
+      2027-03-11,149,0.000,0.000,0.000,0.000,0.000,51.000,21.000,378.000
+      2027-03-12,150,0.000,0.000,0.000,0.000,0.000,50.000,24.000,376.000
+      2027-03-13,149,0.000,0.000,0.000,0.000,2.000,50.000,24.000,374.000
+      2027-03-14,149,0.000,0.000,0.000,0.000,0.000,51.000,27.000,372.000
 
-    """)
-}
-
-fn expect_output(site: [u8], command: Str, stdout: Str) {
-  with_site(site, () => { expect run_command(command) == CommandResult { stdout } })
+      """,
+  )
 }
 
 test "compare lists each miss, and recommends the cheapest plan that passes" with machine {
-  expect_output(
-    lab_file,
-    "compare site.json --runs 2",
-    """
+  with_file(lab_file, () => {
+    page = """
       2027-03-01 to 2027-04-11, 2 runs, seed 1
 
       Scenario: normal
@@ -343,26 +373,24 @@ test "compare lists each miss, and recommends the cheapest plan that passes" wit
       Recommended: steady, the cheapest in normal supply of those with no failed run or missed limit.
       Its experiments fare worst in "late", with 7.0 idle days.
 
-      """,
-  )
+      """
+    expect run_command("compare site.json --runs 2") == CommandResult { stdout: page }
+  })
 }
 
 test "every command refuses a wrong value in any plan's list" with machine {
   order = Order { ..two_flasks, vary: OrderLists { flasks: [1, 5] } }
   var site = lab_with(Plan { name: "bulk", orders: [order] })
-  refusal = refused(`plan "bulk", vary.flasks: "Gasco" takes orders for 1 to 4 flasks`)
-  with_site(json.encode(site), () => { expect run_command("compare site.json") == refusal })
+  message = `plan "bulk", vary.flasks: "Gasco" takes orders for 1 to 4 flasks`
+  expect_every_command_refuses(site, message)
 
   site.plans.insert(0, weekly)
-  with_site(json.encode(site), () => {
-    expect run_command("trace site.json --plan weekly") == refusal
-    expect run_command("search site.json --plan weekly") == refusal
-  })
+  expect_every_command_refuses(site, message)
 }
 
 test "trace follows a candidate" with machine {
   expect_output(
-    json.encode(weekly_lab),
+    weekly_lab,
     "trace site.json --plan weekly --candidate 11 --csv",
     """
       date,reserve_days,bought,returned,leaked,overflowed,bag,cylinders,flasks,level of NMR,level of Rig
@@ -414,7 +442,7 @@ test "trace follows a candidate" with machine {
 }
 
 test "trace refuses a candidate that the plan doesn't have" with machine {
-  with_site(lab_file, () => {
+  with_file(lab_file, () => {
     expect run_command("trace site.json --plan weekly --candidate 12").exit_code == 0
     expect run_command("trace site.json --plan weekly --candidate 13")
       == refused(`plan "weekly" has no candidate 13. Its last is 12`)
@@ -426,7 +454,7 @@ test "trace refuses a candidate that the plan doesn't have" with machine {
 
 test "search recommends the cheapest candidate that passes, with its values" with machine {
   expect_output(
-    json.encode(weekly_lab),
+    weekly_lab,
     "search site.json --plan weekly --runs 1 --confirm 0",
     """
       2027-03-01 to 2027-04-11, 1 run, seed 1
@@ -459,7 +487,7 @@ test "search recommends the cheapest candidate that passes, with its values" wit
 
 test "search drops the candidates that were only lucky" with machine {
   expect_output(
-    json.encode(unreliable_lab),
+    unreliable_lab,
     "search site.json --plan lean --runs 2 --confirm 30",
     """
       2027-03-01 to 2027-04-29, 2 runs, seed 1
@@ -493,7 +521,7 @@ test "search drops the candidates that were only lucky" with machine {
 test "search exits with 0 even if no candidate passes" with machine {
   site = Site { ..unreliable_lab, limits: Limits { min_reserve_days: 90 } }
   expect_output(
-    json.encode(site),
+    site,
     "search site.json --plan lean --runs 2",
     """
       2027-03-01 to 2027-04-29, 2 runs, seed 1
@@ -522,7 +550,7 @@ test "search recommends nothing if every candidate that passed is dropped" with 
   var site = unreliable_lab
   site.plans[0].orders[0].top_up_to = 100
   site.plans[0].orders[0].vary.top_up_to = [100]
-  with_site(json.encode(site), () => {
+  with_site(site, () => {
     confirm = each(5, Int.max_value())
     expect run_command("search site.json --plan lean --runs 2 --confirm {confirm}").stdout
       .ends_with("""
@@ -536,7 +564,7 @@ test "search recommends nothing if every candidate that passed is dropped" with 
 }
 
 test "search confirms on 2,000 runs after 200, and shows candidate 0 once if it wins" with machine {
-  with_site(small_file.replace(`"flasks": 1`, `"flasks": 1, "vary": {"flasks": [2, 1]}`), () => {
+  with_file(small_file.replace(`"flasks": 1`, `"flasks": 1, "vary": {"flasks": [2, 1]}`), () => {
     page = run_command("search site.json --plan one --seed 4").stdout
     expect page.starts_with("2027-01-01 to 2027-01-06, 200 runs, seed 4\n")
     expect page.count("\none #0 ") == 2 and page.count("\none #") == 2
@@ -557,7 +585,7 @@ test "search refuses a plan with no lists or 10,001 combinations, and a wrong op
 
   var site = lab_with(Plan { name: "wide", orders: [order] })
   site.plans.push(Plan { name: "plain", orders: [] })
-  with_site(json.encode(site), () => {
+  with_site(site, () => {
     expect run_command("search site.json --plan wide")
       == refused(`plan "wide" has over 10,000 combinations`)
     expect run_command("search site.json --plan plain")
@@ -580,7 +608,7 @@ test "search prints every candidate as CSV, with a column for each list" with ma
   ]
   site = Site { ..lab_with(Plan { name: "twice", orders }), limits: Limits { max_idle_days: 13 } }
   expect_output(
-    json.encode(site),
+    site,
     "search site.json --plan twice --runs 1 --confirm 1 --csv",
     """
       scenario,plan,cost,bought,lost,overflowed,left,reserve_days,reserve_at_worst,idle_days,failed_runs,worst_run,recommended,order 2 first,order 2 flasks
@@ -596,7 +624,7 @@ test "search prints every candidate as CSV, with a column for each list" with ma
 
 test "a search's CSV marks the candidate that was confirmed, and not a cheaper one that was dropped"
     with machine {
-  with_site(json.encode(unreliable_lab), () => {
+  with_site(unreliable_lab, () => {
     sheet = run_command("search site.json --plan lean --runs 2 --confirm 30 --csv").stdout
     marked = sheet.lines().filter(row => row.contains(",yes,"))
     expect marked.size == 2
@@ -607,7 +635,7 @@ test "a search's CSV marks the candidate that was confirmed, and not a cheaper o
 test "every command refuses an empty fill_days, or a wrong name in it" with machine {
   command =
     each("compare site.json", "trace site.json --plan weekly", "search site.json --plan weekly")
-  with_site(
+  with_file(
     lab_file.replace(
       `"days"`,
       each(`"fill_days": [], "days"`, `"fill_days": ["Monday", "Sat"], "days"`),
@@ -633,7 +661,7 @@ test "a Saturday's fill waits for Monday, and the calendar doesn't move" with ma
   }
 
   expect_output(
-    json.encode(site),
+    site,
     "trace site.json --plan p",
     """
       Date        In flasks L  Gas L  Reserve days  Events
@@ -693,7 +721,7 @@ test "a shortage shows every day, and is shared on fill days" with machine {
   }
 
   expect_output(
-    json.encode(site),
+    site,
     "trace site.json --plan p",
     """
       Date        In flasks L  Gas L  Reserve days  Events
@@ -736,7 +764,7 @@ test "several calls make one fill, and an experiment goes idle while it waits" w
   }
 
   expect_output(
-    json.encode(site),
+    site,
     "trace site.json --plan p --csv",
     """
       date,reserve_days,bought,returned,leaked,overflowed,bag,cylinders,flasks,level of NMR,level of Rig
@@ -769,7 +797,7 @@ test "compare keeps to the fill days in every plan and scenario" with machine {
   site.plans.push(Plan { ..weekend, name: "midweek", first_fill: march(2) })
   site.scenarios = [Scenario { name: "late", late_days: 5 }]
   expect_output(
-    json.encode(site),
+    site,
     "compare site.json --runs 2",
     """
       2027-03-01 to 2027-04-11, 2 runs, seed 1
@@ -799,7 +827,7 @@ test "staggers that land on a weekend are no better than none" with machine {
   var site = weekday_lab(Plan { name: "weekly", orders: [weekly_top_up(150)] })
   site.plans[0].vary.stagger_days = [6, 5, 4]
   expect_output(
-    json.encode(site),
+    site,
     "search site.json --plan weekly --runs 1 --confirm 1 --csv",
     """
       scenario,plan,cost,bought,lost,overflowed,left,reserve_days,reserve_at_worst,idle_days,failed_runs,worst_run,recommended,stagger_days
@@ -826,7 +854,7 @@ test "a search with all seven fill days puts no fill off" with machine {
   }
 
   expect_output(
-    json.encode(site),
+    site,
     "search site.json --plan lean --runs 2 --confirm 500 --seed 2",
     """
       2027-03-01 to 2027-04-29, 2 runs, seed 2
@@ -865,7 +893,7 @@ test "a late order doesn't stop the backup supplier, and isn't placed again" wit
 
   site.scenarios = [Scenario { name: "late", suppliers: ["Gasco"], late_days: 5 }]
   expect_output(
-    json.encode(site),
+    site,
     "trace site.json --plan backup --scenario late",
     """
       Date        In flasks L  Gas L  Reserve days  Events
@@ -897,7 +925,7 @@ test "a late order doesn't stop the backup supplier, and isn't placed again" wit
 
 test "compare drops the plans that were only lucky" with machine {
   expect_output(
-    json.encode(lucky_lab),
+    lucky_lab,
     "compare site.json --runs 2",
     """
       2027-03-01 to 2027-04-29, 2 runs, seed 1
@@ -933,7 +961,7 @@ test "compare drops the plans that were only lucky" with machine {
 
 test "compare confirms on just the runs that follow, and its CSV marks the confirmed plan"
     with machine {
-  with_site(json.encode(lucky_lab), () => {
+  with_site(lucky_lab, () => {
     unconfirmed = run_command("compare site.json --runs 2 --confirm 4 --csv").stdout
     confirmed = run_command("compare site.json --runs 2 --confirm 5 --csv").stdout
     expect marked_plans(unconfirmed) == ["thin", "thin"]
@@ -951,7 +979,7 @@ fn marked_plans(sheet: Str) -> List<Text> {
 test "compare recommends nothing if every plan that passed is dropped" with machine {
   var site = lucky_lab
   site.plans = [site.plan("lean"), site.plan("thin")]
-  with_site(json.encode(site), () => {
+  with_site(site, () => {
     expect marked_plans(run_command("compare site.json --runs 2 --csv").stdout).is_empty()
     expect run_command("compare site.json --runs 2").stdout.ends_with("""
 
@@ -963,21 +991,13 @@ test "compare recommends nothing if every plan that passed is dropped" with mach
   })
 
   site.plans = [site.plan("thin")]
-  with_site(json.encode(site), () => {
+  with_site(site, () => {
     expect run_command("compare site.json --runs 2").stdout.ends_with("""
 
       Dropped: thin, which failed run 7 in "late".
       No plan is recommended: each let a magnet fall below its minimum in some run.
 
       """)
-  })
-}
-
-fn expect_every_command_refuses(site: Site, message: Str) {
-  with_site(json.encode(site), () => {
-    expect run_command("compare site.json") == refused(message)
-    expect run_command("search site.json --plan steady") == refused(message)
-    expect run_command("trace site.json --plan steady") == refused(message)
   })
 }
 
@@ -1025,7 +1045,7 @@ test "compare says that its plan needs fills on days off" with machine {
   site.campus_flasks = [CampusFlasks { capacity: 1000, level: 1000, boil_off_per_day: 0 }]
   site.suppliers[0].on_order = [Expected { arrives: march(21), flasks: 2 }]
   expect_output(
-    json.encode(site),
+    site,
     "compare site.json",
     """
       2027-03-01 to 2027-03-21, 200 runs, seed 1
@@ -1080,7 +1100,7 @@ test "search says in which scenarios its candidate needs fills on days off, and 
     Scenario { name: "later", late_days: 4 },
   ]
   expect_output(
-    json.encode(site),
+    site,
     "search site.json --plan p --runs 10 --confirm 20",
     """
       2027-03-01 to 2027-03-28, 10 runs, seed 1
@@ -1144,7 +1164,7 @@ test "whatever is recommended, the report ends with just the fills on days off t
     with machine {
   command = each("compare site.json", `search site.json --plan "plan 1"`)
   var line_counts = Set<Int>()
-  with_site([], () => {
+  with_file([], () => {
     for seed in 0..200 {
       var site = campuses.with_days_off(seed)
       site.plans[0].vary.stagger_days = [0, 4]
@@ -1167,8 +1187,9 @@ test "whatever is recommended, the report ends with just the fills on days off t
 
 // The first day ends with 324 days of reserve, and the magnet is topped up on most of them.
 test "a slow magnet stays cold for all its days of reserve" with machine {
+  site = Site { ..lossy_site(325, 21, 0.01, 3), reserve_days: 365 }
   expect_output(
-    json.encode(Site { ..lossy_site(325, 21, 0.01, 3), reserve_days: 365 }),
+    site,
     "compare site.json --runs 1 --confirm 0",
     """
       2027-03-01 to 2028-01-19, 1 run, seed 1
@@ -1190,7 +1211,7 @@ test "a slow magnet stays cold for all its days of reserve" with machine {
 test "a magnet that's tided over day after day gets its last day of reserve" with machine {
   site = Site { ..lossy_site(8, 100, 1, 8), start: march(2), reserve_days: 7, fill_days: [:monday] }
   expect_output(
-    json.encode(site),
+    site,
     "trace site.json --plan p --csv",
     """
       date,reserve_days,bought,returned,leaked,overflowed,bag,cylinders,flasks,level of A
