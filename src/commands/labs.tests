@@ -1,15 +1,15 @@
 // The sites that the commands' tests share. Each is written out whole from the parts below, so a
 // field that it leaves out has a site file's default: no recovery, no limits and no days off.
 import time { Date }
-import ./limits { Limits }
-import ./plans { Plan }
-import ./samples { lab_file }
-import ./scenarios { Scenario }
-import ./sites { CampusFlasks, Site }
-import ./suppliers { Delays, Order, OrderLists, Supplier }
-import ./units { Interval, Name, Volume }
-import ./vessels { PositiveVolume, Vessel }
-import ./weekdays { Weekday }
+import ../limits { Limits }
+import ../plans { Plan }
+import ../samples { lab_file }
+import ../scenarios { Scenario }
+import ../sites { CampusFlasks, Site }
+import ../suppliers { Delays, Order, OrderLists, Supplier }
+import ../units { Interval, Name, Volume }
+import ../vessels { PositiveVolume, Vessel }
+import ../weekdays { Weekday }
 
 // 1 March 2027 is a Monday.
 pub fn march(day: Int) -> Date { Date { year: 2027, month: 3, day } }
