@@ -1,7 +1,13 @@
 // How `compare` and `search` try their choice on further runs.
 import server/scenarios as machine { run_command }
-import ./labs { lucky_lab, unreliable_lab }
+import ./labs {
+  daily_flask, lucky_lab, march, rent_free_gasco, two_flasks, unpiped_nmr, unpiped_rig,
+  unreliable_lab, weekly_top_up,
+}
 import ../main { expect_output, with_site }
+import ../plans { Plan }
+import ../sites { Site }
+import ../suppliers { Delays, Order, Supplier }
 
 fn marked_plans(sheet: Str) -> List<Text> {
   sheet.lines().filter(row => row.ends_with(",yes")).map(row => "{row.split(',').list()[1]}")
@@ -54,6 +60,53 @@ test "compare confirms on just the runs that follow, and its CSV marks the confi
     expect run_command("compare site.json --confirm -1").stderr.contains("--confirm")
     expect run_command("compare --help").stdout.contains("(2000 by default)")
   })
+}
+
+// With seed 2, "lean" first fails in run 239, which is over 200 runs into the confirming ones.
+test "compare confirms with the seed that it's given, on as many runs as it's asked" with machine {
+  site = Site {
+    start: march(1),
+    days: 60,
+    reserve_days: 7,
+    magnets: [unpiped_nmr],
+    experiments: [unpiped_rig],
+    suppliers: [Supplier { ..rent_free_gasco, delays: Delays { percent: 2, up_to_days: 25 } }],
+    plans: [
+      Plan { name: "daily", orders: [daily_flask] },
+      Plan { name: "lean", orders: [Order { ..two_flasks, flasks: 1 }, weekly_top_up(100)] },
+    ],
+  }
+
+  expect_output(
+    site,
+    "compare site.json --runs 2 --confirm 300 --seed 2",
+    """
+      2027-03-01 to 2027-04-29, 2 runs, seed 2
+
+      Scenario: normal
+                      Bought   Lost  Of which   Left  Reserve   Reserve  Idle  Failed  Worst
+      Plan      Cost       L      L  overflow      L     days  at worst  days    runs    run
+      daily  118,650   2,825  1,151         0  1,752     17.0        17   0.0       0      1
+      lean    25,850     625    573         0    134     17.0        17   0.0       0      1
+
+      Figures are means over the runs. Reserve days is a run's lowest point. Idle days are days that
+      experiments spent below their minimum. A run fails if a magnet falls below its own.
+
+      Dropped: lean, which failed run 239 in "normal".
+      Recommended: daily, the cheapest in normal supply of those with no failed run.
+
+      """,
+  )
+  expect_output(
+    site,
+    "compare site.json --runs 2 --confirm 300 --seed 2 --csv",
+    """
+      scenario,plan,cost,bought,lost,overflowed,left,reserve_days,reserve_at_worst,idle_days,failed_runs,worst_run,recommended
+      normal,daily,118650.00,2825.000,1151.000,0.000,1751.500,17.00,17,0.00,0,1,yes
+      normal,lean,25850.00,625.000,572.900,0.000,133.850,17.00,17,0.00,0,1,no
+
+      """,
+  )
 }
 
 test "compare recommends nothing if every plan that passed is dropped" with machine {

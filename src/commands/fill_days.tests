@@ -3,7 +3,8 @@ import json
 import time { Date }
 import server/scenarios as machine { run_command }
 import ./labs {
-  bare_lab, gasco, march, monday_to_friday, nmr, rig, two_flasks, weekday_lab, weekly_top_up,
+  bare_lab, gasco, march, monday_to_friday, nmr, rig, two_flasks, unpiped_nmr, weekday_lab,
+  weekly_top_up,
 }
 import ../campuses
 import ../candidates { Candidates }
@@ -265,6 +266,49 @@ test "a search with all seven fill days puts no fill off" with machine {
       Dropped: lean #1, which failed run 239 in "normal".
       Dropped: lean #2, which failed run 239 in "normal".
       No candidate is recommended.
+
+      """,
+  )
+}
+
+test "on a day off, the last of the liquid tides the nearest magnet over first" with machine {
+  site = Site {
+    start: march(6),
+    days: 3,
+    reserve_days: 7,
+    fill_days: [:monday],
+    magnets: [
+      Vessel { ..unpiped_nmr, name: "A", level: 23 },
+      Vessel { ..unpiped_nmr, name: "B", level: 22, boil_off_per_day: 4 },
+    ],
+    campus_flasks: [CampusFlasks { capacity: 10, level: 8, boil_off_per_day: 0 }],
+    suppliers: [],
+    plans: [Plan { name: "p", orders: [] }],
+  }
+
+  expect_output(
+    site,
+    "trace site.json --plan p",
+    """
+      Date        In flasks L  Gas L  Reserve days  Events
+      2027-03-06          5.5    0.0             0  shortage; B +2.0 L
+      2027-03-07          0.0    0.0             0  shortage; A +0.4 L; B +4.0 L; A BELOW MINIMUM
+      2027-03-08          0.0    0.0             0  shortage; A BELOW MINIMUM; B BELOW MINIMUM
+
+      Account                     Litres
+      At the start                53.000
+      Bought                       0.000
+      Total in                    53.000
+      Liquid                      33.400
+      Gas                          0.000
+      Returned to suppliers        0.000
+      Lost before the bag         19.600
+      Lost as the bag overflowed   0.000
+      Total accounted for         53.000
+
+      Cost: 0.00
+      Lowest reserve: 0 days
+      Days with a magnet below its minimum: 2
 
       """,
   )

@@ -2,18 +2,20 @@
 import time { Date }
 import server/scenarios as machine { run_command }
 import ./labs {
-  bare_lab, campus_flask, lab_with, magnet, march, two_flasks, waiting_site, weekly, weekly_top_up,
+  bare_lab, campus_flask, lab_with, magnet, march, two_flasks, unpiped_nmr, waiting_site, weekly,
+  weekly_top_up,
 }
 import ../comparison
 import ../confirmation
 import ../main { expect_output, refused, with_file, with_site }
-import ../plans { Plan }
+import ../plans { Plan, PlanLists }
 import ../report
 import ../samples { lab_file, small_file }
 import ../scenarios { Scenario }
 import ../sites { Site }
 import ../suppliers { Expected, Order, OrderLists }
 import ../units { Litres }
+import ../vessels { Vessel }
 
 // `search` and `trace` are given the site's first plan, which needn't be the one at fault.
 fn expect_every_command_refuses(site: Site, message: Str) {
@@ -64,6 +66,22 @@ test "every command refuses an empty fill_days, or a wrong name in it" with mach
       ended = run_command(command)
       expect ended.exit_code == 2 and ended.stdout == "" and ended.stderr.contains("fill_days")
     },
+  )
+}
+
+test "every command refuses a magnet that wouldn't last a day from full" with machine {
+  var site = bare_lab(42, Plan { name: "p", orders: [] })
+  site.magnets.push(Vessel {
+    ..unpiped_nmr,
+    name: "Thirsty",
+    capacity: 30,
+    level: 30,
+    boil_off_per_day: 10.001,
+  })
+
+  expect_every_command_refuses(
+    site,
+    `magnet "Thirsty" would fall below its minimum within a day of being filled`,
   )
 }
 
@@ -182,5 +200,14 @@ test "trace refuses a candidate that the plan doesn't have" with machine {
     expect run_command("trace site.json --plan lean --candidate 1")
       == refused(`plan "lean" has no candidate 1. Its last is 0`)
     expect run_command("trace site.json --plan weekly --candidate -1").exit_code == 2
+  })
+}
+
+test "a plan that varies only its stagger has a candidate for each value, and no more"
+    with machine {
+  plan = Plan { name: "p", orders: [weekly_top_up(90)], vary: PlanLists { stagger_days: [0, 3] } }
+  with_site(bare_lab(42, plan), () => {
+    expect run_command("trace site.json --plan p --candidate 3")
+      == refused(`plan "p" has no candidate 3. Its last is 2`)
   })
 }

@@ -1,8 +1,13 @@
 // What `trace` prints.
 import server/scenarios as machine { CommandResult, run_command }
-import ./labs { weekly_lab }
+import ./labs { march, nmr, rent_free_gasco, weekly_lab, weekly_top_up }
 import ../main { expect_output, refused, with_file }
+import ../plans { Plan }
+import ../recovery { Breakdowns, Compressor, Liquefier, Recovery }
 import ../samples { small_file }
+import ../sites { CampusFlasks, Site }
+import ../suppliers { Delays, Supplier }
+import ../vessels { Vessel }
 
 const traced: [u8] = embed "../../test/small.trace.txt"
 
@@ -32,6 +37,62 @@ test "trace tells of rations, breakdowns and idle experiments" with machine {
       "ordered 1 flask from gasco, rationed to 0; compressor down; liquefier down; bag overflowed 2.0 L; rig idle\n"
     )
   })
+}
+
+test "trace follows the run and the seed that it's given" with machine {
+  breakdowns = Breakdowns { every_days: 4, up_to_days: 2 }
+  site = Site {
+    start: march(1),
+    days: 12,
+    reserve_days: 7,
+    magnets: [Vessel { ..nmr, recovered_percent: 95 }],
+    campus_flasks: [CampusFlasks { capacity: 50, level: 10, boil_off_per_day: 0.5 }],
+    recovery: Recovery {
+      bag: 8,
+      cylinders: 40,
+      fill_hours: 3,
+      flask_recovered_percent: 90,
+      compressor: Compressor { litres_per_day: 24, breakdowns },
+      liquefier: Liquefier { litres_per_day: 3, cost_per_litre: 2, breakdowns },
+    },
+    suppliers: [Supplier { ..rent_free_gasco, delays: Delays { percent: 50, up_to_days: 4 } }],
+    plans: [Plan { name: "p", orders: [weekly_top_up(90)], first_fill: march(6) }],
+  }
+
+  expect_output(
+    site,
+    "trace site.json --plan p --run 3 --seed 5",
+    """
+      Date        In flasks L  Gas L  Reserve days  Events
+      2027-03-01          9.5    2.3            19  ordered 2 flasks from Gasco; compressor down
+      2027-03-02          9.0    4.7            18  compressor down
+      2027-03-04        106.0    7.3            38  received 2 flasks from Gasco; compressor down; liquefier down
+      2027-03-05        107.5    7.5            37  compressor down
+      2027-03-06         47.1   11.8            47  NMR +50.0 L; bag overflowed 7.7 L
+      2027-03-07         46.1   14.6            46  liquefier down
+      2027-03-08         48.1   14.4            45  ordered 1 flask from Gasco; compressor down
+      2027-03-09         50.1   14.2            44  compressor down
+      2027-03-10         52.1   13.6            43  compressor down; bag overflowed 0.4 L
+      2027-03-11         54.1   10.6            42  compressor down; bag overflowed 2.8 L
+      2027-03-12         53.1   13.4            41  liquefier down
+
+      Account                      Litres
+      At the start                 70.000
+      Bought                      100.000
+      Total in                    170.000
+      Liquid                      141.125
+      Gas                          13.425
+      Returned to suppliers         1.500
+      Lost before the bag           3.048
+      Lost as the bag overflowed   10.902
+      Total accounted for         170.000
+
+      Cost: 4,142.00
+      Lowest reserve: 18 days
+      Days with a magnet below its minimum: 0
+
+      """,
+  )
 }
 
 test "trace prints every day's levels as CSV" with machine {
