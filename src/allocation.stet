@@ -62,20 +62,14 @@ pub fn is_shortage(magnets: [Vessel], flasks: [Flask], policy: Policy) -> Bool {
 
   wanted = magnets.sum(magnet => policy.wants(magnet))
   prove wanted.units == fills
-  if wanted > vessels.usable(flasks) { return true }
-
-  // The reserve depends on the flasks too, since one that the fills empty can't evaporate.
-  var drawn_on = copy flasks
-  vessels.draw_from(edit drawn_on, wanted)
-  proof reserve.drawing_leaves(flasks, drawn_on, wanted, days)
-  reserve_afterwards = reserve.litres_after_filling(
+  spare = reserve.spare_after_draw(
     magnets,
-    drawn_on,
+    flasks,
+    wanted,
     policy.reserve_days,
     magnet => policy.is_due(magnet),
   )
-  prove reserve_afterwards.units == reserve.size_for(demand_afterwards, drawn_on, days)
-  reserve_afterwards > vessels.usable(drawn_on)
+  spare is none
 }
 
 // Returns the draw for each magnet. A shortage sets the calendar aside.

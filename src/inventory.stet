@@ -145,6 +145,29 @@ pub fn Inventory.call_for_fills(edit self, is_called: fn(Size, Vessel) -> Bool) 
   }
 }
 
+// Every fill is made here: the liquid is drawn from the flasks, each vessel gets its own draw in
+// one transfer, and the gas that's given off is booked.
+fn fill(
+  edit receivers: [Vessel],
+  draws: [Amount],
+  edit flasks: [Flask],
+  edit pipes: Amount,
+  edit leaked: Amount,
+) {
+  proved require draws.size == receivers.size,
+    draws.sum() <= vessels.usable(flasks),
+    every at, draw in draws { draw <= receivers[at].need() }
+  claim vessels.have_received(old receivers, receivers, draws)
+  claim vessels.is_drawn_in_order(old flasks, flasks, draws.sum())
+  claim reserve.supply(flasks, 0) == reserve.supply(old flasks, 0) - draws.sum().units
+
+  var gas = Gas {}
+  vessels.draw_from(edit flasks, draws.sum())
+  vessels.transfer(edit receivers, draws, edit gas)
+  pipes += gas.piped
+  leaked += gas.leaked
+}
+
 pub fn Inventory.fill_magnets(edit self, policy: Policy) {
   spec before = old @magnets
   claim @magnets.size == before.size and vessels.are_still_waiting(before, @magnets)
@@ -195,12 +218,9 @@ pub fn Inventory.fill_magnets(edit self, policy: Policy) {
   }
 
   draws = allocation.for_magnets(@magnets, @flasks, policy)
-  var gas = Gas {}
-  vessels.draw_from(edit @flasks, draws.sum())
-  proof reserve.drawing_leaves(old @flasks, @flasks, draws.sum(), policy.reserve_days)
-  vessels.transfer(edit @magnets, draws, edit gas)
+  fill(edit @magnets, draws, edit @flasks, edit @pipes, edit @leaked)
 
-  prove reserve.supply(@flasks, 0) == reserve.supply(old @flasks, 0) - draws.sum().units
+  proof reserve.drawing_leaves(old @flasks, @flasks, draws.sum(), policy.reserve_days)
   spec is_short = allocation.is_shortage(before, old @flasks, policy)
   prove if is_short { vessels.have_received(before, @magnets, draws) }
   proof if is_short {
@@ -217,9 +237,6 @@ pub fn Inventory.fill_magnets(edit self, policy: Policy) {
   }
 
   proof reserve.all_fewer_are_covered(@magnets, @flasks, policy.reserve_days)
-
-  @pipes += gas.piped
-  @leaked += gas.leaked
 }
 
 // Gives a magnet that wouldn't last the day just enough to, since it can't wait for a fill day.
@@ -249,15 +266,12 @@ pub fn Inventory.tide_magnets_over(edit self) {
   claim reserve.stays_covered(before, old @flasks, @magnets, @flasks, units.max_days)
 
   draws = sharing.draws_for_today(@magnets, @flasks)
-  var gas = Gas {}
-  vessels.draw_from(edit @flasks, draws.sum())
-  vessels.transfer(edit @magnets, draws, edit gas)
+  fill(edit @magnets, draws, edit @flasks, edit @pipes, edit @leaked)
+
   proof sharing.tiding_over_gives_a_day(before, old @flasks, draws, @magnets)
   proof sharing.tiding_over_keeps_order(before, old @flasks, draws, @magnets)
   proof sharing.tiding_over_keeps_the_reserve(before, old @flasks, draws, @magnets, @flasks)
   proof reserve.days_are_kept(before, old @flasks, @magnets, @flasks)
-  @pipes += gas.piped
-  @leaked += gas.leaked
 }
 
 pub fn Inventory.fill_experiments(edit self, policy: Policy) {
@@ -286,8 +300,7 @@ pub fn Inventory.fill_experiments(edit self, policy: Policy) {
 
   spare = max(@usable() - reserve.litres(@magnets, @flasks, policy.reserve_days), 0)
   draws = allocation.for_experiments(@experiments, spare, policy)
-  var gas = Gas {}
-  vessels.draw_from(edit @flasks, draws.sum())
+  fill(edit @experiments, draws, edit @flasks, edit @pipes, edit @leaked)
 
   // What's left is at least the reserve as it was, and the draw can only have made that smaller.
   proof reserve.drawing_loses_no_more(old @flasks, @flasks, days)
@@ -295,9 +308,6 @@ pub fn Inventory.fill_experiments(edit self, policy: Policy) {
   proof reserve.all_fewer_are_covered(@magnets, @flasks, days)
   prove if draws.sum() == 0 { @flasks == old @flasks }
   prove every draw in draws { draw <= draws.sum() }
-  vessels.transfer(edit @experiments, draws, edit gas)
-  @pipes += gas.piped
-  @leaked += gas.leaked
 }
 
 pub fn Inventory.boil(edit self, hours: Hours) {

@@ -18,6 +18,14 @@ pub spec fn demand(magnets: [Vessel], days: Int) -> Int {
   magnets.sum(magnet => must_draw(magnet, magnet.level.units, days))
 }
 
+// The same, once the chosen magnets are full.
+spec fn demand_after_filling(magnets: [Vessel], days: Int, is_chosen: fn(Vessel) -> Bool) -> Int {
+  magnets.sum(magnet => {
+    level = if is_chosen(magnet) { magnet.capacity } else { magnet.level }
+    must_draw(magnet, level.units, days)
+  })
+}
+
 // What could still be drawn from a flask that had waited for so many days.
 pub spec fn left_in(flask: Flask, days: Int) -> Int {
   max(flask.level.units - days * flask.boil_off_per_day.units - flask.heel.units, 0)
@@ -188,27 +196,50 @@ pub fn litres(magnets: [Vessel], flasks: [Flask], days: Days) -> Amount {
 }
 
 // What the protected reserve would be once the chosen magnets were full.
-pub fn litres_after_filling(
+fn litres_after_filling(
   magnets: [Vessel],
   flasks: [Flask],
   days: Days,
   is_chosen: fn(Vessel) -> Bool,
 ) -> Amount {
-  spec demanded = magnets.sum(magnet => {
-    must_draw(
-      magnet,
-      if is_chosen(magnet) { magnet.capacity.units } else { magnet.level.units },
-      days,
-    )
-  })
-
-  claim result.units == size_for(demanded, flasks, days)
+  claim result.units == size_for(demand_after_filling(magnets, days, is_chosen), flasks, days)
 
   transfers = magnets.sum(magnet => {
     draw_to_last(magnet, if is_chosen(magnet) { magnet.capacity } else { magnet.level }, days)
   })
 
   to_cover(transfers, flasks, days)
+}
+
+// Tries a draw on a copy of the flasks, since one that it empties can't evaporate. Returns the
+// liquid that would be left above the reserve, with the chosen magnets full. It's none if the
+// flasks can't both give the draw and hold that reserve.
+pub fn spare_after_draw(
+  magnets: [Vessel],
+  flasks: [Flask],
+  drawn: Amount,
+  days: Days,
+  is_chosen: fn(Vessel) -> Bool,
+) -> Amount? {
+  spec demanded = demand_after_filling(magnets, days, is_chosen)
+  claim (result is not none)
+    == (drawn.units <= supply(flasks, 0) and demanded <= supply_after(flasks, drawn.units, days))
+  claim if result is some(spare) {
+    spare.units
+      == if demanded == 0 {
+        supply(flasks, 0) - drawn.units
+      } else {
+        supply_after(flasks, drawn.units, days) - demanded
+      }
+  }
+
+  if drawn > vessels.usable(flasks) { return none }
+
+  var drawn_on = copy flasks
+  vessels.draw_from(edit drawn_on, drawn)
+  proof drawing_leaves(flasks, drawn_on, drawn, days)
+  kept = litres_after_filling(magnets, drawn_on, days, is_chosen)
+  Amount.of(vessels.usable(drawn_on) - kept)
 }
 
 // Returns the most whole days whose reserve the flasks hold, counting no further than the longest

@@ -116,15 +116,9 @@ fn spare_after(magnets: [Vessel], flasks: [Flask], days: Days) -> Amount? {
 
   wanted = magnets.sum(magnet => draw_to_bring(magnet, days))
   prove wanted.units == fills(magnets, days)
-  if wanted > vessels.usable(flasks) { return none }
 
   // Only a magnet that can't hold so many days still needs a reserve, and that one is full.
-  var drawn_on = copy flasks
-  vessels.draw_from(edit drawn_on, wanted)
-  proof reserve.drawing_leaves(flasks, drawn_on, wanted, days)
-  kept = reserve.litres_after_filling(magnets, drawn_on, days, _ => true)
-  prove kept.units == reserve.size_for(demand_when_full(magnets, days), drawn_on, days)
-  Amount.of(vessels.usable(drawn_on) - kept)
+  reserve.spare_after_draw(magnets, flasks, wanted, days, _ => true)
 }
 
 // The most days that every magnet can be brought to, and the liquid that's spare after that.
