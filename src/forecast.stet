@@ -273,11 +273,7 @@ fn Run.step(edit self, site: Site, plan: Plan, today: Date, luck: Luck) -> Day {
   filled = @fill(policy, is_shortage, is_fill_day)
   if not is_fill_day and filled.any(litres => litres > 0) { @days_tided_over += 1 }
 
-  prove every magnet in @stock.magnets {
-    if magnet.level - magnet.boil_off_per_day < magnet.minimum {
-      magnet.level == magnet.capacity or reserve.supply(@stock.flasks, 0) == 0
-    }
-  }
+  prove vessels.no_magnet_goes_without(@stock.magnets, reserve.supply(@stock.flasks, 0))
 
   overflowed_before = @stock.overflowed
   spec after_fills = @stock
@@ -342,11 +338,7 @@ fn Run.fill(edit self, policy: Policy, is_shortage: Bool, is_fill_day: Bool) -> 
     reserve.is_covered(@stock.magnets, @stock.flasks, policy.reserve_days)
   }
 
-  claim every magnet in @stock.magnets {
-    if magnet.level - magnet.boil_off_per_day < magnet.minimum {
-      magnet.level == magnet.capacity or reserve.supply(@stock.flasks, 0) == 0
-    }
-  }
+  claim vessels.no_magnet_goes_without(@stock.magnets, reserve.supply(@stock.flasks, 0))
 
   // The fills keep whatever part of the protected reserve there was.
   claim reserve.stays_covered(

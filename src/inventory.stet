@@ -179,18 +179,9 @@ pub fn Inventory.fill_magnets(edit self, policy: Policy) {
       and vessels.have_received(before, @magnets, shares)
   }
 
-  // In a shortage, a magnet gets helium only if each one that was nearer its minimum is now full,
-  // or at least as many whole days from its minimum.
+  // In a shortage the nearest come first. On other days, just those that are due are filled.
   claim if allocation.is_shortage(before, old @flasks, policy) {
-    every near in 0..before.size {
-      every far in 0..before.size {
-        if before[near].minutes_to_minimum() < before[far].minutes_to_minimum()
-            and @magnets[far].level > before[far].level {
-          @magnets[near].level == @magnets[near].capacity
-            or vessels.whole_days(@magnets[near]) >= vessels.whole_days(@magnets[far])
-        }
-      }
-    }
+    sharing.nearer_magnets_keep_up(before, @magnets)
   } else {
     every at, magnet in @magnets {
       magnet.level == if policy.is_due(before[at]) { magnet.capacity } else { before[at].level }
@@ -210,12 +201,7 @@ pub fn Inventory.fill_magnets(edit self, policy: Policy) {
     reserve.days(@magnets, @flasks) >= reserve.days(before, old @flasks)
   }
 
-  // A magnet that has room isn't left to fall below its minimum today while there's liquid to give.
-  claim every magnet in @magnets {
-    if magnet.level - magnet.boil_off_per_day < magnet.minimum {
-      magnet.level == magnet.capacity or reserve.supply(@flasks, 0) == 0
-    }
-  }
+  claim vessels.no_magnet_goes_without(@magnets, reserve.supply(@flasks, 0))
 
   draws = allocation.for_magnets(@magnets, @flasks, policy)
   fill(edit @magnets, draws, edit @flasks, edit @pipes, edit @leaked)
@@ -224,9 +210,9 @@ pub fn Inventory.fill_magnets(edit self, policy: Policy) {
   spec is_short = allocation.is_shortage(before, old @flasks, policy)
   prove if is_short { vessels.have_received(before, @magnets, draws) }
   proof if is_short {
-    sharing.nearer_magnets_keep_up(before, old @flasks, draws, @magnets)
-    sharing.no_magnet_goes_without(before, old @flasks, draws, @magnets)
-    sharing.days_of_reserve_are_kept(before, old @flasks, draws, @magnets, @flasks)
+    sharing.sharing_keeps_order(before, old @flasks, draws, @magnets)
+    sharing.sharing_gives_a_day(before, old @flasks, draws, @magnets)
+    sharing.sharing_keeps_the_reserve(before, old @flasks, draws, @magnets, @flasks)
     reserve.days_are_kept(before, old @flasks, @magnets, @flasks)
   }
 
@@ -244,23 +230,10 @@ pub fn Inventory.tide_magnets_over(edit self) {
   spec before = old @magnets
   claim vessels.are_tided_over(before, @magnets) and vessels.are_still_waiting(before, @magnets)
 
-  // A magnet that has room isn't left to fall below its minimum today while there's liquid to give.
-  claim every magnet in @magnets {
-    if magnet.level - magnet.boil_off_per_day < magnet.minimum {
-      magnet.level == magnet.capacity or reserve.supply(@flasks, 0) == 0
-    }
-  }
+  claim vessels.no_magnet_goes_without(@magnets, reserve.supply(@flasks, 0))
 
   // It keeps a shortage's two promises: nearer magnets keep up, and it costs no days of reserve.
-  claim every near in 0..before.size {
-    every far in 0..before.size {
-      if before[near].minutes_to_minimum() < before[far].minutes_to_minimum()
-          and @magnets[far].level > before[far].level {
-        @magnets[near].level == @magnets[near].capacity
-          or vessels.whole_days(@magnets[near]) >= vessels.whole_days(@magnets[far])
-      }
-    }
-  }
+  claim sharing.nearer_magnets_keep_up(before, @magnets)
 
   claim reserve.days(@magnets, @flasks) >= reserve.days(before, old @flasks)
   claim reserve.stays_covered(before, old @flasks, @magnets, @flasks, units.max_days)

@@ -157,11 +157,7 @@ pub proof fn covered_magnets_stay_cold(
   days: Interval,
 ) {
   require is_covered(magnets, flasks, days), vessels.have_boiled(magnets, later, 0, 24)
-  require every magnet in magnets {
-    if magnet.level - magnet.boil_off_per_day < magnet.minimum {
-      magnet.level == magnet.capacity or supply(flasks, 0) == 0
-    }
-  }
+  require vessels.no_magnet_goes_without(magnets, supply(flasks, 0))
 
   claim every magnet in later {
     if magnet.minimum <= magnet.capacity - magnet.boil_off_per_day {

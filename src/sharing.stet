@@ -46,6 +46,21 @@ pub spec fn is_ahead(magnets: [Vessel], near: Int, far: Int) -> Bool {
     or (magnets[near].minutes_to_minimum() == magnets[far].minutes_to_minimum() and near < far)
 }
 
+// Whether a magnet got helium only if each that was ahead of it is now full, or at least as many
+// whole days from its minimum.
+pub spec fn nearer_magnets_keep_up(before: [Vessel], after: [Vessel]) -> Bool {
+  after.size == before.size and every near in 0..before.size {
+    every far in 0..before.size { keeps_up(before, after, near, far) }
+  }
+}
+
+spec fn keeps_up(before: [Vessel], after: [Vessel], near: Int, far: Int) -> Bool {
+  if is_ahead(before, near, far) and after[far].level > before[far].level {
+    after[near].level == after[near].capacity
+      or vessels.whole_days(after[near]) >= vessels.whole_days(after[far])
+  }
+}
+
 // The most days that can be shared, up to a limit. It's -1 if not even 0 can.
 spec fn most_days(magnets: [Vessel], flasks: [Flask], limit: Int) -> Int {
   claim result == -1 or (0 <= result <= limit and can_share(magnets, flasks, result))

@@ -99,20 +99,17 @@ proof fn whole_days_at(vessel: Vessel, days: Int) {
 }
 
 // A magnet gets helium only if each that's ahead of it ends full, or with as many whole days.
-pub proof fn nearer_magnets_keep_up(
+pub proof fn sharing_keeps_order(
   before: [Vessel],
   flasks: [Flask],
   draws: [Amount],
   after: [Vessel],
 ) {
   require is_shared_out(before, flasks, draws), vessels.have_received(before, after, draws)
-  claim every near in 0..before.size {
-    every far in 0..before.size {
-      if is_ahead(before, near, far) and after[far].level > before[far].level {
-        after[near].level == after[near].capacity
-          or vessels.whole_days(after[near]) >= vessels.whole_days(after[far])
-      }
-    }
+  claim nearer_magnets_keep_up(before, after)
+
+  prove every near in 0..before.size {
+    every far in 0..before.size { keeps_up(before, after, near, far) }
   } by {
     levels_are_shared(before, flasks, draws, after)
     shared = shared_days(before, flasks)
@@ -125,18 +122,14 @@ pub proof fn nearer_magnets_keep_up(
 }
 
 // A magnet with room is left short of a day only if the flasks are emptied.
-pub proof fn no_magnet_goes_without(
+pub proof fn sharing_gives_a_day(
   before: [Vessel],
   flasks: [Flask],
   draws: [Amount],
   after: [Vessel],
 ) {
   require is_shared_out(before, flasks, draws), vessels.have_received(before, after, draws)
-  claim every magnet in after {
-    if magnet.level - magnet.boil_off_per_day < magnet.minimum {
-      magnet.level == magnet.capacity or draws.sum().units == reserve.supply(flasks, 0)
-    }
-  }
+  claim vessels.no_magnet_goes_without(after, reserve.supply(flasks, 0) - draws.sum().units)
 
   levels_are_shared(before, flasks, draws, after)
   prove demand_when_full(before, 0) == 0
@@ -163,7 +156,7 @@ proof fn shared_days_stay_covered(
 }
 
 // The days of reserve can't fall.
-pub proof fn days_of_reserve_are_kept(
+pub proof fn sharing_keeps_the_reserve(
   before: [Vessel],
   flasks: [Flask],
   draws: [Amount],
@@ -209,13 +202,10 @@ pub proof fn tiding_over_keeps_order(
   after: [Vessel],
 ) {
   require is_tided_over(before, flasks, draws), vessels.have_received(before, after, draws)
-  claim every near in 0..before.size {
-    every far in 0..before.size {
-      if is_ahead(before, near, far) and after[far].level > before[far].level {
-        after[near].level == after[near].capacity
-          or vessels.whole_days(after[near]) >= vessels.whole_days(after[far])
-      }
-    }
+  claim nearer_magnets_keep_up(before, after)
+
+  prove every near in 0..before.size {
+    every far in 0..before.size { keeps_up(before, after, near, far) }
   } by {
     whole_days_at(after[far], 2)
   }

@@ -251,6 +251,16 @@ pub spec fn are_tided_over(before: [Vessel], after: [Vessel]) -> Bool {
   }
 }
 
+// Whether each magnet will last the day, unless it's full or the flasks have nothing left to give.
+// `in_flasks` is their usable millilitres.
+pub spec fn no_magnet_goes_without(magnets: [Vessel], in_flasks: Int) -> Bool {
+  every magnet in magnets {
+    if magnet.level - magnet.boil_off_per_day < magnet.minimum {
+      magnet.level == magnet.capacity or in_flasks == 0
+    }
+  }
+}
+
 // Transfers what was drawn for the vessel. What doesn't arrive as liquid is added to the gas.
 fn Vessel.receive(edit self, draw: Amount, edit gas: Gas) {
   proved require draw <= @need()
