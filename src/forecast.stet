@@ -1,4 +1,6 @@
 // One run: steps a site's inventory through its days, under one plan, scenario and stretch of luck.
+part day_rules
+
 import time { Date }
 import ./allocation { Policy }
 import ./inventory { Inventory }
@@ -95,152 +97,59 @@ fn opening_stock(site: Site) -> Inventory {
   Inventory(site.magnets, site.experiments, flasks, site.recovery.in_cylinders)
 }
 
-pub spec fn has_warm_magnet(stock: Inventory) -> Bool {
-  any magnet in stock.magnets { magnet.level < magnet.minimum }
-}
-
-// A site is refused unless this is so.
-spec fn can_hold_a_day(magnets: [Vessel]) -> Bool {
-  every magnet in magnets { magnet.minimum <= magnet.capacity - magnet.boil_off_per_day }
-}
-
-spec fn is_policy_of(site: Site, policy: Policy) -> Bool {
-  policy.reserve_days == site.reserve_days and policy.urgent_days == site.urgent_days
-}
-
-// Whether each vessel that was waiting, or that the calendar called for today, ends the day waiting
-// unless the fills left it full. `first` is the position of the first of them.
-spec fn remembers_calls(
-  site: Site,
-  plan: Plan,
-  today: Date,
-  first: Size,
-  before: [Vessel],
-  filled: [Vessel],
-  after: [Vessel],
-) -> Bool {
-  before.size == filled.size == after.size and every at, vessel in before {
-    if vessel.is_waiting
-        or (vessel.level < vessel.capacity
-          and plan.calls_for_fill(site.start, today, first + at, vessel.fill_every_days)) {
-      after[at].is_waiting or filled[at].level == filled[at].capacity
-    }
-  }
-}
-
-// Whether each vessel that was less than the site's urgent days from its minimum still is.
-spec fn are_still_urgent(site: Site, before: [Vessel], after: [Vessel]) -> Bool {
-  after.size == before.size and every at, vessel in before {
-    urgent_below = vessel.minimum.units + site.urgent_days * vessel.boil_off_per_day.units
-    if vessel.level.units < urgent_below { after[at].level.units < urgent_below }
-  }
-}
-
+// One day, from its orders to its night's rent. day_rules.stet spells out the rules that it claims.
 fn Run.step(edit self, site: Site, plan: Plan, today: Date, luck: Luck) -> Day {
-  // The day counts against the run if any magnet ends it below its minimum.
-  claim @days_below_minimum == old @days_below_minimum + if has_warm_magnet(@stock) { 1 } else { 0 }
-  claim @idle_days
-    == old @idle_days
-      + @stock.experiments.count(experiment => experiment.level < experiment.minimum)
-  claim result.days_of_reserve == reserve.days(@stock.magnets, @stock.flasks)
-    and @lowest_reserve == min(old @lowest_reserve, result.days_of_reserve)
+  spec opening = old @stock
 
-  // The days of reserve are really there, up to the site's `reserve_days`. A day that begins with
-  // some ends with every magnet cold, and uses up just one.
-  spec promised = min(reserve.days((old @stock).magnets, (old @stock).flasks), site.reserve_days)
-  claim if promised > 0 and can_hold_a_day(@stock.magnets) {
-    not has_warm_magnet(@stock) and result.days_of_reserve >= promised - 1
-  }
-
-  // A day on which an experiment is filled ends with the rest of the reserve's days still in hand.
-  claim if site.reserve_days > 0
-      and result.filled[@stock.magnets.size..].any(litres => litres > 0) {
-    reserve.is_covered(@stock.magnets, @stock.flasks, site.reserve_days - 1)
-  }
-
-  // A magnet that a fill would last for a day ends it warm only if the fills emptied the flasks.
-  claim every magnet in @stock.magnets {
-    if magnet.level < magnet.minimum <= magnet.capacity - magnet.boil_off_per_day {
-      every Run.fill(filled) returned _ { filled.stock.usable() == 0 }
-    }
-  }
-
-  // Just the plan's orders for today are placed. They meet today's luck, and count no heels.
+  // Buying. Orders meet today's luck and count no heels, and deliveries are in before the fills.
+  claim places_todays_orders(plan, today)
   claim before Office.place(_, order, on, in_flasks, delays) {
     plan.orders.has(order)
       and order.is_placed_on(today)
       and on == today
-      and in_flasks.units == reserve.supply((old @stock).flasks, 0)
+      and in_flasks.units == reserve.supply(opening.flasks, 0)
       and delays == luck.delays
   }
 
-  claim Office.place.calls.size == plan.orders.count(order => order.is_placed_on(today))
-  claim every order in plan.orders {
-    if order.is_placed_on(today) { Office.place(order: order) called }
+  claim before Run.fill(_, _, _) { Office.receive(today: today) returned _ }
+  claim charges_rent(@stock)
+
+  // Filling.
+  claim before Inventory.fill_magnets(_, policy) { is_policy_of(site, policy) }
+  claim before Inventory.fill_experiments(_, policy) { is_policy_of(site, policy) }
+  claim before Inventory.boil(_, _) { magnets_had_their_turn(site, today) }
+  claim keeps_to_fill_days(site, today, opening)
+  claim remembers_calls(site, plan, today, opening, @stock)
+  claim remembers_urgency(site, today, opening, @stock)
+
+  // Keeping the magnets cold.
+  spec opening_days = reserve.days(opening.magnets, opening.flasks)
+  spec promised = min(opening_days, site.reserve_days)
+  claim is_warm_only_if_flasks_ran_out(@stock)
+  claim experiments_leave_the_reserve(site, @stock, result)
+  claim reserve_lasts(promised, @stock, result) by {
+    reserve.days_reach(opening.magnets, opening.flasks, opening_days, promised)
+    reserve.days_reach(@stock.magnets, @stock.flasks, result.days_of_reserve, promised - 1)
   }
 
-  // Today's deliveries are in before the fills, and rent is charged once, on the flasks that stay.
-  claim before Run.fill(_, _, _, _) { Office.receive(today: today) returned _ }
-  claim Office.charge_rent.calls.size == 1
-  claim every Office.charge_rent(_, stock) returned _ { stock.flasks == @stock.flasks }
+  // Judging the day.
+  claim boils_for_a_day(@stock)
+  claim result.days_of_reserve == reserve.days(@stock.magnets, @stock.flasks)
+  claim counts_the_day(old self, self, result)
 
-  // The fills keep to the site's own policy, and the magnets have their turn on each fill day.
-  claim before Inventory.fill_magnets(_, given) { is_policy_of(site, given) }
-  claim before Inventory.fill_experiments(_, given) { is_policy_of(site, given) }
-  claim before Inventory.boil(_, _) {
-    if site.is_fill_day(today) {
-      Inventory.fill_magnets returned _
-    } else {
-      Inventory.tide_magnets_over returned _
-    }
-  }
+  ordered = @place_orders(plan, today, luck)
+  arrived = @office.receive(today, edit @stock, site.recovery.flask_recovered_percent)
+  @call_for_fills(site, plan, today)
+  Fills { is_shortage, filled } = @fill(site, today)
+  overflowed = @boil_and_recover(site, luck)
+  @stock.return_spent_flasks()
+  @office.charge_rent(@stock)
+  days_of_reserve = @judge_levels()
+  Day { date: today, luck, ordered, arrived, is_shortage, filled, overflowed, days_of_reserve }
+}
 
-  // Magnets are tided over only on the other days, and nothing else is filled on those.
-  claim if site.is_fill_day(today) {
-    Inventory.tide_magnets_over never called
-  } else {
-    every Run.fill(filled) returned _ {
-      vessels.are_tided_over((old @stock).magnets, filled.stock.magnets)
-        and filled.stock.experiments.size == (old @stock).experiments.size
-        and every at, experiment in filled.stock.experiments {
-          experiment.level == (old @stock).experiments[at].level
-        }
-    }
-  }
-
-  // A fill that's put off isn't forgotten, whether it was called for or urgent.
-  claim every Run.fill(filled) returned _ {
-    remembers_calls(
-      site,
-      plan,
-      today,
-      0,
-      (old @stock).magnets,
-      filled.stock.magnets,
-      @stock.magnets,
-    )
-      and remembers_calls(
-        site,
-        plan,
-        today,
-        @stock.magnets.size,
-        (old @stock).experiments,
-        filled.stock.experiments,
-        @stock.experiments,
-      )
-  }
-
-  claim if not site.is_fill_day(today) {
-    are_still_urgent(site, (old @stock).magnets, @stock.magnets)
-      and are_still_urgent(site, (old @stock).experiments, @stock.experiments)
-  }
-
-  // The levels that are judged are those that the fills left, less one day's boil-off.
-  claim Run.fill.calls.size == 1
-  claim every Run.fill(filled) returned _ {
-    vessels.have_boiled(filled.stock.magnets, @stock.magnets, 0, 24)
-      and vessels.have_boiled(filled.stock.experiments, @stock.experiments, 0, 24)
-  }
+fn Run.place_orders(edit self, plan: Plan, today: Date, luck: Luck) -> List<Shipment> {
+  claim @stock == old @stock
 
   var ordered = List<Shipment>()
   for order in plan.orders {
@@ -250,105 +159,71 @@ fn Run.step(edit self, site: Site, plan: Plan, today: Date, luck: Luck) -> Day {
     }
   }
 
-  arrived = @office.receive(today, edit @stock, site.recovery.flask_recovered_percent)
+  ordered
+}
 
-  policy = Policy { reserve_days: site.reserve_days, urgent_days: site.urgent_days }
+fn Run.call_for_fills(edit self, site: Site, plan: Plan, today: Date) {
+  spec opening = old @stock
+
+  // For `remembers_calls`.
+  claim every at, magnet in opening.magnets {
+    @stock.magnets[at].is_waiting == is_on_the_list(site, plan, today, at, magnet)
+  }
+
+  claim every at, experiment in opening.experiments {
+    @stock.experiments[at].is_waiting
+      == is_on_the_list(site, plan, today, opening.magnets.size + at, experiment)
+  }
+
+  // For `reserve_lasts`: being called doesn't change what a magnet lacks.
+  claim every days: Days {
+    reserve.demand(@stock.magnets, days) == reserve.demand(opening.magnets, days)
+  }
+
   @stock.call_for_fills((position, vessel) => {
     plan.calls_for_fill(site.start, today, position, vessel.fill_every_days)
   })
-
-  is_shortage = allocation.is_shortage(@stock.magnets, @stock.flasks, policy)
-  is_fill_day = site.is_fill_day(today)
-  prove if promised > 0 { reserve.is_covered(@stock.magnets, @stock.flasks, promised) } by {
-    opening = old @stock
-    reserve.days_reach(
-      opening.magnets,
-      opening.flasks,
-      reserve.days(opening.magnets, opening.flasks),
-      promised,
-    )
-    prove reserve.demand(@stock.magnets, promised) == reserve.demand(opening.magnets, promised)
-  }
-
-  filled = @fill(policy, is_shortage, is_fill_day)
-  if not is_fill_day and filled.any(litres => litres > 0) { @days_tided_over += 1 }
-
-  prove vessels.no_magnet_goes_without(@stock.magnets, reserve.supply(@stock.flasks, 0))
-
-  overflowed_before = @stock.overflowed
-  spec after_fills = @stock
-  @boil_and_recover(site, luck)
-  prove if site.reserve_days > 0
-      and reserve.is_covered(after_fills.magnets, after_fills.flasks, site.reserve_days) {
-    reserve.is_covered(@stock.magnets, @stock.flasks, site.reserve_days - 1)
-  } by {
-    reserve.a_day_passes(
-      after_fills.magnets, after_fills.flasks, @stock.magnets, @stock.flasks, site.reserve_days,
-    )
-  }
-
-  prove if promised > 0 and can_hold_a_day(@stock.magnets) {
-    not has_warm_magnet(@stock) and reserve.is_covered(@stock.magnets, @stock.flasks, promised - 1)
-  } by {
-    reserve.covered_magnets_stay_cold(
-      after_fills.magnets, after_fills.flasks, @stock.magnets, promised,
-    )
-    reserve.a_day_passes(
-      after_fills.magnets, after_fills.flasks, @stock.magnets, @stock.flasks, promised,
-    )
-  }
-
-  @stock.return_spent_flasks()
-  @office.charge_rent(@stock)
-
-  days_of_reserve = reserve.days(@stock.magnets, @stock.flasks)
-  proof if promised > 1 {
-    reserve.days_reach(@stock.magnets, @stock.flasks, days_of_reserve, promised - 1)
-  }
-
-  @lowest_reserve = min(@lowest_reserve, days_of_reserve)
-  if @stock.magnets.any(magnet => magnet.is_below_minimum()) { @days_below_minimum += 1 }
-  @idle_days += @stock.experiments.count(experiment => experiment.is_below_minimum())
-
-  overflowed = @stock.overflowed - overflowed_before
-  Day { date: today, luck, ordered, arrived, is_shortage, filled, overflowed, days_of_reserve }
 }
 
-// Returns the liquid that reached each vessel.
-fn Run.fill(edit self, policy: Policy, is_shortage: Bool, is_fill_day: Bool) -> List<Litres> {
-  proved require is_shortage == allocation.is_shortage(@stock.magnets, @stock.flasks, policy)
+// `filled` is the liquid that reached each vessel.
+data Fills { is_shortage: Bool, filled: List<Litres> }
 
-  claim vessels.are_still_waiting((old @stock).magnets, @stock.magnets)
-    and vessels.are_still_waiting((old @stock).experiments, @stock.experiments)
-  claim if not is_fill_day { vessels.are_tided_over((old @stock).magnets, @stock.magnets) }
+fn Run.fill(edit self, site: Site, today: Date) -> Fills {
+  spec opening = old @stock
+  claim result.is_shortage
+    == allocation.is_shortage(opening.magnets, opening.flasks, policy_of(site))
+
+  // For `remembers_calls` and `keeps_to_fill_days`.
+  claim vessels.are_still_waiting(opening.magnets, @stock.magnets)
+    and vessels.are_still_waiting(opening.experiments, @stock.experiments)
+  claim if not site.is_fill_day(today) { vessels.are_tided_over(opening.magnets, @stock.magnets) }
 
   // On a fill day the experiments have their turn, unless there's a shortage and a magnet still has
   // room.
-  claim if not is_fill_day
-      or (is_shortage and @stock.magnets.any(magnet => magnet.level < magnet.capacity)) {
-    @stock.experiments == (old @stock).experiments
+  claim if not site.is_fill_day(today)
+      or (result.is_shortage and @stock.magnets.any(magnet => magnet.level < magnet.capacity)) {
+    @stock.experiments == opening.experiments
   } else {
     Inventory.fill_experiments returned _
   }
 
-  spec magnet_count = (old @stock).magnets.size
+  // For `experiments_leave_the_reserve`.
+  spec magnet_count = opening.magnets.size
   claim @stock.magnets.size == magnet_count
-    and result.size == magnet_count + @stock.experiments.size
-  claim if result[magnet_count..].any(litres => litres > 0) {
-    reserve.is_covered(@stock.magnets, @stock.flasks, policy.reserve_days)
+    and result.filled.size == magnet_count + @stock.experiments.size
+  claim if result.filled[magnet_count..].any(litres => litres > 0) {
+    reserve.is_covered(@stock.magnets, @stock.flasks, site.reserve_days)
   }
 
+  // For `is_warm_only_if_flasks_ran_out` and `reserve_lasts`.
   claim vessels.no_magnet_goes_without(@stock.magnets, reserve.supply(@stock.flasks, 0))
-
-  // The fills keep whatever part of the protected reserve there was.
   claim reserve.stays_covered(
-    (old @stock).magnets,
-    (old @stock).flasks,
-    @stock.magnets,
-    @stock.flasks,
-    policy.reserve_days,
+    opening.magnets, opening.flasks, @stock.magnets, @stock.flasks, site.reserve_days,
   )
 
+  policy = policy_of(site)
+  is_shortage = allocation.is_shortage(@stock.magnets, @stock.flasks, policy)
+  is_fill_day = site.is_fill_day(today)
   before = @stock.levels()
   if is_fill_day {
     @stock.fill_magnets(policy)
@@ -363,17 +238,48 @@ fn Run.fill(edit self, policy: Policy, is_shortage: Bool, is_fill_day: Bool) -> 
   }
 
   after = @stock.levels()
-  List.filled_by(after.size, at => after[at] - before[at])
+  filled = List.filled_by(after.size, at => after[at] - before[at])
+  if not is_fill_day and filled.any(litres => litres > 0) { @days_tided_over += 1 }
+  Fills { is_shortage, filled }
 }
 
-// The gas from the day's fills is already in the pipes, so the plant has to take all of it during
-// the fill hours. That's when a bag overflows, even if the compressor can keep up over a day.
-fn Run.boil_and_recover(edit self, site: Site, luck: Luck) {
-  // However the day is split, it takes one day's boil-off.
-  claim vessels.have_boiled((old @stock).magnets, @stock.magnets, 0, 24)
-  claim vessels.have_boiled((old @stock).experiments, @stock.experiments, 0, 24)
-  claim vessels.have_waited((old @stock).flasks, @stock.flasks, 0, 24)
+fn policy_of(site: Site) -> Policy {
+  claim is_policy_of(site, result)
 
+  Policy { reserve_days: site.reserve_days, urgent_days: site.urgent_days }
+}
+
+// Returns what overflowed. The gas from the day's fills is already in the pipes, so the plant has
+// to take all of it during the fill hours. That's when a bag overflows, even if the compressor can
+// keep up over a day.
+fn Run.boil_and_recover(edit self, site: Site, luck: Luck) -> Litres {
+  spec filled = old @stock
+  proved require vessels.no_magnet_goes_without(filled.magnets, reserve.supply(filled.flasks, 0))
+
+  // For `boils_for_a_day`: however the day is split, it takes one day's boil-off.
+  claim vessels.have_boiled(filled.magnets, @stock.magnets, 0, 24)
+  claim vessels.have_boiled(filled.experiments, @stock.experiments, 0, 24)
+  claim vessels.have_waited(filled.flasks, @stock.flasks, 0, 24)
+
+  // For `reserve_lasts` and `experiments_leave_the_reserve`: that costs just one day of reserve.
+  claim every days in 1..=3660 {
+    if reserve.is_covered(filled.magnets, filled.flasks, days) {
+      reserve.is_covered(@stock.magnets, @stock.flasks, days - 1)
+    }
+  } by {
+    reserve.a_day_passes(filled.magnets, filled.flasks, @stock.magnets, @stock.flasks, days)
+  }
+
+  // For `reserve_lasts`: magnets that had any reserve are still cold.
+  claim every days in 1..=3660 {
+    if reserve.is_covered(filled.magnets, filled.flasks, days) and can_hold_a_day(@stock.magnets) {
+      not has_warm_magnet(@stock)
+    }
+  } by {
+    reserve.covered_magnets_stay_cold(filled.magnets, filled.flasks, @stock.magnets, days)
+  }
+
+  overflowed_before = @stock.overflowed
   installed = site.recovery
   plant = Plant {
     bag_capacity: installed.bag,
@@ -389,4 +295,15 @@ fn Run.boil_and_recover(edit self, site: Site, luck: Luck) {
     @stock.boil(hours)
     @liquefied += @stock.recover(plant, hours)
   }
+
+  @stock.overflowed - overflowed_before
+}
+
+// Adds the levels at the day's end to the run's counts, and returns the days of reserve.
+fn Run.judge_levels(edit self) -> Days {
+  days_of_reserve = reserve.days(@stock.magnets, @stock.flasks)
+  @lowest_reserve = min(@lowest_reserve, days_of_reserve)
+  if @stock.magnets.any(magnet => magnet.is_below_minimum()) { @days_below_minimum += 1 }
+  @idle_days += @stock.experiments.count(experiment => experiment.is_below_minimum())
+  days_of_reserve
 }

@@ -109,13 +109,15 @@ pub proof fn all_fewer_are_covered(magnets: [Vessel], flasks: [Flask], more: Int
 }
 
 // The days of reserve reach a number just if no magnet is warm and the flasks cover that many.
-pub proof fn days_reach(magnets: [Vessel], flasks: [Flask], counted: Days, days: Interval) {
+pub proof fn days_reach(magnets: [Vessel], flasks: [Flask], counted: Days, days: Int) {
   require is_days_of_reserve(magnets, flasks, counted)
-  claim (counted >= days)
-    == (is_covered(magnets, flasks, days)
-      and every magnet in magnets { magnet.level >= magnet.minimum })
+  claim if 1 <= days <= 3660 {
+    (counted >= days)
+      == (is_covered(magnets, flasks, days)
+        and every magnet in magnets { magnet.level >= magnet.minimum })
+  }
 
-  if counted >= days { fewer_are_covered(magnets, flasks, days, counted) }
+  if counted >= days >= 1 { fewer_are_covered(magnets, flasks, days, counted) }
 }
 
 // If no magnet falls, and what was covered still is, the days of reserve can't fall.
