@@ -1,9 +1,11 @@
 // Tries the plans that pass on further runs, in case they were only lucky in the first ones.
 import parallel
-import ./comparison { Record, RunCount, every_scenario, is_ahead, passes, stays_cold }
 import ./luck
 import ./plans { Plan }
-import ./sites { Site }
+import ./ranking { is_ahead, passes }
+import ./sites { Site, every_scenario }
+import ./totals { Record }
+import ./trials { RunCount, stays_cold }
 
 pub type ConfirmCount = Int where it >= 0
 
@@ -54,7 +56,7 @@ fn failing_scenario(site: Site, plan: Plan, seed: Int, number: RunCount) -> Size
 
   lucks = luck.draw(site, seed, number)
   site.all_scenarios().find_where(scenario => {
-    comparison.outcome(site, plan, scenario, lucks).days_below_minimum > 0
+    trials.outcome(site, plan, scenario, lucks).days_below_minimum > 0
   })
 }
 
@@ -132,7 +134,7 @@ pub fn choose(
       and is_earliest(dropped.failure, site, site.plans[dropped.plan], seed, runs, runs + confirm)
   }
 
-  passing = comparison.ranking(site, records)
+  passing = ranking.cheapest_first(site, records)
   var dropped = List<Dropped>()
   for plan in passing {
     failure = first_failure(site, site.plans[plan], seed, runs, confirm)
@@ -151,7 +153,7 @@ pub proof fn recommended_plan_stays_cold(
   runs: RunCount,
   confirm: ConfirmCount,
 ) {
-  claim if comparison.compare(site, seed, runs) returns records
+  claim if trials.run_all(site, seed, runs) returns records
       and choose(site, records, seed, runs, confirm) returns choice
       and choice.recommended is some(chosen) {
     survives_all(site, site.plans[chosen], seed, 0, runs + confirm)

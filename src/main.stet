@@ -3,7 +3,6 @@ import cli
 import io
 import system
 import ./candidates { CandidateNumber, Candidates }
-import ./comparison { RunCount }
 import ./confirmation { ConfirmCount }
 import ./diary
 import ./luck
@@ -11,6 +10,7 @@ import ./report
 import ./search
 import ./sites
 import ./spreadsheet
+import ./trials { RunCount }
 
 // Forecasts a campus's liquid helium, and compares plans for buying it.
 type Command =
@@ -49,7 +49,7 @@ fn output(command: Command) -> Text {
   match command {
     :compare(file, options) => {
       site = sites.read(io.read(file.path()))
-      records = comparison.compare(site, options.seed, options.runs)
+      records = trials.run_all(site, options.seed, options.runs)
       choice = confirmation.choose(site, records, options.seed, options.runs, options.confirm)
       if options.csv { return spreadsheet.of_comparison(site, records, choice) }
       report.text(site, options.seed, options.runs, records, choice)

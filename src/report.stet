@@ -1,9 +1,12 @@
 // Words a comparison or a search for the purchasing office.
 import unicode { Align }
-import ./comparison { Record, RunCount, Totals }
 import ./confirmation { Choice, ConfirmCount }
+import ./limits
+import ./ranking
 import ./search { Search }
 import ./sites { Site }
+import ./totals { Record, Totals }
+import ./trials { RunCount }
 import ./units { quotient_text }
 
 fn cells(totals: Totals) -> List<Text> {
@@ -71,8 +74,8 @@ fn verdict(site: Site, records: [Record], choice: Choice) -> Text {
 fn miss_lines(site: Site, records: [Record]) -> Text {
   var lines = ""
   for at, record in records {
-    if comparison.has_failed_run(record) { continue }
-    for miss in comparison.misses(site, record) {
+    if ranking.has_failed_run(record) { continue }
+    for miss in limits.misses(site, record) {
       lines.add("{site.plans[at].name} misses {miss.limit.name} in \"{miss.scenario}\".\n")
     }
   }
@@ -129,7 +132,7 @@ pub fn of_search(found: Search, seed: Int, runs: RunCount, confirm: ConfirmCount
 
 fn eliminations(found: Search) -> Text {
   tried = found.records.size
-  failed = found.records.count(record => comparison.has_failed_run(record))
+  failed = found.records.count(record => ranking.has_failed_run(record))
   passed = found.choice.passed
   var lines = "Tried {tried.with_noun("candidate")}: {failed.with_commas()} had a failed run, "
   lines.add(

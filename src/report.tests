@@ -1,12 +1,12 @@
 import ./candidates { Setting }
-import ./comparison { Danger }
 import ./confirmation { Choice, Dropped, Failure }
 import ./plans { Plan }
 import ./samples { small_file }
 import ./spreadsheet
+import ./totals { Danger }
 
 // Ten runs, in which no two figures are the same.
-fn totals(cost: Int, idle_days: Size, failed_runs: Size = 0) -> Totals {
+fn ten_runs(cost: Int, idle_days: Size, failed_runs: Size = 0) -> Totals {
   Totals {
     runs: 10,
     failed_runs,
@@ -23,7 +23,10 @@ fn totals(cost: Int, idle_days: Size, failed_runs: Size = 0) -> Totals {
 
 // The first plan is the cheaper, but it failed in some of the late runs.
 fn records() -> List<Record> {
-  [[totals(1000, 80), totals(900, 60, failed_runs: 3)], [totals(2000, 15), totals(1900, 45)]]
+  [
+    [ten_runs(1000, 80), ten_runs(900, 60, failed_runs: 3)],
+    [ten_runs(2000, 15), ten_runs(1900, 45)],
+  ]
 }
 
 // The choice with no confirming runs.

@@ -1,9 +1,11 @@
 // Finds the cheapest of a plan's candidates that serves the campus, and wasn't just lucky.
 import ./candidates { Candidates, Setting }
-import ./comparison { Record, RunCount, passes }
 import ./confirmation { Choice, ConfirmCount, choose, is_before_choice, survives_all }
 import ./plans { Plan }
+import ./ranking { passes }
 import ./sites { Invalid, Site }
+import ./totals { Record }
+import ./trials { RunCount }
 
 const max_combinations = 10_000
 
@@ -19,7 +21,7 @@ pub fn run(site: Site, plan: Plan, seed: Int, runs: RunCount, confirm: ConfirmCo
   // The candidates are tried on the site as it is, and as `compare` would try them.
   claim if succeeds {
     identical(result.site, Site { ..site, plans: result.site.plans })
-      and comparison.compare(result.site, seed, runs) returned result.records
+      and trials.run_all(result.site, seed, runs) returned result.records
       and choose(result.site, result.records, seed, runs, confirm) returned result.choice
   }
 
@@ -45,7 +47,7 @@ pub fn run(site: Site, plan: Plan, seed: Int, runs: RunCount, confirm: ConfirmCo
   last = last_candidate(plan.name, listed)
   tried = List.filled_by(last + 1, number => listed.get(number))
   trial = Site { ..site, plans: tried.map(candidate => candidate.plan) }
-  records = comparison.compare(trial, seed, runs)
+  records = trials.run_all(trial, seed, runs)
   choice = choose(trial, records, seed, runs, confirm)
   Search { site: trial, settings: tried.map(candidate => candidate.settings), records, choice }
 }

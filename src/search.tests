@@ -128,7 +128,7 @@ test "a candidate, written out as a plan in a site file, gets the same figures f
   site = searched_site(seed)
   found = run(site, site.plans[0], seed, 3, 0)
   expect found.records == written_out(site.plans[0]).map(plan => {
-    comparison.compare(sites.read(json.encode(Site { ..site, plans: [plan] })), seed, 3)[0]
+    trials.run_all(sites.read(json.encode(Site { ..site, plans: [plan] })), seed, 3)[0]
   })
 }
 

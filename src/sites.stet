@@ -46,6 +46,11 @@ pub fn read(file: [u8]) -> Site {
   site
 }
 
+// Normal supply, and then the site's own scenarios. The claims judge `all_scenarios` by this.
+pub spec fn every_scenario(site: Site) -> [Scenario] {
+  [Scenario { ..scenarios.normal, limits: site.limits }] + site.scenarios
+}
+
 // The site's own scenarios, after the normal one.
 pub fn Site.all_scenarios(self) -> List<Scenario> {
   [Scenario { ..scenarios.normal, limits: @limits }] + @scenarios

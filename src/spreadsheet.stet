@@ -1,7 +1,6 @@
 // The same results as CSV, for a spreadsheet.
 import csv
 import ./candidates { Setting }
-import ./comparison { Record }
 import ./confirmation { Choice }
 import ./forecast
 import ./luck { Luck }
@@ -9,6 +8,7 @@ import ./plans { Plan }
 import ./scenarios { Scenario }
 import ./search { Search }
 import ./sites { Site }
+import ./totals { Record }
 import ./units { quotient_text }
 
 fn new_sheet() -> csv.Writer { csv.Writer.for_people(',', line_ending: :lf) }

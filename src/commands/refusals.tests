@@ -5,7 +5,6 @@ import ./labs {
   bare_lab, campus_flask, lab_with, magnet, march, two_flasks, unpiped_nmr, waiting_site, weekly,
   weekly_top_up,
 }
-import ../comparison
 import ../confirmation
 import ../main { expect_output, refused, with_file, with_site }
 import ../plans { Plan, PlanLists }
@@ -14,6 +13,7 @@ import ../samples { lab_file, small_file }
 import ../scenarios { Scenario }
 import ../sites { Site }
 import ../suppliers { Expected, Order, OrderLists }
+import ../trials
 import ../units { Litres }
 import ../vessels { Vessel }
 
@@ -50,7 +50,7 @@ test "a damaged site file is refused or forecast, and never crashes" (
   index = Int(position) % file.size
   if new_byte is some(byte) { file[index] = byte } else { file.truncate(index) }
   site = sites.read(file) catch _ { return }
-  records = comparison.compare(site, 1, 1)
+  records = trials.run_all(site, 1, 1)
   _ = report.text(site, 1, 1, records, confirmation.choose(site, records, 1, 1, 1))
 }
 
