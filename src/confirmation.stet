@@ -144,18 +144,3 @@ pub fn choose(
 
   Choice { passed: passing.size, dropped, recommended: none }
 }
-
-// From the runs to the recommendation: the plan kept every magnet cold in every run, confirming
-// runs included, in normal supply and in each of the site's scenarios.
-pub proof fn recommended_plan_stays_cold(
-  site: Site,
-  seed: Int,
-  runs: RunCount,
-  confirm: ConfirmCount,
-) {
-  claim if trials.run_all(site, seed, runs) returns records
-      and choose(site, records, seed, runs, confirm) returns choice
-      and choice.recommended is some(chosen) {
-    survives_all(site, site.plans[chosen], seed, 0, runs + confirm)
-  }
-}

@@ -3,6 +3,7 @@ import cli
 import io
 import system
 import ./candidates { CandidateNumber, Candidates }
+import ./comparison
 import ./confirmation { ConfirmCount }
 import ./diary
 import ./luck
@@ -49,16 +50,15 @@ fn output(command: Command) -> Text {
   match command {
     :compare(file, options) => {
       site = sites.read(io.read(file.path()))
-      records = trials.run_all(site, options.seed, options.runs)
-      choice = confirmation.choose(site, records, options.seed, options.runs, options.confirm)
-      if options.csv { return spreadsheet.of_comparison(site, records, choice) }
-      report.text(site, options.seed, options.runs, records, choice)
+      compared = comparison.run(site, options.seed, options.runs, options.confirm)
+      if options.csv { return spreadsheet.of_comparison(compared) }
+      report.of_comparison(compared)
     }
     :search(file, options) => {
       site = sites.read(io.read(file.path()))
       found = search.run(site, site.plan(options.plan), options.seed, options.runs, options.confirm)
       if options.csv { return spreadsheet.of_search(found) }
-      report.of_search(found, options.seed, options.runs, options.confirm)
+      report.of_search(found)
     }
     :trace(file, options) => {
       site = sites.read(io.read(file.path()))

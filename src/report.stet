@@ -1,12 +1,11 @@
 // Words a comparison or a search for the purchasing office.
 import unicode { Align }
-import ./confirmation { Choice, ConfirmCount }
+import ./comparison { Comparison }
 import ./limits
 import ./ranking
 import ./search { Search }
 import ./sites { Site }
-import ./totals { Record, Totals }
-import ./trials { RunCount }
+import ./totals { Totals }
 import ./units { quotient_text }
 
 fn cells(totals: Totals) -> List<Text> {
@@ -36,17 +35,21 @@ const legend = """
   experiments spent below their minimum. A run fails if a magnet falls below its own.
   """
 
-pub fn text(site: Site, seed: Int, runs: RunCount, records: [Record], choice: Choice) -> Text {
-  "{tables(site, seed, runs, records)}\n{verdict(site, records, choice)}"
+pub fn of_comparison(compared: Comparison) -> Text {
+  every_plan = List.filled_by(compared.records.size, at => at)
+  "{tables(compared, every_plan)}\n{verdict(compared)}"
 }
 
-fn tables(site: Site, seed: Int, runs: RunCount, records: [Record]) -> Text {
-  var page = "{site.start} to {site.last_day()}, {runs.with_noun("run", "runs")}, seed {seed}\n"
+// A table for each scenario, with a row for the plan at each of these positions.
+fn tables(compared: Comparison, shown: [Int]) -> Text {
+  site = compared.site
+  runs = compared.runs.with_noun("run", "runs")
+  var page = "{site.start} to {site.last_day()}, {runs}, seed {compared.seed}\n"
   alignments = [Align.left] + List.filled(headings[0].size - 1, Align.right)
   for scenario_at, scenario in site.all_scenarios() {
     var rows = headings
-    for plan_at, plan in site.plans {
-      rows.push([plan.name] + cells(records[plan_at][scenario_at]))
+    for plan_at in shown {
+      rows.push([site.plans[plan_at].name] + cells(compared.records[plan_at][scenario_at]))
     }
 
     page.add("\nScenario: {scenario.name}\n{unicode.format_table(rows, alignments)}")
@@ -55,10 +58,11 @@ fn tables(site: Site, seed: Int, runs: RunCount, records: [Record]) -> Text {
   "{page}\n{legend}\n"
 }
 
-fn verdict(site: Site, records: [Record], choice: Choice) -> Text {
-  missed = miss_lines(site, records)
-  ruled_out = missed + dropped_lines(site, choice)
-  chosen = choice.recommended else {
+fn verdict(compared: Comparison) -> Text {
+  site = compared.site
+  missed = miss_lines(compared)
+  ruled_out = missed + dropped_lines(compared)
+  chosen = compared.choice.recommended else {
     if missed.is_empty() {
       return "{ruled_out}No plan is recommended: each let a magnet fall below its minimum in some run.\n"
     }
@@ -68,12 +72,13 @@ fn verdict(site: Site, records: [Record], choice: Choice) -> Text {
 
   faults = if missed.is_empty() { "failed run" } else { "failed run or missed limit" }
   advice = "Recommended: {site.plans[chosen].name}, the cheapest in normal supply of those with no {faults}."
-  "{ruled_out}{advice}\n{warnings(site, records[chosen])}"
+  "{ruled_out}{advice}\n{warnings(site, compared.records[chosen])}"
 }
 
-fn miss_lines(site: Site, records: [Record]) -> Text {
+fn miss_lines(compared: Comparison) -> Text {
+  site = compared.site
   var lines = ""
-  for at, record in records {
+  for at, record in compared.records {
     if ranking.has_failed_run(record) { continue }
     for miss in limits.misses(site, record) {
       lines.add("{site.plans[at].name} misses {miss.limit.name} in \"{miss.scenario}\".\n")
@@ -83,11 +88,11 @@ fn miss_lines(site: Site, records: [Record]) -> Text {
   lines
 }
 
-fn dropped_lines(site: Site, choice: Choice) -> Text {
-  all_scenarios = site.all_scenarios()
+fn dropped_lines(compared: Comparison) -> Text {
+  all_scenarios = compared.site.all_scenarios()
   var lines = ""
-  for dropped in choice.dropped {
-    name = site.plans[dropped.plan].name
+  for dropped in compared.choice.dropped {
+    name = compared.site.plans[dropped.plan].name
     scenario = all_scenarios[dropped.failure.scenario].name
     lines.add("Dropped: {name}, which failed run {dropped.failure.run} in \"{scenario}\".\n")
   }
@@ -122,30 +127,30 @@ fn day_off_warnings(site: Site, record: [Totals]) -> Text {
   lines
 }
 
-pub fn of_search(found: Search, seed: Int, runs: RunCount, confirm: ConfirmCount) -> Text {
-  var shown: List<Size> = [0]
-  if found.choice.recommended is some(chosen) { shown.push_unique(chosen) }
-  shortlist = Site { ..found.site, plans: shown.map(number => found.site.plans[number]) }
-  figures = tables(shortlist, seed, runs, shown.map(number => found.records[number]))
-  "{figures}\n{eliminations(found)}{search_verdict(found, runs, confirm)}"
+pub fn of_search(found: Search) -> Text {
+  var shown: List<Int> = [0]
+  if found.compared.choice.recommended is some(chosen) { shown.push_unique(chosen) }
+  "{tables(found.compared, shown)}\n{eliminations(found.compared)}{search_verdict(found)}"
 }
 
-fn eliminations(found: Search) -> Text {
-  tried = found.records.size
-  failed = found.records.count(record => ranking.has_failed_run(record))
-  passed = found.choice.passed
+fn eliminations(compared: Comparison) -> Text {
+  tried = compared.records.size
+  failed = compared.records.count(record => ranking.has_failed_run(record))
+  passed = compared.choice.passed
   var lines = "Tried {tried.with_noun("candidate")}: {failed.with_commas()} had a failed run, "
   lines.add(
     "{(tried - failed - passed).with_commas()} more missed a limit, and {passed.with_commas()} passed.\n"
   )
 
-  lines + dropped_lines(found.site, found.choice)
+  lines + dropped_lines(compared)
 }
 
-fn search_verdict(found: Search, runs: RunCount, confirm: ConfirmCount) -> Text {
-  chosen = found.choice.recommended else return "No candidate is recommended.\n"
-  name = found.site.plans[chosen].name
-  var lines = "Recommended: {name}, with no failed run in {(runs + confirm).with_noun("run")}.\n"
+fn search_verdict(found: Search) -> Text {
+  compared = found.compared
+  chosen = compared.choice.recommended else return "No candidate is recommended.\n"
+  name = compared.site.plans[chosen].name
+  runs = (compared.runs + compared.confirm).with_noun("run")
+  var lines = "Recommended: {name}, with no failed run in {runs}.\n"
   for setting in found.settings[chosen] { lines.add("  {setting.label()}: {setting.value()}\n") }
-  lines + warnings(found.site, found.records[chosen])
+  lines + warnings(compared.site, compared.records[chosen])
 }

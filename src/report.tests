@@ -3,7 +3,7 @@ import ./confirmation { Choice, Dropped, Failure }
 import ./plans { Plan }
 import ./samples { small_file }
 import ./spreadsheet
-import ./totals { Danger }
+import ./totals { Danger, Record }
 
 // Ten runs, in which no two figures are the same.
 fn ten_runs(cost: Int, idle_days: Size, failed_runs: Size = 0) -> Totals {
@@ -29,20 +29,19 @@ fn records() -> List<Record> {
   ]
 }
 
-// The choice with no confirming runs.
-fn choice(site: Site, figures: [Record]) -> Choice { confirmation.choose(site, figures, 4, 10, 0) }
-
-fn verdict_on(site: Site, figures: [Record]) -> Text {
-  verdict(site, figures, choice(site, figures))
+// A comparison with these figures, and no confirming runs.
+fn comparison_of(site: Site, figures: [Record]) -> Comparison {
+  choice = confirmation.choose(site, figures, 4, 10, 0)
+  Comparison { site, seed: 4, runs: 10, confirm: 0, records: figures, choice }
 }
 
-fn csv_of(site: Site) -> Text {
-  spreadsheet.of_comparison(site, records(), choice(site, records()))
-}
+fn verdict_on(site: Site, figures: [Record]) -> Text { verdict(comparison_of(site, figures)) }
+
+fn csv_of(site: Site) -> Text { spreadsheet.of_comparison(comparison_of(site, records())) }
 
 test "each figure is in its own cell, and the plan that's named is the one that never failed" {
   site = sites.read(small_file)
-  expect text(site, 4, 10, records(), choice(site, records())) == """
+  expect of_comparison(comparison_of(site, records())) == """
     2027-01-01 to 2027-01-06, 10 runs, seed 4
 
     Scenario: normal
@@ -99,14 +98,17 @@ test "a search's counts have commas, and the numbers of its candidates and runs 
   var site = sites.read(small_file)
   site.plans = List.filled_by(6000, number => Plan { name: "p #{number}", orders: [] })
   dropped = Dropped { plan: 4321, failure: Failure { run: 1234, scenario: 0 } }
-  found = Search {
+  compared = Comparison {
     site,
-    settings: List.filled(6000, List<Setting>()),
+    seed: 1,
+    runs: 10,
+    confirm: 2000,
     records: List.filled(1000, records()[0]) + List.filled(5000, records()[1]),
     choice: Choice { passed: 3000, dropped: [dropped], recommended: 5432 },
   }
 
-  expect of_search(found, 1, 10, 2000).ends_with("""
+  found = Search { compared, settings: List.filled(6000, List<Setting>()) }
+  expect of_search(found).ends_with("""
     Tried 6,000 candidates: 1,000 had a failed run, 2,000 more missed a limit, and 3,000 passed.
     Dropped: p #4321, which failed run 1234 in "normal".
     Recommended: p #5432, with no failed run in 2,010 runs.

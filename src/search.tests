@@ -1,6 +1,6 @@
 import json
 import ./campuses
-import ./confirmation { Dropped, Failure }
+import ./confirmation { Choice, Dropped, Failure }
 import ./forecast { Run }
 import ./limits { Limits }
 import ./luck
@@ -115,7 +115,7 @@ test "a search agrees with a plain one, however it ends" {
   var endings = Set<(Bool, Bool)>()
   for seed in 0..40 {
     site = searched_site(seed)
-    choice = run(site, site.plans[0], seed, 2, 12).choice
+    choice = run(site, site.plans[0], seed, 2, 12).compared.choice
     expect choice == plain_search(site, seed, 2, 12)
     endings.add((choice.dropped.is_empty(), choice.recommended is none))
   }
@@ -127,7 +127,7 @@ test "a candidate, written out as a plan in a site file, gets the same figures f
   seed = each(0..5)
   site = searched_site(seed)
   found = run(site, site.plans[0], seed, 3, 0)
-  expect found.records == written_out(site.plans[0]).map(plan => {
+  expect found.compared.records == written_out(site.plans[0]).map(plan => {
     trials.run_all(sites.read(json.encode(Site { ..site, plans: [plan] })), seed, 3)[0]
   })
 }
@@ -139,7 +139,7 @@ test "a plan needs a list, and may have 10,000 combinations but no more" {
   expect run(site, plan, 1, 1, 0) fails Invalid { message: `plan "one" has no lists to vary` }
 
   plan.vary.stagger_days = List.filled(10_000, 0)
-  expect run(site, plan, 1, 1, 0).records.size == 10_001
+  expect run(site, plan, 1, 1, 0).compared.records.size == 10_001
 
   plan.vary.stagger_days = List.filled(10_001, 0)
   expect run(site, plan, 1, 1, 0) fails Invalid {

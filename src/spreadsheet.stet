@@ -1,39 +1,44 @@
 // The same results as CSV, for a spreadsheet.
 import csv
-import ./candidates { Setting }
-import ./confirmation { Choice }
+import ./comparison { Comparison }
 import ./forecast
 import ./luck { Luck }
 import ./plans { Plan }
 import ./scenarios { Scenario }
 import ./search { Search }
 import ./sites { Site }
-import ./totals { Record }
 import ./units { quotient_text }
 
 fn new_sheet() -> csv.Writer { csv.Writer.for_people(',', line_ending: :lf) }
 
-pub fn of_comparison(site: Site, records: [Record], choice: Choice) -> Text {
-  no_settings = List.filled(site.plans.size, List<Setting>())
-  of_plans(site, records, choice.recommended, no_settings)
-}
+const plan_headings: List<Text> = [
+  "scenario", "plan", "cost", "bought", "lost", "overflowed", "left", "reserve_days",
+  "reserve_at_worst", "idle_days", "failed_runs", "worst_run", "recommended",
+]
 
-pub fn of_search(found: Search) -> Text {
-  of_plans(found.site, found.records, found.choice.recommended, found.settings)
-}
-
-// One row for each scenario and plan, which ends with that plan's settings.
-fn of_plans(site: Site, records: [Record], chosen: Size?, settings: [List<Setting>]) -> Text {
+pub fn of_comparison(compared: Comparison) -> Text {
   var sheet = new_sheet()
-  headings: List<Text> = [
-    "scenario", "plan", "cost", "bought", "lost", "overflowed", "left", "reserve_days",
-    "reserve_at_worst", "idle_days", "failed_runs", "worst_run", "recommended",
-  ]
-  sheet.write_row(headings + settings[0].map(setting => setting.label()))
+  sheet.write_row(plan_headings)
+  for_each_row(compared, (_, cells) => sheet.write_row(cells))
+  sheet.take_text()
+}
 
-  for scenario_at, scenario in site.all_scenarios() {
-    for plan_at, plan in site.plans {
-      totals = records[plan_at][scenario_at]
+// The same, but each row ends with its candidate's settings.
+pub fn of_search(found: Search) -> Text {
+  var sheet = new_sheet()
+  sheet.write_row(plan_headings + found.settings[0].map(setting => setting.label()))
+  for_each_row(found.compared, (number, cells) => {
+    sheet.write_row(cells + found.settings[number].map(setting => setting.value()))
+  })
+
+  sheet.take_text()
+}
+
+// There's a row for each scenario and plan. `write` is given the plan's position, and the cells.
+fn for_each_row(compared: Comparison, write: fn(Size, [Text])) {
+  for scenario_at, scenario in compared.site.all_scenarios() {
+    for plan_at, plan in compared.site.plans {
+      totals = compared.records[plan_at][scenario_at]
       runs = i128(totals.runs)
       worst = totals.worst else panic("there's at least one run")
       cells: List<Text> = [
@@ -49,13 +54,11 @@ fn of_plans(site: Site, records: [Record], chosen: Size?, settings: [List<Settin
         quotient_text(totals.idle_days, runs, 2),
         "{totals.failed_runs}",
         "{worst.run}",
-        if chosen == plan_at { "yes" } else { "no" },
+        if compared.choice.recommended == plan_at { "yes" } else { "no" },
       ]
-      sheet.write_row(cells + settings[plan_at].map(setting => setting.value()))
+      write(plan_at, cells)
     }
   }
-
-  sheet.take_text()
 }
 
 // One row for the end of each day of a run. What's bought, returned and lost is a running total.

@@ -5,7 +5,7 @@ import ./labs {
   bare_lab, campus_flask, lab_with, magnet, march, two_flasks, unpiped_nmr, waiting_site, weekly,
   weekly_top_up,
 }
-import ../confirmation
+import ../comparison
 import ../main { expect_output, refused, with_file, with_site }
 import ../plans { Plan, PlanLists }
 import ../report
@@ -13,7 +13,6 @@ import ../samples { lab_file, small_file }
 import ../scenarios { Scenario }
 import ../sites { Site }
 import ../suppliers { Expected, Order, OrderLists }
-import ../trials
 import ../units { Litres }
 import ../vessels { Vessel }
 
@@ -50,8 +49,7 @@ test "a damaged site file is refused or forecast, and never crashes" (
   index = Int(position) % file.size
   if new_byte is some(byte) { file[index] = byte } else { file.truncate(index) }
   site = sites.read(file) catch _ { return }
-  records = trials.run_all(site, 1, 1)
-  _ = report.text(site, 1, 1, records, confirmation.choose(site, records, 1, 1, 1))
+  _ = report.of_comparison(comparison.run(site, 1, 1, 1))
 }
 
 test "every command refuses an empty fill_days, or a wrong name in it" with machine {
