@@ -6,7 +6,7 @@ import ./luck { Luck }
 import ./plans { Plan }
 import ./scenarios { Scenario }
 import ./sites { Site }
-import ./units { Litres, quotient_text }
+import ./units { Litres, cents_per_unit, millilitres_per_litre, quotient_text }
 
 // Lists the days on which something happened, and then the account of all the helium.
 pub fn text(site: Site, plan: Plan, scenario: Scenario, lucks: [Luck]) -> Text {
@@ -27,7 +27,9 @@ pub fn text(site: Site, plan: Plan, scenario: Scenario, lucks: [Luck]) -> Text {
   "{days}\n{account(run.stock)}\n{outcome(site, run)}"
 }
 
-fn rounded(amount: Litres) -> Text { quotient_text(amount.units, 1000, 1).with_commas() }
+fn rounded(amount: Litres) -> Text {
+  quotient_text(amount.units, millilitres_per_litre, 1).with_commas()
+}
 
 fn events(site: Site, day: Day, stock: Inventory) -> List<Text> {
   var events = List<Text>()
@@ -90,7 +92,7 @@ fn account_row(label: Str, amount: Litres) -> List<Text> { [label, amount.text()
 
 fn outcome(site: Site, run: Run) -> Text {
   """
-    Cost: {quotient_text(run.cost(site), 100, 2).with_commas()}
+    Cost: {quotient_text(run.cost(site), cents_per_unit, 2).with_commas()}
     Lowest reserve: {run.lowest_reserve.with_noun("day", "days")}
     Days with a magnet below its minimum: {run.days_below_minimum}
 

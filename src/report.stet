@@ -1,34 +1,22 @@
 // Words a comparison or a search for the purchasing office.
 import unicode { Align }
 import ./comparison { Comparison }
+import ./figures { Figure }
 import ./limits
 import ./ranking
 import ./search { Search }
 import ./sites { Site }
 import ./totals { Totals }
-import ./units { quotient_text }
-
-fn cells(totals: Totals) -> List<Text> {
-  runs = i128(totals.runs)
-  worst = totals.worst else panic("there's at least one run")
-  [
-    quotient_text(totals.cost, runs * 100, 0).with_commas(),
-    quotient_text(totals.bought, runs * 1000, 0).with_commas(),
-    quotient_text(totals.lost, runs * 1000, 0).with_commas(),
-    quotient_text(totals.overflowed, runs * 1000, 0).with_commas(),
-    quotient_text(totals.left, runs * 1000, 0).with_commas(),
-    quotient_text(totals.lowest_reserve, runs, 1),
-    "{worst.lowest_reserve}",
-    quotient_text(totals.idle_days, runs, 1),
-    "{totals.failed_runs}",
-    "{worst.run}",
-  ]
-}
 
 const headings: List<List<Text>> = [
-  ["", "", "Bought", "Lost", "Of which", "Left", "Reserve", "Reserve", "Idle", "Failed", "Worst"],
-  ["Plan", "Cost", "L", "L", "overflow", "L", "days", "at worst", "days", "runs", "run"],
+  row("", figure => figure.top),
+  row("Plan", figure => figure.bottom),
 ]
+
+fn row(name: Str, cell: fn(Figure) -> Text) -> List<Text> {
+  first: List<Text> = [name]
+  first + Figure.all.map(cell)
+}
 
 const legend = """
   Figures are means over the runs. Reserve days is a run's lowest point. Idle days are days that
@@ -45,11 +33,12 @@ fn tables(compared: Comparison, shown: [Int]) -> Text {
   site = compared.site
   runs = compared.runs.with_noun("run", "runs")
   var page = "{site.start} to {site.last_day()}, {runs}, seed {compared.seed}\n"
-  alignments = [Align.left] + List.filled(headings[0].size - 1, Align.right)
+  alignments = [Align.left] + List.filled(Figure.all.size, Align.right)
   for scenario_at, scenario in site.all_scenarios() {
     var rows = headings
     for plan_at in shown {
-      rows.push([site.plans[plan_at].name] + cells(compared.records[plan_at][scenario_at]))
+      totals = compared.records[plan_at][scenario_at]
+      rows.push(row(site.plans[plan_at].name, figure => figure.in_table(totals)))
     }
 
     page.add("\nScenario: {scenario.name}\n{unicode.format_table(rows, alignments)}")
@@ -110,7 +99,7 @@ fn idle_warning(site: Site, record: [Totals]) -> Text {
   idlest = record.find_max_by(totals => totals.idle_days) else panic("there's a scenario")
   totals = record[idlest]
   if totals.idle_days == 0 { return "" }
-  days = quotient_text(totals.idle_days, totals.runs, 1)
+  days = Figure.idle_days.in_table(totals)
   "Its experiments fare worst in \"{site.all_scenarios()[idlest].name}\", with {days} idle days.\n"
 }
 

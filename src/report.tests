@@ -30,12 +30,12 @@ fn records() -> List<Record> {
 }
 
 // A comparison with these figures, and no confirming runs.
-fn comparison_of(site: Site, figures: [Record]) -> Comparison {
-  choice = confirmation.choose(site, figures, 4, 10, 0)
-  Comparison { site, seed: 4, runs: 10, confirm: 0, records: figures, choice }
+fn comparison_of(site: Site, given: [Record]) -> Comparison {
+  choice = confirmation.choose(site, given, 4, 10, 0)
+  Comparison { site, seed: 4, runs: 10, confirm: 0, records: given, choice }
 }
 
-fn verdict_on(site: Site, figures: [Record]) -> Text { verdict(comparison_of(site, figures)) }
+fn verdict_on(site: Site, given: [Record]) -> Text { verdict(comparison_of(site, given)) }
 
 fn csv_of(site: Site) -> Text { spreadsheet.of_comparison(comparison_of(site, records())) }
 

@@ -1,20 +1,24 @@
 // The same results as CSV, for a spreadsheet.
 import csv
 import ./comparison { Comparison }
+import ./figures { Figure }
 import ./forecast
 import ./luck { Luck }
 import ./plans { Plan }
 import ./scenarios { Scenario }
 import ./search { Search }
 import ./sites { Site }
-import ./units { quotient_text }
 
 fn new_sheet() -> csv.Writer { csv.Writer.for_people(',', line_ending: :lf) }
 
-const plan_headings: List<Text> = [
-  "scenario", "plan", "cost", "bought", "lost", "overflowed", "left", "reserve_days",
-  "reserve_at_worst", "idle_days", "failed_runs", "worst_run", "recommended",
-]
+const plan_headings = row("scenario", "plan", figure => figure.name, "recommended")
+
+fn row(scenario: Str, plan: Str, cell: fn(Figure) -> Text, recommended: Str) -> List<Text> {
+  var cells: List<Text> = [scenario, plan]
+  for figure in Figure.all { cells.push(cell(figure)) }
+  cells.push(recommended)
+  cells
+}
 
 pub fn of_comparison(compared: Comparison) -> Text {
   var sheet = new_sheet()
@@ -39,24 +43,8 @@ fn for_each_row(compared: Comparison, write: fn(Size, [Text])) {
   for scenario_at, scenario in compared.site.all_scenarios() {
     for plan_at, plan in compared.site.plans {
       totals = compared.records[plan_at][scenario_at]
-      runs = i128(totals.runs)
-      worst = totals.worst else panic("there's at least one run")
-      cells: List<Text> = [
-        scenario.name,
-        plan.name,
-        quotient_text(totals.cost, runs * 100, 2),
-        quotient_text(totals.bought, runs * 1000, 3),
-        quotient_text(totals.lost, runs * 1000, 3),
-        quotient_text(totals.overflowed, runs * 1000, 3),
-        quotient_text(totals.left, runs * 1000, 3),
-        quotient_text(totals.lowest_reserve, runs, 2),
-        "{worst.lowest_reserve}",
-        quotient_text(totals.idle_days, runs, 2),
-        "{totals.failed_runs}",
-        "{worst.run}",
-        if compared.choice.recommended == plan_at { "yes" } else { "no" },
-      ]
-      write(plan_at, cells)
+      recommended = if compared.choice.recommended == plan_at { "yes" } else { "no" }
+      write(plan_at, row(scenario.name, plan.name, figure => figure.in_csv(totals), recommended))
     }
   }
 }

@@ -3,6 +3,8 @@
 // Helium, to the millilitre. Gas is counted as the liquid that it would make.
 pub type Litres = Decimal(3)
 
+pub const millilitres_per_litre = 1000
+
 // A total that can't be negative.
 pub type Amount = Litres where it >= 0
 
@@ -41,6 +43,8 @@ pub type Price = Hundredths where 0 <= it <= 1_000_000_000
 
 // A bill, in hundredths of that currency.
 pub type Cents = i128
+
+pub const cents_per_unit = 100
 
 // Rounds to the nearest cent.
 pub fn cost_of(amount: Amount, per_litre: Price) -> Cents {
