@@ -34,7 +34,7 @@ spec fn keeps_to_fill_days(site: Site, today: Date, opening: Inventory) -> Bool 
     Inventory.tide_magnets_over never called
   } else {
     every Run.fill(filled) returned _ {
-      vessels.are_tided_over(opening.magnets, filled.stock.magnets)
+      vessels.got_at_most_a_day(opening.magnets, filled.stock.magnets)
         and filled.stock.experiments.size == opening.experiments.size
         and every at, experiment in filled.stock.experiments {
           experiment.level == opening.experiments[at].level

@@ -196,7 +196,9 @@ fn Run.fill(edit self, site: Site, today: Date) -> Fills {
   // For `remembers_calls` and `keeps_to_fill_days`.
   claim vessels.are_still_waiting(opening.magnets, @stock.magnets)
     and vessels.are_still_waiting(opening.experiments, @stock.experiments)
-  claim if not site.is_fill_day(today) { vessels.are_tided_over(opening.magnets, @stock.magnets) }
+  claim if not site.is_fill_day(today) {
+    vessels.got_at_most_a_day(opening.magnets, @stock.magnets)
+  }
 
   // On a fill day the experiments have their turn, unless there's a shortage and a magnet still has
   // room.

@@ -228,7 +228,7 @@ pub fn Inventory.fill_magnets(edit self, policy: Policy) {
 // Gives a magnet that wouldn't last the day just enough to, since it can't wait for a fill day.
 pub fn Inventory.tide_magnets_over(edit self) {
   spec before = old @magnets
-  claim vessels.are_tided_over(before, @magnets) and vessels.are_still_waiting(before, @magnets)
+  claim vessels.got_at_most_a_day(before, @magnets) and vessels.are_still_waiting(before, @magnets)
 
   claim vessels.no_magnet_goes_without(@magnets, reserve.supply(@flasks, 0))
 
@@ -299,7 +299,7 @@ pub fn Inventory.boil(edit self, hours: Hours) {
 // Empties the pipes into the plant, and runs it for these hours. Returns the liquid that it made.
 pub fn Inventory.recover(edit self, plant: Plant, hours: Hours) -> Amount {
   claim @magnets == old @magnets and @experiments == old @experiments
-  claim vessels.is_drawn_on(@flasks, old @flasks)
+  claim vessels.is_added_to(old @flasks, @flasks)
 
   routed = recovery.route(Stretch {
     loose: @pipes + @bag,

@@ -1,16 +1,18 @@
 import ./samples { flask, vessel, waiting }
 
+const all_day = Hours { from: 0, to: 24 }
+
 test "vessels and waiting flasks boil into the pipes, which leak" {
   leaky = Vessel { ..vessel(50, 10), recovered_percent: 90 }
   var stock = Inventory([leaky], [vessel(30, 2)], [flask(100, 1)])
-  stock.boil(units.all_day)
+  stock.boil(all_day)
   expect (stock.magnets[0].level, stock.experiments[0].level, stock.flasks[0].level) == (40, 28, 99)
   expect stock.pipes == 12 and stock.leaked == 1
 }
 
 test "a vessel can't boil more than it holds" {
   var stock = Inventory([vessel(3, 10)], [], [flask(0.5, 1)])
-  stock.boil(units.all_day)
+  stock.boil(all_day)
   expect stock.liquid() == 0 and stock.pipes == 3.5
 }
 
@@ -23,23 +25,23 @@ const plant = Plant {
 
 test "recovered gas goes back into flasks, and the rest waits in cylinders" {
   var stock = Inventory([vessel(100, 20)], [], [flask(995), flask(0)])
-  stock.boil(units.all_day)
-  expect stock.recover(plant, units.all_day) == 12
+  stock.boil(all_day)
+  expect stock.recover(plant, all_day) == 12
   expect (stock.flasks[0].level, stock.flasks[1].level) == (1000, 7)
   expect (stock.pipes, stock.bag, stock.stored, stock.overflowed) == (0, 0, 8, 0)
 }
 
 test "a burst of gas overflows a bag that copes with the same gas over a day" {
   var stock = Inventory([vessel(100, 20)], [], [flask(0)])
-  stock.boil(units.all_day)
+  stock.boil(all_day)
   expect stock.recover(plant, Hours { from: 0, to: 2 }) == 1
   expect (stock.bag, stock.stored, stock.overflowed) == (10, 1, 8)
 }
 
 test "full flasks stop the liquefier, and gas backs up through the cylinders to the bag" {
   var stock = Inventory([vessel(100, 20)], [], [flask(1000)], stored: 45)
-  stock.boil(units.all_day)
-  expect stock.recover(plant, units.all_day) == 0
+  stock.boil(all_day)
+  expect stock.recover(plant, all_day) == 0
   expect (stock.bag, stock.stored, stock.overflowed) == (10, 50, 5)
 }
 
@@ -49,14 +51,14 @@ test "a supplier's flasks arrive full, and the liquefier doesn't top them up" {
   var stock = Inventory([], [], [])
   stock.receive(rented, 3)
   expect stock.delivered == 300 and stock.usable() == 285
-  stock.boil(units.all_day)
-  expect stock.recover(plant, units.all_day) == 0
+  stock.boil(all_day)
+  expect stock.recover(plant, all_day) == 0
 }
 
 test "a flask that has boiled down to its heel goes back, but the campus's own stays" {
   var stock =
     Inventory([], [], [flask(0), Flask { ..rented, level: 6 }, Flask { ..rented, level: 8 }])
-  stock.boil(units.all_day)
+  stock.boil(all_day)
   stock.return_spent_flasks()
   expect stock.returned == 4 and stock.flasks.map(each => each.level) == [0, 6]
 }
@@ -133,8 +135,8 @@ test "after experiments have drawn, the flasks still keep every magnet cold for 
     expect draws.sum() <= vessels.usable(left)
     vessels.draw_from(edit left, draws.sum())
     vessels.transfer(edit magnets, draws, edit gas)
-    vessels.boil_vessels(edit magnets, units.all_day, edit gas)
-    vessels.boil_flasks(edit left, units.all_day, edit gas)
+    vessels.boil_vessels(edit magnets, all_day, edit gas)
+    vessels.boil_flasks(edit left, all_day, edit gas)
     expect not magnets.any(each => each.is_below_minimum())
   }
 }
@@ -165,7 +167,7 @@ test "with no more deliveries, the magnets stay cold for the days of reserve tha
       stock.fill_magnets(policy)
     }
 
-    stock.boil(units.all_day)
+    stock.boil(all_day)
     expect not stock.magnets.any(each => each.is_below_minimum())
   }
 }

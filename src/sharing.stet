@@ -1,4 +1,5 @@
-// Shares the flasks among the magnets in a shortage, so that they all last about as long.
+// Shares the flasks among the magnets, nearest first. In a shortage, it brings them all to about as
+// many days. On a day off, it tides them over with just what they lack for today.
 part sharing_proofs
 
 import ./reserve
@@ -77,21 +78,27 @@ spec fn shared_days(magnets: [Vessel], flasks: [Flask]) -> Int { most_days(magne
 pub spec fn is_shared_out(magnets: [Vessel], flasks: [Flask], draws: [Amount]) -> Bool {
   shared = shared_days(magnets, flasks)
   if shared < 0 {
-    is_tided_over(magnets, flasks, draws)
+    are_draws_for_today(magnets, flasks, draws)
   } else {
     first = magnets.map(magnet => to_bring(magnet, shared))
-    is_topped_up(magnets, first, above_reserve(magnets, flasks, shared), shared + 1, draws)
+    is_given_nearest_first(
+      magnets,
+      first,
+      above_reserve(magnets, flasks, shared),
+      shared + 1,
+      draws,
+    )
   }
 }
 
 // Whether the draws bring the magnets to 1 day, nearest first, as far as the liquid goes.
-pub spec fn is_tided_over(magnets: [Vessel], flasks: [Flask], draws: [Amount]) -> Bool {
-  is_topped_up(magnets, magnets.map(_ => 0), reserve.supply(flasks, 0), 1, draws)
+pub spec fn are_draws_for_today(magnets: [Vessel], flasks: [Flask], draws: [Amount]) -> Bool {
+  is_given_nearest_first(magnets, magnets.map(_ => 0), reserve.supply(flasks, 0), 1, draws)
 }
 
 // Whether the draws add to the first ones, towards so many days and nearest first, as far as the
 // spare liquid goes.
-spec fn is_topped_up(
+spec fn is_given_nearest_first(
   magnets: [Vessel],
   first: [Int],
   spare: Int,
@@ -186,24 +193,29 @@ pub fn draws(magnets: [Vessel], flasks: [Flask]) -> List<Amount> {
   prove fills(magnets, share.days) + share.spare.units <= reserve.supply(flasks, 0)
   first = magnets.map(magnet => draw_to_bring(magnet, share.days))
   prove first.sum().units == fills(magnets, share.days)
-  top_up(magnets, first, share.spare, share.days + 1)
+  give_nearest_first(magnets, first, share.spare, share.days + 1)
 }
 
 // Returns the draws that get the magnets through today, nearest first, as far as the liquid goes.
 pub fn draws_for_today(magnets: [Vessel], flasks: [Flask]) -> List<Amount> {
-  claim is_tided_over(magnets, flasks, result)
+  claim are_draws_for_today(magnets, flasks, result)
   claim result.size == magnets.size and result.sum().units <= reserve.supply(flasks, 0)
   claim every at, draw in result { draw <= magnets[at].need() }
 
-  top_up(magnets, List.filled(magnets.size, 0), vessels.usable(flasks), 1)
+  give_nearest_first(magnets, List.filled(magnets.size, 0), vessels.usable(flasks), 1)
 }
 
 // Adds to the draws until they bring each magnet to so many days, nearest first, as far as the
 // spare liquid goes.
-fn top_up(magnets: [Vessel], first: [Amount], spare: Amount, days: Target) -> List<Amount> {
+fn give_nearest_first(
+  magnets: [Vessel],
+  first: [Amount],
+  spare: Amount,
+  days: Target,
+) -> List<Amount> {
   proved require first.size == magnets.size,
     every at, draw in first { draw.units <= to_bring(magnets[at], days) }
-  claim is_topped_up(magnets, first.map(draw => draw.units), spare.units, days, result)
+  claim is_given_nearest_first(magnets, first.map(draw => draw.units), spare.units, days, result)
 
   queue = by_nearness(magnets)
   var draws = copy first, left = spare

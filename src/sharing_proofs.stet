@@ -1,4 +1,4 @@
-// Why the rule for sharing a shortage keeps its promises.
+// Why the rules for sharing a shortage, and for tiding magnets over, keep their promises.
 part of sharing
 
 proof fn more_days_take_more(magnet: Vessel, fewer: Int, more: Int) {
@@ -186,7 +186,7 @@ pub proof fn tiding_over_gives_a_day(
   draws: [Amount],
   after: [Vessel],
 ) {
-  require is_tided_over(before, flasks, draws), vessels.have_received(before, after, draws)
+  require are_draws_for_today(before, flasks, draws), vessels.have_received(before, after, draws)
   claim every at, magnet in after {
     magnet.level.units <= level_at(before[at], 1)
       and (magnet.level.units == level_at(before[at], 1)
@@ -201,7 +201,7 @@ pub proof fn tiding_over_keeps_order(
   draws: [Amount],
   after: [Vessel],
 ) {
-  require is_tided_over(before, flasks, draws), vessels.have_received(before, after, draws)
+  require are_draws_for_today(before, flasks, draws), vessels.have_received(before, after, draws)
   claim nearer_magnets_keep_up(before, after)
 
   prove every near in 0..before.size {
@@ -228,7 +228,7 @@ pub proof fn tiding_over_keeps_the_reserve(
   after: [Vessel],
   left: [Flask],
 ) {
-  require is_tided_over(before, flasks, draws), vessels.have_received(before, after, draws)
+  require are_draws_for_today(before, flasks, draws), vessels.have_received(before, after, draws)
   require vessels.is_drawn_in_order(flasks, left, draws.sum())
   claim reserve.stays_covered(before, flasks, after, left, 3660)
 

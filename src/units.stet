@@ -65,8 +65,6 @@ pub fn quotient_text(total: i128, divisor: i128, places: Size) -> Text {
 // A part of a day, in hours from the start of that day's fills.
 pub data Hours { from: Int, to: Int } where 0 <= from <= to <= 24
 
-pub const all_day = Hours { from: 0, to: 24 }
-
 // The millilitres of a daily rate that have gone by this hour of the day.
 pub spec fn by_hour(per_day: Litres, hour: Int) -> Int { per_day.units * hour / 24 }
 

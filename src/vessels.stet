@@ -88,7 +88,7 @@ pub fn usable(flasks: [Flask]) -> Amount {
 pub fn fill_flasks(edit flasks: [Flask], amount: Amount) {
   proved require amount <= flasks.sum(flask => flask.room())
   claim flasks.sum(flask => flask.level) == (old flasks).sum(flask => flask.level) + amount
-  claim is_drawn_on(flasks, old flasks)
+  claim is_added_to(old flasks, flasks)
 
   var left: Litres = amount
   for at, edit flask in flasks {
@@ -110,6 +110,10 @@ pub spec fn is_drawn_on(before: [Flask], after: [Flask]) -> Bool {
       and flask.supplier == before[at].supplier
   }
 }
+
+// Whether these are the same flasks, with no less in any of them. That's a draw run backwards. The
+// proof that the reserve lasts needs it, to know that the liquefier never takes from a flask.
+pub spec fn is_added_to(before: [Flask], after: [Flask]) -> Bool { is_drawn_on(after, before) }
 
 spec fn above_heel(flask: Flask) -> Int { max(flask.level.units - flask.heel.units, 0) }
 
@@ -241,7 +245,7 @@ pub spec fn have_received(before: [Vessel], after: [Vessel], draws: [Amount]) ->
 }
 
 // Whether these are the same vessels, and none was given more than it needs to last the day.
-pub spec fn are_tided_over(before: [Vessel], after: [Vessel]) -> Bool {
+pub spec fn got_at_most_a_day(before: [Vessel], after: [Vessel]) -> Bool {
   after.size == before.size and every at, vessel in after {
     vessel.minimum == before[at].minimum
       and vessel.boil_off_per_day == before[at].boil_off_per_day

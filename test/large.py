@@ -62,6 +62,8 @@ def check_backup_supplier():
 
 
 def check_fill_days():
+    # A candidate keeps to the fill days too. Number 14 was the search's choice when this was written.
+    # It still suits: its stagger of 2 days calls the MRI on Sundays, and run 1 tides no magnet over.
     site = example()
     days = rows(site, "trace", "--plan", "backup", "--candidate", "14")
     filled_on = {datetime.date.fromisoformat(day["date"]).isoweekday()
