@@ -1,5 +1,4 @@
-import ./forecast
-import ./samples { small_file }
+import ./samples { finished_run, small_file }
 import ./scenarios { Scenario }
 import ./suppliers { Delays }
 
@@ -15,7 +14,7 @@ fn failures(site: Site, last_run: Int) -> List<Failure> {
   var found = List<Failure>()
   for run in 1..=last_run {
     for at, scenario in site.all_scenarios() {
-      ended = forecast.run(site, site.plans[0], scenario, luck.draw(site, 3, run), (_, _) => {})
+      ended = finished_run(site, site.plans[0], scenario, 3, run)
       if ended.days_below_minimum > 0 { found.push(Failure { run, scenario: at }) }
     }
   }

@@ -1,6 +1,6 @@
 import ./campuses
 import ./recovery { Breakdowns }
-import ./samples { day, small_file }
+import ./samples { Draft, Small, day, small_file }
 import ./suppliers { Delays, Order }
 
 // Returns the finished run of the site's first plan, and its days.
@@ -295,18 +295,6 @@ test "with no more helium, the magnets stay cold for all their days of reserve, 
 test "the magnets stay cold for all their days of reserve, on any site" (seed: Int) {
   expect_reserve_to_last(campuses.running_down(seed))
   expect_reserve_to_last(campuses.with_days_off(seed))
-}
-
-type Small = Int where 1 <= it <= 20
-data Draft { level: Small, rate: Small, loss: Small, interval: Small }
-
-fn Draft.vessel(self) -> Vessel {
-  Vessel {
-    ..samples.vessel(Litres.units(@level * 4_999), Litres.units(@rate * 777)),
-    transfer_loss_percent: units.Hundredths.units(@loss * 133),
-    recovered_percent: 93.7,
-    fill_every_days: @interval,
-  }
 }
 
 test "on any day of any run, the books agree and no magnet goes without while flasks have liquid" (

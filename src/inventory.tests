@@ -1,4 +1,4 @@
-import ./samples { flask, vessel, waiting }
+import ./samples { Draft, Level, flask, vessel, waiting }
 
 const all_day = Hours { from: 0, to: 24 }
 
@@ -101,18 +101,6 @@ test "with too little to tide every magnet over, the nearest is first, and then 
   var stock = Inventory([vessel(22, 4), vessel(22, 4), vessel(19, 4)], [], [flask(8)])
   stock.tide_magnets_over()
   expect stock.levels() == [24, 23, 24] and stock.usable() == 0
-}
-
-type Level = Int where 0 <= it <= 100
-type Rate = Int where 1 <= it <= 15
-data Draft { level: Level, rate: Rate, loss: Rate, is_waiting: Bool }
-
-fn Draft.vessel(self) -> Vessel {
-  Vessel {
-    ..vessel(Litres.units(@level * 1000), Litres.units(@rate * 1000)),
-    transfer_loss_percent: units.Hundredths.units(@loss * 100),
-    is_waiting: @is_waiting,
-  }
 }
 
 // This doesn't trust the reserve's formula: it cuts off the supply, and watches the magnets.

@@ -1,22 +1,16 @@
-import ./samples { small_file }
+import ./samples { unlucky_site }
 import ./suppliers { Delays }
 
-fn unlucky_site() -> Site {
-  var site = sites.read(small_file)
-  site.days = 3000
-  site.suppliers[0].delays = Delays { percent: 25, up_to_days: 4 }
-  site.recovery.compressor.breakdowns = Breakdowns { every_days: 10, up_to_days: 5 }
-  site
-}
+const long_site = unlucky_site(3000, 25, Breakdowns { every_days: 10, up_to_days: 5 })
 
 test "the same seed and run give the same luck, and others don't" {
-  site = unlucky_site()
+  site = long_site
   expect draw(site, 1, 1) == draw(site, 1, 1)
   expect draw(site, 1, 1) != draw(site, 1, 2) and draw(site, 1, 2) != draw(site, 2, 1)
 }
 
 test "delays and breakdowns come about as often, and last about as long, as the site says" {
-  days = draw(unlucky_site(), 1, 1)
+  days = draw(long_site, 1, 1)
   for late in 1..=4 { expect 150 < days.count(day => day.delays[0] == late) < 225 }
   expect days.all(day => day.delays[0] <= 4 and not day.is_liquefier_down)
 
@@ -25,11 +19,11 @@ test "delays and breakdowns come about as often, and last about as long, as the 
 }
 
 test "another supplier, another machine's breakdowns or a shorter forecast leave the luck alone" {
-  var changed = unlucky_site()
+  var changed = long_site
   changed.days = 100
   changed.suppliers.push(changed.suppliers[0])
   changed.recovery.liquefier.breakdowns = Breakdowns { every_days: 2, up_to_days: 2 }
-  before = draw(unlucky_site(), 7, 3)
+  before = draw(long_site, 7, 3)
   for at, day in draw(changed, 7, 3) {
     expect day.delays[0] == before[at].delays[0]
     expect day.is_compressor_down == before[at].is_compressor_down
@@ -37,7 +31,7 @@ test "another supplier, another machine's breakdowns or a shorter forecast leave
 }
 
 test "each supplier is late on its own terms, and not on the same days as another" {
-  var site = unlucky_site()
+  var site = long_site
   site.suppliers = List.filled(4, site.suppliers[0])
   site.suppliers[2].delays = Delays { percent: 100, up_to_days: 9 }
   site.suppliers[3].delays = none
@@ -50,7 +44,7 @@ test "each supplier is late on its own terms, and not on the same days as anothe
 }
 
 test "the compressor and the liquefier break independently, even on equal terms" {
-  var site = unlucky_site()
+  var site = long_site
   site.recovery.liquefier.breakdowns = site.recovery.compressor.breakdowns
   days = draw(site, 1, each(1..=3))
   expect 650 < days.count(day => day.is_liquefier_down) < 850

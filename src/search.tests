@@ -1,11 +1,9 @@
 import json
 import ./campuses
 import ./confirmation { Choice, Dropped, Failure }
-import ./forecast { Run }
 import ./limits { Limits }
-import ./luck
-import ./samples { small_file }
-import ./scenarios { Scenario }
+import ./samples { finished_run, small_file }
+import ./scenarios
 import ./suppliers { Delays, Order, OrderLists }
 import ./units { Days, Interval, Litres, Volume }
 
@@ -53,16 +51,12 @@ fn written_out(plan: Plan) -> List<Plan> {
   plans
 }
 
-fn one_run(site: Site, plan: Plan, scenario: Scenario, seed: Int, number: Int) -> Run {
-  forecast.run(site, plan, scenario, luck.draw(site, seed, number), (_, _) => {})
-}
-
 // Returns the total cost in normal supply, if the plan passes.
 fn plain_trial(site: Site, plan: Plan, seed: Int, count: Int) -> i128? {
   var costs = List<i128>()
   for at, scenario in [scenarios.normal] + site.scenarios {
     given = if at == 0 { site.limits } else { scenario.limits }
-    runs = List.filled_by(count, done => one_run(site, plan, scenario, seed, done + 1))
+    runs = List.filled_by(count, done => finished_run(site, plan, scenario, seed, done + 1))
     idle = F64(runs.sum(ended => ended.idle_days)) / F64(count)
     left = F64(runs.sum(ended => (ended.stock.liquid() + ended.stock.gas()).units)) / F64(count)
     if runs.any(ended => ended.days_below_minimum > 0) { return none }
@@ -81,7 +75,7 @@ fn plain_trial(site: Site, plan: Plan, seed: Int, count: Int) -> i128? {
 fn plain_failure(site: Site, plan: Plan, seed: Int, first: Int, last: Int) -> Failure? {
   for number in first..=last {
     for at, scenario in [scenarios.normal] + site.scenarios {
-      if one_run(site, plan, scenario, seed, number).days_below_minimum > 0 {
+      if finished_run(site, plan, scenario, seed, number).days_below_minimum > 0 {
         return Failure { run: number, scenario: at }
       }
     }
