@@ -64,6 +64,7 @@ pub fn Inventory.levels(self) -> List<Litres> {
   claim result == @magnets.map(vessel => vessel.level) + @experiments.map(vessel => vessel.level)
 
   var levels = List<Litres>()
+  levels.reserve(@magnets.size + @experiments.size)
   for magnet in @magnets { levels.push(magnet.level) }
   for experiment in @experiments { levels.push(experiment.level) }
   levels

@@ -14,7 +14,10 @@ fn new_sheet() -> csv.Writer { csv.Writer.for_people(',', line_ending: :lf) }
 const plan_headings = row("scenario", "plan", figure => figure.name, "recommended")
 
 fn row(scenario: Str, plan: Str, cell: fn(Figure) -> Text, recommended: Str) -> List<Text> {
-  var cells: List<Text> = [scenario, plan]
+  var cells = List<Text>()
+  cells.reserve(Figure.all.size + 3)
+  cells.push(scenario)
+  cells.push(plan)
   for figure in Figure.all { cells.push(cell(figure)) }
   cells.push(recommended)
   cells
@@ -39,7 +42,7 @@ pub fn of_search(found: Search) -> Text {
 }
 
 // There's a row for each scenario and plan. `write` is given the plan's position, and the cells.
-fn for_each_row(compared: Comparison, write: fn(Size, [Text])) {
+fn for_each_row(compared: Comparison, write: fn(Size, take List<Text>)) {
   for scenario_at, scenario in compared.site.all_scenarios() {
     for plan_at, plan in compared.site.plans {
       totals = compared.records[plan_at][scenario_at]
