@@ -189,7 +189,7 @@ pub fn Inventory.fill_magnets(edit self, policy: Policy) {
     }
   }
 
-  // On any other day, what the fills leave keeps every magnet cold for the reserve's days.
+  // With no shortage, what the fills leave keeps every magnet cold for the reserve's days.
   claim if not allocation.is_shortage(before, old @flasks, policy) {
     reserve.is_covered(@magnets, @flasks, policy.reserve_days)
   }
@@ -230,12 +230,10 @@ pub fn Inventory.fill_magnets(edit self, policy: Policy) {
 pub fn Inventory.tide_magnets_over(edit self) {
   spec before = old @magnets
   claim vessels.got_at_most_a_day(before, @magnets) and vessels.are_still_waiting(before, @magnets)
-
   claim vessels.no_magnet_goes_without(@magnets, reserve.supply(@flasks, 0))
 
   // It keeps a shortage's two promises: nearer magnets keep up, and it costs no days of reserve.
   claim sharing.nearer_magnets_keep_up(before, @magnets)
-
   claim reserve.days(@magnets, @flasks) >= reserve.days(before, old @flasks)
   claim reserve.stays_covered(before, old @flasks, @magnets, @flasks, units.max_days)
 
