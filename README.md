@@ -1,31 +1,18 @@
 # Campus Liquid Helium Forecast
 
-`helium` follows a campus's helium as it boils away from magnets, experiments and waiting flasks,
-through a recovery bag, cylinders and a liquefier, and back into flasks. It tries each purchasing
-plan against seeded delays and breakdowns, and against late or rationed deliveries, and compares the
-plans by cost, gas lost and days of reserve.
+`helium` helps a university's purchasing office choose a plan for buying liquid helium. You describe the
+campus's magnets, experiments, recovery plant and suppliers in a site file, along with the plans that
+you're considering. It tries each plan many times against random delays and breakdowns, and against
+late or rationed deliveries. Then it recommends the cheapest plan that kept every magnet cold.
+
+## Comparing plans
+Build the program, and run it on the example campus:
 
     stet build -o out/helium
-
     out/helium compare examples/campus.json
-    out/helium search examples/campus.json --plan backup
-    out/helium trace examples/campus.json --plan staggered --scenario "cut off" --run 236
 
-- `compare` prints a table for each scenario, over 200 runs or `--runs N`. It recommends the plan
-  that's cheapest in normal supply, of those that pass: they never let a magnet fall below its
-  minimum, and miss none of the site file's limits. It lists the misses of plans with no failed run.
-  More runs find rarer failures, so they can rule more plans out.
-- `search` tries every combination of the values that a plan's `vary` lists, and recommends the
-  cheapest that passes.
-- Both confirm their choice on 2,000 more runs, or `--confirm M`. One that fails a confirming run is
-  listed as dropped, with the run and the scenario to `trace`, and the next cheapest is tried. Limits
-  aren't judged on those runs, and they're left out of the tables and the CSV's figures.
-- `trace` tells the story of one of those runs, such as the one in the "Worst run" column, and ends
-  with the account of every litre. With `--candidate N` it follows one of a search's candidates.
-- All take `--seed N` and `--csv`. They exit with 0 even if nothing is recommended, with 2 for a wrong
-  option or site file, and with 3 if the output couldn't be written, or 141 if its reader went away.
-
-Part of the example's comparison, in which staggering the same fills loses less from the bag:
+It prints a table for normal supply, another for each scenario of trouble in the site file, and then its
+advice. Here are the first table and the advice:
 
     Scenario: normal
                         Bought   Lost  Of which   Left  Reserve   Reserve  Idle  Failed  Worst
@@ -39,32 +26,55 @@ Part of the example's comparison, in which staggering the same fills loses less 
     Recommended: backup, the cheapest in normal supply of those with no failed run.
     Its experiments fare worst in "late", with 17.7 idle days.
 
-Cost is flasks, delivery fees, rent and liquefying. "Left" is the helium on campus at the end, which
-isn't taken off the cost. Days of reserve are how long the magnets could stay at their minimum or
-above if buying and liquefying stopped, and the flasks were shared among them. They suppose that
-every flask evaporates until the last of those days, so emptying the flasks sooner could last longer.
+A *run* is one forecast from the first day to the last, with its own delays and breakdowns. Each plan is
+tried on 200 runs, or as many as `--runs N` says, and most of the figures are means over those runs.
 
-**A `reserve_days` near a flask's own life can starve the experiments, however much is bought.** Only
-what would be left in a flask by then counts toward the reserve. The example's flasks from National last
-96 days. With `reserve_days` at 90 and four of them a week, run 1 never fills an experiment, though the
-flasks come to hold over 7,000 L.
+- **Cost** is what's paid for flasks, delivery fees, rent and liquefying.
+- **Bought** and **Lost** are in litres. **Of which overflow** is the part of the loss that escaped from a
+  full recovery bag. "staggered" spreads the same fills over several days, so it loses less that way.
+- **Left** is the helium on campus at the end. Its value isn't taken off the cost.
+- **Reserve days** is how long the magnets could last at a run's lowest point, if buying and liquefying
+  stopped and the flasks were shared among them. **Reserve at worst** is the lowest in any run.
+- **Idle days** adds up the days that each experiment spent below its minimum.
+- **Failed runs** counts the runs in which a magnet fell below its minimum.
+- **Worst run** is the number of the run that came nearest to disaster, which you can `trace`.
 
-Transfers are rounded in the vessel's favour. What's drawn for an amount to arrive is rounded down to
-the millilitre, and what arrives from a draw is rounded up. So a transfer's loss can be understated by
-less than a millilitre.
+A plan *passes* if it has no failed run in any scenario, and misses none of the site file's limits. The
+report lists the limits that were missed by plans with no failed run.
 
-The example's labs fill from Monday to Friday, as its `fill_days` says. Fills that come due at the
-weekend bunch up on Monday, so "staggered" loses 988 L from the bag, where filling on any day would lose
-844. There's one exception to `fill_days`: somebody comes in for a magnet that would end a day off below
-its minimum, and gives it just enough for that day, if the flasks have it.
+Of the plans that pass, the cheapest in normal supply is then *confirmed* on 2,000 more runs, or as many
+as `--confirm N` says, in case it was only lucky. If it fails one, it's listed as dropped, and the next
+cheapest is tried. Limits aren't judged on the confirming runs, and those runs are left out of the
+figures, which is why "staggered" shows no failed run above.
 
-A plan that relies on that still passes. If it's recommended, `compare` and `search` end with a line
-for each scenario in which it does, which counts the runs out of `--runs`. The CSV doesn't show it.
+## Before you rely on a recommendation
+- **"No failed run" is only about the runs that were tried.** The example's "staggered" has none in 200
+  runs, and 3 in 2,200. More runs find rarer failures, so they can rule more plans out.
+- **Without limits, a plan can win by leaving experiments idle, or by running the campus down.** Set
+  [limits](#limits) on whatever matters to you besides the magnets.
+- **A plan may rely on somebody coming in on a day off.** Labs fill only on the site's `fill_days`, with
+  one exception. If a magnet would end a day off below its minimum, somebody gives it just enough for
+  that day, if the flasks have it. A plan that needs this still passes. If it's recommended, the report
+  ends with a line like this one for each scenario in which it does. The line leaves out the confirming
+  runs, and the CSV doesn't have it.
 
-    It needs a fill on a day off in "late", in 5 of 200 runs.
+      It needs a fill on a day off in "late", in 5 of 200 runs.
 
-## Searching for a plan
-The example's plan "backup" has four lists, which make 54 combinations:
+- **Levels are judged at the end of each day.** So a magnet that starts below its minimum needn't fail a
+  run, if it's filled on the first day.
+- **A top-up counts a delivery in `on_order` however far off it is.** So a distant one holds back orders
+  until it comes.
+- **A scenario with neither `late_days` nor `flasks_per_month` is accepted.** It just repeats normal
+  supply, so passing it says nothing more about a plan.
+- **A `reserve_days` near a flask's own life can starve the experiments, however much is bought.** Only
+  what would be left in a flask by then counts toward the reserve. The example's flasks from National
+  last 96 days. With `reserve_days` at 90 and four of them a week, run 1 never fills an experiment,
+  though the flasks come to hold over 7,000 L.
+
+## Searching for a cheaper plan
+Give a plan lists of values to try, under `vary`. `search` tries every combination of them, and
+recommends the cheapest that passes, which it confirms just as `compare` does. The example's plan
+"backup" has four lists, which make 54 combinations:
 
     {"name": "backup", "stagger_days": 3, "vary": {"stagger_days": [2, 3, 5]}, "orders": [
       {"supplier": "National", "first": "2027-02-05", "every_days": 14, "top_up_to": 300,
@@ -72,9 +82,11 @@ The example's plan "backup" has four lists, which make 54 combinations:
       {"supplier": "Spot", "first": "2027-02-02", "every_days": 7, "top_up_to": 120,
        "vary": {"top_up_to": [0, 60, 120]}}]}
 
-Candidate 0 is the plan as written, and the combinations are numbered from 1. The lists go: the
-stagger, and then each order's `first`, `every_days`, `flasks` and `top_up_to`. The last changes
-fastest. Part of what `search examples/campus.json --plan backup` prints:
+This command searches them:
+
+    out/helium search examples/campus.json --plan backup
+
+Here are its first table and its advice:
 
     Scenario: normal
                          Bought   Lost  Of which   Left  Reserve   Reserve  Idle  Failed  Worst
@@ -95,68 +107,225 @@ fastest. Part of what `search examples/campus.json --plan backup` prints:
 The example has no limits, so that saving comes partly from idler experiments and less helium left.
 A site that had `"limits": {"max_idle_days": 15}` would rule #38 out.
 
-`--csv` has every candidate's figures and values. A search takes up to 10,000 combinations, and each
-takes as long as a plan does in `compare`: on four cores these 55 take 7 seconds, so 10,000 would take
-twenty minutes.
+Candidate 0 is the plan as written, and the combinations are numbered from 1. The stagger's list comes
+first, and then each order's `first`, `every_days`, `flasks` and `top_up_to`. The last list changes
+fastest. With `--csv`, you get every candidate's figures and values.
+
+A search takes up to 10,000 combinations, and each takes as long as a plan does in `compare`. On four
+cores these 55 take about 5 seconds, so 10,000 would take about a quarter of an hour.
+
+## Following one run
+`trace` tells the story of one run, day by day, and ends with an account of every litre. This shows why
+"staggered" was dropped:
+
+    out/helium trace examples/campus.json --plan staggered --scenario "cut off" --run 236
+
+Add `--candidate N` to follow one of a search's candidates.
+
+All three commands take `--csv`, for a spreadsheet, and `--seed N`, for a different set of runs. They
+exit with 0 even if nothing is recommended, and with 2 for a wrong option or site file. They exit with 3
+if the output couldn't be written, or with 141 if its reader went away.
 
 ## The site file
-Start from [examples/campus.json](examples/campus.json). Helium is in litres of liquid, to three
-places and up to 100,000. That goes for gas too: divide cubic metres by 0.75. Money is in any one
-currency. Fields in brackets may be left out.
+Start from a copy of [examples/campus.json](examples/campus.json). Helium is in litres of liquid, to
+three places and up to 100,000. That goes for gas too, so divide cubic metres by 0.75. Money is in any
+one currency. You may leave out a field that's marked *optional*.
 
-| Part | Fields |
-|-|-|
-| The site | `start` (a date), `days` (up to 3,660), `magnets`, `suppliers`, `plans`, [`experiments`], [`campus_flasks`], [`recovery`], [`scenarios`], [`limits`] for normal supply. `reserve_days` is how long the protected reserve has to keep the magnets cold. A vessel that's less than [`urgent_days`], 3 by default, from its minimum is due whatever the calendar says. A vessel that's due waits for the next of the [`fill_days`], such as `["Monday", "Thursday"]`, which is every day by default. Their names are in English, in full, with a capital, and the list can't be empty. |
-| A magnet (protected) or an experiment (optional) | `name`, `capacity`, `level`, `minimum`, `boil_off_per_day`, `fill_every_days`, `transfer_loss_percent` (of what's drawn for a fill) and `recovered_percent` (of its gas, which reaches the bag). |
-| Campus flasks, which the liquefier fills | [`count`], `capacity`, [`level`] and `boil_off_per_day`, for each flask. |
-| Recovery | What the `bag` and the `cylinders` hold, [`in_cylinders`] at the start, the `fill_hours` in which a day's fills release their gas, `flask_recovered_percent`, a `compressor` and [a `liquefier`]. |
-| A compressor or a liquefier | `litres_per_day`, and the liquefier's `cost_per_litre`. With [`breakdowns`] it has one chance in `every_days` of breaking on each day that it isn't being repaired, and is then down for 1 to `up_to_days` days. |
-| A supplier | `name`, `flask_litres`, `flask_boil_off_per_day`, `price_per_litre`, `lead_days`, [`delivery_fee`], [`rent_per_flask_day`], the [`heel`] that goes back in each flask, and [`min_flasks`] and [`max_flasks`] (up to 1,000) for an order. With [`delays`], `percent` of orders are 1 to `up_to_days` days late. [`on_hand`] lists the levels of its flasks on campus, and [`on_order`] lists deliveries to come, each with `arrives`, which has to be one of the forecast's days, and `flasks`. |
-| A plan | `name` and `orders`. Fills begin on [`first_fill`], or at the start, and each vessel's first fill is [`stagger_days`] after the one listed before it. A `first_fill` after the last day turns the fill calendar off, so vessels are filled only when they're urgent, or in a shortage. [`vary`] may have a list of values for `stagger_days`. |
-| An order | `supplier`, the date of the `first`, which has to be one of the forecast's days, and [`every_days`] if it repeats. It has either a number of `flasks`, or `top_up_to`, the litres to have in flasks or on the way. An order is overdue from the day after its date plus `lead_days`. A top-up counts its own supplier's overdue flasks, but not another's, even on the morning that they arrive. [`vary`] may have a list of values for any of `first`, `every_days`, `flasks` and `top_up_to` that the order has, and they obey the same rules. |
-| A scenario | `name`. Orders placed from [`from`] until [`until`] with its [`suppliers`] are [`late_days`] later, and each supplier sends no more than [`flasks_per_month`] for one calendar month's orders. By default it covers every date and supplier. It's refused if its dates miss the forecast, or its `suppliers` is empty. Its [`limits`] are for it alone. |
-| Limits | [`max_idle_days`] for the mean idle days, [`min_reserve_days`] for the reserve at worst, and [`min_left`] for the mean litres left, which may be over 100,000. Days are whole, and none may be negative. Figures are judged unrounded, and equalling a limit meets it. |
+### The site
+- `start` is the forecast's first date, and `days` is its length, which can be up to 3,660.
+- `reserve_days` is how long the *protected reserve* has to keep the magnets cold. That's the liquid in
+  flasks that experiments may never draw on.
+- `urgent_days` (optional) is 3 by default. A vessel that's fewer days than this from its minimum is due
+  for a fill, whatever the plan's calendar says.
+- `fill_days` (optional) lists the days on which labs fill, such as `["Monday", "Thursday"]`, and is every
+  day by default. A vessel that's due waits for the next of them. Write the names in English, in full and
+  with a capital. The list can't be empty.
+- `magnets`, `suppliers` and `plans` are lists of the parts below, and so are the optional `experiments`,
+  `campus_flasks` and `scenarios`.
+- `recovery` (optional) describes the recovery plant.
+- `limits` (optional) has the limits for normal supply.
 
-[NOTES.md](NOTES.md) has the finer rules.
+Fill days can change what's lost. The example's labs fill from Monday to Friday, so fills that come due
+at the weekend bunch up on Monday. "staggered" then loses 988 L from the bag, where filling on any day
+would lose 844 L.
 
-## What's proved, and what's tested
-The proofs are about forecasts that finish. These limits apply to all the rules below:
+### Magnets and experiments
+Both are *vessels*, and they have the same fields. Magnets are protected, and experiments can go idle.
+- `name` is what the reports call it.
+- `capacity` is what it holds when it's full, and `level` is what it holds at the start.
+- `minimum` is the level that it should never fall below.
+- `boil_off_per_day` is what it loses each day. A site is refused if a full magnet wouldn't last a day.
+- `fill_every_days` is how often the calendar calls for it to be filled.
+- `transfer_loss_percent` is the share of what's drawn for a fill that turns to gas.
+- `recovered_percent` is the share of its gas that reaches the recovery bag.
 
-- **Input and output are only tested:** reading the site file and the options, drawing the delays and
-  breakdowns, and all printing, including that a report names the plan that was chosen.
+### Campus flasks
+These are the campus's own flasks, which the liquefier fills.
+- `count` (optional) is how many there are of this kind, and is 1 by default.
+- `capacity` and `boil_off_per_day` are for each flask.
+- `level` (optional) is what each holds at the start.
+
+### Recovery
+Gas goes into a bag, through a compressor into cylinders, and through a liquefier back into flasks.
+- `bag` and `cylinders` are how much each can hold.
+- `in_cylinders` (optional) is what the cylinders hold at the start.
+- `fill_hours` is the number of hours in which a day's fills release their gas.
+- `flask_recovered_percent` is the share of a waiting flask's gas that reaches the bag.
+- `compressor` has a rate, `litres_per_day`.
+- `liquefier` (optional) has a `litres_per_day` too, and a `cost_per_litre`.
+- Either machine may have `breakdowns`. On each day that it isn't being repaired, it then has one chance
+  in `every_days` of breaking, and stays down for 1 to `up_to_days` days.
+
+### Suppliers
+- `name` is what orders and scenarios call it.
+- `flask_litres` is the size of its flasks, and `flask_boil_off_per_day` is what each loses as it waits.
+- `heel` (optional) is the liquid that has to go back in each flask.
+- `price_per_litre` is its price. It may also have a `delivery_fee` and a `rent_per_flask_day`.
+- `lead_days` is how long an order takes.
+- `delays` (optional) makes `percent` of its orders 1 to `up_to_days` days late.
+- `min_flasks` and `max_flasks` (both optional) limit the size of an order, which is never over 1,000.
+- `on_hand` (optional) lists the levels of its flasks that are on campus at the start.
+- `on_order` (optional) lists the deliveries that are already on their way. Each has a number of `flasks`,
+  and `arrives`, which has to be one of the forecast's days.
+
+### Plans
+- `name` is what the reports and `--plan` call it.
+- `orders` lists its orders.
+- `first_fill` (optional) is the date on which the fill calendar begins, and is the start by default. A
+  date after the last day turns the calendar off, so that vessels are filled only when they're urgent, or
+  in a shortage.
+- `stagger_days` (optional) puts each vessel's first fill this many days after the one listed before it.
+- `vary` (optional) may have a list of values of `stagger_days`, for `search` to try.
+
+### Orders
+- `supplier` names the supplier.
+- `first` is the date of the first order, which has to be one of the forecast's days.
+- `every_days` (optional) makes it repeat.
+- It has either `flasks`, a fixed number, or `top_up_to`, the litres to have in flasks or on the way.
+- `vary` (optional) may have a list of values for any of `first`, `every_days`, `flasks` and `top_up_to`
+  that the order has. They obey the same rules as the field itself.
+
+An order is overdue from the day after its date plus `lead_days`. A top-up counts its own supplier's
+overdue flasks. It doesn't count another supplier's, even on the morning that they arrive.
+
+### Scenarios
+- `name` is what the reports and `--scenario` call it.
+- `from` and `until` (both optional) are the first and last dates of the orders that it covers. It's
+  refused if they miss the forecast altogether.
+- `suppliers` (optional) names the suppliers that it covers, and is all of them by default. The list can't
+  be empty.
+- `late_days` (optional) makes those orders this much later.
+- `flasks_per_month` (optional) is the most that each supplier sends for one calendar month's orders.
+- `limits` (optional) has the limits for this scenario alone.
+
+### Limits
+- `max_idle_days` (optional) is the most that the mean idle days may be.
+- `min_reserve_days` (optional) is the least that the reserve at worst may be.
+- `min_left` (optional) is the least that the mean litres left may be. It can be over 100,000.
+
+Days are whole numbers, and no limit may be negative. Figures are judged before they're rounded, and
+equalling a limit meets it.
+
+[NOTES.md](NOTES.md) has the finer rules, such as how the magnets share a shortage.
+
+## What's proved, and what's only tested
+A rule that's *proved* has been checked by the compiler for every possible site. One that's *tested* has
+been tried on many sites, but not all. The proofs are about forecasts that finish, and these limits apply
+to all of them:
+
+- **Input and output are only tested.** That includes reading the site file and the options, drawing the
+  delays and breakdowns, and all printing, even that a report names the plan that was chosen.
 - **The figures in the tables are only tested,** apart from the failed runs. So it's proved that the
   right plan is chosen by its costs and limits, but not that those figures are added up rightly.
-- **"No failed run" is about the runs that were tried.** The example's "staggered" has none in 200 runs,
-  and 3 in 2,200. It also supposes that somebody comes in on a day off for a magnet that wouldn't last it.
 - **The rules for the reserve and the fills are proved of each day,** whatever state it begins in.
   Holding whole runs to them is only tested.
 
-| Proved | Only tested |
-|-|-|
-| **The account.** What the campus began with or bought always equals what's liquid, gas, returned or lost. | Which of those a litre ends up in, and the opening stock of flasks and gas. |
-| **Boil-off.** Each day, a magnet or experiment loses just one day's boil-off, or all that it holds. No flask boils off more than its own daily rate. | A flask's exact level at the day's end, and how much gas is recovered. |
-| **Orders.** Each order that's due is placed, with the supplier that it names. A top-up asks for the fewest flasks that reach its target, within that supplier's limits. It counts flasks on campus and on the way, without their heels, and never another supplier's overdue ones. | Which days an order is due on. |
-| **Deliveries.** An order takes its supplier's lead time and delay, plus the scenario's if that covers it. It comes as whole flasks of that supplier's size. Only a ration cuts it, to what that supplier has left for the month in which it's ordered. | The deliveries in `on_order`, and that a flask has its supplier's heel and boil-off. |
-| **The bill.** Each supplier is owed, at its own prices, for just the flasks and deliveries that came from it, and for each night that its flasks stayed. | That a spent flask goes back the same day, and the litres that are charged for liquefying. |
-| **The reserve** is what the magnets lack for the site's `reserve_days`, plus the loss of one transfer each, plus what the flasks would evaporate meanwhile. It's nothing if they lack nothing. | |
-| **Days of reserve** are the most days, up to 3,660, for which the flasks hold such a reserve. They're 0 while a magnet is below its minimum. | |
-| **The reserve lasts.** Count the days of reserve up to `reserve_days`. A day that begins with any ends with every magnet cold, and uses up at most one of them. So with no more helium, the magnets stay cold for all of them. | That a site is refused if a magnet wouldn't last a day from full, which this relies on. |
-| **Transfers** round what's drawn down to the millilitre, and what arrives up. | |
-| **What's due.** A vessel that the calendar called for stays due until it's full. One that's less than `urgent_days` from its minimum is due too, and stays so through days off. Part of a fill can end that second kind of wait. | That the calendar calls on the right days, and on no others. |
-| **Fill days** are the days of the week in `fill_days`, so with all seven no fill is put off. On a day off no experiment gets helium, and a magnet gets no more than it needs to last that day. | The runs that are reported to need a fill on a day off, which day of the week each name means, and that leaving out `fill_days` gives the same answers as listing all seven. |
-| **Ordinary fills.** On a fill day with no shortage, the magnets that are due are filled to the top, and no others. The flasks then still hold the reserve, though any days of reserve beyond `reserve_days` may be gone. | |
-| **A shortage** is a day on which the flasks can't both fill the magnets that are due and still hold the reserve. If it's a fill day, the magnets share the flasks just as NOTES.md says, with one transfer each. | That `trace` marks the right days as shortages. |
-| **Nearest first.** In a shortage or on a day off, a magnet gets helium only if every one that was nearer its minimum is then full, or has at least as many whole days left. Those fills never cut the days of reserve. | |
-| **No magnet goes without.** On any day, a magnet ends below its minimum only if the fills left the flasks nothing to give, or if it wouldn't last a day even from full. | That a site is refused if a magnet wouldn't last a day from full. |
-| **Experiments** never take the flasks below the reserve. A day on which one is filled ends with all but one of the reserve's days still in hand. In a shortage they get nothing until every magnet is full. Otherwise, on a fill day, those that are due are filled as far as the reserve allows, and no others. | The order in which they're served. |
-| **The bag** overflows only when it's full and the compressor can take no more. | That this rule is given the site's sizes and rates and the day's breakdowns, and that its answer is what's recorded. |
-| **Failed runs.** A run lasts the site's `days`, and fails just if one of them ends with a magnet below its minimum. Failed runs are counted exactly, in every scenario, and every plan meets the same delays and breakdowns. | |
-| **The recommendation.** A plan passes if it has no failed run, and its figures meet the site's limits in normal supply and each scenario's in that scenario. What `compare` recommends passes, and has no failed confirming run. Every plan that's cheaper in normal supply, or as cheap and listed earlier, failed a run or missed a limit. If none is recommended, they all did. The run and scenario given for a dropped one are its first failure. | Which misses are listed, and the order of the dropped ones. |
-| **The search** gets its figures, and chooses among its candidates, just as `compare` does among plans. A tie goes to the lower number. | Making and numbering the candidates, that one gets the same figures when it's written out as a plan by itself, the counts, and which plans are refused. |
+Each rule below is proved, except where it says that a part is only tested.
 
-Besides cases worked out by hand, the tests compare every day of a forecast with a separate, plain
-model, src/model.tests, on made-up sites with several magnets and suppliers, with and without
-`fill_days`. They compare whole searches with a plain one too, in src/search.tests.
+### The recommendation
+- **What's recommended passes,** and has no failed confirming run. Every plan that's cheaper in normal
+  supply, or as cheap and listed earlier, failed a run or missed a limit. If none is recommended, they all
+  did. The run and scenario that are given for a dropped plan are its first failure. Which misses are
+  listed, and the order of the dropped plans, are only tested.
+- **Failed runs are counted exactly,** in every scenario. A run lasts the site's `days`, and fails just if
+  one of them ends with a magnet below its minimum. Every plan meets the same delays and breakdowns.
+- **A search chooses among its candidates just as `compare` does among plans,** and gets its figures in
+  the same way. A tie goes to the lower number. Making, numbering and counting the candidates are only
+  tested. So are which plans it refuses, and that a candidate gets the same figures when it's written out
+  as a plan by itself.
 
-Checked as the program runs: that no vessel or flask holds less than nothing or more than its
+### Buying
+- **Each order that's due is placed,** with the supplier that it names. A top-up asks for the fewest
+  flasks that reach its target, within that supplier's limits. It counts the flasks on campus and on the
+  way, without their heels, and never another supplier's overdue ones. Which days an order is due on is
+  only tested.
+- **An order comes as whole flasks** of its supplier's size. It takes that supplier's lead time and delay,
+  plus the scenario's if that covers it. Only a ration cuts it, to what that supplier has left for the
+  month in which it's ordered. The deliveries in `on_order` are only tested, and so is that a flask has
+  its supplier's heel and boil-off.
+- **Each supplier is owed for just what it sent.** The bill has its flasks and deliveries, at its own
+  prices, and rent for each night that its flasks stayed. It's only tested that a spent flask goes back
+  the same day, and that the right litres are charged for liquefying.
+
+### The reserve
+- **The protected reserve is what the magnets lack** for the site's `reserve_days`, plus the loss of one
+  transfer each, plus what the flasks would evaporate meanwhile. It's nothing if they lack nothing.
+- **The days of reserve are the most for which the flasks hold such a reserve,** up to 3,660. They're 0
+  while a magnet is below its minimum. They suppose that every flask evaporates until the last of those
+  days, so emptying the flasks sooner could last longer.
+- **The reserve lasts.** Count the days of reserve up to `reserve_days`. A day that begins with any ends
+  with every magnet cold, and uses up at most one of them. So with no more helium, the magnets stay cold
+  for all of them. This relies on refusing a magnet that wouldn't last a day from full, which is only
+  tested.
+- **Experiments never take the flasks below the reserve.** A day on which one is filled ends with all but
+  one of the reserve's days still in hand.
+
+### Fills
+- **No magnet goes without.** It ends a day below its minimum only if the fills left the flasks nothing to
+  give, or if it wouldn't last a day even from full.
+- **A vessel that the calendar called for stays due until it's full.** One that's less than `urgent_days`
+  from its minimum is due too, and stays so through days off, though part of a fill can end its wait. It's
+  only tested that the calendar calls on the right days, and on no others.
+- **On a day off, no experiment gets helium,** and a magnet gets no more than it needs to last that day.
+  With all seven days in `fill_days`, no fill is put off. It's only tested that each name means the right
+  day of the week, that leaving out `fill_days` is the same as listing all seven, and that the right runs
+  are reported to need a fill on a day off.
+- **On a fill day with no shortage, the magnets that are due are filled to the top,** and no others are
+  filled. The flasks then still hold the reserve, though any days of reserve beyond `reserve_days` may be
+  gone.
+- **There's a shortage just when the flasks can't both fill the magnets that are due and hold the
+  reserve.** If it's a fill day, the magnets share the flasks as NOTES.md says, with one transfer each.
+  It's only tested that `trace` marks the right days as shortages.
+- **The nearest magnets come first,** in a shortage or on a day off. A magnet gets helium only if every
+  one that was nearer its minimum is then full, or has at least as many whole days left. Those fills never
+  cut the days of reserve.
+- **In a shortage, experiments get nothing until every magnet is full.** Otherwise, on a fill day, those
+  that are due are filled as far as the reserve allows, and no others are. The order in which they're
+  served is only tested.
+- **Transfers are rounded in the vessel's favour.** What's drawn is rounded down to the millilitre, and
+  what arrives is rounded up. So a transfer's loss can be understated by less than a millilitre.
+
+### Where the helium goes
+- **Every litre is accounted for.** What the campus began with or bought always equals what's liquid, gas,
+  returned or lost. Which of those a litre ends up in is only tested, and so is the opening stock of
+  flasks and gas.
+- **Each day, a vessel loses just one day's boil-off,** or all that it holds. No flask boils off more than
+  its own daily rate. A flask's exact level at the day's end, and how much gas is recovered, are only
+  tested.
+- **The bag overflows only when it's full** and the compressor can take no more. It's only tested that
+  this rule is given the site's sizes and rates and the day's breakdowns, and that its answer is what's
+  recorded.
+
+As it runs, the program also checks that no vessel or flask holds less than nothing or more than its
 capacity, and that no total overflows.
+
+### The tests
+Besides cases that were worked out by hand, the tests compare every day of a forecast with a separate,
+plain model in src/model.tests. They use made-up sites with several magnets and suppliers, with and
+without `fill_days`. They compare whole searches with a plain one too, in src/search.tests. The tests of
+whole commands are in src/commands, by subject.
+
+These commands check the proofs and run all the tests:
+
+    stet prove --thorough
+    stet test --thorough --scripts
