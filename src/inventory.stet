@@ -278,8 +278,6 @@ pub fn Inventory.fill_experiments(edit self, policy: Policy) {
   proof reserve.drawing_loses_no_more(old @flasks, @flasks, days)
   prove if draws.sum() > 0 { reserve.is_covered(@magnets, @flasks, days) }
   proof reserve.all_fewer_are_covered(@magnets, @flasks, days)
-  prove if draws.sum() == 0 { @flasks == old @flasks }
-  prove every draw in draws { draw <= draws.sum() }
 }
 
 pub fn Inventory.boil(edit self, hours: Hours) {

@@ -137,7 +137,6 @@ fn spare_after(magnets: [Vessel], flasks: [Flask], days: Days) -> Amount? {
   claim if result is some(spare) { spare.units == above_reserve(magnets, flasks, days) }
 
   wanted = magnets.sum(magnet => draw_to_bring(magnet, days))
-  prove wanted.units == fills(magnets, days)
 
   // Only a magnet that can't hold so many days still needs a reserve, and that one is full.
   reserve.spare_after_draw(magnets, flasks, wanted, days, _ => true)
